@@ -1,0 +1,14 @@
+# Notes
+## Open questions about the spec
+SPEC.md is a brief, so these were decided here.
+- **Which point wins a tie?** The one with the smallest message. A tie shows as a margin of 0.
+- **What is the wrapping range?** That of a 16-bit sample, 0 to 65,535. The caller chooses how many levels divide it, which is a power of two so that a point carries a whole number of bits.
+- **How small is a small code?** Up to 32 coordinates and 16 generators, since every pattern is tried. A point carries up to 64 bits.
+- **Who is the runner-up?** The nearest point of any other message, even one with the same odd and even pattern. The margin is its squared distance minus the winner's.
+
+## Rules that must always hold
+1. No point is nearer to what I received than the one that I'm given, by wrapped squared distance.
+2. Every method gives me the same answer, even in a tie.
+3. Two different messages never share a point.
+4. Noise shorter than half the minimum spacing never changes my message.
+5. The squared error and the margin that I'm told are exact.
