@@ -1,0 +1,89 @@
+// The small binary codes that say which odd and even patterns a lattice allows.
+
+// A pattern has a bit for each coordinate.
+pub const max_dimension = 32
+
+// A decoder tries every pattern, and each generator doubles their number.
+pub const max_generators = 16
+
+pub type Dimension = Int where 1 <= it <= max_dimension
+
+// Bit i of a pattern is set if coordinate i is odd.
+pub type Pattern = u32
+
+// A linear binary code. Its lattice is every integer vector whose pattern is in the code.
+pub type Code {
+  pub readonly dimension: Dimension,
+  pub readonly generator_count: Int where 1 <= it <= max_generators,
+  // Pattern n is the exclusive or of the generators that the bits of n select.
+  pub readonly patterns: List<Pattern>,
+  // The fewest coordinates in which two patterns differ.
+  pub readonly min_distance: Dimension,
+} where patterns.size == 1 << generator_count
+
+pub type CodeError =
+  | bad_dimension(Int)
+  | bad_generator_count(Int)
+  | generator_too_wide(Int)
+  | dependent_generator(Int)
+
+CodeError is Shown {
+  fn text(self) -> Text {
+    match self {
+      :bad_dimension(n) => "a code has 1 to {max_dimension} coordinates, not {n}"
+      :bad_generator_count(n) => "a code has 1 to {max_generators} generators, not {n}"
+      :generator_too_wide(at) => "generator {at} has a bit beyond the last coordinate"
+      :dependent_generator(at) => "generator {at} is zero, or a combination of earlier ones"
+    }
+  }
+}
+
+// Makes the code of every combination of the generators, by exclusive or.
+pub fn Code.new(dimension: Int, generators: [Pattern]) -> Code fails CodeError {
+  if not 1 <= dimension <= max_dimension { fail :bad_dimension(dimension) }
+  if not 1 <= generators.size <= max_generators { fail :bad_generator_count(generators.size) }
+
+  var patterns: List<Pattern> = [0], min_distance = dimension
+  for at, generator in generators {
+    if generator.bit_width() > dimension { fail :generator_too_wide(at) }
+    added = patterns.map(pattern => pattern ^ generator)
+    for pattern in added {
+      // Two messages would share each point.
+      if pattern == 0 { fail :dependent_generator(at) }
+
+      // The difference of two patterns is a pattern too, so there's no need to compare pairs.
+      min_distance = min(min_distance, pattern.count_ones())
+    }
+
+    patterns.extend(added)
+  }
+
+  Code { dimension, generator_count: generators.size, patterns, min_distance }
+}
+
+// The lattice Zn, which allows every pattern, as uncoded transmission does. n is from 1 to 16.
+pub fn Code.cubic(n: Int) -> Code {
+  require 1 <= n <= max_generators
+
+  known_code(n, List.filled_by(n, i => u32(1) << i))
+}
+
+// The lattice Dn, whose points have an even sum. n is from 2 to 17. No lattice is denser in three,
+// four or five dimensions.
+pub fn Code.checkerboard(n: Int) -> Code {
+  require 2 <= n <= max_generators + 1
+
+  known_code(n, List.filled_by(n - 1, i => u32(0b11) << i))
+}
+
+// The densest lattice in seven dimensions, from the simplex code.
+pub fn Code.e7() -> Code { known_code(7, [0b1010101, 0b1100110, 0b1111000]) }
+
+// The densest lattice in eight dimensions, from the extended Hamming code.
+pub fn Code.e8() -> Code {
+  known_code(8, [0b10101010, 0b11001100, 0b11110000, 0b11111111])
+}
+
+fn known_code(dimension: Int, generators: [Pattern]) -> Code {
+  Code.new(dimension, generators) catch e { panic("a built-in code is invalid: {e}") }
+}
