@@ -1,10 +1,110 @@
 // Carries bits as points of dense lattices, and removes noise by finding the nearest point.
+//
+// A point is a list of 16-bit samples, whose range wraps. Each coordinate is on one of a few evenly
+// spaced levels, and a binary code says which coordinates may be on odd levels together.
 
 pub module
 
-import ./core/code
-
-pub type Dimension = code.Dimension
+import ./core/code { parity_at }
+import ./core/grid { Grid, wrapped_distance }
 
 pub type Code = code.Code
 pub type CodeError = code.CodeError
+pub type Dimension = code.Dimension
+pub type Sample = grid.Sample
+
+// A message's highest bits are the number of its pattern. Below them is a digit for each
+// coordinate, first to last, which picks one of the levels that the pattern allows there.
+pub type Message = u64
+
+const max_message_bits = 64
+
+pub type Codec { pub readonly code: Code, grid: Grid }
+  where message_bits(code, grid) <= max_message_bits
+
+fn message_bits(code: Code, grid: Grid) -> Int {
+  code.generator_count + code.dimension * grid.digit_bits
+}
+
+pub type SetupError = bad_levels(Int) | too_many_bits(Int)
+
+SetupError is Shown {
+  fn text(self) -> Text {
+    match self {
+      :bad_levels(n) => "the number of levels has to be a power of two from 2 to 65536, not {n}"
+      :too_many_bits(n) => "a point would carry {n} bits, and a message holds {max_message_bits}"
+    }
+  }
+}
+
+pub data MessageTooLarge { message: Message, max_message: Message }
+
+MessageTooLarge is Shown {
+  fn text(self) -> Text {
+    "message {@message} is more than the largest, {@max_message}"
+  }
+}
+
+// Makes a codec whose coordinates each have this many levels. More levels carry more bits, and
+// leave less room for noise.
+pub fn Codec.new(take code: Code, levels: Int) -> Codec fails SetupError {
+  grid = Grid.with_levels(levels) else fail :bad_levels(levels)
+  bits = message_bits(code, grid)
+  if bits > max_message_bits { fail :too_many_bits(bits) }
+  Codec { code, grid }
+}
+
+// The number of samples in a point.
+pub fn Codec.dimension(self) -> Dimension { @code.dimension }
+
+pub fn Codec.bits_per_point(self) -> Int { message_bits(@code, @grid) }
+
+// Every number from 0 to this one is a message.
+pub fn Codec.max_message(self) -> Message {
+  u64.max_value() >> (max_message_bits - @bits_per_point())
+}
+
+// The distance from one level to the next.
+pub fn Codec.step(self) -> Int { @grid.step() }
+
+// The squared distance between the two closest points.
+pub fn Codec.min_squared_spacing(self) -> Int {
+  // Points with the same pattern are two steps apart, unless each pattern has just one point.
+  squared_steps = if @grid.digit_bits == 0 {
+    @code.min_distance
+  } else {
+    min(@code.min_distance, 4)
+  }
+
+  squared_steps * @step() * @step()
+}
+
+// Returns the point that carries a message.
+pub fn Codec.encode(self, message: Message) -> List<Sample> fails MessageTooLarge {
+  if message > @max_message() {
+    fail MessageTooLarge { message, max_message: @max_message() }
+  }
+
+  pattern = @code.patterns[Int(message >> (@dimension() * @grid.digit_bits))]
+  var point = List.filled(@dimension(), u16(0)), rest = message
+  for i in reverse 0..@dimension() {
+    digit = Int(rest & u64(@grid.digit_count() - 1))
+    point[i] = @grid.level(digit, parity_at(pattern, i))
+    rest >>= @grid.digit_bits
+  }
+
+  point
+}
+
+// The sum of the squared differences of two points' samples, each taken the shorter way around.
+pub fn squared_distance(a: [Sample], b: [Sample]) -> Int {
+  require a.size == b.size
+
+  var total = 0
+  for i, sample in a {
+    distance = wrapped_distance(sample, b[i])
+    total += distance * distance
+  }
+
+  total
+}

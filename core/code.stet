@@ -1,5 +1,7 @@
 // The small binary codes that say which odd and even patterns a lattice allows.
 
+import ./grid { Parity }
+
 // A pattern has a bit for each coordinate.
 pub const max_dimension = 32
 
@@ -10,6 +12,12 @@ pub type Dimension = Int where 1 <= it <= max_dimension
 
 // Bit i of a pattern is set if coordinate i is odd.
 pub type Pattern = u32
+
+pub fn parity_at(pattern: Pattern, i: Int) -> Parity {
+  require 0 <= i < max_dimension
+
+  Int((pattern >> i) & 1)
+}
 
 // A linear binary code. Its lattice is every integer vector whose pattern is in the code.
 pub type Code {

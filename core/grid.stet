@@ -1,0 +1,34 @@
+// The levels that one coordinate can take. They're evenly spaced around a sample's range, which
+// wraps. Level 2d is the even level of digit d, and 2d + 1 is its odd level.
+
+// A coordinate as it's sent or received. 65,535 is next to 0.
+pub type Sample = u16
+
+pub const sample_range = 1 << 16
+
+// 0 for an even level, and 1 for an odd one.
+pub type Parity = Int where 0 <= it <= 1
+
+pub data Grid { digit_bits: Int where 0 <= it <= 15 }
+
+// Returns none unless the number of levels is a power of two from 2 to 65,536.
+pub fn Grid.with_levels(levels: Int) -> Grid? {
+  if not (2 <= levels <= sample_range and levels.is_power_of_two()) { return none }
+  Grid { digit_bits: levels.trailing_zeros() - 1 }
+}
+
+pub fn Grid.digit_count(self) -> Int { 1 << @digit_bits }
+
+pub fn Grid.step_bits(self) -> Int { 15 - @digit_bits }
+
+// The distance from one level to the next.
+pub fn Grid.step(self) -> Int { 1 << @step_bits() }
+
+pub fn Grid.level(self, digit: Int, parity: Parity) -> Sample {
+  require 0 <= digit < @digit_count()
+
+  u16((2 * digit + parity) << @step_bits())
+}
+
+// The distance between two samples, the shorter way around.
+pub fn wrapped_distance(a: Sample, b: Sample) -> Int { min(a -% b, b -% a) }

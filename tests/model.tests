@@ -1,0 +1,57 @@
+// A slow model of the codec, written from the words of SPEC.md and README.md. It calls nothing in
+// the package.
+
+pub data Model { dimension: Int, generators: List<u32>, levels: Int }
+
+pub fn Model.message_count(self) -> Int {
+  Int(2).pow(@generators.size) * (@levels / 2).pow(@dimension)
+}
+
+pub fn Model.point(self, message: Int) -> List<u16> {
+  base = @levels / 2
+  pattern_number = message / base.pow(@dimension)
+  List.filled_by(@dimension, i => {
+    var ones = 0
+    for at, generator in @generators {
+      ones += (pattern_number >> at) % 2 * (Int(generator >> i) % 2)
+    }
+
+    digit = message / base.pow(@dimension - 1 - i) % base
+    u16((2 * digit + ones % 2) * (65_536 / @levels))
+  })
+}
+
+// The points of all the messages, in order.
+pub fn Model.points(self) -> List<List<u16>> {
+  List.filled_by(@message_count(), message => @point(message))
+}
+
+pub fn model_distance(a: [u16], b: [u16]) -> Int {
+  var total = 0
+  for i, x in a {
+    direct = (Int(x) - Int(b[i])).abs()
+    total += min(direct, 65_536 - direct).pow(2)
+  }
+
+  total
+}
+
+const e8_generators: List<u32> = [0xaa, 0xcc, 0xf0, 0xff]
+
+// Codecs that are small enough to search in full.
+pub const small_models: List<Model> = [
+  Model { dimension: 1, generators: [1], levels: 2 },
+  Model { dimension: 1, generators: [1], levels: 64 },
+  Model { dimension: 2, generators: [1, 2], levels: 8 },
+  // The second coordinate is never odd.
+  Model { dimension: 2, generators: [1], levels: 16 },
+  Model { dimension: 3, generators: [0b011, 0b110], levels: 8 },
+  Model { dimension: 4, generators: [0b0011, 0b0110, 0b1100], levels: 4 },
+  // The code's distance is more than 4, so the closest points share a pattern if any do.
+  Model { dimension: 6, generators: [0b111111], levels: 4 },
+  Model { dimension: 6, generators: [0b111111], levels: 2 },
+  Model { dimension: 7, generators: [0x55, 0x66, 0x78], levels: 4 },
+  Model { dimension: 8, generators: e8_generators, levels: 2 },
+  Model { dimension: 8, generators: e8_generators, levels: 4 },
+  Model { dimension: 32, generators: [0xffff_0000, 0x00ff_ff00, 0x8f0f_0f0f], levels: 2 },
+]
