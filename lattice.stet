@@ -5,11 +5,14 @@
 
 pub module
 
-import ./core/code { parity_at }
+import ./core/code { max_dimension, parity_at }
+import ./core/decoded
 import ./core/grid { Grid, wrapped_distance }
+import ./core/ranking { Costs, rank_each_pattern }
 
 pub type Code = code.Code
 pub type CodeError = code.CodeError
+pub type Decoded = decoded.Decoded
 pub type Dimension = code.Dimension
 pub type Sample = grid.Sample
 
@@ -43,6 +46,12 @@ MessageTooLarge is Shown {
   fn text(self) -> Text {
     "message {@message} is more than the largest, {@max_message}"
   }
+}
+
+pub data WrongSize { samples: Size, expected: Size }
+
+WrongSize is Shown {
+  fn text(self) -> Text { "expected {@expected} samples, but got {@samples}" }
 }
 
 // Makes a codec whose coordinates each have this many levels. More levels carry more bits, and
@@ -94,6 +103,38 @@ pub fn Codec.encode(self, message: Message) -> List<Sample> fails MessageTooLarg
   }
 
   point
+}
+
+// Finds the point that's nearest to what was received. In a tie, the smallest message wins.
+pub fn Codec.decode(self, received: [Sample]) -> Decoded fails WrongSize {
+  if received.size != @dimension() {
+    fail WrongSize { samples: received.size, expected: @dimension() }
+  }
+
+  ranking = rank_each_pattern(@code, @rounding_costs(received))
+  pattern = @code.patterns[ranking.best]
+  var message = u64(ranking.best), farthest = 0
+  for i, sample in received {
+    rounded = @grid.round(sample, parity_at(pattern, i))
+    message = (message << @grid.digit_bits) | u64(rounded.digit)
+    farthest = max(farthest, rounded.distance)
+  }
+
+  // The runner-up either has another pattern, or rounds the farthest coordinate the other way.
+  var margin = ranking.second_cost - ranking.best_cost
+  if @grid.digit_bits > 0 { margin = min(margin, @grid.cost_of_misrounding(farthest)) }
+  Decoded { message, squared_error: ranking.best_cost, margin }
+}
+
+fn Codec.rounding_costs(self, received: [Sample]) -> Costs {
+  var costs = [[0; 2]; max_dimension]
+  for i, sample in received {
+    even = @grid.round(sample, 0).distance
+    odd = @step() - even
+    costs[i] = [even * even, odd * odd]
+  }
+
+  costs
 }
 
 // The sum of the squared differences of two points' samples, each taken the shorter way around.

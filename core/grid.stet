@@ -30,5 +30,20 @@ pub fn Grid.level(self, digit: Int, parity: Parity) -> Sample {
   u16((2 * digit + parity) << @step_bits())
 }
 
+pub data Rounded { digit: Int, distance: Int }
+
+// Finds the nearest level that has this parity. If two are equally near, the smaller digit wins.
+pub fn Grid.round(self, sample: Sample, parity: Parity) -> Rounded {
+  // Adding just under a step rounds halves down. The exception is the half where the range wraps,
+  // since the digit above it is 0.
+  raised = sample -% @level(0, parity) +% u16(@step() - 1)
+  digit = if raised == u16.max_value() { 0 } else { Int(raised) >> (@step_bits() + 1) }
+  Rounded { digit, distance: wrapped_distance(sample, @level(digit, parity)) }
+}
+
+// If a sample is this far from its nearest level of some parity, the next such level is two steps
+// from that one, on the sample's other side. Returns how much more its squared distance is.
+pub fn Grid.cost_of_misrounding(self, distance: Int) -> Int { 4 * @step() * (@step() - distance) }
+
 // The distance between two samples, the shorter way around.
 pub fn wrapped_distance(a: Sample, b: Sample) -> Int { min(a -% b, b -% a) }

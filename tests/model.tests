@@ -36,6 +36,16 @@ pub fn model_distance(a: [u16], b: [u16]) -> Int {
   total
 }
 
+// Tries every point, and returns the message, its squared error and its margin.
+pub fn model_decode(points: [List<u16>], received: [u16]) -> (Int, Int, Int) {
+  distances = points.map(point => model_distance(point, received))
+  least = distances.min() else panic("there are no points")
+  message = distances.find(least) else panic("the least distance is in the list")
+  others = distances[..message] + distances[message + 1..]
+  runner_up = others.min() else panic("there's only one point")
+  (message, least, runner_up - least)
+}
+
 const e8_generators: List<u32> = [0xaa, 0xcc, 0xf0, 0xff]
 
 // Codecs that are small enough to search in full.
