@@ -8,7 +8,7 @@ pub module
 import ./core/code { max_dimension, parity_at }
 import ./core/decoded
 import ./core/grid { Grid, wrapped_distance }
-import ./core/ranking { Costs, rank_each_pattern }
+import ./core/ranking { Costs, rank_e8, rank_each_pattern }
 
 pub type Code = code.Code
 pub type CodeError = code.CodeError
@@ -22,8 +22,11 @@ pub type Message = u64
 
 const max_message_bits = 64
 
-pub type Codec { pub readonly code: Code, grid: Grid }
-  where message_bits(code, grid) <= max_message_bits
+// How a decoder finds the best pattern. It changes how long that takes, and never the answer.
+pub type Method = each_pattern | e8_shortcut
+
+pub type Codec { pub readonly code: Code, pub readonly method: Method, grid: Grid }
+  where message_bits(code, grid) <= max_message_bits, method == :each_pattern or code.is_e8()
 
 fn message_bits(code: Code, grid: Grid) -> Int {
   code.generator_count + code.dimension * grid.digit_bits
@@ -55,12 +58,13 @@ WrongSize is Shown {
 }
 
 // Makes a codec whose coordinates each have this many levels. More levels carry more bits, and
-// leave less room for noise.
-pub fn Codec.new(take code: Code, levels: Int) -> Codec fails SetupError {
+// leave less room for noise. It uses the shortcut for E8 if it can, unless that's turned off.
+pub fn Codec.new(take code: Code, levels: Int, shortcuts: Bool = true) -> Codec fails SetupError {
   grid = Grid.with_levels(levels) else fail :bad_levels(levels)
   bits = message_bits(code, grid)
   if bits > max_message_bits { fail :too_many_bits(bits) }
-  Codec { code, grid }
+  method: Method = if shortcuts and code.is_e8() { :e8_shortcut } else { :each_pattern }
+  Codec { code, method, grid }
 }
 
 // The number of samples in a point.
@@ -111,7 +115,12 @@ pub fn Codec.decode(self, received: [Sample]) -> Decoded fails WrongSize {
     fail WrongSize { samples: received.size, expected: @dimension() }
   }
 
-  ranking = rank_each_pattern(@code, @rounding_costs(received))
+  costs = @rounding_costs(received)
+  ranking = match @method {
+    :each_pattern => rank_each_pattern(@code, costs)
+    :e8_shortcut => rank_e8(costs)
+  }
+
   pattern = @code.patterns[ranking.best]
   var message = u64(ranking.best), farthest = 0
   for i, sample in received {

@@ -92,6 +92,15 @@ pub fn Code.e8() -> Code {
   known_code(8, [0b10101010, 0b11001100, 0b11110000, 0b11111111])
 }
 
+// Coordinate i of E8's pattern n is odd if n & i has an odd number of bits set. Patterns 8 to 15
+// are the complements of patterns 0 to 7.
+const e8_patterns: List<Pattern> = [
+  0x00, 0xaa, 0xcc, 0x66, 0xf0, 0x5a, 0x3c, 0x96, 0xff, 0x55, 0x33, 0x99, 0x0f, 0xa5, 0xc3, 0x69,
+]
+
+// Whether this code has the patterns of Code.e8, in the same order.
+pub fn Code.is_e8(self) -> Bool { @dimension == 8 and @patterns == e8_patterns }
+
 fn known_code(dimension: Int, generators: [Pattern]) -> Code {
   Code.new(dimension, generators) catch e { panic("a built-in code is invalid: {e}") }
 }
