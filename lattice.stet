@@ -5,6 +5,7 @@
 
 pub module
 
+import ./core/batch
 import ./core/code { max_dimension, parity_at }
 import ./core/decoded
 import ./core/grid { Grid, wrapped_distance }
@@ -57,6 +58,14 @@ WrongSize is Shown {
   fn text(self) -> Text { "expected {@expected} samples, but got {@samples}" }
 }
 
+pub data PartialPoint { samples: Size, dimension: Dimension }
+
+PartialPoint is Shown {
+  fn text(self) -> Text {
+    "{@samples} samples aren't a whole number of points of {@dimension}"
+  }
+}
+
 // Makes a codec whose coordinates each have this many levels. More levels carry more bits, and
 // leave less room for noise. It uses the shortcut for E8 if it can, unless that's turned off.
 pub fn Codec.new(take code: Code, levels: Int, shortcuts: Bool = true) -> Codec fails SetupError {
@@ -94,19 +103,35 @@ pub fn Codec.min_squared_spacing(self) -> Int {
 
 // Returns the point that carries a message.
 pub fn Codec.encode(self, message: Message) -> List<Sample> fails MessageTooLarge {
+  var point = List.filled(@dimension(), u16(0))
+  @write_point(message, edit point)
+  point
+}
+
+// Returns the points that carry these messages, one after another.
+pub fn Codec.encode_all(self, messages: [Message]) -> List<Sample> fails MessageTooLarge {
+  var samples = List.filled(messages.size * @dimension(), u16(0))
+  for at, message in messages {
+    @write_point(message, edit samples[at * @dimension()..(at + 1) * @dimension()])
+  }
+
+  samples
+}
+
+inline fn Codec.write_point(self, message: Message, edit point: [Sample]) {
+  require point.size == @dimension()
+
   if message > @max_message() {
     fail MessageTooLarge { message, max_message: @max_message() }
   }
 
   pattern = @code.patterns[Int(message >> (@dimension() * @grid.digit_bits))]
-  var point = List.filled(@dimension(), u16(0)), rest = message
+  var rest = message
   for i in reverse 0..@dimension() {
     digit = Int(rest & u64(@grid.digit_count() - 1))
     point[i] = @grid.level(digit, parity_at(pattern, i))
     rest >>= @grid.digit_bits
   }
-
-  point
 }
 
 // Finds the point that's nearest to what was received. In a tie, the smallest message wins.
@@ -144,6 +169,16 @@ fn Codec.rounding_costs(self, received: [Sample]) -> Costs {
   }
 
   costs
+}
+
+// Decodes points that were received one after another. It gives the answers of `decode`, but uses
+// vector instructions and is several times faster.
+pub fn Codec.decode_all(self, samples: [Sample]) -> List<Decoded> fails PartialPoint {
+  if samples.size % @dimension() != 0 {
+    fail PartialPoint { samples: samples.size, dimension: @dimension() }
+  }
+
+  batch.decode_each_pattern(@code, @grid, samples)
 }
 
 // The sum of the squared differences of two points' samples, each taken the shorter way around.

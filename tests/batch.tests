@@ -1,0 +1,55 @@
+import lattice { Code, Codec, MessageTooLarge, PartialPoint }
+import random
+import ./helpers { any_message, awkward_samples, codec_of, large_codecs }
+import ./model { small_models }
+
+fn expect_same_answers(codec: Codec, samples: [u16]) {
+  expect codec.decode_all(samples) == samples.chunks(codec.dimension()).map(p => codec.decode(p))
+}
+
+test "a batch has the answers of its points, for small and large codecs" {
+  var rng = random.new(2)
+  for codec in small_models.map(codec_of) + large_codecs() {
+    expect_same_answers(codec, awkward_samples(edit rng, codec, 500))
+  }
+}
+
+test "a batch has the answers of its points, for any code" (seed: u32) {
+  var rng = random.new(seed)
+  dimension = 1 + rng.below(32)
+  generator_count = 1 + rng.below(min(dimension, 6))
+  generators = List.filled_by(generator_count, _ => u32(1 + rng.below((1 << dimension) - 1)))
+  code = Code.new(dimension, generators) catch :dependent_generator(_) { return }
+  most_digit_bits = min((64 - generator_count) / dimension, 15)
+  codec = Codec.new(code, 2 << rng.below(most_digit_bits + 1))
+  expect_same_answers(codec, awkward_samples(edit rng, codec, 20))
+}
+
+test "a batch can have any number of points" {
+  var rng = random.new(3)
+  codec = Codec.new(each(Code.e8(), Code.checkerboard(3)), 8)
+  for count in 0..=49 {
+    expect_same_answers(codec, awkward_samples(edit rng, codec, count))
+  }
+}
+
+test "the largest sums of distances don't overflow" {
+  sample: u16 = each(0, 16_384, 32_768, 65_535)
+  for code in [Code.new(32, [1]), Code.new(32, [0xffff_ffff]), Code.e8()] {
+    expect_same_answers(Codec.new(code, 2), List.filled(code.dimension, sample))
+  }
+}
+
+test "a batch of messages has their points in order" (seed: u32) {
+  var rng = random.new(seed)
+  for codec in large_codecs() {
+    messages = List.filled_by(rng.below(40), _ => any_message(edit rng, codec))
+    expect codec.encode_all(messages) == messages.flat_map(message => codec.encode(message))
+  }
+}
+
+test "a bad batch is refused" {
+  codec = Codec.new(Code.e8(), 2)
+  expect codec.decode_all(List.filled(12, u16(0))) fails PartialPoint { samples: 12, dimension: 8 }
+  expect codec.encode_all([3, 16, 17]) fails MessageTooLarge { message: 16, max_message: 15 }
+}
