@@ -178,7 +178,10 @@ pub fn Codec.decode_all(self, samples: [Sample]) -> List<Decoded> fails PartialP
     fail PartialPoint { samples: samples.size, dimension: @dimension() }
   }
 
-  batch.decode_each_pattern(@code, @grid, samples)
+  match @method {
+    :each_pattern => batch.decode_each_pattern(@code, @grid, samples)
+    :e8_shortcut => batch.decode_e8(@grid, samples)
+  }
 }
 
 // The sum of the squared differences of two points' samples, each taken the shorter way around.

@@ -7,7 +7,7 @@
 // Those sums are at most 32 * 32,768, so the wrapping operators on them never wrap. They're there
 // because an overflow check would cost more than the addition.
 
-import ./code { Code, Dimension, max_dimension }
+import ./code { Code, Dimension, e8_patterns, max_dimension }
 import ./decoded { Decoded }
 import ./grid { Grid, Sample }
 
@@ -28,6 +28,11 @@ pub fn decode_each_pattern(code: Code, grid: Grid, samples: [Sample]) -> List<De
   in_whole_blocks(samples, code.dimension, (blocks, edit out) => {
     decode_blocks(code, grid, blocks, edit out)
   })
+}
+
+// Gives the answers of decode_each_pattern for Code.e8.
+pub fn decode_e8(grid: Grid, samples: [Sample]) -> List<Decoded> {
+  in_whole_blocks(samples, 8, (blocks, edit out) => decode_e8_blocks(grid, blocks, edit out))
 }
 
 // Calls `decode` with whole blocks only, by padding the last one and dropping its extra answers.
@@ -77,6 +82,55 @@ simd fn decode_blocks(code: Code, grid: Grid, samples: [Sample], edit out: List<
 
     finish(grid, rows[..dimension], try_each_pattern(code, costs[..group_count]), edit out)
   }
+}
+
+simd fn decode_e8_blocks(grid: Grid, samples: [Sample], edit out: List<Decoded>) {
+  for block in samples.chunks(lanes * 8) {
+    points = block[..lanes * 8]
+    var rows = [[i32(0); lanes]; 8], extras = [[i32(0); lanes]; 8]
+    for i in 0..8 {
+      for k in 0..lanes { rows[i][k] = points[8 * k + i] }
+      extras[i] = cost_of_odd(grid, rows[i])
+    }
+
+    finish(grid, rows, e8_winners(butterflies(butterflies(butterflies(extras)))), edit out)
+  }
+}
+
+// Three of these make a Hadamard transform.
+inline fn butterflies(x: [Row; 8]) -> [Row; 8] {
+  var y = [[i32(0); lanes]; 8]
+  for i in 0..4 {
+    y[i] = add(x[2 * i], x[2 * i + 1])
+    y[i + 4] = subtract(x[2 * i], x[2 * i + 1])
+  }
+
+  y
+}
+
+// Gap n is how much more pattern n + 8 costs than its complement, pattern n. Each such pair has the
+// same total, so the widest gap has the winner and the next widest has the second best.
+inline fn e8_winners(gaps: [Row; 8]) -> Winners {
+  // A key is a gap's width, negated, with the number of its cheaper pattern in the low four bits.
+  // So the least key is the winner's, and has the smallest number in a tie.
+  var best: Row = [i32.max_value(); lanes], second: Row = [i32.max_value(); lanes]
+  for n in 0..8 {
+    for k in 0..lanes {
+      scaled = gaps[n][k] <<% 4
+      key = min(i32.wrap(n) -% scaled, i32.wrap(n + 8) +% scaled)
+      second[k] = min(second[k], max(key, best[k]))
+      best[k] = min(best[k], key)
+    }
+  }
+
+  var numbers: Row = [0; lanes], patterns = [u32(0); lanes], leads: Row = [0; lanes]
+  for k in 0..lanes {
+    numbers[k] = best[k] & 15
+    patterns[k] = e8_patterns[Int(best[k] & 15)]
+    leads[k] = ((second[k] >> 4) -% (best[k] >> 4)) >> 1
+  }
+
+  Winners { numbers, patterns, leads }
 }
 
 // How much farther each sample is from an odd level than from an even one. It may be negative.

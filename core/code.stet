@@ -94,7 +94,7 @@ pub fn Code.e8() -> Code {
 
 // Coordinate i of E8's pattern n is odd if n & i has an odd number of bits set. Patterns 8 to 15
 // are the complements of patterns 0 to 7.
-const e8_patterns: List<Pattern> = [
+pub const e8_patterns: [Pattern; 16] = [
   0x00, 0xaa, 0xcc, 0x66, 0xf0, 0x5a, 0x3c, 0x96, 0xff, 0x55, 0x33, 0x99, 0x0f, 0xa5, 0xc3, 0x69,
 ]
 
