@@ -9,6 +9,7 @@ import ./core/batch
 import ./core/code { max_dimension, parity_at }
 import ./core/decoded
 import ./core/grid { Grid, wrapped_distance }
+import ./core/packing
 import ./core/ranking { Costs, rank_e8, rank_each_pattern }
 
 pub type Code = code.Code
@@ -63,6 +64,14 @@ pub data PartialPoint { samples: Size, dimension: Dimension }
 PartialPoint is Shown {
   fn text(self) -> Text {
     "{@samples} samples aren't a whole number of points of {@dimension}"
+  }
+}
+
+pub data WrongPointCount { points: Size, expected: Int }
+
+WrongPointCount is Shown {
+  fn text(self) -> Text {
+    "that many bytes take {@expected} points, but there are {@points}"
   }
 }
 
@@ -182,6 +191,22 @@ pub fn Codec.decode_all(self, samples: [Sample]) -> List<Decoded> fails PartialP
     :each_pattern => batch.decode_each_pattern(@code, @grid, samples)
     :e8_shortcut => batch.decode_e8(@grid, samples)
   }
+}
+
+// Returns the points that carry these bytes, highest bit first. The last is filled out with zeros.
+pub fn Codec.encode_bytes(self, bytes: [u8]) -> List<Sample> {
+  @encode_all(packing.split(bytes, @bits_per_point())) catch e {
+    panic("a message was cut too wide: {e}")
+  }
+}
+
+// Undoes `encode_bytes`. It needs the number of bytes, since the filling can look like more.
+pub fn Codec.decode_bytes(self, samples: [Sample], byte_count: Size) -> List<u8>
+    fails PartialPoint | WrongPointCount {
+  messages = @decode_all(samples).map(found => found.message)
+  expected = packing.message_count(byte_count, @bits_per_point())
+  if messages.size != expected { fail WrongPointCount { points: messages.size, expected } }
+  packing.join(messages, @bits_per_point(), byte_count)
 }
 
 // The sum of the squared differences of two points' samples, each taken the shorter way around.
