@@ -5,10 +5,12 @@
 
 pub module
 
+part definitions, laws, proofs/digits, proofs/spacing
+
 import ./core/batch
-import ./core/code { max_dimension, parity_at }
+import ./core/code { are_apart, max_dimension, parity_at, weight }
 import ./core/decoded
-import ./core/grid { Grid, wrapped_distance }
+import ./core/grid { Grid, distance_around, levels_are_apart, square, wrapped_distance }
 import ./core/packing
 import ./core/ranking { Costs, rank_e8, rank_each_pattern }
 
@@ -92,6 +94,8 @@ pub fn Codec.bits_per_point(self) -> Int { message_bits(@code, @grid) }
 
 // Every number from 0 to this one is a message.
 pub fn Codec.max_message(self) -> Message {
+  claim result == (1 << @bits_per_point()) - 1
+
   u64.max_value() >> (max_message_bits - @bits_per_point())
 }
 
@@ -100,6 +104,8 @@ pub fn Codec.step(self) -> Int { @grid.step() }
 
 // The squared distance between the two closest points.
 pub fn Codec.min_squared_spacing(self) -> Int {
+  claim result > 0
+
   // Points with the same pattern are two steps apart, unless each pattern has just one point.
   squared_steps = if @grid.digit_bits == 0 {
     @code.min_distance
@@ -112,6 +118,9 @@ pub fn Codec.min_squared_spacing(self) -> Int {
 
 // Returns the point that carries a message.
 pub fn Codec.encode(self, message: Message) -> List<Sample> fails MessageTooLarge {
+  claim succeeds == @is_message(message)
+  claim if succeeds { @is_point_of(result, message) }
+
   var point = List.filled(@dimension(), u16(0))
   @write_point(message, edit point)
   point
@@ -129,16 +138,27 @@ pub fn Codec.encode_all(self, messages: [Message]) -> List<Sample> fails Message
 
 inline fn Codec.write_point(self, message: Message, edit point: [Sample]) {
   require point.size == @dimension()
+  claim succeeds == @is_message(message)
+  claim if succeeds { @is_point_of(point, message) }
 
   if message > @max_message() {
     fail MessageTooLarge { message, max_message: @max_message() }
   }
 
+  proof dropping_digits_divides(self, message, @dimension())
+  proof messages_have_patterns(self, message)
   pattern = @code.patterns[Int(message >> (@dimension() * @grid.digit_bits))]
   var rest = message
   for i in reverse 0..@dimension() {
+    invariant rest == @without_digits(message, @dimension() - i)
+    invariant every j in i..@dimension() { point[j] == @coordinate(message, j) }
+
     digit = Int(rest & u64(@grid.digit_count() - 1))
+    prove digit == rest % @grid.digit_count() by { cases @grid.digit_bits }
+    prove digit == @digit(message, i)
+    prove parity_at(pattern, i) == @code.parity(@pattern_number(message), i)
     point[i] = @grid.level(digit, parity_at(pattern, i))
+    prove point[i] == @coordinate(message, i)
     rest >>= @grid.digit_bits
   }
 }
@@ -212,9 +232,12 @@ pub fn Codec.decode_bytes(self, samples: [Sample], byte_count: Size) -> List<u8>
 // The sum of the squared differences of two points' samples, each taken the shorter way around.
 pub fn squared_distance(a: [Sample], b: [Sample]) -> Int {
   require a.size == b.size
+  claim result == squared_distance_before(a, b, a.size)
 
   var total = 0
   for i, sample in a {
+    invariant total == squared_distance_before(a, b, i)
+
     distance = wrapped_distance(sample, b[i])
     total += distance * distance
   }

@@ -1,5 +1,7 @@
 // The small binary codes that say which odd and even patterns a lattice allows.
 
+part proofs/code
+
 import ./grid { Parity }
 
 // A pattern has a bit for each coordinate.
@@ -28,6 +30,7 @@ pub type Code {
   // The fewest coordinates in which two patterns differ.
   pub readonly min_distance: Dimension,
 } where patterns.size == 1 << generator_count
+  claim are_apart(@patterns, @dimension, @min_distance)
 
 pub type CodeError =
   | bad_dimension(Int)
@@ -53,9 +56,18 @@ pub fn Code.new(dimension: Int, generators: [Pattern]) -> Code fails CodeError {
 
   var patterns: List<Pattern> = [0], min_distance = dimension
   for at, generator in generators {
+    invariant patterns.size == 1 << at and is_linear(patterns)
+    invariant every n in 1..patterns.size { weight(patterns[n], dimension) >= min_distance }
+    invariant 1 <= min_distance <= dimension
+    invariant every pattern in patterns { pattern.bit_width() <= dimension }
+
     if generator.bit_width() > dimension { fail :generator_too_wide(at) }
     added = patterns.map(pattern => pattern ^ generator)
-    for pattern in added {
+    spec before = min_distance
+    for n, pattern in added {
+      invariant 1 <= min_distance <= before
+      invariant every done in 0..n { added[done].count_ones() >= min_distance }
+
       // Two messages would share each point.
       if pattern == 0 { fail :dependent_generator(at) }
 
@@ -63,9 +75,18 @@ pub fn Code.new(dimension: Int, generators: [Pattern]) -> Code fails CodeError {
       min_distance = min(min_distance, pattern.count_ones())
     }
 
+    proof doubling_keeps_linear(patterns, added, generator, at)
+    prove every n in 0..added.size {
+      added[n].bit_width() <= dimension and weight(added[n], dimension) == added[n].count_ones()
+    } by {
+      sum_is_as_narrow(patterns[n], generator, dimension)
+      weight_counts_ones(added[n], dimension)
+    }
+
     patterns.extend(added)
   }
 
+  proof light_patterns_are_the_closest(patterns, dimension, min_distance)
   Code { dimension, generator_count: generators.size, patterns, min_distance }
 }
 
@@ -103,4 +124,34 @@ pub fn Code.is_e8(self) -> Bool { @dimension == 8 and @patterns == e8_patterns }
 
 fn known_code(dimension: Int, generators: [Pattern]) -> Code {
   Code.new(dimension, generators) catch e { panic("a built-in code is invalid: {e}") }
+}
+
+// Whether coordinate i of the pattern with this number is odd, for use in claims.
+pub spec fn Code.parity(self, number: Int, i: Int) -> Int {
+  claim 0 <= result <= 1
+
+  if 0 <= number < @patterns.size and 0 <= i < max_dimension {
+    parity_at(@patterns[number], i)
+  } else {
+    0
+  }
+}
+
+// How many of a pattern's first few coordinates are odd.
+pub spec fn weight(pattern: Pattern, count: Int) -> Int {
+  if 0 < count <= max_dimension {
+    weight(pattern, count - 1) + parity_at(pattern, count - 1)
+  } else {
+    0
+  }
+}
+
+// Any two of the patterns differ in at least this many coordinates.
+pub spec fn are_apart(patterns: [Pattern], dimension: Int, distance: Int) -> Bool {
+  opaque
+  every a in 0..patterns.size {
+    every b in 0..patterns.size {
+      a == b or weight(patterns[a] ^ patterns[b], dimension) >= distance
+    }
+  }
 }

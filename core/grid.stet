@@ -26,6 +26,7 @@ pub fn Grid.step(self) -> Int { 1 << @step_bits() }
 
 pub fn Grid.level(self, digit: Int, parity: Parity) -> Sample {
   require 0 <= digit < @digit_count()
+  claim result == @position(digit, parity)
 
   u16((2 * digit + parity) << @step_bits())
 }
@@ -34,6 +35,9 @@ pub data Rounded { digit: Int, distance: Int }
 
 // Finds the nearest level that has this parity. If two are equally near, the smaller digit wins.
 pub fn Grid.round(self, sample: Sample, parity: Parity) -> Rounded {
+  claim @is_nearest(sample, parity, result.digit) by { cases @digit_bits }
+  claim result.distance == @distance_to(sample, result.digit, parity)
+
   // Adding just under a step rounds halves down. The exception is the half where the range wraps,
   // since the digit above it is 0.
   raised = sample -% @level(0, parity) +% u16(@step() - 1)
@@ -46,4 +50,51 @@ pub fn Grid.round(self, sample: Sample, parity: Parity) -> Rounded {
 pub fn Grid.cost_of_misrounding(self, distance: Int) -> Int { 4 * @step() * (@step() - distance) }
 
 // The distance between two samples, the shorter way around.
-pub fn wrapped_distance(a: Sample, b: Sample) -> Int { min(a -% b, b -% a) }
+pub fn wrapped_distance(a: Sample, b: Sample) -> Int {
+  claim result == distance_around(a, b)
+
+  min(a -% b, b -% a)
+}
+
+// The claims are written in terms of these definitions, which are never compiled.
+
+pub spec fn square(n: Int) -> Int {
+  claim result >= 0
+
+  n * n
+}
+
+pub spec fn distance_around(a: Int, b: Int) -> Int {
+  direct = max(a - b, b - a)
+  min(direct, 65_536 - direct)
+}
+
+pub spec fn Grid.position(self, digit: Int, parity: Int) -> Int { (2 * digit + parity) * @step() }
+
+pub spec fn Grid.distance_to(self, sample: Int, digit: Int, parity: Int) -> Int {
+  distance_around(sample, @position(digit, parity))
+}
+
+// The digit's level is at most a step away. If it's a whole step, it's the smaller of two digits.
+pub spec fn Grid.is_nearest(self, sample: Int, parity: Int, digit: Int) -> Bool {
+  distance = @distance_to(sample, digit, parity)
+  0 <= digit < @digit_count()
+    and 0 <= distance <= @step()
+    and every other in 0..digit { @distance_to(sample, other, parity) > distance }
+}
+
+// Levels are a step apart, and those of one parity are two steps apart.
+pub proof fn levels_are_apart(grid: Grid, a: Int, a_parity: Parity, b: Int, b_parity: Parity) {
+  require 0 <= a < grid.digit_count(), 0 <= b < grid.digit_count()
+
+  spec apart = distance_around(grid.position(a, a_parity), grid.position(b, b_parity))
+  claim 0 <= grid.position(a, a_parity) < 65_536 by { cases grid.digit_bits }
+  claim if a_parity != b_parity { apart >= grid.step() } by { cases grid.digit_bits }
+  claim if a_parity == b_parity and a != b { apart >= 2 * grid.step() } by { cases grid.digit_bits }
+}
+
+pub proof fn roundings_share_a_step(grid: Grid, sample: Sample) {
+  claim grid.round(sample, 0).distance + grid.round(sample, 1).distance == grid.step() by {
+    cases grid.digit_bits
+  }
+}

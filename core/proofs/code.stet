@@ -1,0 +1,106 @@
+// Lemmas which show that a linear code's lightest pattern gives the distance of its closest two.
+
+part of code
+
+// The difference of two patterns is the pattern whose number is the difference of theirs.
+spec fn is_linear(patterns: [Pattern]) -> Bool {
+  opaque
+  every a in 0..patterns.size {
+    every b in 0..patterns.size { has_difference(patterns, a, b) }
+  }
+}
+
+spec fn has_difference(patterns: [Pattern], a: Int, b: Int) -> Bool {
+  0 <= a < patterns.size
+    and 0 <= b < patterns.size
+    and a < 65_536
+    and b < 65_536
+    and 0 <= (a ^ b) < patterns.size
+    and patterns[a ^ b] == patterns[a] ^ patterns[b]
+}
+
+proof fn doubling_keeps_linear(
+  patterns: [Pattern],
+  added: [Pattern],
+  generator: Pattern,
+  bits: Int,
+) {
+  require 0 <= bits < max_generators, patterns.size == 1 << bits, is_linear(patterns)
+  require added.size == patterns.size,
+    every n in 0..added.size { added[n] == patterns[n] ^ generator }
+  claim is_linear(patterns + added)
+
+  spec half = patterns.size
+  spec both = patterns + added
+  prove every a in 0..2 * half {
+    every b in 0..2 * half { has_difference(both, a, b) }
+  } by {
+    spec low_a = if a < half { a } else { a - half }
+    spec low_b = if b < half { b } else { b - half }
+    prove has_difference(patterns, low_a, low_b)
+    top_bits_cancel(u16(low_a), u16(low_b), bits)
+    generator_cancels(patterns[low_a], patterns[low_b], generator)
+    prove has_difference(both, a, b) by {
+      cases a < half
+      cases b < half
+    }
+  }
+}
+
+proof fn top_bits_cancel(a: u16, b: u16, bits: Int) {
+  require 0 <= bits < max_generators, a < 1 << bits, b < 1 << bits
+
+  spec top = 1 << bits
+  claim (Int(a) + top) ^ (Int(b) + top) == Int(a) ^ Int(b) by bits
+  claim (Int(a) + top) ^ Int(b) == (Int(a) ^ Int(b)) + top by bits
+  claim Int(a) ^ (Int(b) + top) == (Int(a) ^ Int(b)) + top by bits
+}
+
+proof fn generator_cancels(a: Pattern, b: Pattern, generator: Pattern) {
+  claim (a ^ generator) ^ (b ^ generator) == a ^ b
+  claim (a ^ generator) ^ b == (a ^ b) ^ generator
+  claim a ^ (b ^ generator) == (a ^ b) ^ generator
+}
+
+proof fn sum_is_as_narrow(a: Pattern, b: Pattern, dimension: Dimension) {
+  require a.bit_width() <= dimension, b.bit_width() <= dimension
+  claim (a ^ b).bit_width() <= dimension by bits
+}
+
+proof fn weight_counts_ones(pattern: Pattern, dimension: Dimension) {
+  require pattern.bit_width() <= dimension
+  claim weight(pattern, dimension) == pattern.count_ones()
+
+  weight_counts_low_ones(pattern, dimension)
+  prove low_bits(pattern, dimension) == pattern by bits
+}
+
+spec fn low_bits(pattern: Pattern, count: Int) -> Pattern {
+  if 0 <= count < 32 { pattern & ((u32(1) << count) - 1) } else { pattern }
+}
+
+proof fn weight_counts_low_ones(pattern: Pattern, count: Int) {
+  require 0 <= count <= max_dimension
+  claim weight(pattern, count) == low_bits(pattern, count).count_ones()
+
+  if count > 0 {
+    weight_counts_low_ones(pattern, count - 1)
+    prove low_bits(pattern, count).count_ones()
+      == low_bits(pattern, count - 1).count_ones() + parity_at(pattern, count - 1) by bits
+  }
+}
+
+proof fn light_patterns_are_the_closest(patterns: [Pattern], dimension: Dimension, distance: Int) {
+  require is_linear(patterns),
+    every n in 1..patterns.size { weight(patterns[n], dimension) >= distance }
+  claim are_apart(patterns, dimension, distance)
+
+  prove every a in 0..patterns.size {
+    every b in 0..patterns.size {
+      a == b or weight(patterns[a] ^ patterns[b], dimension) >= distance
+    }
+  } by {
+    prove has_difference(patterns, a, b)
+    prove a == b or a ^ b != 0
+  }
+}

@@ -1,0 +1,52 @@
+// The terms that the claims in lattice.stet are written in. They're never compiled.
+
+part of lattice
+
+spec fn Codec.is_message(self, message: Int) -> Bool { 0 <= message < 1 << @bits_per_point() }
+
+// What's left of a message once its last few digits are dropped.
+spec fn Codec.without_digits(self, message: Int, count: Int) -> Int {
+  claim if message >= 0 { result >= 0 }
+
+  if count <= 0 { message } else { @without_digits(message, count - 1) / @grid.digit_count() }
+}
+
+spec fn Codec.pattern_number(self, message: Int) -> Int { @without_digits(message, @dimension()) }
+
+spec fn Codec.digit(self, message: Int, i: Int) -> Int {
+  @without_digits(message, @dimension() - 1 - i) % @grid.digit_count()
+}
+
+// Sample i of a message's point.
+spec fn Codec.coordinate(self, message: Int, i: Int) -> Int {
+  @grid.position(@digit(message, i), @code.parity(@pattern_number(message), i))
+}
+
+spec fn Codec.is_point_of(self, point: [Sample], message: Int) -> Bool {
+  point.size == @dimension() and every i in 0..point.size { point[i] == @coordinate(message, i) }
+}
+
+// The squared distance from one of the samples to that coordinate of a message's point.
+spec fn Codec.error_at(self, samples: [Sample], message: Int, i: Int) -> Int {
+  claim result >= 0
+
+  square(distance_around(samples.get(i) else 0, @coordinate(message, i)))
+}
+
+// The sum of those, for the first few coordinates.
+spec fn Codec.error_before(self, samples: [Sample], message: Int, end: Int) -> Int {
+  claim result >= 0
+
+  if end <= 0 { return 0 }
+  @error_before(samples, message, end - 1) + @error_at(samples, message, end - 1)
+}
+
+// The squared distance from some samples to a message's point.
+spec fn Codec.error(self, samples: [Sample], message: Int) -> Int {
+  @error_before(samples, message, @dimension())
+}
+
+spec fn squared_distance_before(a: [Sample], b: [Sample], end: Int) -> Int {
+  if end <= 0 or end > min(a.size, b.size) { return 0 }
+  squared_distance_before(a, b, end - 1) + square(distance_around(a[end - 1], b[end - 1]))
+}

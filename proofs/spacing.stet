@@ -1,0 +1,117 @@
+// Lemmas about how far apart the points are.
+
+part of lattice
+
+proof fn distance_is_error(
+  codec: Codec,
+  samples: [Sample],
+  point: [Sample],
+  message: Int,
+  end: Int,
+) {
+  require samples.size == codec.dimension(),
+    codec.is_point_of(point, message),
+    0 <= end <= codec.dimension()
+  claim squared_distance_before(samples, point, end) == codec.error_before(samples, message, end)
+
+  if end > 0 { distance_is_error(codec, samples, point, message, end - 1) }
+}
+
+proof fn distance_to_itself_is_zero(point: [Sample], end: Int) {
+  claim squared_distance_before(point, point, end) == 0
+}
+
+proof fn squares_keep_order(a: Int, b: Int) {
+  require 0 <= a <= b
+  claim square(a) <= square(b)
+  claim if a < b { square(a) < square(b) }
+}
+
+proof fn points_are_apart(codec: Codec, point: [Sample], a: Int, b: Int) {
+  require codec.is_message(a), codec.is_message(b), a != b, codec.is_point_of(point, a)
+  claim codec.error(point, b) >= codec.min_squared_spacing()
+
+  messages_have_patterns(codec, a)
+  messages_have_patterns(codec, b)
+  if codec.pattern_number(a) == codec.pattern_number(b) {
+    a_pattern_and_digits_make_one_message(codec, a, b)
+    another_digit_costs_two_steps(codec, point, a, b, codec.dimension())
+    prove codec.grid.digit_bits > 0
+    prove codec.error(point, b) >= 4 * square(codec.step())
+    prove codec.min_squared_spacing() <= 4 * square(codec.step()) by { cases codec.grid.digit_bits }
+  } else {
+    spec difference =
+      codec.code.patterns[codec.pattern_number(a)] ^ codec.code.patterns[codec.pattern_number(b)]
+    another_parity_costs_a_step(codec, point, a, b, difference, codec.dimension())
+    prove weight(difference, codec.dimension()) >= codec.code.min_distance by {
+      unfold are_apart(codec.code.patterns, codec.dimension(), codec.code.min_distance)
+    }
+
+    prove codec.min_squared_spacing()
+        <= weight(difference, codec.dimension()) * square(codec.step()) by {
+      cases codec.grid.digit_bits
+    }
+  }
+}
+
+proof fn coordinates_are_apart(codec: Codec, point: [Sample], a: Int, b: Int, i: Int) {
+  require a >= 0, b >= 0, codec.is_point_of(point, a), 0 <= i < codec.dimension()
+
+  spec a_parity = codec.code.parity(codec.pattern_number(a), i)
+  spec b_parity = codec.code.parity(codec.pattern_number(b), i)
+  claim if a_parity != b_parity { codec.error_at(point, b, i) >= square(codec.step()) }
+  claim if a_parity == b_parity and codec.digit(a, i) != codec.digit(b, i) {
+    codec.error_at(point, b, i) >= 4 * square(codec.step())
+  }
+
+  levels_are_apart(codec.grid, codec.digit(a, i), a_parity, codec.digit(b, i), b_parity)
+  spec apart = distance_around(codec.coordinate(a, i), codec.coordinate(b, i))
+  prove codec.error_at(point, b, i) == square(apart)
+  if apart >= codec.step() { squares_keep_order(codec.step(), apart) }
+  if apart >= 2 * codec.step() { squares_keep_order(2 * codec.step(), apart) }
+}
+
+proof fn another_digit_costs_two_steps(codec: Codec, point: [Sample], a: Int, b: Int, end: Int) {
+  require a >= 0, b >= 0, codec.is_point_of(point, a), 0 <= end <= codec.dimension()
+  require codec.pattern_number(a) == codec.pattern_number(b)
+  require any i in 0..end { codec.digit(a, i) != codec.digit(b, i) }
+  claim codec.error_before(point, b, end) >= 4 * square(codec.step())
+
+  if codec.digit(a, end - 1) != codec.digit(b, end - 1) {
+    coordinates_are_apart(codec, point, a, b, end - 1)
+  } else {
+    another_digit_costs_two_steps(codec, point, a, b, end - 1)
+  }
+}
+
+proof fn another_parity_costs_a_step(
+  codec: Codec,
+  point: [Sample],
+  a: Int,
+  b: Int,
+  difference: u32,
+  end: Int,
+) {
+  require a >= 0, b >= 0, codec.is_point_of(point, a), 0 <= end <= codec.dimension()
+  require codec.pattern_number(a) < codec.code.patterns.size,
+    codec.pattern_number(b) < codec.code.patterns.size
+  require difference
+    == codec.code.patterns[codec.pattern_number(a)] ^ codec.code.patterns[codec.pattern_number(b)]
+  claim codec.error_before(point, b, end) >= weight(difference, end) * square(codec.step())
+
+  if end > 0 {
+    another_parity_costs_a_step(codec, point, a, b, difference, end - 1)
+    coordinates_are_apart(codec, point, a, b, end - 1)
+    parity_of_difference(
+      codec.code.patterns[codec.pattern_number(a)],
+      codec.code.patterns[codec.pattern_number(b)],
+      end - 1,
+    )
+    prove codec.error_at(point, b, end - 1) >= parity_at(difference, end - 1) * square(codec.step())
+  }
+}
+
+proof fn parity_of_difference(a: u32, b: u32, i: Int) {
+  require 0 <= i < max_dimension
+  claim (parity_at(a ^ b, i) == 1) == (parity_at(a, i) != parity_at(b, i)) by bits
+}
