@@ -172,7 +172,7 @@ pub fn Codec.decode(self, received: [Sample]) -> Decoded fails WrongSize {
   costs = @rounding_costs(received)
   ranking = match @method {
     :each_pattern => rank_each_pattern(@code, costs)
-    :e8_shortcut => rank_e8(costs)
+    :e8_shortcut => rank_e8(@code, costs)
   }
 
   pattern = @code.patterns[ranking.best]
