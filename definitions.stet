@@ -50,3 +50,27 @@ spec fn squared_distance_before(a: [Sample], b: [Sample], end: Int) -> Int {
   if end <= 0 or end > min(a.size, b.size) { return 0 }
   squared_distance_before(a, b, end - 1) + square(distance_around(a[end - 1], b[end - 1]))
 }
+
+// Only one answer meets this, whichever method the codec has.
+spec fn Codec.is_decoding(self, received: [Sample], found: Decoded) -> Bool {
+  @is_message(found.message)
+    and found.squared_error == @error(received, found.message)
+    and found.margin >= 0
+    and (every other: Message {
+      if @is_message(other) and other != found.message { @loses(received, other, found) }
+    })
+    and any other: Message { @is_runner_up(received, other, found) }
+}
+
+// The other message is at least the margin farther, and if it's no farther then it's larger.
+spec fn Codec.loses(self, received: [Sample], other: Int, found: Decoded) -> Bool {
+  error = @error(received, other)
+  error >= found.squared_error + found.margin
+    and (error > found.squared_error or other > found.message)
+}
+
+spec fn Codec.is_runner_up(self, received: [Sample], other: Int, found: Decoded) -> Bool {
+  @is_message(other)
+    and other != found.message
+    and @error(received, other) == found.squared_error + found.margin
+}

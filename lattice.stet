@@ -5,14 +5,17 @@
 
 pub module
 
-part definitions, laws, proofs/digits, proofs/spacing
+part definitions, laws, proofs/digits, proofs/nearest, proofs/spacing
 
 import ./core/batch
 import ./core/code { are_apart, max_dimension, parity_at, weight }
 import ./core/decoded
-import ./core/grid { Grid, distance_around, levels_are_apart, square, wrapped_distance }
+import ./core/grid {
+  Grid, distance_around, levels_are_apart, next_nearest_level, roundings_share_a_step, square,
+  wrapped_distance,
+}
 import ./core/packing
-import ./core/ranking { Costs, rank_e8, rank_each_pattern }
+import ./core/ranking { Costs, Ranking, cost_before, cost_of, rank_e8, rank_each_pattern }
 
 pub type Code = code.Code
 pub type CodeError = code.CodeError
@@ -165,6 +168,9 @@ inline fn Codec.write_point(self, message: Message, edit point: [Sample]) {
 
 // Finds the point that's nearest to what was received. In a tie, the smallest message wins.
 pub fn Codec.decode(self, received: [Sample]) -> Decoded fails WrongSize {
+  claim succeeds == (received.size == @dimension())
+  claim if succeeds { @is_decoding(received, result) }
+
   if received.size != @dimension() {
     fail WrongSize { samples: received.size, expected: @dimension() }
   }
@@ -175,23 +181,47 @@ pub fn Codec.decode(self, received: [Sample]) -> Decoded fails WrongSize {
     :e8_shortcut => rank_e8(@code, costs)
   }
 
-  pattern = @code.patterns[ranking.best]
-  var message = u64(ranking.best), farthest = 0
-  for i, sample in received {
-    rounded = @grid.round(sample, parity_at(pattern, i))
-    message = (message << @grid.digit_bits) | u64(rounded.digit)
-    farthest = max(farthest, rounded.distance)
-  }
+  (message, farthest) = @round_within(received, ranking.best)
 
   // The runner-up either has another pattern, or rounds the farthest coordinate the other way.
   var margin = ranking.second_cost - ranking.best_cost
   if @grid.digit_bits > 0 { margin = min(margin, @grid.cost_of_misrounding(farthest)) }
-  Decoded { message, squared_error: ranking.best_cost, margin }
+  found = Decoded { message, squared_error: ranking.best_cost, margin }
+  proof the_best_rounding_wins(self, received, costs, ranking, farthest, found)
+  found
+}
+
+// Returns the nearest message that has this pattern, and the most that any sample is moved.
+fn Codec.round_within(self, received: [Sample], number: Int) -> (Message, Int) {
+  require received.size == @dimension(), 0 <= number < @code.patterns.size
+  spec digits = @rounded_digits(received, number)
+  claim result.0 == @assemble(number, digits, @dimension())
+  claim @is_farthest(received, number, result.1, @dimension())
+
+  pattern = @code.patterns[number]
+  var message = u64(number), farthest = 0
+  for i, sample in received {
+    invariant message == @assemble(number, digits, i)
+    invariant @is_farthest(received, number, farthest, i)
+
+    rounded = @grid.round(sample, parity_at(pattern, i))
+    prove rounded.digit == digits[i] and rounded.distance == @rounded_distance(received, number, i)
+    message = (message << @grid.digit_bits) + u64(rounded.digit)
+    farthest = max(farthest, rounded.distance)
+  }
+
+  (message, farthest)
 }
 
 fn Codec.rounding_costs(self, received: [Sample]) -> Costs {
+  require received.size == @dimension()
+  claim @are_costs(received, result, @dimension())
+
   var costs = [[0; 2]; max_dimension]
   for i, sample in received {
+    invariant @are_costs(received, costs, i)
+
+    proof roundings_share_a_step(@grid, sample)
     even = @grid.round(sample, 0).distance
     odd = @step() - even
     costs[i] = [even * even, odd * odd]

@@ -98,3 +98,34 @@ pub proof fn roundings_share_a_step(grid: Grid, sample: Sample) {
     cases grid.digit_bits
   }
 }
+
+// The second nearest level of a parity is two steps from the nearest, on the sample's other side.
+pub proof fn next_nearest_level(grid: Grid, sample: Sample, parity: Parity) {
+  spec nearest = grid.round(sample, parity)
+  spec next = grid.next_nearest(sample, parity)
+  claim every other in 0..grid.digit_count() {
+    other == nearest.digit
+      or grid.distance_to(sample, other, parity) >= 2 * grid.step() - nearest.distance
+  } by {
+    cases grid.digit_bits
+  }
+
+  claim if grid.digit_bits > 0 {
+    0 <= next < grid.digit_count()
+      and next != nearest.digit
+      and grid.distance_to(sample, next, parity) == 2 * grid.step() - nearest.distance
+  } by {
+    cases grid.digit_bits
+  }
+}
+
+pub spec fn Grid.next_nearest(self, sample: Sample, parity: Parity) -> Int {
+  nearest = @round(sample, parity).digit
+  above = if nearest + 1 == @digit_count() { 0 } else { nearest + 1 }
+  below = if nearest == 0 { @digit_count() - 1 } else { nearest - 1 }
+  if @distance_to(sample, above, parity) < @distance_to(sample, below, parity) {
+    above
+  } else {
+    below
+  }
+}

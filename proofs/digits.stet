@@ -52,3 +52,54 @@ proof fn a_pattern_and_digits_make_one_message(codec: Codec, a: Int, b: Int) {
     digits_keep_order(codec, b, a, codec.dimension())
   }
 }
+
+// A pattern's number, followed by the first few of these digits.
+spec fn Codec.assemble(self, number: Int, digits: [Int], end: Int) -> Int {
+  if end <= 0 or end > digits.size { return number }
+  @assemble(number, digits, end - 1) * @grid.digit_count() + digits[end - 1]
+}
+
+spec fn Codec.are_digits(self, digits: [Int]) -> Bool {
+  digits.size == @dimension() and every i in 0..digits.size { 0 <= digits[i] < @grid.digit_count() }
+}
+
+proof fn assembling_keeps_the_parts(codec: Codec, number: Int, digits: [Int]) {
+  require 0 <= number < codec.code.patterns.size, codec.are_digits(digits)
+
+  spec message = codec.assemble(number, digits, codec.dimension())
+  claim codec.is_message(message) and codec.pattern_number(message) == number
+  claim every i in 0..codec.dimension() { codec.digit(message, i) == digits[i] } by {
+    dropping_undoes_assembling(codec, number, digits, codec.dimension() - 1 - i)
+    assembling_one_digit(codec, number, digits, i + 1)
+  }
+
+  assembling_one_digit(codec, number, digits, codec.dimension())
+  dropping_undoes_assembling(codec, number, digits, codec.dimension())
+  messages_have_patterns(codec, message)
+}
+
+proof fn assembling_one_digit(codec: Codec, number: Int, digits: [Int], end: Int) {
+  require number >= 0, codec.are_digits(digits), 1 <= end <= digits.size
+
+  spec assembled = codec.assemble(number, digits, end)
+  claim assembled >= 0
+  claim assembled / codec.grid.digit_count() == codec.assemble(number, digits, end - 1) by {
+    cases codec.grid.digit_bits
+  }
+
+  claim assembled % codec.grid.digit_count() == digits[end - 1] by { cases codec.grid.digit_bits }
+
+  if end > 1 { assembling_one_digit(codec, number, digits, end - 1) }
+  prove codec.assemble(number, digits, end - 1) >= 0
+}
+
+proof fn dropping_undoes_assembling(codec: Codec, number: Int, digits: [Int], count: Int) {
+  require number >= 0, codec.are_digits(digits), 0 <= count <= digits.size
+  claim codec.without_digits(codec.assemble(number, digits, digits.size), count)
+    == codec.assemble(number, digits, digits.size - count)
+
+  if count > 0 {
+    dropping_undoes_assembling(codec, number, digits, count - 1)
+    assembling_one_digit(codec, number, digits, digits.size - count + 1)
+  }
+}
