@@ -121,6 +121,7 @@ pub fn Codec.min_squared_spacing(self) -> Int {
 
 // Returns the point that carries a message.
 pub fn Codec.encode(self, message: Message) -> List<Sample> fails MessageTooLarge {
+  claim never panics
   claim succeeds == @is_message(message)
   claim if succeeds { @is_point_of(result, message) }
 
@@ -168,6 +169,7 @@ inline fn Codec.write_point(self, message: Message, edit point: [Sample]) {
 
 // Finds the point that's nearest to what was received. In a tie, the smallest message wins.
 pub fn Codec.decode(self, received: [Sample]) -> Decoded fails WrongSize {
+  claim never panics
   claim succeeds == (received.size == @dimension())
   claim if succeeds { @is_decoding(received, result) }
 
@@ -202,10 +204,12 @@ fn Codec.round_within(self, received: [Sample], number: Int) -> (Message, Int) {
   var message = u64(number), farthest = 0
   for i, sample in received {
     invariant message == @assemble(number, digits, i)
+    invariant message < 1 << (@code.generator_count + i * @grid.digit_bits)
     invariant @is_farthest(received, number, farthest, i)
 
     rounded = @grid.round(sample, parity_at(pattern, i))
     prove rounded.digit == digits[i] and rounded.distance == @rounded_distance(received, number, i)
+    proof another_digit_fits(self, message, rounded.digit, i)
     message = (message << @grid.digit_bits) + u64(rounded.digit)
     farthest = max(farthest, rounded.distance)
   }
@@ -217,7 +221,7 @@ fn Codec.rounding_costs(self, received: [Sample]) -> Costs {
   require received.size == @dimension()
   claim @are_costs(received, result, @dimension())
 
-  var costs = [[0; 2]; max_dimension]
+  var costs: Costs = [[0; 2]; max_dimension]
   for i, sample in received {
     invariant @are_costs(received, costs, i)
 
@@ -262,11 +266,13 @@ pub fn Codec.decode_bytes(self, samples: [Sample], byte_count: Size) -> List<u8>
 // The sum of the squared differences of two points' samples, each taken the shorter way around.
 pub fn squared_distance(a: [Sample], b: [Sample]) -> Int {
   require a.size == b.size
+  require a.size <= 1 << 32  // The sum of more might not fit in an Int.
+  claim never panics
   claim result == squared_distance_before(a, b, a.size)
 
   var total = 0
   for i, sample in a {
-    invariant total == squared_distance_before(a, b, i)
+    invariant total == squared_distance_before(a, b, i) and 0 <= total <= i << 30
 
     distance = wrapped_distance(sample, b[i])
     total += distance * distance

@@ -11,3 +11,36 @@ pub proof fn different_messages_have_different_points(codec: Codec, a: Message, 
   distance_is_error(codec, codec.encode(a), codec.encode(b), b, codec.dimension())
   distance_to_itself_is_zero(codec.encode(a), codec.dimension())
 }
+
+pub proof fn no_point_is_nearer(codec: Codec, received: [Sample], other: Message) {
+  require received.size == codec.dimension(), other <= codec.max_message()
+
+  spec found = codec.decode(received)
+  spec distance = squared_distance(received, codec.encode(other))
+  claim if other == found.message {
+    distance == found.squared_error
+  } else {
+    distance >= found.squared_error + found.margin and found.margin >= 0
+  }
+
+  claim if distance == found.squared_error { found.message <= other }
+
+  distance_is_error(codec, received, codec.encode(other), other, codec.dimension())
+}
+
+// The noise is the distance from the point to what was received. Lengths here are squared, so half
+// the spacing is a quarter of its square.
+pub proof fn short_noise_changes_nothing(codec: Codec, message: Message, received: [Sample]) {
+  require message <= codec.max_message(), received.size == codec.dimension()
+  require 4 * squared_distance(received, codec.encode(message)) < codec.min_squared_spacing()
+  claim codec.decode(received).message == message
+
+  spec point = codec.encode(message)
+  spec found = codec.decode(received).message
+  distance_is_error(codec, received, point, message, codec.dimension())
+  if found != message {
+    prove codec.loses(received, message, codec.decode(received))
+    points_are_apart(codec, point, message, found)
+    a_detour_is_no_shorter(codec, point, received, message, found, codec.dimension())
+  }
+}

@@ -3,7 +3,10 @@
 import ./code { Code, e8_patterns, max_dimension, parity_at }
 
 // For each coordinate, the squared distances to its nearest even level and its nearest odd one.
-pub type Costs = [[Int; 2]; max_dimension]
+pub type Costs = [[Cost; 2]; max_dimension]
+
+// No sample is more than half the range from another.
+pub type Cost = Int where 0 <= it <= 32_768 * 32_768
 
 // The number of the cheapest pattern, its cost, and the cost of the next cheapest.
 pub data Ranking { best: Int, best_cost: Int, second_cost: Int }
@@ -38,7 +41,7 @@ fn pattern_cost(code: Code, costs: Costs, number: Int) -> Int {
   pattern = code.patterns[number]
   var total = 0
   for i in 0..code.dimension {
-    invariant total == cost_before(code, costs, number, i)
+    invariant total == cost_before(code, costs, number, i) and 0 <= total <= i << 30
 
     total += costs[i][parity_at(pattern, i)]
   }

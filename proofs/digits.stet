@@ -103,3 +103,15 @@ proof fn dropping_undoes_assembling(codec: Codec, number: Int, digits: [Int], co
     assembling_one_digit(codec, number, digits, digits.size - count + 1)
   }
 }
+
+proof fn another_digit_fits(codec: Codec, message: Int, digit: Int, count: Int) {
+  spec bits = codec.code.generator_count + count * codec.grid.digit_bits
+
+  require 0 <= count < codec.dimension(), 0 <= digit < codec.grid.digit_count()
+  require 0 <= message < 1 << bits
+
+  claim (message << codec.grid.digit_bits) + digit < 1 << (bits + codec.grid.digit_bits) <= 1 << 64
+
+  shift_of_sum(bits, codec.grid.digit_bits)
+  prove bits + codec.grid.digit_bits <= 64 by { cases codec.grid.digit_bits }
+}

@@ -115,3 +115,47 @@ proof fn parity_of_difference(a: u32, b: u32, i: Int) {
   require 0 <= i < max_dimension
   claim (parity_at(a ^ b, i) == 1) == (parity_at(a, i) != parity_at(b, i)) by bits
 }
+
+// This is the triangle inequality, in a form that needs no square roots.
+proof fn a_detour_is_no_shorter(
+  codec: Codec,
+  point: [Sample],
+  received: [Sample],
+  a: Int,
+  b: Int,
+  end: Int,
+) {
+  require a >= 0,
+    b >= 0,
+    codec.is_point_of(point, a),
+    received.size == point.size,
+    0 <= end <= point.size
+  claim codec.error_before(point, b, end)
+    <= 2 * codec.error_before(received, a, end) + 2 * codec.error_before(received, b, end)
+
+  if end > 0 {
+    spec i = end - 1
+    a_detour_is_no_shorter(codec, point, received, a, b, i)
+    levels_are_apart(
+      codec.grid,
+      codec.digit(b, i),
+      codec.code.parity(codec.pattern_number(b), i),
+      0,
+      0,
+    )
+    a_detour_around(point[i], codec.coordinate(b, i), received[i])
+    prove codec.error_at(point, b, i)
+      <= 2 * codec.error_at(received, a, i) + 2 * codec.error_at(received, b, i)
+  }
+}
+
+proof fn a_detour_around(from: Int, to: Int, via: Int) {
+  require 0 <= from < 65_536, 0 <= to < 65_536, 0 <= via < 65_536
+
+  spec first = distance_around(via, from)
+  spec second = distance_around(via, to)
+  claim square(distance_around(from, to)) <= 2 * square(first) + 2 * square(second)
+
+  squares_keep_order(distance_around(from, to), first + second)
+  prove square(first + second) + square(first - second) == 2 * square(first) + 2 * square(second)
+}
