@@ -237,6 +237,11 @@ fn Codec.rounding_costs(self, received: [Sample]) -> Costs {
 // Decodes points that were received one after another. It gives the answers of `decode`, but uses
 // vector instructions and is several times faster.
 pub fn Codec.decode_all(self, samples: [Sample]) -> List<Decoded> fails PartialPoint {
+  tested claim succeeds == (samples.size % @dimension() == 0)
+  tested claim if succeeds {
+    result == samples.chunks(@dimension()).map(point => @decode(point))
+  }
+
   if samples.size % @dimension() != 0 {
     fail PartialPoint { samples: samples.size, dimension: @dimension() }
   }

@@ -30,6 +30,7 @@ pub type Code {
   // The fewest coordinates in which two patterns differ.
   pub readonly min_distance: Dimension,
 } where patterns.size == 1 << generator_count
+  claim @patterns[0] == 0 and every pattern in @patterns { pattern.bit_width() <= @dimension }
   claim are_apart(@patterns, @dimension, @min_distance)
 
 pub type CodeError =
@@ -56,7 +57,7 @@ pub fn Code.new(dimension: Int, generators: [Pattern]) -> Code fails CodeError {
 
   var patterns: List<Pattern> = [0], min_distance = dimension
   for at, generator in generators {
-    invariant patterns.size == 1 << at and is_linear(patterns)
+    invariant patterns.size == 1 << at and patterns[0] == 0 and is_linear(patterns)
     invariant every n in 1..patterns.size { weight(patterns[n], dimension) >= min_distance }
     invariant 1 <= min_distance <= dimension
     invariant every pattern in patterns { pattern.bit_width() <= dimension }

@@ -33,6 +33,24 @@ test "a batch can have any number of points" {
   }
 }
 
+test "the largest code decodes, with 65,536 patterns of 32 coordinates" {
+  // The Reed-Muller code RM(2, 5) is generated by 1, five variables and their products in pairs.
+  variables: List<u32> = [0xaaaa_aaaa, 0xcccc_cccc, 0xf0f0_f0f0, 0xff00_ff00, 0xffff_0000]
+  var generators = variables + [0xffff_ffff]
+  for i, a in variables {
+    for b in variables[..i] { generators.push(a & b) }
+  }
+
+  codec = Codec.new(Code.new(32, generators), each(2, 4))
+  expect codec.code.patterns.size == 65_536 and codec.code.min_distance == 8
+
+  var rng = random.new(6)
+  expect_same_answers(
+    codec,
+    codec.encode(codec.max_message()) + awkward_samples(edit rng, codec, 3),
+  )
+}
+
 test "the largest sums of distances don't overflow" {
   sample: u16 = each(0, 16_384, 32_768, 65_535)
   for code in [Code.new(32, [1]), Code.new(32, [0xffff_ffff]), Code.e8()] {
