@@ -155,14 +155,10 @@ inline fn Codec.write_point(self, message: Message, edit point: [Sample]) {
   var rest = message
   for i in reverse 0..@dimension() {
     invariant rest == @without_digits(message, @dimension() - i)
-    invariant every j in i..@dimension() { point[j] == @coordinate(message, j) }
 
     digit = Int(rest & u64(@grid.digit_count() - 1))
-    prove digit == rest % @grid.digit_count() by { cases @grid.digit_bits }
-    prove digit == @digit(message, i)
-    prove parity_at(pattern, i) == @code.parity(@pattern_number(message), i)
+    prove digit == rest % @grid.digit_count()
     point[i] = @grid.level(digit, parity_at(pattern, i))
-    prove point[i] == @coordinate(message, i)
     rest >>= @grid.digit_bits
   }
 }
@@ -204,11 +200,9 @@ fn Codec.round_within(self, received: [Sample], number: Int) -> (Message, Int) {
   var message = u64(number), farthest = 0
   for i, sample in received {
     invariant message == @assemble(number, digits, i)
-    invariant message < 1 << (@code.generator_count + i * @grid.digit_bits)
     invariant @is_farthest(received, number, farthest, i)
 
     rounded = @grid.round(sample, parity_at(pattern, i))
-    prove rounded.digit == digits[i] and rounded.distance == @rounded_distance(received, number, i)
     proof another_digit_fits(self, message, rounded.digit, i)
     message = (message << @grid.digit_bits) + u64(rounded.digit)
     farthest = max(farthest, rounded.distance)
@@ -223,8 +217,6 @@ fn Codec.rounding_costs(self, received: [Sample]) -> Costs {
 
   var costs: Costs = [[0; 2]; max_dimension]
   for i, sample in received {
-    invariant @are_costs(received, costs, i)
-
     proof roundings_share_a_step(@grid, sample)
     even = @grid.round(sample, 0).distance
     odd = @step() - even

@@ -8,7 +8,6 @@ pub proof fn different_messages_have_different_points(codec: Codec, a: Message, 
   claim codec.encode(a) != codec.encode(b)
 
   points_are_apart(codec, codec.encode(a), a, b)
-  distance_is_error(codec, codec.encode(a), codec.encode(b), b, codec.dimension())
   distance_to_itself_is_zero(codec.encode(a), codec.dimension())
 }
 
@@ -39,7 +38,6 @@ pub proof fn short_noise_changes_nothing(codec: Codec, message: Message, receive
   spec found = codec.decode(received).message
   distance_is_error(codec, received, point, message, codec.dimension())
   if found != message {
-    prove codec.loses(received, message, codec.decode(received))
     points_are_apart(codec, point, message, found)
     a_detour_is_no_shorter(codec, point, received, message, found, codec.dimension())
   }

@@ -35,7 +35,7 @@ pub data Rounded { digit: Int, distance: Int }
 
 // Finds the nearest level that has this parity. If two are equally near, the smaller digit wins.
 pub fn Grid.round(self, sample: Sample, parity: Parity) -> Rounded {
-  claim @is_nearest(sample, parity, result.digit) by { cases @digit_bits }
+  claim @is_nearest(sample, parity, result.digit)
   claim result.distance == @distance_to(sample, result.digit, parity)
 
   // Adding just under a step rounds halves down. The exception is the half where the range wraps,
@@ -88,15 +88,13 @@ pub proof fn levels_are_apart(grid: Grid, a: Int, a_parity: Parity, b: Int, b_pa
   require 0 <= a < grid.digit_count(), 0 <= b < grid.digit_count()
 
   spec apart = distance_around(grid.position(a, a_parity), grid.position(b, b_parity))
-  claim 0 <= grid.position(a, a_parity) < 65_536 by { cases grid.digit_bits }
-  claim if a_parity != b_parity { apart >= grid.step() } by { cases grid.digit_bits }
-  claim if a_parity == b_parity and a != b { apart >= 2 * grid.step() } by { cases grid.digit_bits }
+  claim 0 <= grid.position(a, a_parity) < 65_536
+  claim if a_parity != b_parity { apart >= grid.step() }
+  claim if a_parity == b_parity and a != b { apart >= 2 * grid.step() }
 }
 
 pub proof fn roundings_share_a_step(grid: Grid, sample: Sample) {
-  claim grid.round(sample, 0).distance + grid.round(sample, 1).distance == grid.step() by {
-    cases grid.digit_bits
-  }
+  claim grid.round(sample, 0).distance + grid.round(sample, 1).distance == grid.step()
 }
 
 // The second nearest level of a parity is two steps from the nearest, on the sample's other side.
@@ -106,16 +104,12 @@ pub proof fn next_nearest_level(grid: Grid, sample: Sample, parity: Parity) {
   claim every other in 0..grid.digit_count() {
     other == nearest.digit
       or grid.distance_to(sample, other, parity) >= 2 * grid.step() - nearest.distance
-  } by {
-    cases grid.digit_bits
   }
 
   claim if grid.digit_bits > 0 {
     0 <= next < grid.digit_count()
       and next != nearest.digit
       and grid.distance_to(sample, next, parity) == 2 * grid.step() - nearest.distance
-  } by {
-    cases grid.digit_bits
   }
 }
 

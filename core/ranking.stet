@@ -40,12 +40,7 @@ fn pattern_cost(code: Code, costs: Costs, number: Int) -> Int {
 
   pattern = code.patterns[number]
   var total = 0
-  for i in 0..code.dimension {
-    invariant total == cost_before(code, costs, number, i) and 0 <= total <= i << 30
-
-    total += costs[i][parity_at(pattern, i)]
-  }
-
+  for i in 0..code.dimension { total += costs[i][parity_at(pattern, i)] }
   total
 }
 
@@ -66,25 +61,11 @@ pub fn rank_e8(code: Code, costs: Costs) -> Ranking {
   prove every n in 0..8 {
     both + gaps[n] == 2 * cost_of(code, costs, n)
       and both - gaps[n] == 2 * cost_of(code, costs, n + 8)
-  } by {
-    e8_cost(code, costs, n)
-    e8_cost(code, costs, n + 8)
-    cases n
   }
 
   var ranking = Ranking.starting_with((both + gaps[0]) / 2)
-  for number in 1..8 {
-    invariant ranking.ranks(code, costs, number)
-
-    ranking.offer(number, (both + gaps[number]) / 2)
-  }
-
-  for number in 8..16 {
-    invariant ranking.ranks(code, costs, number)
-
-    ranking.offer(number, (both - gaps[number - 8]) / 2)
-  }
-
+  for number in 1..8 { ranking.offer(number, (both + gaps[number]) / 2) }
+  for number in 8..16 { ranking.offer(number, (both - gaps[number - 8]) / 2) }
   ranking
 }
 
@@ -127,21 +108,4 @@ pub spec fn Ranking.ranks(self, code: Code, costs: Costs, count: Int) -> Bool {
     } else {
       any n in 0..count { n != @best and cost_of(code, costs, n) == @second_cost }
     }
-}
-
-proof fn e8_cost(code: Code, costs: Costs, n: Int) {
-  require code.is_e8(), 0 <= n < 16
-
-  spec pattern = e8_patterns[n]
-  claim cost_of(code, costs, n)
-      == costs[0][parity_at(pattern, 0)]
-        + costs[1][parity_at(pattern, 1)]
-        + costs[2][parity_at(pattern, 2)]
-        + costs[3][parity_at(pattern, 3)]
-        + costs[4][parity_at(pattern, 4)]
-        + costs[5][parity_at(pattern, 5)]
-        + costs[6][parity_at(pattern, 6)]
-        + costs[7][parity_at(pattern, 7)] by {
-    unfold cost_before(code, costs, n, 8) 9
-  }
 }

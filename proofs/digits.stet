@@ -9,7 +9,6 @@ proof fn dropping_digits_divides(codec: Codec, message: Int, count: Int) {
   if count > 0 {
     spec bits = codec.grid.digit_bits
     dropping_digits_divides(codec, message, count - 1)
-    shift_of_sum((count - 1) * bits, bits)
     dividing_twice(message, 1 << ((count - 1) * bits), 1 << bits)
   }
 }
@@ -24,7 +23,6 @@ proof fn messages_have_patterns(codec: Codec, message: Int) {
   claim codec.is_message(message) == (codec.pattern_number(message) < codec.code.patterns.size)
 
   dropping_digits_divides(codec, message, codec.dimension())
-  shift_of_sum(codec.code.generator_count, codec.dimension() * codec.grid.digit_bits)
 }
 
 // If each of the last few digits of a is at most that of b, then what's above them decides.
@@ -37,10 +35,7 @@ proof fn digits_keep_order(codec: Codec, a: Int, b: Int, count: Int) {
 
   claim a <= b
 
-  if count > 0 {
-    prove codec.digit(a, codec.dimension() - count) <= codec.digit(b, codec.dimension() - count)
-    digits_keep_order(codec, a, b, count - 1)
-  }
+  if count > 0 { digits_keep_order(codec, a, b, count - 1) }
 }
 
 proof fn a_pattern_and_digits_make_one_message(codec: Codec, a: Int, b: Int) {
@@ -83,14 +78,11 @@ proof fn assembling_one_digit(codec: Codec, number: Int, digits: [Int], end: Int
 
   spec assembled = codec.assemble(number, digits, end)
   claim assembled >= 0
-  claim assembled / codec.grid.digit_count() == codec.assemble(number, digits, end - 1) by {
-    cases codec.grid.digit_bits
-  }
+  claim assembled / codec.grid.digit_count() == codec.assemble(number, digits, end - 1)
 
-  claim assembled % codec.grid.digit_count() == digits[end - 1] by { cases codec.grid.digit_bits }
+  claim assembled % codec.grid.digit_count() == digits[end - 1]
 
   if end > 1 { assembling_one_digit(codec, number, digits, end - 1) }
-  prove codec.assemble(number, digits, end - 1) >= 0
 }
 
 proof fn dropping_undoes_assembling(codec: Codec, number: Int, digits: [Int], count: Int) {
@@ -112,6 +104,5 @@ proof fn another_digit_fits(codec: Codec, message: Int, digit: Int, count: Int) 
 
   claim (message << codec.grid.digit_bits) + digit < 1 << (bits + codec.grid.digit_bits) <= 1 << 64
 
-  shift_of_sum(bits, codec.grid.digit_bits)
-  prove bits + codec.grid.digit_bits <= 64 by { cases codec.grid.digit_bits }
+  prove bits + codec.grid.digit_bits <= 64
 }

@@ -55,11 +55,7 @@ proof fn one_coordinate(codec: Codec, received: [Sample], costs: Costs, message:
 
   next_nearest_level(codec.grid, received[i], parity)
   spec actual = codec.grid.distance_to(received[i], digit, parity)
-  prove 0 <= digit < codec.grid.digit_count()
   prove extra == square(actual) - square(distance)
-  prove square(2 * codec.step() - distance) - square(distance) == codec.misrounding(distance)
-  prove 0 <= distance <= actual
-  squares_keep_order(distance, actual)
   if digit != rounded { squares_keep_order(2 * codec.step() - distance, actual) }
 }
 
@@ -99,9 +95,6 @@ proof fn excess_adds_up(
   if end > 0 {
     excess_adds_up(codec, received, costs, message, at, end - 1)
     one_coordinate(codec, received, costs, message, end - 1)
-    prove codec.excess(received, costs, message, end)
-      == codec.excess(received, costs, message, end - 1)
-        + codec.excess_at(received, costs, message, end - 1)
   }
 }
 
@@ -161,8 +154,6 @@ proof fn the_best_rounding_wins(
   claim codec.is_decoding(received, found)
 
   a_rounding_has_its_patterns_cost(codec, received, costs, ranking.best)
-  prove farthest <= codec.step()
-  prove codec.misrounding(farthest) >= 0
   prove every other: Message {
     if codec.is_message(other) and other != found.message { codec.loses(received, other, found) }
   } by {
@@ -196,10 +187,8 @@ proof fn other_patterns_lose(
   a_rounding_has_its_patterns_cost(codec, received, costs, ranking.best)
   messages_have_patterns(codec, other)
   excess_adds_up(codec, received, costs, other, -1, codec.dimension())
-  prove cost_of(codec.code, costs, codec.pattern_number(other)) >= ranking.second_cost
   if other <= found.message {
     dropping_keeps_order(codec, other, found.message, codec.dimension())
-    prove cost_of(codec.code, costs, codec.pattern_number(other)) > ranking.best_cost
   }
 }
 
@@ -228,7 +217,6 @@ proof fn other_digits_lose(
     one_coordinate(codec, received, costs, other, i)
     excess_adds_up(codec, received, costs, other, i, codec.dimension())
     prove codec.grid.digit_bits > 0
-    prove codec.rounded_distance(received, ranking.best, i) <= farthest
     prove codec.misrounding(codec.rounded_distance(received, ranking.best, i))
       >= codec.misrounding(farthest)
   }
@@ -283,11 +271,9 @@ proof fn a_misrounding_is_runner_up(
     spec digits = codec.rounded_digits(received, ranking.best)
       .with_item_at(i, codec.grid.next_nearest(received[i], parity))
     spec moved = codec.assemble(ranking.best, digits, codec.dimension())
-    next_nearest_level(codec.grid, received[i], parity)
     assembling_keeps_the_parts(codec, ranking.best, digits)
     one_coordinate(codec, received, costs, moved, i)
     excess_adds_up(codec, received, costs, moved, i, codec.dimension())
-    prove codec.digit(moved, i) != codec.digit(found.message, i)
     here_is_a_runner_up(codec, received, moved, found)
   }
 }
@@ -297,7 +283,6 @@ proof fn here_is_a_runner_up(codec: Codec, received: [Sample], message: Int, fou
   claim any other: Message { codec.is_runner_up(received, other, found) }
 
   prove message <= codec.max_message()
-  prove codec.is_runner_up(received, u64(message), found)
 }
 
 proof fn dropping_keeps_order(codec: Codec, a: Int, b: Int, count: Int) {

@@ -32,25 +32,15 @@ proof fn points_are_apart(codec: Codec, point: [Sample], a: Int, b: Int) {
   claim codec.error(point, b) >= codec.min_squared_spacing()
 
   messages_have_patterns(codec, a)
-  messages_have_patterns(codec, b)
   if codec.pattern_number(a) == codec.pattern_number(b) {
     a_pattern_and_digits_make_one_message(codec, a, b)
     another_digit_costs_two_steps(codec, point, a, b, codec.dimension())
     prove codec.grid.digit_bits > 0
-    prove codec.error(point, b) >= 4 * square(codec.step())
-    prove codec.min_squared_spacing() <= 4 * square(codec.step()) by { cases codec.grid.digit_bits }
   } else {
     spec difference =
       codec.code.patterns[codec.pattern_number(a)] ^ codec.code.patterns[codec.pattern_number(b)]
     another_parity_costs_a_step(codec, point, a, b, difference, codec.dimension())
-    prove weight(difference, codec.dimension()) >= codec.code.min_distance by {
-      unfold are_apart(codec.code.patterns, codec.dimension(), codec.code.min_distance)
-    }
-
-    prove codec.min_squared_spacing()
-        <= weight(difference, codec.dimension()) * square(codec.step()) by {
-      cases codec.grid.digit_bits
-    }
+    prove weight(difference, codec.dimension()) >= codec.code.min_distance
   }
 }
 
@@ -67,7 +57,6 @@ proof fn coordinates_are_apart(codec: Codec, point: [Sample], a: Int, b: Int, i:
   levels_are_apart(codec.grid, codec.digit(a, i), a_parity, codec.digit(b, i), b_parity)
   spec apart = distance_around(codec.coordinate(a, i), codec.coordinate(b, i))
   prove codec.error_at(point, b, i) == square(apart)
-  if apart >= codec.step() { squares_keep_order(codec.step(), apart) }
   if apart >= 2 * codec.step() { squares_keep_order(2 * codec.step(), apart) }
 }
 
@@ -102,18 +91,7 @@ proof fn another_parity_costs_a_step(
   if end > 0 {
     another_parity_costs_a_step(codec, point, a, b, difference, end - 1)
     coordinates_are_apart(codec, point, a, b, end - 1)
-    parity_of_difference(
-      codec.code.patterns[codec.pattern_number(a)],
-      codec.code.patterns[codec.pattern_number(b)],
-      end - 1,
-    )
-    prove codec.error_at(point, b, end - 1) >= parity_at(difference, end - 1) * square(codec.step())
   }
-}
-
-proof fn parity_of_difference(a: u32, b: u32, i: Int) {
-  require 0 <= i < max_dimension
-  claim (parity_at(a ^ b, i) == 1) == (parity_at(a, i) != parity_at(b, i)) by bits
 }
 
 // This is the triangle inequality, in a form that needs no square roots.
@@ -144,8 +122,6 @@ proof fn a_detour_is_no_shorter(
       0,
     )
     a_detour_around(point[i], codec.coordinate(b, i), received[i])
-    prove codec.error_at(point, b, i)
-      <= 2 * codec.error_at(received, a, i) + 2 * codec.error_at(received, b, i)
   }
 }
 
@@ -157,5 +133,7 @@ proof fn a_detour_around(from: Int, to: Int, via: Int) {
   claim square(distance_around(from, to)) <= 2 * square(first) + 2 * square(second)
 
   squares_keep_order(distance_around(from, to), first + second)
+
+  // The second square isn't negative, so the first is at most the right side.
   prove square(first + second) + square(first - second) == 2 * square(first) + 2 * square(second)
 }

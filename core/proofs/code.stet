@@ -37,13 +37,8 @@ proof fn doubling_keeps_linear(
   } by {
     spec low_a = if a < half { a } else { a - half }
     spec low_b = if b < half { b } else { b - half }
-    prove has_difference(patterns, low_a, low_b)
     top_bits_cancel(u16(low_a), u16(low_b), bits)
     generator_cancels(patterns[low_a], patterns[low_b], generator)
-    prove has_difference(both, a, b) by {
-      cases a < half
-      cases b < half
-    }
   }
 }
 
@@ -83,11 +78,7 @@ proof fn weight_counts_low_ones(pattern: Pattern, count: Int) {
   require 0 <= count <= max_dimension
   claim weight(pattern, count) == low_bits(pattern, count).count_ones()
 
-  if count > 0 {
-    weight_counts_low_ones(pattern, count - 1)
-    prove low_bits(pattern, count).count_ones()
-      == low_bits(pattern, count - 1).count_ones() + parity_at(pattern, count - 1) by bits
-  }
+  if count > 0 { weight_counts_low_ones(pattern, count - 1) }
 }
 
 proof fn light_patterns_are_the_closest(patterns: [Pattern], dimension: Dimension, distance: Int) {
@@ -100,7 +91,6 @@ proof fn light_patterns_are_the_closest(patterns: [Pattern], dimension: Dimensio
       a == b or weight(patterns[a] ^ patterns[b], dimension) >= distance
     }
   } by {
-    prove has_difference(patterns, a, b)
     prove a == b or a ^ b != 0
   }
 }
