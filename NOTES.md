@@ -12,3 +12,10 @@ SPEC.md is a brief, so these were decided here.
 3. Two different messages never share a point.
 4. Noise shorter than half the minimum spacing never changes my message.
 5. The squared error and the margin that I'm told are exact.
+
+## Other rules
+- A code with no generators is refused. Its lattice would only be a larger Zn.
+- The E8 shortcut is used for any code whose generators are those of `Code.e8()`, in the same order. Another description of E8 is decoded by trying each pattern.
+- Digits are in plain binary and not a Gray code, so one wrong point can have many wrong bits.
+- `encode_bytes` fills the last message with zeros, and `decode_bytes` ignores whatever noise has made of them. It refuses samples that have more or fewer points than `byte_count` needs.
+- A batch with one bad message, or with part of a point at its end, is refused whole.
