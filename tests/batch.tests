@@ -1,6 +1,9 @@
 import lattice { Code, Codec, MessageTooLarge, PartialPoint }
 import random
-import ./helpers { any_message, awkward_samples, codec_of, large_codecs }
+import ./helpers {
+  any_codec, any_message, at_every_level, awkward_samples, codec_of, extreme_samples, golay,
+  large_codecs, usual_codes,
+}
 import ./model { small_models }
 
 fn expect_same_answers(codec: Codec, samples: [u16]) {
@@ -16,19 +19,37 @@ test "a batch has the answers of its points, for small and large codecs" {
 
 test "a batch has the answers of its points, for any code" (seed: u32) {
   var rng = random.new(seed)
-  dimension = 1 + rng.below(32)
-  generator_count = 1 + rng.below(min(dimension, 6))
-  generators = List.filled_by(generator_count, _ => u32(1 + rng.below((1 << dimension) - 1)))
-  code = Code.new(dimension, generators) catch :dependent_generator(_) { return }
-  most_digit_bits = min((64 - generator_count) / dimension, 15)
-  codec = Codec.new(code, 2 << rng.below(most_digit_bits + 1))
-  expect_same_answers(codec, awkward_samples(edit rng, codec, 20))
+  codec = any_codec(edit rng) else return
+  expect_same_answers(
+    codec,
+    awkward_samples(edit rng, codec, 20) + extreme_samples(edit rng, codec),
+  )
+}
+
+test "a batch has the answers of its points, for the usual codes at every number of levels" {
+  var rng = random.new(7)
+  for codec in at_every_level(usual_codes()[each(0..usual_codes().size)]) {
+    expect_same_answers(
+      codec,
+      extreme_samples(edit rng, codec) + awkward_samples(edit rng, codec, 150),
+    )
+  }
+}
+
+test "a batch has the answers of its points, for codes with many cosets" {
+  var rng = random.new(8)
+  for codec in at_every_level(each(golay(), Code.checkerboard(13))) {
+    expect_same_answers(
+      codec,
+      extreme_samples(edit rng, codec) + awkward_samples(edit rng, codec, 20),
+    )
+  }
 }
 
 test "a batch can have any number of points" {
   var rng = random.new(3)
   codec = Codec.new(each(Code.e8(), Code.checkerboard(3)), 8)
-  for count in 0..=49 {
+  for count in 0..=130 {
     expect_same_answers(codec, awkward_samples(edit rng, codec, count))
   }
 }

@@ -42,3 +42,63 @@ pub fn large_codecs() -> List<Codec> {
     Codec.new(Code.new(32, [0xffff_0000, 0x00ff_ff00, 0x8f0f_0f0f]), 4),
   ]
 }
+
+pub fn golay() -> Code {
+  Code.new(24, List.filled_by(12, i => (u32(0xc75) << i) | (1 << 23)))
+}
+
+// Codes that researchers use, and some that only resemble them.
+pub fn usual_codes() -> List<Code> {
+  [
+    Code.cubic(4),
+    Code.cubic(5),
+    Code.cubic(7),
+    Code.cubic(8),
+    Code.new(4, [0b0011, 0b0001, 0b1100, 0b1000]),
+    Code.checkerboard(4),
+    Code.checkerboard(9),
+    Code.e7(),
+    Code.e8(),
+    Code.new(7, [0x78, 0x33, 0x55]),
+    Code.new(7, [0x17, 0x2e, 0x5c]),
+    Code.new(8, [0x55, 0x0f, 0x99, 0xff]),
+    Code.new(8, [0x8b, 0x96, 0xac, 0xd8]),
+    Code.new(16, [0xffff, 0xaaaa, 0xcccc, 0xf0f0, 0xff00]),
+    Code.new(16, [0x00ff, 0x5555, 0x9999, 0xff00, 0x0f0f]),
+  ]
+}
+
+// The code's codecs, with every number of levels that it can have.
+pub fn at_every_level(code: Code) -> List<Codec> {
+  most_digit_bits = min((64 - code.generator_count) / code.dimension, 15)
+  List.filled_by(most_digit_bits + 1, digit_bits => Codec.new(code, 2 << digit_bits))
+}
+
+// Half of these have light generators, which give a code sections that can be flipped.
+pub fn any_codec(edit rng: Rng) -> Codec? {
+  dimension = 1 + rng.below(32)
+  ands = 2 * rng.below(2)
+  generators = List.filled_by(1 + rng.below(min(dimension, 7)), _ => {
+    var generator = rng.below(1 << dimension)
+    for _ in 0..ands { generator &= rng.below(1 << dimension) }
+    u32(generator | (1 << rng.below(dimension)))
+  })
+
+  code = Code.new(dimension, generators) catch :dependent_generator(_) { return none }
+  most_digit_bits = min((64 - code.generator_count) / dimension, 15)
+  Codec.new(code, 2 << rng.below(most_digit_bits + 1))
+}
+
+// Points whose sums of distances are as large or as small as they can be, since their samples are
+// all on levels, or all just beside them, or all halfway between two.
+pub fn extreme_samples(edit rng: Rng, codec: Codec) -> List<u16> {
+  var samples = List<u16>()
+  for message in [0, any_message(edit rng, codec), codec.max_message()] {
+    for shift in [0, 1, codec.step() / 2, codec.step(), -codec.step()] {
+      samples.append(codec.encode(message).map(sample => sample +% u16.wrap(shift)))
+    }
+  }
+
+  for _ in 0..8 * codec.dimension() { samples.push(u16.wrap(rng.below(4) * codec.step())) }
+  samples
+}
