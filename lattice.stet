@@ -7,10 +7,9 @@ pub module
 
 part definitions, laws, proofs/digits, proofs/nearest, proofs/spacing
 
-import ./core/batch
 import ./core/code { are_apart, max_dimension, parity_at, weight }
-import ./core/cosets { Cosets }
 import ./core/decoded
+import ./core/decoder { Decoder }
 import ./core/grid {
   Grid, distance_around, levels_are_apart, next_nearest_level, roundings_share_a_step, square,
   wrapped_distance,
@@ -33,9 +32,13 @@ const max_message_bits = 64
 // How a decoder finds the best pattern. It changes how long that takes, and never the answer.
 pub type Method = each_pattern | e8_shortcut
 
-pub type Codec { pub readonly code: Code, pub readonly method: Method, grid: Grid, cosets: Cosets }
-  where message_bits(code, grid) <= max_message_bits, method == :each_pattern or code.is_e8()
-  claim @cosets == Cosets.of(@code)
+pub type Codec {
+  pub readonly code: Code,
+  pub readonly method: Method,
+  grid: Grid,
+  decoder: Decoder,
+} where message_bits(code, grid) <= max_message_bits, method == :each_pattern or code.is_e8()
+  claim @decoder == Decoder.new(@code, @grid, true) or @decoder == Decoder.new(@code, @grid, false)
 
 fn message_bits(code: Code, grid: Grid) -> Int {
   code.generator_count + code.dimension * grid.digit_bits
@@ -89,8 +92,8 @@ pub fn Codec.new(take code: Code, levels: Int, shortcuts: Bool = true) -> Codec 
   bits = message_bits(code, grid)
   if bits > max_message_bits { fail :too_many_bits(bits) }
   method: Method = if shortcuts and code.is_e8() { :e8_shortcut } else { :each_pattern }
-  cosets = Cosets.of(code)
-  Codec { code, method, grid, cosets }
+  decoder = Decoder.new(code, grid, shortcuts)
+  Codec { code, method, grid, decoder }
 }
 
 // The number of samples in a point.
@@ -243,7 +246,7 @@ pub fn Codec.decode_all(self, samples: [Sample]) -> List<Decoded> fails PartialP
 
   var found = List<Decoded>()
   found.reserve_exact(samples.size / @dimension())
-  batch.decode(@code, @cosets, @grid, samples, edit found)
+  @decoder.decode_batch(@code, @grid, samples, edit found)
   found
 }
 

@@ -9,14 +9,15 @@ import random { Rng }
 
 const points_per_batch = 65_536
 
-// Drawing fresh noise for every sample would take far longer than the codec does, so each call
-// starts at a random place in one long list of draws.
-type Channel { rng: Rng, draws: List<F64> }
+// Drawing fresh noise for every sample takes far longer than the codec does, so by default each
+// call starts at a random place in one long list of draws. With --fresh-noise the calls are further
+// apart, which lets the caches cool and idle cores sleep.
+type Channel { rng: Rng, draws: List<F64>, is_fresh: Bool }
 
-fn Channel.new() -> Channel {
+fn Channel.new(is_fresh: Bool) -> Channel {
   var rng = random.new(1)
   draws = List.filled_by(1 << 20, _ => rng.normal())
-  Channel { rng, draws }
+  Channel { rng, draws, is_fresh }
 }
 
 fn Channel.messages(edit self, codec: Codec, count: Size) -> List<u64> {
@@ -28,7 +29,8 @@ fn Channel.add_noise(edit self, codec: Codec, edit samples: [Sample], round: Int
   deviation = (0.15 + 0.25 * F64(round) / F64(max(rounds - 1, 1))) * F64(codec.step())
   start = @rng.below(@draws.size)
   for at in 0..samples.size {
-    noise = @draws[(start + at) & (@draws.size - 1)] * deviation
+    noise = deviation
+      * if @is_fresh { @rng.normal() } else { @draws[(start + at) & (@draws.size - 1)] }
     samples[at] +%= u16.wrap((noise + 1_048_576.5).to_int_clamped(0, 1 << 21))
   }
 }
@@ -128,8 +130,9 @@ fn run(edit channel: Channel, part: Part) -> Tally {
 fn milliseconds(time: Duration) -> Text { (1000.0 * time.float_seconds()).to_fixed(1).pad_start(8) }
 
 fn main() {
-  wanted = Env.args().map(arg => "{arg}")
-  var channel = Channel.new(), total = 0s
+  args = Env.args().map(arg => "{arg}")
+  wanted = args.filter(arg => arg != "--fresh-noise")
+  var channel = Channel.new(is_fresh: wanted.size < args.size), total = 0s
   for part in Part.all {
     if not (wanted.is_empty() or wanted.has(part.name)) { continue }
     tally = run(edit channel, part)

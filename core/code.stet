@@ -123,6 +123,15 @@ pub const e8_patterns: [Pattern; 16] = [
 // Whether this code has the patterns of Code.e8, in the same order.
 pub fn Code.is_e8(self) -> Bool { @dimension == 8 and @patterns == e8_patterns }
 
+// Whether this code has the patterns of Code.cubic, in the same order.
+pub fn Code.is_cubic(self) -> Bool {
+  for i in 0..@generator_count {
+    if @patterns[1 << i] != 1 << i { return false }
+  }
+
+  @generator_count == @dimension
+}
+
 fn known_code(dimension: Int, generators: [Pattern]) -> Code {
   Code.new(dimension, generators) catch e { panic("a built-in code is invalid: {e}") }
 }

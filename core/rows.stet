@@ -15,6 +15,9 @@ pub type Tile = [Row; 8]
 // Swaps a tile between those two forms. Quarter q of row r in memory is lane 8q + r of the other.
 pub inline fn transposed(tile: Tile) -> Tile { zip_rows(zip_rows(zip_rows(tile))) }
 
+// The point that `transposed` puts in a lane, if the tile had the points in order.
+pub inline fn point_in_lane(lane: Int) -> Int { 4 * (lane % 8) + lane / 8 }
+
 inline fn zip_rows(tile: Tile) -> Tile {
   var zipped: Tile = [[0; lanes]; 8]
   for i in 0..8 { zipped[i] = zip(tile[i / 2], tile[i / 2 + 4], i % 2) }

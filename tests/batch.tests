@@ -46,6 +46,15 @@ test "a batch has the answers of its points, for codes with many cosets" {
   }
 }
 
+test "turning the shortcuts off changes no answer" {
+  var rng = random.new(9)
+  for codec in at_every_level(usual_codes()[each(0..usual_codes().size)]) {
+    samples = awkward_samples(edit rng, codec, 100)
+    without = Codec.new(codec.code, 65_536 / codec.step(), shortcuts: false)
+    expect without.decode_all(samples) == codec.decode_all(samples)
+  }
+}
+
 test "a batch can have any number of points" {
   var rng = random.new(3)
   codec = Codec.new(each(Code.e8(), Code.checkerboard(3)), 8)

@@ -1,0 +1,31 @@
+import random
+
+fn has_shortcut(code: Code, levels: Int) -> Bool {
+  Shortcut.find(code, Grid.with_levels(levels) else panic("bad levels")) is not none
+}
+
+test "the regular codes have a shortcut, whatever the order of their generators" {
+  expect has_shortcut(Code.checkerboard(4), each(4, 512))
+  expect has_shortcut(each(Code.e7(), Code.e8(), Code.cubic(8)), each(8, 256))
+  expect has_shortcut(Code.new(8, [0x55, 0x0f, 0x99, 0xff]), 16)
+  expect has_shortcut(Code.new(16, [0xffff, 0xaaaa, 0xcccc, 0xf0f0, 0xff00]), 16)
+}
+
+test "there's none for other codes, or where the sums or the digits wouldn't fit" {
+  expect not has_shortcut(Code.checkerboard(8), 16)
+  expect not has_shortcut(Code.new(8, [0x8b, 0x96, 0xac, 0xd8]), 16)
+  expect not has_shortcut(Code.e8(), 4)
+  expect not has_shortcut(Code.checkerboard(4), 1024)
+}
+
+// A shortcut that called everything a tie would give the right answers, but slowly.
+test "a shortcut reports just the points that have no margin" {
+  code = each(Code.checkerboard(4), Code.e7(), Code.e8(), Code.cubic(8))
+  grid = Grid { digit_bits: 7 }
+  shortcut = Shortcut.find(code, grid) else panic("there's a shortcut")
+  var rng = random.new(1), found = List<Decoded>()
+  samples = List.filled_by(1024 * code.dimension, _ => u16.wrap(rng.next()))
+  tied = shortcut.decode(code.dimension, grid, samples, edit found)
+  expect 0 < tied.size < 100 and tied.size == found.count(answer => answer.margin == 0)
+  expect tied.all(point => found[point].margin == 0)
+}
