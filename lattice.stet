@@ -10,6 +10,7 @@ part definitions, laws, proofs/digits, proofs/nearest, proofs/spacing
 import ./core/code { are_apart, max_dimension, parity_at, weight }
 import ./core/decoded
 import ./core/decoder { Decoder }
+import ./core/encoder
 import ./core/grid {
   Grid, distance_around, levels_are_apart, next_nearest_level, roundings_share_a_step, square,
   wrapped_distance,
@@ -138,9 +139,15 @@ pub fn Codec.encode(self, message: Message) -> List<Sample> fails MessageTooLarg
 
 // Returns the points that carry these messages, one after another.
 pub fn Codec.encode_all(self, messages: [Message]) -> List<Sample> fails MessageTooLarge {
-  var samples = List.filled(messages.size * @dimension(), u16(0))
-  for at, message in messages {
-    @write_point(message, edit samples[at * @dimension()..(at + 1) * @dimension()])
+  tested claim succeeds == messages.all(message => @is_message(message))
+  tested claim if succeeds { result == messages.flat_map(message => @encode(message)) }
+
+  var samples = List<Sample>()
+  samples.reserve_exact(messages.size * @dimension())
+  if encoder.encode(@code, @grid, messages, edit samples) > @max_message() {
+    message = messages.first_where(message => message > @max_message())
+      else panic("some message has that bit")
+    fail MessageTooLarge { message, max_message: @max_message() }
   }
 
   samples
