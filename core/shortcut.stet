@@ -82,7 +82,13 @@ data Winners { halves: [Row; 2], numbers: Row, leads: Row }
 
 // A block's answers, in the order of `answer_at`. A message of up to 32 bits is all in its last
 // part. A longer one has its number in the first, and the digits of each half in the others.
-data Answers { message_parts: [Wide; 3], errors: Wide, margins: Wide }
+data Answers {
+  message_parts: [Wide; 3] = [[0; lanes]; 3],
+  errors: Wide = [0; lanes],
+  margins: Wide = [0; lanes],
+  // A bit for each lane whose point has a tie.
+  ties: u32 = 0,
+}
 
 type Wide = [u32; lanes]
 
@@ -90,25 +96,24 @@ type Wide = [u32; lanes]
 inline fn answer_at(point: Int) -> Int { point / 16 * 16 + point % 4 * 4 + point / 4 % 4 }
 
 // A Decoded can only be stored a field at a time, which takes as long as the vector work does. So
-// each block's answers are stored between the steps of the next one, where the two can overlap.
+// each block's answers wait for two blocks, and are then stored between the steps of that one,
+// where the two kinds of work can overlap.
 simd fn decode_blocks<n, half>(
   shortcut: Shortcut,
   grid: Grid,
   blocks: [Sample],
   edit out: List<Decoded>,
 ) -> List<Int> {
-  var answers =
-    [Answers { message_parts: [[0; lanes]; 3], errors: [0; lanes], margins: [0; lanes] }; 2]
-  var tied = List<Int>()
+  var waiting = [Answers {}; 4], tied = List<Int>()
   is_long = n > 8 or shortcut.has_long_messages
   block_count = blocks.size / (n * lanes)
   for block in 0..block_count {
-    previous = (block + 1) & 1
+    due = (block - 2) & 3
+    note_ties(waiting[due].ties, block - 2, edit tied)
+
     samples = load_halves<n, half>(blocks[block * n * lanes..][..n * lanes])
     distances = [distances_to_odd(grid, samples[0]), distances_to_odd(grid, samples[1])]
-    if block > 0 {
-      append_eight<n, half>(grid, is_long, answers[previous], 0, edit out)
-    }
+    if block >= 2 { append_eight<n>(grid, is_long, waiting[due], 0, edit out) }
 
     winners = if shortcut.is_cubic {
       nearest_parities<n, half>(grid, distances)
@@ -116,49 +121,42 @@ simd fn decode_blocks<n, half>(
       best_hadamard_row<n, half>(shortcut, grid, distances)
     }
 
-    if block > 0 {
-      append_eight<n, half>(grid, is_long, answers[previous], 8, edit out)
-    }
-
+    if block >= 2 { append_eight<n>(grid, is_long, waiting[due], 8, edit out) }
     first = round_half(grid, samples[0], distances[0], winners.halves[0])
-    if block > 0 {
-      append_eight<n, half>(grid, is_long, answers[previous], 16, edit out)
-    }
-
+    if block >= 2 { append_eight<n>(grid, is_long, waiting[due], 16, edit out) }
     second = round_half(grid, samples[1], distances[1], winners.halves[1])
-    if block > 0 {
-      append_eight<n, half>(grid, is_long, answers[previous], 24, edit out)
-    }
-
-    var ties = finish<n, half>(grid, is_long, winners, first, second, edit answers[block & 1])
-    while ties != 0 {
-      hint.cold_path()
-      tied.push(block * lanes + point_in_lane(ties.trailing_zeros()))
-      ties &= ties - 1
-    }
+    if block >= 2 { append_eight<n>(grid, is_long, waiting[due], 24, edit out) }
+    finish<n, half>(grid, is_long, winners, first, second, edit waiting[block & 3])
   }
 
-  if block_count > 0 {
-    last = (block_count - 1) & 1
+  for block in max(block_count - 2, 0)..block_count {
+    note_ties(waiting[block & 3].ties, block, edit tied)
     for first in 0..lanes by 8 {
-      append_eight<n, half>(grid, is_long, answers[last], first, edit out)
+      append_eight<n>(grid, is_long, waiting[block & 3], first, edit out)
     }
   }
 
   tied
 }
 
-inline fn append_eight<n, half>(
+inline fn note_ties(tied_lanes: u32, block: Int, edit tied: List<Int>) {
+  var rest = tied_lanes
+  while rest != 0 {
+    hint.cold_path()
+    tied.push(block * lanes + point_in_lane(rest.trailing_zeros()))
+    rest &= rest - 1
+  }
+}
+
+inline fn append_eight<n>(
   grid: Grid,
   is_long: Bool,
   answers: Answers,
   first: Int,
   edit out: List<Decoded>,
 ) {
-  out.prefetch(out.size + 128)
-  out.prefetch(out.size + 132)
   if is_long {
-    half_bits = (half * grid.digit_bits) & 63
+    half_bits = ((n + 1) / 2 * grid.digit_bits) & 63
     for point in first..first + 8 {
       at = answer_at(point)
       number = u64(answers.message_parts[0][at]) <<% ((n * grid.digit_bits) & 63)
@@ -334,7 +332,6 @@ inline fn round_half<half>(
   Rounding { raised, errors, farthest }
 }
 
-// Writes a block's answers, and returns a bit for each lane that has a tie.
 inline fn finish<n, half>(
   grid: Grid,
   is_long: Bool,
@@ -342,7 +339,7 @@ inline fn finish<n, half>(
   first: Rounding<half>,
   second: Rounding<half>,
   edit answers: Answers,
-) -> u32 {
+) {
   step = u16(grid.step())
   var leads: Row = [0; lanes], ties: u32 = 0
   for k in 0..lanes {
@@ -354,6 +351,7 @@ inline fn finish<n, half>(
     ties |= if leads[k] == 0 { u32(1) << k } else { 0 }
   }
 
+  answers.ties = ties
   wide_leads = joined([0; lanes], leads)
   for k in 0..lanes {
     answers.margins[k] = wide_leads[k] <<% (16 - grid.digit_bits)
@@ -372,8 +370,6 @@ inline fn finish<n, half>(
       answers.message_parts[2][k] = (numbers[k] <<% ((n * grid.digit_bits) & 31)) | digits[k]
     }
   }
-
-  ties
 }
 
 // Packs the first few digits of `high`, and then as many from the end of `low`. That's done in
