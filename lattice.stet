@@ -15,8 +15,10 @@ import ./core/grid {
   Grid, distance_around, levels_are_apart, next_nearest_level, roundings_share_a_step, square,
   wrapped_distance,
 }
+import ./core/jobs { Work }
 import ./core/packing
 import ./core/ranking { Costs, Ranking, cost_before, cost_of, rank_e8, rank_each_pattern }
+import ./core/rows { lanes }
 
 pub type Code = code.Code
 pub type CodeError = code.CodeError
@@ -142,15 +144,18 @@ pub fn Codec.encode_all(self, messages: [Message]) -> List<Sample> fails Message
   tested claim succeeds == messages.all(message => @is_message(message))
   tested claim if succeeds { result == messages.flat_map(message => @encode(message)) }
 
-  var samples = List<Sample>()
-  samples.reserve_exact(messages.size * @dimension())
-  if encoder.encode(@code, @grid, messages, edit samples) > @max_message() {
-    message = messages.first_where(message => message > @max_message())
-      else panic("some message has that bit")
+  work = Work { points: messages.size, ns_for_each_block: encoder.ns_for_each_block(@code) }
+  work.list(messages.size * @dimension(), lanes * @dimension(), u16(0), (first, end, edit out) => {
+    if encoder.encode(@code, @grid, messages[first..end], edit out) > @max_message() {
+      for message in messages[first..end] { @check_message(message) }
+    }
+  })
+}
+
+inline fn Codec.check_message(self, message: Message) fails MessageTooLarge {
+  if message > @max_message() {
     fail MessageTooLarge { message, max_message: @max_message() }
   }
-
-  samples
 }
 
 inline fn Codec.write_point(self, message: Message, edit point: [Sample]) {
@@ -158,10 +163,7 @@ inline fn Codec.write_point(self, message: Message, edit point: [Sample]) {
   claim succeeds == @is_message(message)
   claim if succeeds { @is_point_of(point, message) }
 
-  if message > @max_message() {
-    fail MessageTooLarge { message, max_message: @max_message() }
-  }
-
+  @check_message(message)
   proof dropping_digits_divides(self, message, @dimension())
   proof messages_have_patterns(self, message)
   pattern = @code.patterns[Int(message >> (@dimension() * @grid.digit_bits))]
@@ -251,10 +253,12 @@ pub fn Codec.decode_all(self, samples: [Sample]) -> List<Decoded> fails PartialP
     fail PartialPoint { samples: samples.size, dimension: @dimension() }
   }
 
-  var found = List<Decoded>()
-  found.reserve_exact(samples.size / @dimension())
-  @decoder.decode_batch(@code, @grid, samples, edit found)
-  found
+  points = samples.size / @dimension()
+  work = Work { points, ns_for_each_block: @decoder.ns_for_each_block(@code) }
+  blank = Decoded { message: 0, squared_error: 0, margin: 0 }
+  work.list(points, lanes, blank, (first, end, edit out) => {
+    @decoder.decode_batch(@code, @grid, samples[first * @dimension()..end * @dimension()], edit out)
+  })
 }
 
 // Returns the points that carry these bytes, highest bit first. The last is filled out with zeros.

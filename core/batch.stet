@@ -84,6 +84,7 @@ simd fn decode_with<T: Cost>(
       for i in 0..8 { rows[first + i] = tile[i] }
     }
 
+    for j in 0..dimension { rest.prefetch(block_size + j * lanes) }
     fill_table(cosets, grid, rows[..dimension], edit table)
     winners = find_winners(code, cosets, table, table[first_choice..])
     finish(grid, rows[..dimension], winners, min(rest.size / dimension, lanes), edit out)

@@ -8,9 +8,6 @@ import ./grid { Grid, Sample }
 import ./rows { lanes }
 import ./shortcut { Shortcut }
 
-// A shortcut leaves its ties to be decoded again, and this bounds the memory that they take.
-const points_per_pass = 1 << 16
-
 // What's worked out once for a codec.
 pub data Decoder { cosets: Cosets, shortcut: Shortcut? }
 
@@ -19,6 +16,12 @@ pub fn Decoder.new(code: Code, grid: Grid, shortcuts: Bool) -> Decoder {
     cosets: Cosets.of(code),
     shortcut: if shortcuts { Shortcut.find(code, grid) } else { none },
   }
+}
+
+// A rough estimate, which only decides how a batch is shared between cores.
+pub fn Decoder.ns_for_each_block(self, code: Code) -> Int {
+  if @shortcut is not none { return max(3 * code.dimension, 20) }
+  14 * code.dimension + @cosets.sums.size + @cosets.choices.size + @cosets.terms.size / 3
 }
 
 // Appends the answers for some whole points.
@@ -32,15 +35,13 @@ pub fn Decoder.decode_batch(
   shortcut = @shortcut else return batch.decode(code, @cosets, grid, samples, edit out)
   dimension = code.dimension
   whole = samples.size.round_down(lanes * dimension)
-  for blocks in samples[..whole].chunks(points_per_pass * dimension) {
-    start = out.size
-    tied = shortcut.decode(dimension, grid, blocks, edit out)
-    if tied.is_empty() { continue }
-
+  start = out.size
+  tied = shortcut.decode(dimension, grid, samples[..whole], edit out)
+  if not tied.is_empty() {
     var again = List<Sample>(), settled = List<Decoded>()
     again.reserve_exact(tied.size * dimension)
     settled.reserve_exact(tied.size)
-    for point in tied { again.extend(blocks.chunk(point, dimension)) }
+    for point in tied { again.extend(samples.chunk(point, dimension)) }
     batch.decode(code, @cosets, grid, again, edit settled)
     for at, point in tied { out[start + point] = settled[at] }
   }

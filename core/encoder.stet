@@ -6,6 +6,9 @@ import ./rows { Row, Tile, lanes, point_in_lane, transposed }
 
 type Block = [u64; lanes]
 
+// A rough estimate, which only decides how a batch is shared between cores.
+pub fn ns_for_each_block(code: Code) -> Int { 2 + code.dimension }
+
 // Appends the points of some messages. Returns every bit that's set in any message, so that the
 // caller can check them all at once. The point of one that's too large is meaningless.
 pub fn encode(code: Code, grid: Grid, messages: [u64], edit out: List<Sample>) -> u64 {
@@ -54,6 +57,7 @@ simd fn encode_any(code: Code, grid: Grid, messages: [u64], edit out: List<Sampl
     if some_messages.size < lanes { padded[..some_messages.size].copy_from(some_messages) }
     block =
       load_block(if some_messages.size < lanes { padded[..] } else { some_messages }, edit seen)
+    for j in 0..dimension { out.prefetch(out.size + (2 * dimension + j) * lanes) }
     numbers = word_of(block, dimension * grid.digit_bits)
 
     // Eight samples are always stored, and any that run into the next point are replaced later.
