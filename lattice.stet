@@ -249,11 +249,7 @@ pub fn Codec.decode_all(self, samples: [Sample]) -> List<Decoded> fails PartialP
     result == samples.chunks(@dimension()).map(point => @decode(point))
   }
 
-  if samples.size % @dimension() != 0 {
-    fail PartialPoint { samples: samples.size, dimension: @dimension() }
-  }
-
-  points = samples.size / @dimension()
+  points = @point_count(samples)
   work = Work { points, ns_for_each_block: @decoder.ns_for_each_block(@code) }
   blank = Decoded { message: 0, squared_error: 0, margin: 0 }
   work.list(points, lanes, blank, (first, end, edit out) => {
@@ -263,18 +259,52 @@ pub fn Codec.decode_all(self, samples: [Sample]) -> List<Decoded> fails PartialP
 
 // Returns the points that carry these bytes, highest bit first. The last is filled out with zeros.
 pub fn Codec.encode_bytes(self, bytes: [u8]) -> List<Sample> {
-  @encode_all(packing.split(bytes, @bits_per_point())) catch e {
-    panic("a message was cut too wide: {e}")
+  width = @bits_per_point()
+  points = packing.message_count(bytes.size, width)
+  work = Work {
+    points,
+    ns_for_each_block: encoder.ns_for_each_block(@code) + packing.ns_for_each_block,
   }
+
+  work.list(points * @dimension(), lanes * @dimension(), u16(0), (first, end, edit out) => {
+    messages = packing.split(bytes[first * width / 8..min(end * width / 8, bytes.size)], width)
+    _ = encoder.encode(@code, @grid, messages, edit out)
+  })
 }
 
 // Undoes `encode_bytes`. It needs the number of bytes, since the filling can look like more.
 pub fn Codec.decode_bytes(self, samples: [Sample], byte_count: Size) -> List<u8>
     fails PartialPoint | WrongPointCount {
-  messages = @decode_all(samples).map(found => found.message)
-  expected = packing.message_count(byte_count, @bits_per_point())
-  if messages.size != expected { fail WrongPointCount { points: messages.size, expected } }
-  packing.join(messages, @bits_per_point(), byte_count)
+  width = @bits_per_point()
+  points = @point_count(samples)
+  expected = packing.message_count(byte_count, width)
+  if points != expected { fail WrongPointCount { points, expected } }
+
+  work = Work {
+    points,
+    ns_for_each_block: @decoder.ns_for_each_block(@code) + packing.ns_for_each_block,
+  }
+
+  work.list(byte_count, lanes * width / 8, u8(0), (first, end, edit out) => {
+    var found = List<Decoded>()
+    found.reserve_exact(end - first)
+    @decoder.decode_batch(
+      @code,
+      @grid,
+      samples[first * @dimension()..end * @dimension()],
+      edit found,
+    )
+    size = min(end * width / 8, byte_count) - first * width / 8
+    out.extend(packing.join(found, answer => answer.message, width, size))
+  })
+}
+
+fn Codec.point_count(self, samples: [Sample]) -> Size fails PartialPoint {
+  if samples.size % @dimension() != 0 {
+    fail PartialPoint { samples: samples.size, dimension: @dimension() }
+  }
+
+  samples.size / @dimension()
 }
 
 // The sum of the squared differences of two points' samples, each taken the shorter way around.

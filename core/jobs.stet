@@ -7,7 +7,7 @@ const least_shared_ns = 250_000
 
 // A job is long enough to hide what it costs to start, and its scratch space fits a core's cache.
 const job_ns = 50_000
-const max_job_points = 1 << 14
+const max_job_points = 1 << 12
 
 // The items that some points turn into, and roughly how long they take.
 pub data Work { points: Size, ns_for_each_block: Int where it > 0 }

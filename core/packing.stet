@@ -2,50 +2,72 @@
 
 pub type Width = Int where 1 <= it <= 64
 
+// Roughly how long it takes to split or join 32 messages.
+pub const ns_for_each_block = 20
+
 pub fn message_count(byte_count: Size, width: Width) -> Int { (8 * byte_count).ceil_div(width) }
 
 // The last message is filled out with zeros.
 pub fn split(bytes: [u8], width: Width) -> List<u64> {
-  var messages = List<u64>(), pending = PendingBits {}
-  messages.reserve(message_count(bytes.size, width))
-  for byte in bytes {
-    pending.push(byte, 8)
-    while pending.count >= width { messages.push(pending.pop(width)) }
-  }
+  count = message_count(bytes.size, width)
 
-  if pending.count > 0 {
-    pending.push(0, width - pending.count)
-    messages.push(pending.pop(width))
+  // Reading a message looks at nine bytes, so the last few come from a padded copy.
+  direct = 8 * max(bytes.size - 8, 0) / width
+  var messages = List.filled(count, u64(0))
+  for at in 0..direct { messages[at] = bits_at(bytes, at * width, width) }
+
+  skipped = direct * width / 8
+  var last = [u8(0); 32]
+  last[..bytes.size - skipped].copy_from(bytes[skipped..])
+  for at in direct..count {
+    messages[at] = bits_at(last, at * width - 8 * skipped, width)
   }
 
   messages
 }
 
-// The bits beyond the last byte are ignored, whatever noise has made of them.
-pub fn join(messages: [u64], width: Width, byte_count: Size) -> List<u8> {
-  require messages.size == message_count(byte_count, width)
+inline fn bits_at(bytes: [u8], first_bit: Size, width: Width) -> u64 {
+  (at, skip) = (first_bit >> 3, first_bit & 7)
+  var bits = bytes.load_be64(at) <<% skip
+  if width > 57 { bits |= u64(bytes[at + 8]) >> (8 - skip) }
+  bits >> (64 - width)
+}
 
-  var bytes = List<u8>(), pending = PendingBits {}
-  bytes.reserve(byte_count)
-  for message in messages {
-    pending.push(message, width)
-    while pending.count >= 8 and bytes.size < byte_count { bytes.push(u8(pending.pop(8))) }
+// The bits beyond the last byte are ignored, whatever noise has made of them.
+pub inline fn join<T>(
+  items: [T],
+  message_of: fn(T) -> u64,
+  width: Width,
+  byte_count: Size,
+) -> List<u8> {
+  require items.size == message_count(byte_count, width)
+
+  // Eight bytes are stored at a time, and the filling can be almost as long again.
+  var bytes = List.filled(byte_count + 16, u8(0))
+  var writer = Writer {}
+  if width <= 56 {
+    for item in items { writer.write(edit bytes, message_of(item), width) }
+  } else {
+    for item in items {
+      writer.write(edit bytes, message_of(item) >> 32, width - 32)
+      writer.write(edit bytes, message_of(item) & 0xffff_ffff, 32)
+    }
   }
 
+  bytes.truncate(byte_count)
   bytes
 }
 
-// A queue of bits, which never has to hold more than a message and a byte.
-data PendingBits { bits: i128 = 0, count: Int = 0 }
+// The highest few bits of `pending` are those of a byte that isn't full yet.
+data Writer { at: Size = 0, pending: u64 = 0, pending_count: Int where 0 <= it < 8 = 0 }
 
-fn PendingBits.push(edit self, value: u64, width: Width) {
-  @bits = (@bits << width) | i128(value)
-  @count += width
-}
+inline fn Writer.write(edit self, edit bytes: [u8], value: u64, width: Int) {
+  require 1 <= width <= 56
 
-fn PendingBits.pop(edit self, width: Width) -> u64 {
-  @count -= width
-  oldest = @bits >> @count
-  @bits -= oldest << @count
-  u64(oldest)
+  count = @pending_count + width
+  bits = @pending | (value <<% (64 - count))
+  bytes.store_be64(@at, bits)
+  @at += count >> 3
+  @pending = bits <<% (count & 56)
+  @pending_count = count & 7
 }

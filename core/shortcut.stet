@@ -108,6 +108,7 @@ simd fn decode_blocks<n, half>(
   is_long = n > 8 or shortcut.has_long_messages
   block_count = blocks.size / (n * lanes)
   for block in 0..block_count {
+    for j in 0..n { blocks.prefetch(((block + 8) * n + j) * lanes) }
     due = (block - 2) & 3
     note_ties(waiting[due].ties, block - 2, edit tied)
 
