@@ -5,11 +5,14 @@
 
 pub module
 
-part definitions, laws, proofs/digits, proofs/nearest, proofs/spacing
+part plain, definitions, laws, proofs/digits, proofs/nearest, proofs/spacing
 
+import hint
+import ./core/batch
 import ./core/code { are_apart, max_dimension, parity_at, weight }
 import ./core/decoded
 import ./core/decoder { Decoder }
+import ./core/e8
 import ./core/encoder
 import ./core/grid {
   Grid, distance_around, levels_are_apart, next_nearest_level, roundings_share_a_step, square,
@@ -17,8 +20,9 @@ import ./core/grid {
 }
 import ./core/jobs { Work }
 import ./core/packing
-import ./core/ranking { Costs, Ranking, cost_before, cost_of, rank_e8, rank_each_pattern }
+import ./core/ranking { Costs, Ranking, cost_before, cost_of, rank_each_pattern }
 import ./core/rows { lanes }
+import ./core/single
 
 pub type Code = code.Code
 pub type CodeError = code.CodeError
@@ -130,13 +134,11 @@ pub fn Codec.min_squared_spacing(self) -> Int {
 
 // Returns the point that carries a message.
 pub fn Codec.encode(self, message: Message) -> List<Sample> fails MessageTooLarge {
-  claim never panics
-  claim succeeds == @is_message(message)
-  claim if succeeds { @is_point_of(result, message) }
+  tested claim same as Codec.plain_encode
 
-  var point = List.filled(@dimension(), u16(0))
-  @write_point(message, edit point)
-  point
+  if @method == :each_pattern { return @plain_encode(message) }
+  @check_message(message)
+  e8.encode(@grid, message)
 }
 
 // Returns the points that carry these messages, one after another.
@@ -158,87 +160,31 @@ inline fn Codec.check_message(self, message: Message) fails MessageTooLarge {
   }
 }
 
-inline fn Codec.write_point(self, message: Message, edit point: [Sample]) {
-  require point.size == @dimension()
-  claim succeeds == @is_message(message)
-  claim if succeeds { @is_point_of(point, message) }
-
-  @check_message(message)
-  proof dropping_digits_divides(self, message, @dimension())
-  proof messages_have_patterns(self, message)
-  pattern = @code.patterns[Int(message >> (@dimension() * @grid.digit_bits))]
-  var rest = message
-  for i in reverse 0..@dimension() {
-    invariant rest == @without_digits(message, @dimension() - i)
-
-    digit = Int(rest & u64(@grid.digit_count() - 1))
-    prove digit == rest % @grid.digit_count()
-    point[i] = @grid.level(digit, parity_at(pattern, i))
-    rest >>= @grid.digit_bits
-  }
-}
-
 // Finds the point that's nearest to what was received. In a tie, the smallest message wins.
 pub fn Codec.decode(self, received: [Sample]) -> Decoded fails WrongSize {
-  claim never panics
-  claim succeeds == (received.size == @dimension())
-  claim if succeeds { @is_decoding(received, result) }
+  tested claim same as Codec.plain_decode
 
   if received.size != @dimension() {
     fail WrongSize { samples: received.size, expected: @dimension() }
   }
 
-  costs = @rounding_costs(received)
-  ranking = match @method {
-    :each_pattern => rank_each_pattern(@code, costs)
-    :e8_shortcut => rank_e8(@code, costs)
+  match @method {
+    :each_pattern => @decode_without_shortcut(received)
+    :e8_shortcut => e8.decode(@grid, received)
   }
-
-  (message, farthest) = @round_within(received, ranking.best)
-
-  // The runner-up either has another pattern, or rounds the farthest coordinate the other way.
-  var margin = ranking.second_cost - ranking.best_cost
-  if @grid.digit_bits > 0 { margin = min(margin, @grid.cost_of_misrounding(farthest)) }
-  found = Decoded { message, squared_error: ranking.best_cost, margin }
-  proof the_best_rounding_wins(self, received, costs, ranking, farthest, found)
-  found
 }
 
-// Returns the nearest message that has this pattern, and the most that any sample is moved.
-fn Codec.round_within(self, received: [Sample], number: Int) -> (Message, Int) {
-  require received.size == @dimension(), 0 <= number < @code.patterns.size
-  spec digits = @rounded_digits(received, number)
-  claim result.0 == @assemble(number, digits, @dimension())
-  claim @is_farthest(received, number, result.1, @dimension())
+// The limits are where the plain decoder's additions take as long as starting the vector code.
+fn Codec.decode_without_shortcut(self, received: [Sample]) -> Decoded fails WrongSize {
+  hint.no_inline()
+  additions = @code.patterns.size * @dimension()
+  if additions <= 64 { return @plain_decode(received) }
+  if single.decode(@code, @decoder.cosets, @grid, received) is some(found) { return found }
+  if additions <= 512 { return @plain_decode(received) }
 
-  pattern = @code.patterns[number]
-  var message = u64(number), farthest = 0
-  for i, sample in received {
-    invariant message == @assemble(number, digits, i)
-    invariant @is_farthest(received, number, farthest, i)
-
-    rounded = @grid.round(sample, parity_at(pattern, i))
-    proof another_digit_fits(self, message, rounded.digit, i)
-    message = (message << @grid.digit_bits) + u64(rounded.digit)
-    farthest = max(farthest, rounded.distance)
-  }
-
-  (message, farthest)
-}
-
-fn Codec.rounding_costs(self, received: [Sample]) -> Costs {
-  require received.size == @dimension()
-  claim @are_costs(received, result, @dimension())
-
-  var costs: Costs = [[0; 2]; max_dimension]
-  for i, sample in received {
-    proof roundings_share_a_step(@grid, sample)
-    even = @grid.round(sample, 0).distance
-    odd = @step() - even
-    costs[i] = [even * even, odd * odd]
-  }
-
-  costs
+  var settled = List<Decoded>()
+  batch.decode(@code, @decoder.cosets, @grid, received, edit settled)
+  settled[0]
 }
 
 // Decodes points that were received one after another. It gives the answers of `decode`, but uses

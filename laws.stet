@@ -1,21 +1,23 @@
-// The package's rules, as its callers would see them. Each is proved for every codec.
+// The package's rules. Each is proved for every codec, of the plain encoder and decoder. That
+// `encode` and `decode` give the same answers as those is only tested.
 
 part of lattice
 
 pub proof fn different_messages_have_different_points(codec: Codec, a: Message, b: Message) {
   require a <= codec.max_message(), b <= codec.max_message(), a != b
-  claim squared_distance(codec.encode(a), codec.encode(b)) >= codec.min_squared_spacing()
-  claim codec.encode(a) != codec.encode(b)
+  claim squared_distance(codec.plain_encode(a), codec.plain_encode(b))
+    >= codec.min_squared_spacing()
+  claim codec.plain_encode(a) != codec.plain_encode(b)
 
-  points_are_apart(codec, codec.encode(a), a, b)
-  distance_to_itself_is_zero(codec.encode(a), codec.dimension())
+  points_are_apart(codec, codec.plain_encode(a), a, b)
+  distance_to_itself_is_zero(codec.plain_encode(a), codec.dimension())
 }
 
 pub proof fn no_point_is_nearer(codec: Codec, received: [Sample], other: Message) {
   require received.size == codec.dimension(), other <= codec.max_message()
 
-  spec found = codec.decode(received)
-  spec distance = squared_distance(received, codec.encode(other))
+  spec found = codec.plain_decode(received)
+  spec distance = squared_distance(received, codec.plain_encode(other))
   claim if other == found.message {
     distance == found.squared_error
   } else {
@@ -24,18 +26,18 @@ pub proof fn no_point_is_nearer(codec: Codec, received: [Sample], other: Message
 
   claim if distance == found.squared_error { found.message <= other }
 
-  distance_is_error(codec, received, codec.encode(other), other, codec.dimension())
+  distance_is_error(codec, received, codec.plain_encode(other), other, codec.dimension())
 }
 
 // The noise is the distance from the point to what was received. Lengths here are squared, so half
 // the spacing is a quarter of its square.
 pub proof fn short_noise_changes_nothing(codec: Codec, message: Message, received: [Sample]) {
   require message <= codec.max_message(), received.size == codec.dimension()
-  require 4 * squared_distance(received, codec.encode(message)) < codec.min_squared_spacing()
-  claim codec.decode(received).message == message
+  require 4 * squared_distance(received, codec.plain_encode(message)) < codec.min_squared_spacing()
+  claim codec.plain_decode(received).message == message
 
-  spec point = codec.encode(message)
-  spec found = codec.decode(received).message
+  spec point = codec.plain_encode(message)
+  spec found = codec.plain_decode(received).message
   distance_is_error(codec, received, point, message, codec.dimension())
   if found != message {
     points_are_apart(codec, point, message, found)

@@ -37,6 +37,8 @@ pub data Cosets {
   sections: List<Section>,
   // The number of one pattern from each coset.
   numbers: List<Number>,
+  // Those patterns, padded with zeros if there aren't enough to fill a vector.
+  patterns: List<Pattern>,
   sums: List<Sum>,
   choices: List<Choice>,
   // For each coset in turn, the index of a choice for each section.
@@ -52,7 +54,9 @@ pub fn Cosets.of(code: Code) -> Cosets {
     for section in sections { terms.push(plan.choice(section, code.patterns[number])) }
   }
 
-  Cosets { sections, numbers, sums: plan.sums, choices: plan.choices, terms }
+  var patterns = numbers.map(number => code.patterns[number])
+  patterns.grow_to(16, 0)
+  Cosets { sections, numbers, patterns, sums: plan.sums, choices: plan.choices, terms }
 }
 
 // Each section that can be flipped halves the number of cosets, so the lightest patterns go first.

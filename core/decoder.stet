@@ -1,4 +1,4 @@
-// Chooses the fastest way to decode some points. Every way gives the same answers.
+// Chooses the fastest way to decode a batch. Every way gives the same answers.
 
 import ./batch
 import ./code { Code }

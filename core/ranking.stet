@@ -1,6 +1,6 @@
 // Finds the two cheapest patterns for one received point.
 
-import ./code { Code, e8_patterns, max_dimension, parity_at }
+import ./code { Code, max_dimension, parity_at }
 
 // For each coordinate, the squared distances to its nearest even level and its nearest odd one.
 pub type Costs = [[Cost; 2]; max_dimension]
@@ -42,47 +42,6 @@ fn pattern_cost(code: Code, costs: Costs, number: Int) -> Int {
   var total = 0
   for i in 0..code.dimension { total += costs[i][parity_at(pattern, i)] }
   total
-}
-
-// Gives the ranking of rank_each_pattern for E8. Its patterns are the rows of a Hadamard matrix and
-// their complements, so one fast transform prices all 16.
-pub fn rank_e8(code: Code, costs: Costs) -> Ranking {
-  proved require code.is_e8()
-  claim result.ranks(code, costs, 16)
-
-  var both = 0, leanings = [0; 8]
-  for i in 0..8 {
-    both += costs[i][0] + costs[i][1]
-    leanings[i] = costs[i][0] - costs[i][1]
-  }
-
-  // Each of these is a pattern's cost minus its complement's, and their sum is always `both`.
-  gaps = hadamard(leanings)
-  prove every n in 0..8 {
-    both + gaps[n] == 2 * cost_of(code, costs, n)
-      and both - gaps[n] == 2 * cost_of(code, costs, n + 8)
-  }
-
-  var ranking = Ranking.starting_with((both + gaps[0]) / 2)
-  for number in 1..8 { ranking.offer(number, (both + gaps[number]) / 2) }
-  for number in 8..16 { ranking.offer(number, (both - gaps[number - 8]) / 2) }
-  ranking
-}
-
-// Item n of the result is the sum of each x[i], negated if n & i has an odd number of bits set.
-fn hadamard(x: [Int; 8]) -> [Int; 8] { butterflies(butterflies(butterflies(x))) }
-
-fn butterflies(x: [Int; 8]) -> [Int; 8] {
-  [
-    x[0] + x[1],
-    x[2] + x[3],
-    x[4] + x[5],
-    x[6] + x[7],
-    x[0] - x[1],
-    x[2] - x[3],
-    x[4] - x[5],
-    x[6] - x[7],
-  ]
 }
 
 // The claims are written in terms of these definitions, which are never compiled.

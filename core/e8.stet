@@ -1,0 +1,220 @@
+// Encodes or decodes one point of E8. A decoder has a pattern and its complement in each lane.
+//
+// Calls overlap in the processor unless many instructions are waiting for an earlier result. So all
+// that can be is worked out before the winning pattern is known, for both parities.
+//
+// Apart from those on samples, the wrapping operators here never wrap.
+
+import arrays
+import ./code { e8_patterns }
+import ./decoded { Decoded }
+import ./grid { Grid, Sample }
+
+// The eight coordinates, twice. Some of these hold signed numbers.
+type Twice = [u16; 16]
+
+type Eight = [i32; 8]
+
+// What an encoder needs for some number of levels.
+data Layout {
+  // The two bytes of a message that each digit is in, and what moves it to the top of them.
+  digit_bytes: [u8; 16],
+  lifts: [u16; 8],
+  digit_mask: [u16; 8],
+  // Each pattern's point when all its digits are 0.
+  corners: [[Sample; 8]; 16],
+}
+
+const layouts_by_digit_bits: [Layout; 8] = arrays.filled_by(bits => Layout {
+  digit_bytes: arrays.filled_by(k => u8((7 - k / 2) * bits / 8 + k % 2)),
+  lifts: arrays.filled_by(i => u16.wrap(1 << (16 - bits - (7 - i) * bits % 8))),
+  digit_mask: [~(u16.max_value() >> bits); 8],
+  corners: arrays.filled_by(n => arrays.filled_by(i => u16(is_odd(n, i)) << (15 - bits))),
+})
+
+// Returns the point of a message, which mustn't be too large.
+pub inline fn encode(grid: Grid, message: u64) -> List<Sample> {
+  layout = layouts_by_digit_bits[grid.digit_bits]
+  corner = layout.corners[Int(message >> (8 * grid.digit_bits))]
+  var bytes = [u8(0); 16], picked = [u8(0); 16], point = [u16(0); 8]
+  for k in 0..16 { bytes[k] = u8.wrap(message >> (8 * (k % 8))) }
+  for k in 0..16 { picked[k] = bytes[Int(layout.digit_bytes[k] & 15)] }
+  for i in 0..8 {
+    window = u16(picked[2 * i]) | (u16(picked[2 * i + 1]) << 8)
+    point[i] = ((window *% layout.lifts[i]) & layout.digit_mask[i]) | corner[i]
+  }
+
+  copy point[..]
+}
+
+// What a decoder needs for some number of levels.
+data Constants {
+  step: Twice,
+  half_step: Twice,
+  below_two_steps: Twice,
+  // Added to a sample, this puts the digit of its nearest even or odd level in its highest bits.
+  raise: Twice,
+  digit_count: Twice,
+  pair_weights: Twice,
+  quad_weights: Twice,
+  // What's added to a scaled leaning, to give the lead over the next level of the same parity.
+  misrounding: Eight,
+  // The bits that each pattern takes from the odd digits, as `digits_of_both_parities` packs them.
+  odd_digits: [u64; 16],
+}
+
+const constants_by_digit_bits: [Constants; 8] = arrays.filled_by(bits => constants_for(bits))
+
+fn constants_for(bits: Int) -> Constants {
+  step = 1 << (15 - bits)
+  Constants {
+    step: [u16(step); 16],
+    half_step: [u16(step / 2); 16],
+    below_two_steps: [u16(2 * step - 1); 16],
+    raise: arrays.filled_by(k => if k < 8 { u16(step - 1) } else { u16.max_value() }),
+    digit_count: [u16(1 << bits); 16],
+    pair_weights: arrays.filled_by(k => u16(if k % 2 == 0 { 1 << bits } else { 1 })),
+    quad_weights: arrays.filled_by(k => u16(if k % 2 == 0 { 1 << (2 * bits) } else { 1 })),
+    misrounding: [i32(if bits == 0 { 1 << 30 } else { 32 * step }); 8],
+    odd_digits: arrays.filled_by(n => {
+      var mask: u64 = 0
+      for i in 0..8 {
+        if is_odd(n, i) {
+          mask |= u64((1 << bits) - 1) << (i / 4 * 32 + (3 - i % 4) * bits)
+        }
+      }
+
+      mask
+    }),
+  }
+}
+
+fn is_odd(number: Int, i: Int) -> Bool { (e8_patterns[number] >> i) & 1 == 1 }
+
+// In turn t, lane n takes pair (n + t) % 4 of the coordinates, with these signs.
+const signs: [Twice; 4] = arrays.filled_by(
+  turn => arrays.filled_by(k => u16.wrap(if is_odd(k / 2, (k + 2 * turn) % 8) { -16 } else { 16 }))
+)
+
+// Shifted up by the low four bits of a key, a coordinate's lane is negative if it's odd.
+const parities_by_key: [u32; 8] = arrays.filled_by(i => {
+  var column: u32 = 0
+  for number in 0..16 { column |= u32(is_odd(number, i)) << (16 + number) }
+  column
+})
+
+pub simd fn decode(grid: Grid, received: [Sample]) -> Decoded {
+  require received.size == 8, grid.digit_bits < 8
+
+  constants = constants_by_digit_bits[grid.digit_bits]
+  var samples: Twice = [0; 16], leanings: Twice = [0; 16]
+  for k in 0..16 { samples[k] = received[k % 8] }
+
+  // A leaning is how much farther than half a step the nearest odd level is.
+  for k in 0..16 {
+    to_odd = i16.wrap((samples[k] & constants.below_two_steps[k]) -% constants.step[k]).abs()
+    leanings[k] = to_odd -% constants.half_step[k]
+  }
+
+  (even_digits, odd_digits) = digits_of_both_parities(constants, samples)
+  pair_squares = weighted_pairs(leanings, leanings)
+  var squares: u32 = 0
+  for k in 0..4 { squares +%= u32.wrap(pair_squares[k]) }
+
+  keys = keys_of(leanings)
+  bests = spread_max(keys)
+  best = bests[0]
+  lead = least_lead(constants, leanings, keys, bests)
+
+  number = Int(~best & 15)
+  digits = even_digits ^ ((even_digits ^ odd_digits) & constants.odd_digits[number])
+  half_bits = 4 * grid.digit_bits
+  step_bits = 15 - grid.digit_bits
+
+  // A sample's distance is half a step minus its signed leaning, and this sums their squares.
+  Decoded {
+    message: (((u64(number) <<% half_bits) | (digits & 0xffff_ffff)) <<% half_bits)
+      | (digits >> 32),
+    squared_error: Int(squares) + (((2 << step_bits) - Int(best >> 4)) << step_bits),
+    margin: ((Int(lead) + 16) >> 5) << (step_bits + 1),
+  }
+}
+
+// A pattern's score is the sum of the leanings, negated where it's odd. Its key is 16 times that,
+// plus 15 minus its number, so the winner has the highest key even in a tie. Lane n gets the higher
+// key of pattern n and its complement.
+inline fn keys_of(leanings: Twice) -> Eight {
+  var parts = [[i32(0); 8]; 4], keys: Eight = [0; 8]
+  for turn in 0..4 {
+    var turned: Twice = [0; 16]
+    for k in 0..16 { turned[k] = leanings[k / 8 * 8 + (k + 2 * turn) % 8] }
+    parts[turn] = weighted_pairs(turned, signs[turn])
+  }
+
+  for n in 0..8 {
+    scaled = (parts[0][n] +% parts[1][n]) +% (parts[2][n] +% parts[3][n])
+    keys[n] = max(i32.wrap(15 - n) +% scaled, i32.wrap(7 - n) -% scaled)
+  }
+
+  keys
+}
+
+// Returns how far the runner-up's key is below the winner's, to within 16. It either has another
+// pattern, or rounds one coordinate the other way.
+inline fn least_lead(constants: Constants, leanings: Twice, keys: Eight, bests: Eight) -> u32 {
+  var leads = [u32(0); 8], least = u32.max_value()
+  for k in 0..8 {
+    if_odd = constants.misrounding[k] -% 64 * signed(leanings[k])
+    if_even = constants.misrounding[k] +% 64 * signed(leanings[k])
+    is_odd_here = i32.wrap(parities_by_key[k] <<% Int(bests[k] & 15)) < 0
+
+    // This is 1 less than the difference, which makes the winner's own the largest.
+    over_pattern = u32.wrap(bests[k] +% ~keys[k])
+    leads[k] = min(u32.wrap(if is_odd_here { if_odd } else { if_even }), over_pattern)
+  }
+
+  for k in 0..8 { least = min(least, leads[k]) }
+  least
+}
+
+// Puts the highest key in every lane.
+inline fn spread_max(keys: Eight) -> Eight {
+  var most = keys
+  for round in 0..3 {
+    before = most
+    for k in 0..8 { most[k] = max(before[k], before[k ^ (1 << round)]) }
+  }
+
+  most
+}
+
+// Rounds as Grid.round does. The first four digits are in the low half of each result.
+inline fn digits_of_both_parities(constants: Constants, samples: Twice) -> (u64, u64) {
+  var digits: Twice = [0; 16]
+  for k in 0..16 {
+    raised = samples[k] +% constants.raise[k]
+    digit = u16((u32(raised) * u32(constants.digit_count[k])) >> 16)
+    digits[k] = if raised == 0xffff { 0 } else { digit }
+  }
+
+  pairs = weighted_pairs(digits, constants.pair_weights)
+  var narrow: Twice = [0; 16]
+  for k in 0..16 { narrow[k] = u16.wrap(pairs[k / 8 * 4 + k % 4]) }
+  quads = weighted_pairs(narrow, constants.quad_weights)
+  var bytes = [u8(0); 32]
+  for k in 0..32 { bytes[k] = u8.wrap(quads[k / 4] >> (8 * (k % 4))) }
+  (bytes.load_le64(0), bytes.load_le64(16))
+}
+
+// Multiplies the items by the weights and adds each pair, which is one instruction.
+inline fn weighted_pairs(items: Twice, weights: Twice) -> Eight {
+  var sums: Eight = [0; 8]
+  for k in 0..8 {
+    sums[k] = signed(items[2 * k]) * signed(weights[2 * k])
+      +% signed(items[2 * k + 1]) * signed(weights[2 * k + 1])
+  }
+
+  sums
+}
+
+inline fn signed(n: u16) -> i32 { i32(i16.wrap(n)) }

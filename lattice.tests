@@ -1,0 +1,46 @@
+// Compares `encode` and `decode` with the plain versions. The tests in tests/ compare the rest with
+// those two.
+
+import random
+import ./tests/helpers {
+  any_codec, any_message, at_every_level, awkward_samples, extreme_samples, golay, large_codecs,
+  usual_codes,
+}
+
+fn expect_plain_answers(edit rng: random.Rng, codec: Codec, point_count: Int) {
+  samples = extreme_samples(edit rng, codec) + awkward_samples(edit rng, codec, point_count)
+  for received in samples.chunks(codec.dimension()) {
+    expect codec.decode(received) == codec.plain_decode(received)
+  }
+
+  for _ in 0..point_count {
+    message = any_message(edit rng, codec)
+    expect codec.encode(message) == codec.plain_encode(message)
+  }
+}
+
+test "a point has the plain answer, for the usual codes at every number of levels" {
+  var rng = random.new(1)
+  for codec in at_every_level(usual_codes()[each(0..usual_codes().size)]) {
+    expect_plain_answers(edit rng, codec, 150)
+  }
+}
+
+test "a point has the plain answer, for codes with many cosets or long messages" {
+  var rng = random.new(2)
+  for codec in at_every_level(golay()) + at_every_level(Code.checkerboard(13)) + large_codecs() {
+    expect_plain_answers(edit rng, codec, 15)
+  }
+}
+
+test "a point has the plain answer, for any code" (seed: u32) {
+  var rng = random.new(seed)
+  expect_plain_answers(edit rng, any_codec(edit rng) else return, 20)
+}
+
+test "a point of E8 has the plain answer" (received: [u16; 8], message: u64, digit_bits: u8) {
+  codec = Codec.new(Code.e8(), 2 << (digit_bits % 8))
+  expect codec.decode(received) == codec.plain_decode(received)
+  expect codec.encode(message & codec.max_message())
+    == codec.plain_encode(message & codec.max_message())
+}
