@@ -36,6 +36,9 @@ pub type Message = u64
 
 const max_message_bits = 64
 
+// A batch of fewer points than this is quicker one at a time, since a block has 32 lanes.
+const few_points = 5
+
 // How a decoder finds the best pattern. It changes how long that takes, and never the answer.
 pub type Method = each_pattern | e8_shortcut
 
@@ -146,6 +149,12 @@ pub fn Codec.encode_all(self, messages: [Message]) -> List<Sample> fails Message
   tested claim succeeds == messages.all(message => @is_message(message))
   tested claim if succeeds { result == messages.flat_map(message => @encode(message)) }
 
+  if messages.size < few_points {
+    var samples = List.filled(messages.size * @dimension(), u16(0))
+    for at, message in messages { @write_point(message, edit samples.chunk(at, @dimension())) }
+    return samples
+  }
+
   work = Work { points: messages.size, ns_for_each_block: encoder.ns_for_each_block(@code) }
   work.list(messages.size * @dimension(), lanes * @dimension(), u16(0), (first, end, edit out) => {
     if encoder.encode(@code, @grid, messages[first..end], edit out) > @max_message() {
@@ -196,6 +205,11 @@ pub fn Codec.decode_all(self, samples: [Sample]) -> List<Decoded> fails PartialP
   }
 
   points = @point_count(samples)
+  if points < (if @method == :e8_shortcut { lanes } else { few_points }) {
+    return samples.chunks(@dimension())
+      .map(point => @decode(point) catch _ { panic("each chunk is a whole point") })
+  }
+
   work = Work { points, ns_for_each_block: @decoder.ns_for_each_block(@code) }
   blank = Decoded { message: 0, squared_error: 0, margin: 0 }
   work.list(points, lanes, blank, (first, end, edit out) => {
