@@ -137,6 +137,8 @@ pub fn Codec.min_squared_spacing(self) -> Int {
 
 // Returns the point that carries a message.
 pub fn Codec.encode(self, message: Message) -> List<Sample> fails MessageTooLarge {
+  claim never panics
+  claim succeeds == @is_message(message)
   tested claim same as Codec.plain_encode
 
   if @method == :each_pattern { return @plain_encode(message) }
@@ -171,6 +173,7 @@ inline fn Codec.check_message(self, message: Message) fails MessageTooLarge {
 
 // Finds the point that's nearest to what was received. In a tie, the smallest message wins.
 pub fn Codec.decode(self, received: [Sample]) -> Decoded fails WrongSize {
+  claim succeeds == (received.size == @dimension())
   tested claim same as Codec.plain_decode
 
   if received.size != @dimension() {
@@ -199,7 +202,7 @@ fn Codec.decode_without_shortcut(self, received: [Sample]) -> Decoded fails Wron
 // Decodes points that were received one after another. It gives the answers of `decode`, but uses
 // vector instructions and is several times faster.
 pub fn Codec.decode_all(self, samples: [Sample]) -> List<Decoded> fails PartialPoint {
-  tested claim succeeds == (samples.size % @dimension() == 0)
+  claim succeeds == (samples.size % @dimension() == 0)
   tested claim if succeeds {
     result == samples.chunks(@dimension()).map(point => @decode(point))
   }
