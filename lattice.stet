@@ -7,7 +7,6 @@ pub module
 
 part plain, definitions, laws, proofs/digits, proofs/nearest, proofs/spacing
 
-import hint
 import ./core/batch
 import ./core/code { are_apart, max_dimension, parity_at, weight }
 import ./core/decoded
@@ -39,7 +38,7 @@ const max_message_bits = 64
 // A batch of fewer points than this is quicker one at a time, since a block has 32 lanes.
 const few_points = 5
 
-// How a decoder finds the best pattern. It changes how long that takes, and never the answer.
+// How `decode` finds the best pattern. It changes how long that takes, and never the answer.
 pub type Method = each_pattern | e8_shortcut
 
 pub type Codec {
@@ -96,7 +95,7 @@ WrongPointCount is Shown {
 }
 
 // Makes a codec whose coordinates each have this many levels. More levels carry more bits, and
-// leave less room for noise. It uses the shortcut for E8 if it can, unless that's turned off.
+// leave less room for noise. It uses a shortcut for E8 and a few other codes, unless that's off.
 pub fn Codec.new(take code: Code, levels: Int, shortcuts: Bool = true) -> Codec fails SetupError {
   grid = Grid.with_levels(levels) else fail :bad_levels(levels)
   bits = message_bits(code, grid)
@@ -186,9 +185,9 @@ pub fn Codec.decode(self, received: [Sample]) -> Decoded fails WrongSize {
   }
 }
 
-// The limits are where the plain decoder's additions take as long as starting the vector code.
-fn Codec.decode_without_shortcut(self, received: [Sample]) -> Decoded fails WrongSize {
-  hint.no_inline()
+// The plain decoder is the quickest for the smallest codes. A tie needs either it or the batch
+// code, which takes longer to start.
+simd fn Codec.decode_without_shortcut(self, received: [Sample]) -> Decoded fails WrongSize {
   additions = @code.patterns.size * @dimension()
   if additions <= 64 { return @plain_decode(received) }
   if single.decode(@code, @decoder.cosets, @grid, received) is some(found) { return found }
@@ -199,8 +198,8 @@ fn Codec.decode_without_shortcut(self, received: [Sample]) -> Decoded fails Wron
   settled[0]
 }
 
-// Decodes points that were received one after another. It gives the answers of `decode`, but uses
-// vector instructions and is several times faster.
+// Decodes points that were received one after another. It gives the answers of `decode`, and is
+// several times faster. A large batch is shared between cores.
 pub fn Codec.decode_all(self, samples: [Sample]) -> List<Decoded> fails PartialPoint {
   claim succeeds == (samples.size % @dimension() == 0)
   tested claim if succeeds {

@@ -288,7 +288,7 @@ inline fn finish(grid: Grid, rows: [Row], winners: Winners, count: Int, edit out
       for k in 0..lanes { squares[k] +%= u32(distances[k]) * u32(distances[k]) }
     }
 
-    run_bits = ((end - first) * digit_bits) & 15
+    run_bits = (end - first) * digit_bits
     for k in 0..lanes {
       messages[k] = (messages[k] <<% run_bits) | u64(digits[k])
       errors[k] +%= Int(squares[k])

@@ -136,6 +136,8 @@ fn Plan.choice(edit self, section: Section, pattern: Pattern) -> u16 {
 
 fn Plan.halves(edit self, coordinates: Pattern, odd: Pattern) -> Sum {
   low = first_coordinates(coordinates, coordinates.count_ones() / 2)
+
+  // allow(may-not-terminate): each call halves a section of at most eight coordinates.
   Sum { left: @entry(low, odd & low), right: @entry(coordinates ^ low, odd & ~low) }
 }
 
@@ -147,7 +149,6 @@ fn Plan.entry(edit self, coordinates: Pattern, odd: Pattern) -> Entry {
 
   if @known.get((coordinates, odd)) is some(entry) { return entry }
 
-  // allow(may-not-terminate): each call halves a section of at most eight coordinates.
   sum = @halves(coordinates, odd)
   entry = u16(@first_sum + @sums.size)
   @sums.push(sum)

@@ -1,11 +1,10 @@
 // Encodes or decodes one point of E8. A decoder has a pattern and its complement in each lane.
 //
-// Calls overlap in the processor unless many instructions are waiting for an earlier result. So all
-// that can be is worked out before the winning pattern is known, for both parities.
+// Calls overlap in the processor unless many instructions are waiting for an earlier result. So as
+// much as possible is worked out for both parities, before the winning pattern is known.
 //
 // Apart from those on samples, the wrapping operators here never wrap.
 
-import arrays
 import ./code { e8_patterns }
 import ./decoded { Decoded }
 import ./grid { Grid, Sample }
@@ -18,19 +17,33 @@ type Eight = [i32; 8]
 // What an encoder needs for some number of levels.
 data Layout {
   // The two bytes of a message that each digit is in, and what moves it to the top of them.
-  digit_bytes: [u8; 16],
-  lifts: [u16; 8],
-  digit_mask: [u16; 8],
+  digit_bytes: [u8; 16] = [0; 16],
+  lifts: [u16; 8] = [0; 8],
+  digit_mask: [u16; 8] = [0; 8],
   // Each pattern's point when all its digits are 0.
-  corners: [[Sample; 8]; 16],
+  corners: [[Sample; 8]; 16] = [[0; 8]; 16],
 }
 
-const layouts_by_digit_bits: [Layout; 8] = arrays.filled_by(bits => Layout {
-  digit_bytes: arrays.filled_by(k => u8((7 - k / 2) * bits / 8 + k % 2)),
-  lifts: arrays.filled_by(i => u16.wrap(1 << (16 - bits - (7 - i) * bits % 8))),
-  digit_mask: [~(u16.max_value() >> bits); 8],
-  corners: arrays.filled_by(n => arrays.filled_by(i => u16(is_odd(n, i)) << (15 - bits))),
-})
+const layouts_by_digit_bits: [Layout; 8] = all_layouts()
+
+fn all_layouts() -> [Layout; 8] {
+  var layouts = [Layout {}; 8]
+  for bits in 0..8 {
+    edit layout = layouts[bits]
+    for i in 0..8 {
+      lowest_bit = (7 - i) * bits
+      layout.digit_bytes[2 * i] = u8(lowest_bit / 8)
+      layout.digit_bytes[2 * i + 1] = u8(lowest_bit / 8 + 1)
+      layout.lifts[i] = if bits == 0 { 0 } else { u16(1 << (16 - bits - lowest_bit % 8)) }
+      layout.digit_mask[i] = ~(u16.max_value() >> bits)
+      for number in 0..16 {
+        layout.corners[number][i] = u16(is_odd(number, i)) << (15 - bits)
+      }
+    }
+  }
+
+  layouts
+}
 
 // Returns the point of a message, which mustn't be too large.
 pub inline fn encode(grid: Grid, message: u64) -> List<Sample> {
@@ -63,45 +76,72 @@ data Constants {
   odd_digits: [u64; 16],
 }
 
-const constants_by_digit_bits: [Constants; 8] = arrays.filled_by(bits => constants_for(bits))
+const constants_by_digit_bits: [Constants; 8] = all_constants()
+
+fn all_constants() -> [Constants; 8] {
+  var all = [constants_for(0); 8]
+  for bits in 1..8 { all[bits] = constants_for(bits) }
+  all
+}
 
 fn constants_for(bits: Int) -> Constants {
   step = 1 << (15 - bits)
+  var raise = [u16(step - 1); 16], odd_digits = [u64(0); 16]
+  raise[8..].fill(u16.max_value())
+  for number in 0..16 {
+    for i in 0..8 {
+      digit_mask = u64((1 << bits) - 1) << (i / 4 * 32 + (3 - i % 4) * bits)
+      if is_odd(number, i) { odd_digits[number] |= digit_mask }
+    }
+  }
+
   Constants {
     step: [u16(step); 16],
     half_step: [u16(step / 2); 16],
     below_two_steps: [u16(2 * step - 1); 16],
-    raise: arrays.filled_by(k => if k < 8 { u16(step - 1) } else { u16.max_value() }),
+    raise,
     digit_count: [u16(1 << bits); 16],
-    pair_weights: arrays.filled_by(k => u16(if k % 2 == 0 { 1 << bits } else { 1 })),
-    quad_weights: arrays.filled_by(k => u16(if k % 2 == 0 { 1 << (2 * bits) } else { 1 })),
+    pair_weights: weights_to_join(bits),
+    quad_weights: weights_to_join(2 * bits),
     misrounding: [i32(if bits == 0 { 1 << 30 } else { 32 * step }); 8],
-    odd_digits: arrays.filled_by(n => {
-      var mask: u64 = 0
-      for i in 0..8 {
-        if is_odd(n, i) {
-          mask |= u64((1 << bits) - 1) << (i / 4 * 32 + (3 - i % 4) * bits)
-        }
-      }
-
-      mask
-    }),
+    odd_digits,
   }
+}
+
+// With these, `weighted_pairs` joins two fields of this many bits.
+fn weights_to_join(bits: Int) -> Twice {
+  var weights: Twice = [1; 16]
+  for k in 0..16 by 2 { weights[k] = u16(1 << bits) }
+  weights
 }
 
 fn is_odd(number: Int, i: Int) -> Bool { (e8_patterns[number] >> i) & 1 == 1 }
 
 // In turn t, lane n takes pair (n + t) % 4 of the coordinates, with these signs.
-const signs: [Twice; 4] = arrays.filled_by(
-  turn => arrays.filled_by(k => u16.wrap(if is_odd(k / 2, (k + 2 * turn) % 8) { -16 } else { 16 }))
-)
+const signs: [Twice; 4] = all_signs()
+
+fn all_signs() -> [Twice; 4] {
+  var turns = [[u16(0); 16]; 4]
+  for turn in 0..4 {
+    for k in 0..16 {
+      turns[turn][k] = u16.wrap(if is_odd(k / 2, (k + 2 * turn) % 8) { -16 } else { 16 })
+    }
+  }
+
+  turns
+}
 
 // Shifted up by the low four bits of a key, a coordinate's lane is negative if it's odd.
-const parities_by_key: [u32; 8] = arrays.filled_by(i => {
-  var column: u32 = 0
-  for number in 0..16 { column |= u32(is_odd(number, i)) << (16 + number) }
-  column
-})
+const parities_by_key: [u32; 8] = all_parities()
+
+fn all_parities() -> [u32; 8] {
+  var columns = [u32(0); 8]
+  for i in 0..8 {
+    for number in 0..16 { columns[i] |= u32(is_odd(number, i)) << (16 + number) }
+  }
+
+  columns
+}
 
 pub simd fn decode(grid: Grid, received: [Sample]) -> Decoded {
   require received.size == 8, grid.digit_bits < 8

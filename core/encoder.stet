@@ -29,8 +29,8 @@ pub fn encode(code: Code, grid: Grid, messages: [u64], edit out: List<Sample>) -
 simd fn encode_blocks<n>(code: Code, grid: Grid, messages: [u64], edit out: List<Sample>) -> u64 {
   tables = pattern_tables(code, 0)
   var seen = [u64(0); 8]
-  for start in 0..messages.size / lanes {
-    block = load_block(messages[start * lanes..][..lanes], edit seen)
+  for at in 0..messages.size / lanes {
+    block = load_block(messages[at * lanes..][..lanes], edit seen)
     patterns = patterns_of(code, tables, word_of(block, n * grid.digit_bits))
     var tiles = [[[u16(0); lanes]; 8]; (n + 7) / 8]
     for t in 0..(n + 7) / 8 { tiles[t] = tile_of(grid, block, patterns, n, 8 * t) }
@@ -109,7 +109,7 @@ inline fn tile_of(grid: Grid, block: Block, patterns: Row, dimension: Int, first
       for k in 0..lanes { digits[k] <<%= bits }
     }
 
-    parity_mask = u16(1) << ((first + i) & 15)
+    parity_mask = u16(1) << ((first + i) % 16)
     for k in 0..lanes {
       even = digits[k] & digit_mask
       columns[i][k] = if patterns[k] & parity_mask == 0 { even } else { even +% step }

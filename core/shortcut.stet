@@ -8,7 +8,6 @@
 // A shortcut is only used if the sums fit its lanes, so a wrapping operator here is either on a
 // sample, or on a signed number that's kept in a u16.
 
-import hint
 import ./code { Code }
 import ./decoded { Decoded }
 import ./grid { Grid, Sample }
@@ -19,7 +18,7 @@ type Half = u16
 
 pub data Shortcut {
   is_cubic: Bool,
-  has_long_messages: Bool,
+  number_bits: Int where 1 <= it <= 16,
   hadamard_rows: [Half; 8],
   flips: [Half; 2],
 }
@@ -32,7 +31,7 @@ pub fn Shortcut.find(code: Code, grid: Grid) -> Shortcut? {
 
   var shortcut = Shortcut {
     is_cubic: code.is_cubic(),
-    has_long_messages: code.generator_count + code.dimension * grid.digit_bits > 32,
+    number_bits: code.generator_count,
     hadamard_rows: [0; 8],
     flips: [0; 2],
   }
@@ -104,13 +103,15 @@ simd fn decode_blocks<n, half>(
   blocks: [Sample],
   edit out: List<Decoded>,
 ) -> List<Int> {
-  var waiting = [Answers {}; 4], tied = List<Int>()
-  is_long = n > 8 or shortcut.has_long_messages
+  require 1 <= grid.digit_bits <= 8, n * grid.digit_bits < 64
+
+  var waiting = [Answers {}; 4], tied_blocks = List<(Int, u32)>()
+  is_long = n > 8 or shortcut.number_bits + n * grid.digit_bits > 32
   block_count = blocks.size / (n * lanes)
   for block in 0..block_count {
     for j in 0..n { blocks.prefetch(((block + 8) * n + j) * lanes) }
     due = (block - 2) & 3
-    note_ties(waiting[due].ties, block - 2, edit tied)
+    if waiting[due].ties != 0 { tied_blocks.push((block - 2, waiting[due].ties)) }
 
     samples = load_halves<n, half>(blocks[block * n * lanes..][..n * lanes])
     distances = [distances_to_odd(grid, samples[0]), distances_to_odd(grid, samples[1])]
@@ -131,22 +132,26 @@ simd fn decode_blocks<n, half>(
   }
 
   for block in max(block_count - 2, 0)..block_count {
-    note_ties(waiting[block & 3].ties, block, edit tied)
+    tied_blocks.push((block, waiting[block & 3].ties))
     for first in 0..lanes by 8 {
       append_eight<n>(grid, is_long, waiting[block & 3], first, edit out)
     }
   }
 
-  tied
+  tied_points(tied_blocks)
 }
 
-inline fn note_ties(tied_lanes: u32, block: Int, edit tied: List<Int>) {
-  var rest = tied_lanes
-  while rest != 0 {
-    hint.cold_path()
-    tied.push(block * lanes + point_in_lane(rest.trailing_zeros()))
-    rest &= rest - 1
+fn tied_points(tied_blocks: [(Int, u32)]) -> List<Int> {
+  var points = List<Int>()
+  for (block, tied_lanes) in tied_blocks {
+    var rest = tied_lanes
+    while rest != 0 {
+      points.push(block * lanes + point_in_lane(rest.trailing_zeros()))
+      rest &= rest - 1
+    }
   }
+
+  points
 }
 
 inline fn append_eight<n>(
@@ -157,10 +162,10 @@ inline fn append_eight<n>(
   edit out: List<Decoded>,
 ) {
   if is_long {
-    half_bits = ((n + 1) / 2 * grid.digit_bits) & 63
+    half_bits = (n + 1) / 2 * grid.digit_bits
     for point in first..first + 8 {
       at = answer_at(point)
-      number = u64(answers.message_parts[0][at]) <<% ((n * grid.digit_bits) & 63)
+      number = u64(answers.message_parts[0][at]) <<% (n * grid.digit_bits)
       message = number
         | (u64(answers.message_parts[1][at]) <<% half_bits)
         | u64(answers.message_parts[2][at])
@@ -368,7 +373,7 @@ inline fn finish<n, half>(
   } else {
     digits = digits_of<half, half>(grid, first.raised, second.raised)
     for k in 0..lanes {
-      answers.message_parts[2][k] = (numbers[k] <<% ((n * grid.digit_bits) & 31)) | digits[k]
+      answers.message_parts[2][k] = (numbers[k] <<% (n * grid.digit_bits)) | digits[k]
     }
   }
 }
@@ -378,7 +383,7 @@ inline fn finish<n, half>(
 inline fn digits_of<half, count>(grid: Grid, high: [Row; half], low: [Row; half]) -> Wide {
   bits = grid.digit_bits
   mask = ~(u16.max_value() >> bits)
-  spare_bits = (16 - count * bits) & 15
+  spare_bits = 16 - count * bits
   var upper: Row = [0; lanes], lower: Row = [0; lanes]
   for i in 0..count {
     for k in 0..lanes {
