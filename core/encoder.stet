@@ -6,8 +6,11 @@ import ./rows { Row, Tile, lanes, point_in_lane, transposed }
 
 type Block = [u64; lanes]
 
-// A rough estimate, which only decides how a batch is shared between cores.
-pub fn ns_for_each_block(code: Code) -> Int { 2 + code.dimension }
+// A rough estimate, which only decides how a batch is shared between cores. Longer points take
+// the slower way, and their batches outgrow a core's cache.
+pub fn ns_for_each_block(code: Code) -> Int {
+  if code.dimension <= 16 { 2 + code.dimension } else { 6 * code.dimension }
+}
 
 // Appends the points of some messages. Returns every bit that's set in any message, so that the
 // caller can check them all at once. The point of one that's too large is meaningless.
