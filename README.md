@@ -29,9 +29,9 @@ demo/main.stet compares the error rates of four lattices under Gaussian noise. B
 | `Code.e8()`, `Code.e7()` | The densest lattices in eight and seven dimensions |
 | `Code.checkerboard(n)`, `Code.cubic(n)` | Dn for n from 2 to 17, and Zn for n from 1 to 16. Any other n panics |
 | `Code.new(dimension, generators)` | Your own code, of up to 32 coordinates and 16 independent generators. Bit i of a generator is coordinate i |
-| `Codec.new(code, levels)` | A codec whose samples each have 2, 4, 8 … 65,536 levels. A point can carry up to 64 bits. `shortcuts: false` makes it treat E8 like any other code |
+| `Codec.new(code, levels)` | A codec whose samples each have 2, 4, 8 … 65,536 levels. A point can carry up to 64 bits. `shortcuts: false` makes it treat E8, and the other codes that have a shortcut, like any other |
 | `encode(message)`, `decode(samples)` | One point |
-| `encode_all(messages)`, `decode_all(samples)` | Many points, one after another. Use these for speed |
+| `encode_all(messages)`, `decode_all(samples)` | Many points, one after another. Use these for speed. A large batch is shared between cores |
 | `encode_bytes(bytes)`, `decode_bytes(samples, byte_count)` | Bytes, cut into messages with the highest bit first |
 | `dimension()`, `bits_per_point()`, `max_message()`, `step()`, `min_squared_spacing()` | The codec's measurements |
 | `squared_distance(a, b)` | The wrapped squared distance of two points |
@@ -41,24 +41,36 @@ A bad code or number of levels, a message that's too large and a wrong number of
 A message's highest bits are the number of a pattern, and each bit of that number selects a generator. Below them is a digit of log2(levels) - 1 bits for each coordinate, first to last. A sample is (2 × digit + the pattern's bit) × step, where the step is 65,536 / levels.
 
 ## Speed
-These are nanoseconds for each point, from bench/main.stet on one core of an AMD EPYC with AVX-512. With AVX2 alone, `decode_all` takes up to a third longer. The time to decode grows with the number of patterns, since each is tried.
+These are nanoseconds for each point, from bench/main.stet on one core of an AMD EPYC with AVX-512. With AVX2 alone, `decode_all` takes up to twice as long, and `encode_all` up to five times.
 
-| Lattice | Patterns | `encode_all` | `decode` | `decode_all` |
-|-|-:|-:|-:|-:|
-| D4 | 8 | 3 | 40 | 4 |
-| E7 | 8 | 5 | 60 | 5.5 |
-| E8, with no shortcut | 16 | 6 | 90 | 6.5 |
-| E8 | 16 | 6 | 60 | 3.5 |
-| Golay (24, 12) | 4,096 | 24 | 32,000 | 780 |
+| Lattice | Patterns | Cosets | `encode_all` | `decode` | `decode_all` |
+|-|-:|-:|-:|-:|-:|
+| D4 | 8 | 2 | 0.3 | 45 | 0.8 |
+| E7 | 8 | 4 | 0.4 | 70 | 1 |
+| E8, with no shortcut | 16 | 4 | 0.3 | 65 | 4.3 |
+| E8 | 16 | 4 | 0.3 | 7.5 | 1 |
+| Golay (24, 12) | 4,096 | 512 | 2.2 | 400 | 60 |
+
+- The time to decode grows with the number of cosets. A coset is a set of patterns that are priced together (core/cosets.stet).
+- Batches have a shortcut for D4 at 4 to 512 levels, for E7 and E8 at 8 levels or more, and for the Reed-Muller (16, 5) code at 16. So do Z4, Z7, Z8 and Z16 at the same levels as those. A point that ends in a tie is decoded twice, so a batch of nothing but ties takes up to ten times as long.
+- A call that would take over about 250 microseconds, including one on bytes, runs on several cores. Set `STET_CORES=1` to prevent that.
+- A codec plans its decoding when it's made, which takes 0.6 microseconds for E8 and 20 for the Golay code, so keep it.
+
+bench/sweep.stet times a whole sweep of error rates, of 190 million points. On four cores it spends about 0.45 s in the package, and needs only a few MiB beyond the lists that are passed in and returned.
 
 ## What's proved
-These hold for every codec, with the E8 shortcut or without it. laws.stet states them, along with the claims on `encode` and `decode`.
-- `decode` returns a nearest point by wrapped squared distance, and of those the one with the smallest message. Its squared error and its margin are exact. So the shortcut never changes its answer.
-- `encode` gives different messages different points, whose squared distance is at least `min_squared_spacing()`.
-- If noise is shorter than half that spacing, `decode` returns the message that was sent.
-- `encode` accepts every message up to `max_message()`, `decode` accepts any samples of the right number, and neither panics.
+plain.stet has a plain encoder, and a plain decoder that tries every pattern. These hold of those two, for every codec. laws.stet states them, along with the claims in plain.stet.
+- The plain decoder returns a nearest point by wrapped squared distance, and of those the one with the smallest message. Its squared error and its margin are exact.
+- The plain encoder gives different messages different points, whose squared distance is at least `min_squared_spacing()`.
+- If noise is shorter than half that spacing, the plain decoder returns the message that was sent.
+
+These hold of the calls themselves.
+- `encode` accepts just the messages up to `max_message()`, and never panics.
+- `decode` and `decode_all` refuse samples only if there's a wrong number of them. That they never panic is only tested.
 
 ## What's only tested
-- `decode_all`, which is vector code, gives the answers of `decode`. Tests compare them on random codes, on the largest code and on inputs that are full of ties.
+- `encode` and `decode`, which use vector code, give the answers of the plain encoder and decoder. So for them the first three rules above rest on tests. Those compare the two on random codes, on the usual ones at every number of levels, and on inputs that are full of ties.
+- `decode_all` gives the answers of `decode`, with the shortcuts or without, on those inputs and on the largest code.
 - `encode_all` gives the points of `encode`, and bytes come back as they were sent.
+- An optimized build gives those answers too, on several cores, with and without AVX-512. test/large.sh checks that on millions of points.
 - A codec has the patterns and levels that you asked for, and some two points are as close as `min_squared_spacing()` says. Tests compare small codecs with a model that searches every point.

@@ -32,7 +32,7 @@ fn main() {
   Console.print("ns for each point   encode_all      decode  decode_all")
   print_times("D4", Codec.new(Code.checkerboard(4), 16))
   print_times("E7", Codec.new(Code.e7(), 16))
-  print_times("E8, each pattern", Codec.new(Code.e8(), 16, shortcuts: false))
+  print_times("E8, no shortcut", Codec.new(Code.e8(), 16, shortcuts: false))
   print_times("E8, shortcut", Codec.new(Code.e8(), 16))
   print_times("Golay (24, 12)", Codec.new(golay, 4))
 }

@@ -7,7 +7,7 @@ import ./grid { Parity }
 // A pattern has a bit for each coordinate.
 pub const max_dimension = 32
 
-// A decoder tries every pattern, and each generator doubles their number.
+// A decoder may have to try every pattern, and each generator doubles their number.
 pub const max_generators = 16
 
 pub type Dimension = Int where 1 <= it <= max_dimension
