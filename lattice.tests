@@ -35,7 +35,17 @@ test "a point has the plain answer, for codes with many cosets or long messages"
 
 test "a point has the plain answer, for any code" (seed: u32) {
   var rng = random.new(seed)
-  expect_plain_answers(edit rng, any_codec(edit rng) else return, 20)
+  expect_plain_answers(edit rng, any_codec(edit rng, 1 + rng.below(7)), 20)
+}
+
+// The plain decoder tries up to 65,536 patterns for each point, so these get only a few.
+test "a point has the plain answer, for any code with many generators" (seed: u32) {
+  set_time_limit(120s)
+  var rng = random.new(seed)
+  codec = any_codec(edit rng, 8 + rng.below(9))
+  for received in awkward_samples(edit rng, codec, 3).chunks(codec.dimension()) {
+    expect codec.decode(received) == codec.plain_decode(received)
+  }
 }
 
 test "a point of E8 has the plain answer" (received: [u16; 8], message: u64, digit_bits: u8) {

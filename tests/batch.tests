@@ -19,11 +19,18 @@ test "a batch has the answers of its points, for small and large codecs" {
 
 test "a batch has the answers of its points, for any code" (seed: u32) {
   var rng = random.new(seed)
-  codec = any_codec(edit rng) else return
+  codec = any_codec(edit rng, 1 + rng.below(7))
   expect_same_answers(
     codec,
     awkward_samples(edit rng, codec, 20) + extreme_samples(edit rng, codec),
   )
+}
+
+test "a batch has the answers of its points, for any code with many generators" (seed: u32) {
+  set_time_limit(120s)
+  var rng = random.new(seed)
+  codec = any_codec(edit rng, 8 + rng.below(9))
+  expect_same_answers(codec, awkward_samples(edit rng, codec, 6))
 }
 
 test "a batch has the answers of its points, for the usual codes at every number of levels" {
@@ -93,6 +100,32 @@ test "a batch of messages has their points in order" (seed: u32) {
   for codec in large_codecs() {
     messages = List.filled_by(rng.below(40), _ => any_message(edit rng, codec))
     expect codec.encode_all(messages) == messages.flat_map(message => codec.encode(message))
+  }
+}
+
+fn expect_same_points(edit rng: random.Rng, codec: Codec) {
+  var messages = List.filled_by(1 + rng.below(100), _ => any_message(edit rng, codec))
+  messages[rng.below(messages.size)] = codec.max_message()
+  expect codec.encode_all(messages) == messages.flat_map(message => codec.encode(message))
+
+  if codec.bits_per_point() == 64 { return }
+  message = u64(1) << (codec.bits_per_point() + rng.below(64 - codec.bits_per_point()))
+  messages[rng.below(messages.size)] = message
+  expect codec.encode_all(messages) fails MessageTooLarge {
+    message,
+    max_message: codec.max_message(),
+  }
+}
+
+test "a batch of messages has their points, or is refused for a bad one, for any code" (seed: u32) {
+  var rng = random.new(seed)
+  expect_same_points(edit rng, any_codec(edit rng, 1 + rng.below(16)))
+}
+
+test "a batch of messages has their points, for the usual codes at every number of levels" {
+  var rng = random.new(10)
+  for codec in at_every_level(usual_codes()[each(0..usual_codes().size)]) {
+    expect_same_points(edit rng, codec)
   }
 }
 

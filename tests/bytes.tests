@@ -1,11 +1,40 @@
 import lattice { Code, Codec, PartialPoint, WrongPointCount }
 import random
-import ./helpers { codec_of, large_codecs }
-import ./model { small_models }
+import ./helpers { any_codec, at_every_level, awkward_samples, codec_of, large_codecs, usual_codes }
+import ./model { model_join, model_split, small_models }
 
 test "bytes come back as they were sent" (bytes: List<u8>) {
   for codec in small_models.map(codec_of) + large_codecs() {
     expect codec.decode_bytes(codec.encode_bytes(bytes), bytes.size) == bytes
+  }
+}
+
+// A round trip alone would pass if both calls put the bits in the same wrong order.
+fn expect_model_bytes(edit rng: random.Rng, codec: Codec, byte_count: Size) {
+  bytes = rng.bytes(byte_count)
+  messages = model_split(bytes, codec.bits_per_point())
+  samples = codec.encode_bytes(bytes)
+  expect samples == messages.flat_map(message => codec.encode(message))
+  expect codec.decode_bytes(samples, byte_count) == bytes
+
+  received = awkward_samples(edit rng, codec, messages.size)
+  found = codec.decode_all(received).map(answer => answer.message)
+  expect codec.decode_bytes(received, byte_count)
+    == model_join(found, codec.bits_per_point(), byte_count)
+}
+
+test "bytes are carried highest bit first, for any code" (seed: u32) {
+  set_time_limit(120s)
+  var rng = random.new(seed)
+  codec = any_codec(edit rng, 1 + rng.below(16))
+  most_points = if codec.code.generator_count <= 10 { 100 } else { 8 }
+  expect_model_bytes(edit rng, codec, rng.below(most_points * codec.bits_per_point() / 8))
+}
+
+test "bytes are carried highest bit first, for the usual codes at every number of levels" {
+  var rng = random.new(5)
+  for codec in at_every_level(usual_codes()[each(0..usual_codes().size)]) {
+    expect_model_bytes(edit rng, codec, 13 * codec.bits_per_point() + rng.below(8))
   }
 }
 

@@ -75,18 +75,32 @@ pub fn at_every_level(code: Code) -> List<Codec> {
 }
 
 // Half of these have light generators, which give a code sections that can be flipped.
-pub fn any_codec(edit rng: Rng) -> Codec? {
-  dimension = 1 + rng.below(32)
+pub fn any_code(edit rng: Rng, generator_count: Int) -> Code {
+  dimension = generator_count + rng.below(33 - generator_count)
   ands = 2 * rng.below(2)
-  generators = List.filled_by(1 + rng.below(min(dimension, 7)), _ => {
-    var generator = rng.below(1 << dimension)
-    for _ in 0..ands { generator &= rng.below(1 << dimension) }
-    u32(generator | (1 << rng.below(dimension)))
-  })
+  var generators = List<u32>(), reduced = List<u32>()
+  while generators.size < generator_count {
+    var generator = u32(rng.below(1 << dimension))
+    for _ in 0..ands { generator &= u32(rng.below(1 << dimension)) }
+    generator |= u32(1) << rng.below(dimension)
 
-  code = Code.new(dimension, generators) catch :dependent_generator(_) { return none }
-  most_digit_bits = min((64 - code.generator_count) / dimension, 15)
-  Codec.new(code, 2 << rng.below(most_digit_bits + 1))
+    // Elimination leaves nothing of a generator that's a combination of earlier ones.
+    var rest = generator
+    for earlier in reduced { rest = min(rest, rest ^ earlier) }
+    if rest == 0 { continue }
+    generators.push(generator)
+    reduced.push(rest)
+  }
+
+  Code.new(dimension, generators)
+}
+
+// A third of these have as many levels as they can, and so the longest messages.
+pub fn any_codec(edit rng: Rng, generator_count: Int) -> Codec {
+  code = any_code(edit rng, generator_count)
+  most_digit_bits = min((64 - generator_count) / code.dimension, 15)
+  digit_bits = if rng.below(3) == 0 { most_digit_bits } else { rng.below(most_digit_bits + 1) }
+  Codec.new(code, 2 << digit_bits, shortcuts: rng.below(4) > 0)
 }
 
 // Points whose sums of distances are as large or as small as they can be, since their samples are
