@@ -97,6 +97,12 @@ WrongPointCount is Shown {
 // Makes a codec whose coordinates each have this many levels. More levels carry more bits, and
 // leave less room for noise. It uses a shortcut for E8 and a few other codes, unless that's off.
 pub fn Codec.new(take code: Code, levels: Int, shortcuts: Bool = true) -> Codec fails SetupError {
+  claim succeeds == any digit_bits in 0..16 {
+    levels == 2 << digit_bits and code.generator_count + code.dimension * digit_bits <= 64
+  }
+
+  claim if succeeds { result.code == code and result.step() * levels == 65_536 }
+
   grid = Grid.with_levels(levels) else fail :bad_levels(levels)
   bits = message_bits(code, grid)
   if bits > max_message_bits { fail :too_many_bits(bits) }

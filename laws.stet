@@ -13,6 +13,23 @@ pub proof fn different_messages_have_different_points(codec: Codec, a: Message, 
   distance_to_itself_is_zero(codec.plain_encode(a), codec.dimension())
 }
 
+// So the spacing is exact, and not just a lower bound.
+pub proof fn some_points_are_that_close(codec: Codec) {
+  spec other = codec.neighbor_of_zero()
+  claim 0 < other <= codec.max_message()
+  claim squared_distance(codec.plain_encode(0), codec.plain_encode(u64(other)))
+    == codec.min_squared_spacing()
+
+  the_neighbor_is_that_close(codec, codec.plain_encode(0))
+  distance_is_error(
+    codec,
+    codec.plain_encode(0),
+    codec.plain_encode(u64(other)),
+    other,
+    codec.dimension(),
+  )
+}
+
 pub proof fn no_point_is_nearer(codec: Codec, received: [Sample], other: Message) {
   require received.size == codec.dimension(), other <= codec.max_message()
 

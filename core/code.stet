@@ -31,7 +31,8 @@ pub type Code {
   pub readonly min_distance: Dimension,
 } where patterns.size == 1 << generator_count
   claim @patterns[0] == 0 and every pattern in @patterns { pattern.bit_width() <= @dimension }
-  claim are_apart(@patterns, @dimension, @min_distance)
+  claim is_linear(@patterns) and are_apart(@patterns, @dimension, @min_distance)
+  claim has_weight(@patterns, @dimension, @min_distance)
 
 pub type CodeError =
   | bad_dimension(Int)
@@ -52,6 +53,9 @@ CodeError is Shown {
 
 // Makes the code of every combination of the generators, by exclusive or.
 pub fn Code.new(dimension: Int, generators: [Pattern]) -> Code fails CodeError {
+  claim succeeds == are_generators(dimension, generators)
+  claim if succeeds { result.is_made_from(dimension, generators) }
+
   if not 1 <= dimension <= max_dimension { fail :bad_dimension(dimension) }
   if not 1 <= generators.size <= max_generators { fail :bad_generator_count(generators.size) }
 
@@ -60,17 +64,37 @@ pub fn Code.new(dimension: Int, generators: [Pattern]) -> Code fails CodeError {
     invariant patterns.size == 1 << at and patterns[0] == 0 and is_linear(patterns)
     invariant every n in 1..patterns.size { weight(patterns[n], dimension) >= min_distance }
     invariant 1 <= min_distance <= dimension
+    invariant if at > 0 {
+      has_weight(patterns, dimension, min_distance)
+    } else {
+      min_distance == dimension
+    }
+
+    invariant every n in 0..patterns.size { patterns[n] == combination(generators, n, at) }
+    invariant every done in 0..at { generators[done].bit_width() <= dimension }
     invariant every pattern in patterns { pattern.bit_width() <= dimension }
 
     if generator.bit_width() > dimension { fail :generator_too_wide(at) }
     added = patterns.map(pattern => pattern ^ generator)
+    prove every n in 0..patterns.size {
+      combination(generators, n, at + 1) == patterns[n]
+        and combination(generators, patterns.size + n, at + 1) == added[n]
+    } by {
+      another_generator_doubles(generators, n, at)
+    }
+
     spec before = min_distance
     for n, pattern in added {
       invariant 1 <= min_distance <= before
       invariant every done in 0..n { added[done].count_ones() >= min_distance }
+      invariant min_distance == before
+        or any done in 0..n { added[done].count_ones() == min_distance }
 
       // Two messages would share each point.
-      if pattern == 0 { fail :dependent_generator(at) }
+      if pattern == 0 {
+        proof later_generators_are_unused(generators, patterns.size + n, at + 1, generators.size)
+        fail :dependent_generator(at)
+      }
 
       // The difference of two patterns is a pattern too, so there's no need to compare pairs.
       min_distance = min(min_distance, pattern.count_ones())
@@ -84,6 +108,7 @@ pub fn Code.new(dimension: Int, generators: [Pattern]) -> Code fails CodeError {
       weight_counts_ones(added[n], dimension)
     }
 
+    proof the_lightest_is_kept(patterns, added, dimension, before, min_distance)
     patterns.extend(added)
   }
 
@@ -145,6 +170,42 @@ pub spec fn Code.parity(self, number: Int, i: Int) -> Int {
   } else {
     0
   }
+}
+
+// The exclusive or of those of the first few generators that the bits of a number select.
+pub spec fn combination(generators: [Pattern], number: Int, count: Int) -> Pattern {
+  if not 0 < count <= min(generators.size, max_generators) { return 0 }
+  selected = if (number >> (count - 1)) & 1 == 1 { generators[count - 1] } else { 0 }
+  combination(generators, number, count - 1) ^ selected
+}
+
+// There are 1 to 16 of them, they fit 1 to 32 coordinates, and no combination of them cancels out.
+pub spec fn are_generators(dimension: Int, generators: [Pattern]) -> Bool {
+  1 <= dimension <= 32
+    and 1 <= generators.size <= 16
+    and (every generator in generators { generator.bit_width() <= dimension })
+    and every n in 1..1 << generators.size { combination(generators, n, generators.size) != 0 }
+}
+
+pub spec fn Code.is_made_from(self, dimension: Int, generators: [Pattern]) -> Bool {
+  @dimension == dimension
+    and @generator_count == generators.size
+    and every n in 0..@patterns.size { @patterns[n] == combination(generators, n, generators.size) }
+}
+
+// The number of a pattern that's as near to the first as any is.
+pub spec fn Code.lightest(self) -> Int {
+  opaque
+
+  claim 0 < result < @patterns.size and weight(@patterns[result], @dimension) == @min_distance
+
+  1 + (@patterns[1..].find_where(pattern => weight(pattern, @dimension) == @min_distance) else 0)
+}
+
+// Some pattern besides the first has just this many odd coordinates.
+pub spec fn has_weight(patterns: [Pattern], dimension: Int, count: Int) -> Bool {
+  opaque
+  any n in 1..patterns.size { weight(patterns[n], dimension) == count }
 }
 
 // How many of a pattern's first few coordinates are odd.

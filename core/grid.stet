@@ -13,6 +13,12 @@ pub data Grid { digit_bits: Int where 0 <= it <= 15 }
 
 // Returns none unless the number of levels is a power of two from 2 to 65,536.
 pub fn Grid.with_levels(levels: Int) -> Grid? {
+  claim if result is some(grid) {
+    levels == 2 << grid.digit_bits and grid.step() * levels == sample_range
+  } else {
+    every digit_bits in 0..16 { levels != 2 << digit_bits }
+  }
+
   if not (2 <= levels <= sample_range and levels.is_power_of_two()) { return none }
   Grid { digit_bits: levels.trailing_zeros() - 1 }
 }

@@ -137,3 +137,65 @@ proof fn a_detour_around(from: Int, to: Int, via: Int) {
   // The second square isn't negative, so the first is at most the right side.
   prove square(first + second) + square(first - second) == 2 * square(first) + 2 * square(second)
 }
+
+// The pattern of a message that's nearest to message 0. If it's 0 too, the last digit is 1.
+spec fn Codec.neighboring_pattern(self) -> Int {
+  if @grid.digit_bits > 0 and @code.min_distance > 4 { 0 } else { @code.lightest() }
+}
+
+spec fn Codec.neighboring_digits(self) -> [Int] {
+  claim @are_digits(result)
+  claim every i in 0..@dimension() {
+    result[i] == Int(@neighboring_pattern() == 0 and i == @dimension() - 1)
+  }
+
+  range_list(0, @dimension()).map(i => Int(@neighboring_pattern() == 0 and i == @dimension() - 1))
+}
+
+spec fn Codec.neighbor_of_zero(self) -> Int {
+  opaque
+
+  claim @is_message(result) and @pattern_number(result) == @neighboring_pattern()
+  claim every i in 0..@dimension() { @digit(result, i) == @neighboring_digits()[i] }
+
+  proof assembling_keeps_the_parts(self, @neighboring_pattern(), @neighboring_digits())
+
+  @assemble(@neighboring_pattern(), @neighboring_digits(), @dimension())
+}
+
+proof fn the_neighbor_is_that_close(codec: Codec, origin: [Sample]) {
+  require codec.is_point_of(origin, 0)
+  claim codec.error(origin, codec.neighbor_of_zero()) == codec.min_squared_spacing()
+
+  zero_has_no_digits(codec, codec.dimension())
+  prove every i in 0..codec.dimension() { origin[i] == 0 } by {
+    zero_has_no_digits(codec, codec.dimension() - 1 - i)
+  }
+
+  steps_to_the_neighbor(codec, origin, codec.dimension())
+}
+
+proof fn zero_has_no_digits(codec: Codec, count: Int) { claim codec.without_digits(0, count) == 0 }
+
+proof fn steps_to_the_neighbor(codec: Codec, origin: [Sample], end: Int) {
+  require 0 <= end <= origin.size, origin.size == codec.dimension()
+  require every sample in origin { sample == 0 }
+
+  spec number = codec.neighboring_pattern()
+  spec error = codec.error_before(origin, codec.neighbor_of_zero(), end)
+  claim if number == 0 {
+    error == if end == origin.size { 4 * square(codec.step()) } else { 0 }
+  } else {
+    error == weight(codec.code.patterns[number], end) * square(codec.step())
+  }
+
+  if end > 0 {
+    steps_to_the_neighbor(codec, origin, end - 1)
+    spec steps = 2 * codec.neighboring_digits()[end - 1] + codec.code.parity(number, end - 1)
+    prove codec.coordinate(codec.neighbor_of_zero(), end - 1) == steps * codec.step()
+    prove codec.error_at(origin, codec.neighbor_of_zero(), end - 1)
+        == square(steps * codec.step()) by {
+      cases steps
+    }
+  }
+}

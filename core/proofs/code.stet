@@ -94,3 +94,50 @@ proof fn light_patterns_are_the_closest(patterns: [Pattern], dimension: Dimensio
     prove a == b or a ^ b != 0
   }
 }
+
+proof fn another_generator_doubles(generators: [Pattern], n: Int, at: Int) {
+  require 0 <= at < generators.size <= max_generators, 0 <= n < 1 << at
+  claim combination(generators, n, at + 1) == combination(generators, n, at)
+  claim combination(generators, (1 << at) + n, at + 1)
+    == combination(generators, n, at) ^ generators[at]
+
+  a_higher_bit_selects_none(generators, n, at, at)
+  prove (n >> at) & 1 == 0 and (((1 << at) + n) >> at) & 1 == 1 by bits
+}
+
+proof fn a_higher_bit_selects_none(generators: [Pattern], n: Int, at: Int, count: Int) {
+  require 0 <= count <= at < max_generators, 0 <= n < 1 << at
+  claim combination(generators, (1 << at) + n, count) == combination(generators, n, count)
+
+  if count > 0 {
+    a_higher_bit_selects_none(generators, n, at, count - 1)
+    prove (((1 << at) + n) >> (count - 1)) & 1 == (n >> (count - 1)) & 1 by bits
+  }
+}
+
+proof fn later_generators_are_unused(generators: [Pattern], n: Int, used: Int, count: Int) {
+  require 0 <= used <= count <= generators.size <= max_generators, 0 <= n < 1 << used
+  claim combination(generators, n, count) == combination(generators, n, used)
+  claim n < 1 << count
+
+  if count > used {
+    later_generators_are_unused(generators, n, used, count - 1)
+    another_generator_doubles(generators, n, count - 1)
+  }
+}
+
+proof fn the_lightest_is_kept(
+  patterns: [Pattern],
+  added: [Pattern],
+  dimension: Dimension,
+  before: Int,
+  after: Int,
+) {
+  require patterns.size > 0
+  require (after == before and has_weight(patterns, dimension, before))
+    or any n in 0..added.size { weight(added[n], dimension) == after }
+  claim has_weight(patterns + added, dimension, after)
+
+  prove every n in 0..added.size { (patterns + added)[patterns.size + n] == added[n] }
+  prove every n in 0..patterns.size { (patterns + added)[n] == patterns[n] }
+}
