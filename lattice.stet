@@ -5,7 +5,7 @@
 
 pub module
 
-part plain, definitions, laws, proofs/digits, proofs/nearest, proofs/spacing
+part plain, definitions, laws, proofs/digits, proofs/nearest, proofs/prices, proofs/spacing
 
 import ./core/batch
 import ./core/code { are_apart, max_dimension, parity_at, weight }
@@ -19,6 +19,9 @@ import ./core/grid {
 }
 import ./core/jobs { Work }
 import ./core/packing
+import ./core/point {
+  Point, distance_is_rounded, is_set, prices_rank_errors, the_winner_gives_the_answer,
+}
 import ./core/ranking { Costs, Ranking, cost_before, cost_of, rank_each_pattern }
 import ./core/rows { lanes }
 import ./core/single

@@ -37,6 +37,7 @@ fn Codec.plain_decode(self, received: [Sample]) -> Decoded fails WrongSize {
   claim never panics
   claim succeeds == (received.size == @dimension())
   claim if succeeds { @is_decoding(received, result) }
+  claim if succeeds { @point(received).has_answer(@code, result) }
 
   if received.size != @dimension() {
     fail WrongSize { samples: received.size, expected: @dimension() }
@@ -51,6 +52,7 @@ fn Codec.plain_decode(self, received: [Sample]) -> Decoded fails WrongSize {
   if @grid.digit_bits > 0 { margin = min(margin, @grid.cost_of_misrounding(farthest)) }
   found = Decoded { message, squared_error: ranking.best_cost, margin }
   proof the_best_rounding_wins(self, received, costs, ranking, farthest, found)
+  proof the_best_rounding_is_the_answer(self, received, costs, ranking, farthest, found)
   found
 }
 

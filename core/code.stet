@@ -161,6 +161,9 @@ fn known_code(dimension: Int, generators: [Pattern]) -> Code {
   Code.new(dimension, generators) catch e { panic("a built-in code is invalid: {e}") }
 }
 
+// The pattern with this number, for use in claims.
+pub spec fn Code.pattern(self, number: Int) -> Pattern { @patterns.get(number) else 0 }
+
 // Whether coordinate i of the pattern with this number is odd, for use in claims.
 pub spec fn Code.parity(self, number: Int, i: Int) -> Int {
   claim 0 <= result <= 1

@@ -1,0 +1,209 @@
+// Says what a decoder has to answer for one received point, in terms of the prices of its patterns.
+// The plain decoder and each fast one are proved to give that answer. Nothing here is compiled.
+
+import ./code { Code, Pattern, max_dimension }
+import ./decoded { Decoded }
+import ./grid { Grid, Sample, roundings_share_a_step }
+
+pub spec data Point { grid: Grid, samples: List<Sample> }
+
+pub const all_coordinates: Pattern = 0xffff_ffff
+
+pub spec fn is_set(bits: Pattern, i: Int) -> Bool {
+  0 <= i < max_dimension and (bits >> i) & 1 == 1
+}
+
+pub spec fn Point.sample(self, i: Int) -> Sample { @samples.get(i) else 0 }
+
+// How far sample i is from its nearest odd level.
+pub spec fn Point.to_odd(self, i: Int) -> Int {
+  opaque
+
+  claim 0 <= result <= @grid.step()
+
+  @grid.round(@sample(i), 1).distance
+}
+
+pub spec fn Point.distance(self, i: Int, is_odd: Bool) -> Int {
+  if is_odd { @to_odd(i) } else { @grid.step() - @to_odd(i) }
+}
+
+pub spec fn Point.digit(self, i: Int, is_odd: Bool) -> Int {
+  opaque
+
+  claim 0 <= result < @grid.digit_count()
+
+  @grid.round(@sample(i), Int(is_odd)).digit
+}
+
+// How far the nearest level of a parity is beyond half a step (see cosets.stet).
+pub spec fn Point.cost(self, i: Int, is_odd: Bool) -> Int {
+  max(@distance(i, is_odd) - @grid.step() / 2, 0)
+}
+
+// The sum of a pattern's costs in some coordinates, as far as `end`.
+pub spec fn Point.price_before(self, coordinates: Pattern, pattern: Pattern, end: Int) -> Int {
+  claim result >= 0
+
+  if end <= 0 { return 0 }
+  last = if is_set(coordinates, end - 1) { @cost(end - 1, is_set(pattern, end - 1)) } else { 0 }
+  @price_before(coordinates, pattern, end - 1) + last
+}
+
+pub spec fn Point.price_in(self, coordinates: Pattern, pattern: Pattern) -> Int {
+  opaque
+
+  claim result >= 0
+
+  @price_before(coordinates, pattern, @samples.size)
+}
+
+pub spec fn Point.price(self, code: Code, number: Int) -> Int {
+  @price_in(all_coordinates, code.pattern(number))
+}
+
+// The squared distance to the rounding within a pattern, in the first few coordinates.
+pub spec fn Point.squared_error(self, pattern: Pattern, end: Int) -> Int {
+  if end <= 0 { return 0 }
+  distance = @distance(end - 1, is_set(pattern, end - 1))
+  @squared_error(pattern, end - 1) + distance * distance
+}
+
+// The most that it moves any of those.
+pub spec fn Point.farthest(self, pattern: Pattern, end: Int) -> Int {
+  claim 0 <= result <= @grid.step()
+
+  if end <= 0 { return 0 }
+  max(@farthest(pattern, end - 1), @distance(end - 1, is_set(pattern, end - 1)))
+}
+
+// A number, followed by the digits of that rounding in the coordinates from `first` to `end`.
+pub spec fn Point.digits(self, pattern: Pattern, number: Int, first: Int, end: Int) -> Int {
+  decreases end - first
+
+  if end <= first { return number }
+  @digits(pattern, number, first, end - 1) * @grid.digit_count()
+    + @digit(end - 1, is_set(pattern, end - 1))
+}
+
+// Costs count each unit of distance beyond half a step once, where a difference of distances counts
+// it twice. The exception is a step of 1, which has no half.
+pub spec fn Point.in_distance(self, costs: Int) -> Int {
+  if @grid.step() > 1 { 2 * costs } else { costs }
+}
+
+// The runner-up either has another pattern, or rounds the farthest coordinate the other way.
+pub spec fn Point.margin(self, lead: Int, farthest: Int) -> Int {
+  misrounding = 4 * (@grid.step() - farthest)
+  least = if @grid.digit_bits > 0 {
+    min(@in_distance(lead), misrounding)
+  } else {
+    @in_distance(lead)
+  }
+
+  least * @grid.step()
+}
+
+// This pattern is a cheapest one, and the next cheapest costs just `lead` more.
+pub spec fn Point.leads_by(self, code: Code, number: Int, lead: Int) -> Bool {
+  opaque
+  0 <= number < code.patterns.size
+    and lead >= 0
+    and (every n in 0..code.patterns.size {
+      n == number or @price(code, n) >= @price(code, number) + lead
+    })
+    and any n in 0..code.patterns.size {
+      n != number and @price(code, n) == @price(code, number) + lead
+    }
+}
+
+// If there's a tie, it also has the smallest number.
+pub spec fn Point.wins_by(self, code: Code, number: Int, lead: Int) -> Bool {
+  @leads_by(code, number, lead) and (lead > 0 or @is_first(code, number))
+}
+
+pub spec fn Point.is_first(self, code: Code, number: Int) -> Bool {
+  opaque
+  every n in 0..number { @price(code, n) > @price(code, number) }
+}
+
+pub spec fn Point.is_rounding(
+  self,
+  pattern: Pattern,
+  number: Int,
+  lead: Int,
+  found: Decoded,
+) -> Bool {
+  found.message == @digits(pattern, number, 0, @samples.size)
+    and found.squared_error == @squared_error(pattern, @samples.size)
+    and found.margin == @margin(lead, @farthest(pattern, @samples.size))
+}
+
+spec data Winner { number: Int, lead: Int }
+
+// The answer is the rounding within the winning pattern.
+pub spec fn Point.has_answer(self, code: Code, found: Decoded) -> Bool {
+  opaque
+  any winner: Winner { @is_answer_by(code, winner, found) }
+}
+
+spec fn Point.is_answer_by(self, code: Code, winner: Winner, found: Decoded) -> Bool {
+  @wins_by(code, winner.number, winner.lead)
+    and @is_rounding(code.pattern(winner.number), winner.number, winner.lead, found)
+}
+
+pub proof fn the_winner_gives_the_answer(
+  point: Point,
+  code: Code,
+  number: Int,
+  lead: Int,
+  found: Decoded,
+) {
+  require point.wins_by(code, number, lead),
+    point.is_rounding(code.pattern(number), number, lead, found)
+  claim point.has_answer(code, found)
+
+  prove point.is_answer_by(code, Winner { number, lead }, found)
+}
+
+pub proof fn there_is_one_answer(point: Point, code: Code, a: Decoded, b: Decoded) {
+  require point.has_answer(code, a), point.has_answer(code, b)
+  claim a == b
+
+  prove every one: Winner {
+    every other: Winner {
+      if point.is_answer_by(code, one, a) and point.is_answer_by(code, other, b) { a == b }
+    }
+  } by {
+    there_is_one_winner(point, code, one, other)
+  }
+}
+
+proof fn there_is_one_winner(point: Point, code: Code, a: Winner, b: Winner) {
+  require point.wins_by(code, a.number, a.lead), point.wins_by(code, b.number, b.lead)
+  claim a.number == b.number and a.lead == b.lead
+}
+
+// A sample's distances to its two nearest levels add up to a step, so the difference of their
+// squares is the step times their difference.
+pub proof fn prices_rank_errors(point: Point, a: Pattern, b: Pattern, end: Int) {
+  require end <= max_dimension
+
+  spec more =
+    point.price_before(all_coordinates, a, end) - point.price_before(all_coordinates, b, end)
+  claim point.squared_error(a, end) - point.squared_error(b, end)
+    == point.in_distance(more) * point.grid.step()
+
+  if end > 0 {
+    prices_rank_errors(point, a, b, end - 1)
+    spec (odd, even) = (point.distance(end - 1, true), point.distance(end - 1, false))
+    prove point.in_distance(point.cost(end - 1, true) - point.cost(end - 1, false)) == odd - even
+    prove odd * odd - even * even == (odd - even) * point.grid.step()
+  }
+}
+
+pub proof fn distance_is_rounded(point: Point, i: Int, is_odd: Bool) {
+  claim point.distance(i, is_odd) == point.grid.round(point.sample(i), Int(is_odd)).distance
+
+  roundings_share_a_step(point.grid, point.sample(i))
+}

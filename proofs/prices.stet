@@ -1,0 +1,71 @@
+// Lemmas which show that the plain decoder gives the answer that core/point.stet describes.
+
+part of lattice
+
+spec fn Codec.point(self, received: [Sample]) -> Point { Point { grid: @grid, samples: received } }
+
+proof fn the_best_rounding_is_the_answer(
+  codec: Codec,
+  received: [Sample],
+  costs: Costs,
+  ranking: Ranking,
+  farthest: Int,
+  found: Decoded,
+) {
+  require received.size == codec.dimension()
+  require codec.is_best_rounding(received, costs, ranking, farthest, found)
+  claim codec.point(received).has_answer(codec.code, found)
+
+  spec point = codec.point(received)
+  spec best = point.price(codec.code, ranking.best)
+  prove every n in 0..codec.code.patterns.size {
+    cost_of(codec.code, costs, n) - ranking.best_cost
+      == point.in_distance(point.price(codec.code, n) - best) * codec.step()
+  } by {
+    roundings_agree(codec, received, costs, n, received.size)
+    roundings_agree(codec, received, costs, ranking.best, received.size)
+    prices_rank_errors(
+      point,
+      codec.code.pattern(n),
+      codec.code.pattern(ranking.best),
+      received.size,
+    )
+  }
+
+  roundings_agree(codec, received, costs, ranking.best, received.size)
+  prove farthest == point.farthest(codec.code.pattern(ranking.best), received.size)
+  prove every second in 0..codec.code.patterns.size {
+    if second != ranking.best and cost_of(codec.code, costs, second) == ranking.second_cost {
+      point.has_answer(codec.code, found)
+    }
+  } by {
+    spec lead = point.price(codec.code, second) - best
+    prove every n in 0..codec.code.patterns.size {
+      (n == ranking.best or point.price(codec.code, n) >= best + lead)
+        and (n >= ranking.best or point.price(codec.code, n) > best)
+    }
+
+    prove point.leads_by(codec.code, ranking.best, lead)
+      and point.is_first(codec.code, ranking.best)
+    prove found.margin == point.margin(lead, farthest)
+    the_winner_gives_the_answer(point, codec.code, ranking.best, lead, found)
+  }
+}
+
+proof fn roundings_agree(codec: Codec, received: [Sample], costs: Costs, number: Int, end: Int) {
+  require received.size == codec.dimension(), codec.are_costs(received, costs, received.size)
+  require 0 <= number < codec.code.patterns.size, 0 <= end <= received.size
+
+  spec point = codec.point(received)
+  spec pattern = codec.code.pattern(number)
+  claim cost_before(codec.code, costs, number, end) == point.squared_error(pattern, end)
+  claim codec.is_farthest(received, number, point.farthest(pattern, end), end)
+  claim codec.assemble(number, codec.rounded_digits(received, number), end)
+    == point.digits(pattern, number, 0, end)
+
+  if end > 0 {
+    roundings_agree(codec, received, costs, number, end - 1)
+    prove Int(is_set(pattern, end - 1)) == codec.code.parity(number, end - 1)
+    distance_is_rounded(point, end - 1, is_set(pattern, end - 1))
+  }
+}
