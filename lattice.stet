@@ -147,11 +147,18 @@ pub fn Codec.min_squared_spacing(self) -> Int {
 pub fn Codec.encode(self, message: Message) -> List<Sample> fails MessageTooLarge {
   claim never panics
   claim succeeds == @is_message(message)
-  tested claim same as Codec.plain_encode
+  claim if succeeds { @is_point_of(result, message) }
+  claim same as Codec.plain_encode
 
   if @method == :each_pattern { return @plain_encode(message) }
   @check_message(message)
-  e8.encode(@grid, message)
+  proof shifts_find_the_pattern(self, message)
+  point = e8.encode(@grid, message)
+  prove every i in 0..8 { point[i] == @coordinate(message, i) } by {
+    shifts_find_the_coordinate(self, message, i)
+  }
+
+  point
 }
 
 // Returns the points that carry these messages, one after another.

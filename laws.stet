@@ -5,36 +5,28 @@ part of lattice
 
 pub proof fn different_messages_have_different_points(codec: Codec, a: Message, b: Message) {
   require a <= codec.max_message(), b <= codec.max_message(), a != b
-  claim squared_distance(codec.plain_encode(a), codec.plain_encode(b))
-    >= codec.min_squared_spacing()
-  claim codec.plain_encode(a) != codec.plain_encode(b)
+  claim squared_distance(codec.encode(a), codec.encode(b)) >= codec.min_squared_spacing()
+  claim codec.encode(a) != codec.encode(b)
 
-  points_are_apart(codec, codec.plain_encode(a), a, b)
-  distance_to_itself_is_zero(codec.plain_encode(a), codec.dimension())
+  points_are_apart(codec, codec.encode(a), a, b)
+  distance_to_itself_is_zero(codec.encode(a), codec.dimension())
 }
 
 // So the spacing is exact, and not just a lower bound.
 pub proof fn some_points_are_that_close(codec: Codec) {
   spec other = codec.neighbor_of_zero()
   claim 0 < other <= codec.max_message()
-  claim squared_distance(codec.plain_encode(0), codec.plain_encode(u64(other)))
-    == codec.min_squared_spacing()
+  claim squared_distance(codec.encode(0), codec.encode(u64(other))) == codec.min_squared_spacing()
 
-  the_neighbor_is_that_close(codec, codec.plain_encode(0))
-  distance_is_error(
-    codec,
-    codec.plain_encode(0),
-    codec.plain_encode(u64(other)),
-    other,
-    codec.dimension(),
-  )
+  the_neighbor_is_that_close(codec, codec.encode(0))
+  distance_is_error(codec, codec.encode(0), codec.encode(u64(other)), other, codec.dimension())
 }
 
 pub proof fn no_point_is_nearer(codec: Codec, received: [Sample], other: Message) {
   require received.size == codec.dimension(), other <= codec.max_message()
 
   spec found = codec.plain_decode(received)
-  spec distance = squared_distance(received, codec.plain_encode(other))
+  spec distance = squared_distance(received, codec.encode(other))
   claim if other == found.message {
     distance == found.squared_error
   } else {
@@ -43,17 +35,17 @@ pub proof fn no_point_is_nearer(codec: Codec, received: [Sample], other: Message
 
   claim if distance == found.squared_error { found.message <= other }
 
-  distance_is_error(codec, received, codec.plain_encode(other), other, codec.dimension())
+  distance_is_error(codec, received, codec.encode(other), other, codec.dimension())
 }
 
 // The noise is the distance from the point to what was received. Lengths here are squared, so half
 // the spacing is a quarter of its square.
 pub proof fn short_noise_changes_nothing(codec: Codec, message: Message, received: [Sample]) {
   require message <= codec.max_message(), received.size == codec.dimension()
-  require 4 * squared_distance(received, codec.plain_encode(message)) < codec.min_squared_spacing()
+  require 4 * squared_distance(received, codec.encode(message)) < codec.min_squared_spacing()
   claim codec.plain_decode(received).message == message
 
-  spec point = codec.plain_encode(message)
+  spec point = codec.encode(message)
   spec found = codec.plain_decode(received).message
   distance_is_error(codec, received, point, message, codec.dimension())
   if found != message {

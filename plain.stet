@@ -7,6 +7,9 @@ fn Codec.plain_encode(self, message: Message) -> List<Sample> fails MessageTooLa
   claim never panics
   claim succeeds == @is_message(message)
   claim if succeeds { @is_point_of(result, message) }
+  claim if fails problem {
+    problem == MessageTooLarge { message, max_message: @max_message() }
+  }
 
   var point = List.filled(@dimension(), u16(0))
   @write_point(message, edit point)
@@ -17,6 +20,9 @@ inline fn Codec.write_point(self, message: Message, edit point: [Sample]) {
   require point.size == @dimension()
   claim succeeds == @is_message(message)
   claim if succeeds { @is_point_of(point, message) }
+  claim if fails problem {
+    problem == MessageTooLarge { message, max_message: @max_message() }
+  }
 
   @check_message(message)
   proof dropping_digits_divides(self, message, @dimension())

@@ -5,6 +5,8 @@
 //
 // Apart from those on samples, the wrapping operators here never wrap.
 
+part proofs/e8
+
 import ./code { e8_patterns }
 import ./decoded { Decoded }
 import ./grid { Grid, Sample }
@@ -47,13 +49,30 @@ fn all_layouts() -> [Layout; 8] {
 
 // Returns the point of a message, which mustn't be too large.
 pub inline fn encode(grid: Grid, message: u64) -> List<Sample> {
+  proved require grid.digit_bits < 8, message >> (8 * grid.digit_bits) < 16
+  spec number = Int(message >> (8 * grid.digit_bits))
+  claim result.size == 8
+  claim every i in 0..8 {
+    result[i] == grid.sample_of(message, 7 - i, is_odd(number, i))
+  }
+
   layout = layouts_by_digit_bits[grid.digit_bits]
   corner = layout.corners[Int(message >> (8 * grid.digit_bits))]
   var bytes = [u8(0); 16], picked = [u8(0); 16], point = [u16(0); 8]
   for k in 0..16 { bytes[k] = u8.wrap(message >> (8 * (k % 8))) }
   for k in 0..16 { picked[k] = bytes[Int(layout.digit_bytes[k] & 15)] }
   for i in 0..8 {
+    invariant every done in 0..i {
+      point[done] == grid.sample_of(message, 7 - done, is_odd(number, done))
+    }
+
     window = u16(picked[2 * i]) | (u16(picked[2 * i + 1]) << 8)
+    proof a_layout_finds_a_digit(grid, message, number, i)
+    prove window == window_at(
+      message,
+      Int(layout.digit_bytes[2 * i] & 15),
+      Int(layout.digit_bytes[2 * i + 1] & 15),
+    )
     point[i] = ((window *% layout.lifts[i]) & layout.digit_mask[i]) | corner[i]
   }
 

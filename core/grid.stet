@@ -77,6 +77,14 @@ pub spec fn distance_around(a: Int, b: Int) -> Int {
 
 pub spec fn Grid.position(self, digit: Int, parity: Int) -> Int { (2 * digit + parity) * @step() }
 
+// The sample for one of a message's digits, which has this many others after it.
+pub spec fn Grid.sample_of(self, message: u64, digits_after: Int, is_odd: Bool) -> Int {
+  require 0 <= digits_after * @digit_bits < 64
+
+  digit = (message >> (digits_after * @digit_bits)) & u64(@digit_count() - 1)
+  (2 * Int(digit) + Int(is_odd)) << @step_bits()
+}
+
 pub spec fn Grid.distance_to(self, sample: Int, digit: Int, parity: Int) -> Int {
   distance_around(sample, @position(digit, parity))
 }

@@ -106,3 +106,26 @@ proof fn another_digit_fits(codec: Codec, message: Int, digit: Int, count: Int) 
 
   prove bits + codec.grid.digit_bits <= 64
 }
+
+proof fn shifts_find_the_pattern(codec: Codec, message: Message) {
+  spec digit_bits = codec.dimension() * codec.grid.digit_bits
+  claim digit_bits < 64 and codec.pattern_number(message) == message >> digit_bits
+  claim codec.is_message(message) == (message >> digit_bits < codec.code.patterns.size)
+
+  dropping_digits_divides(codec, message, codec.dimension())
+  messages_have_patterns(codec, message)
+}
+
+proof fn shifts_find_the_coordinate(codec: Codec, message: Message, i: Int) {
+  require 0 <= i < codec.dimension()
+
+  spec digits_after = codec.dimension() - 1 - i
+  spec is_odd = is_set(codec.code.pattern(codec.pattern_number(message)), i)
+  claim 0 <= digits_after * codec.grid.digit_bits < 64
+  claim codec.coordinate(message, i) == codec.grid.sample_of(message, digits_after, is_odd)
+
+  dropping_digits_divides(codec, message, digits_after)
+  prove Int(is_odd) == codec.code.parity(codec.pattern_number(message), i)
+  spec rest = message >> (digits_after * codec.grid.digit_bits)
+  prove codec.digit(message, i) == rest & u64(codec.grid.digit_count() - 1)
+}
