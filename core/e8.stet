@@ -7,9 +7,13 @@
 
 part proofs/e8
 
-import ./code { e8_patterns }
+import ./code { Code, e8_patterns }
 import ./decoded { Decoded }
 import ./grid { Grid, Sample }
+import ./point {
+  Point, all_coordinates, farthest_is_the_most, high_bits_give_the_digit, is_set,
+  low_bits_give_the_distance, the_winner_gives_the_answer,
+}
 
 // The eight coordinates, twice. Some of these hold signed numbers.
 type Twice = [u16; 16]
@@ -164,6 +168,11 @@ fn all_parities() -> [u32; 8] {
 
 pub simd fn decode(grid: Grid, received: [Sample]) -> Decoded {
   require received.size == 8, grid.digit_bits < 8
+  spec point = Point { grid, samples: received }
+  claim never panics
+  claim every code: Code {
+    if code.is_e8() { point.has_answer(code, result) }
+  }
 
   constants = constants_by_digit_bits[grid.digit_bits]
   var samples: Twice = [0; 16], leanings: Twice = [0; 16]
@@ -175,43 +184,81 @@ pub simd fn decode(grid: Grid, received: [Sample]) -> Decoded {
     leanings[k] = to_odd -% constants.half_step[k]
   }
 
-  (even_digits, odd_digits) = digits_of_both_parities(constants, samples)
+  proof constants_are_right(grid)
+  prove every k in 0..16 { signed(leanings[k]) == point.to_odd(k % 8) - grid.step() / 2 } by {
+    low_bits_give_the_distance(point, k % 8)
+  }
+
+  (even_digits, odd_digits) = digits_of_both_parities(constants, samples, proof_only(point))
   pair_squares = weighted_pairs(leanings, leanings)
   var squares: u32 = 0
   for k in 0..4 { squares +%= u32.wrap(pair_squares[k]) }
 
+  proof squares_fit(leanings)
+  prove squares == sum_of_squares(leanings)
+
   keys = keys_of(leanings)
   bests = spread_max(keys)
   best = bests[0]
+  number = Int(~best & 15)
+  proof a_key_has_its_number(leanings, keys, best)
   lead = least_lead(constants, leanings, keys, bests)
 
-  number = Int(~best & 15)
   digits = even_digits ^ ((even_digits ^ odd_digits) & constants.odd_digits[number])
   half_bits = 4 * grid.digit_bits
   step_bits = 15 - grid.digit_bits
 
   // A sample's distance is half a step minus its signed leaning, and this sums their squares.
-  Decoded {
+  found = Decoded {
     message: (((u64(number) <<% half_bits) | (digits & 0xffff_ffff)) <<% half_bits)
       | (digits >> 32),
     squared_error: Int(squares) + (((2 << step_bits) - Int(best >> 4)) << step_bits),
     margin: ((Int(lead) + 16) >> 5) << (step_bits + 1),
   }
+
+  proof masks_choose_the_digits(point, number, even_digits, odd_digits)
+  proof scores_give_the_error(point, leanings, number)
+  prove found.squared_error == point.squared_error(e8_patterns[number], 8) by {
+    cases grid.digit_bits
+  }
+
+  prove found.margin == (lead + 16) / 32 * 2 * grid.step() by { cases grid.digit_bits }
+  prove every code: Code {
+    if code.is_e8() { point.has_answer(code, found) }
+  } by {
+    the_highest_key_wins(point, code, leanings, keys, number, lead, found)
+  }
+
+  found
 }
 
 // A pattern's score is the sum of the leanings, negated where it's odd. Its key is 16 times that,
 // plus 15 minus its number, so the winner has the highest key even in a tie. Lane n gets the higher
 // key of pattern n and its complement.
 inline fn keys_of(leanings: Twice) -> Eight {
+  proved require are_leanings(leanings)
+  claim are_keys(leanings, result)
+
   var parts = [[i32(0); 8]; 4], keys: Eight = [0; 8]
   for turn in 0..4 {
+    invariant every done in 0..turn {
+      every n in 0..8 { parts[done][n] == pair_score(leanings, n, (n + done) % 4) }
+    }
+
     var turned: Twice = [0; 16]
     for k in 0..16 { turned[k] = leanings[k / 8 * 8 + (k + 2 * turn) % 8] }
     parts[turn] = weighted_pairs(turned, signs[turn])
+    prove every n in 0..8 { parts[turn][n] == pair_score(leanings, n, (n + turn) % 4) } by {
+      cases turn, n
+    }
   }
 
   for n in 0..8 {
+    invariant every done in 0..n { keys[done] == higher_key(leanings, done) }
+
     scaled = (parts[0][n] +% parts[1][n]) +% (parts[2][n] +% parts[3][n])
+    prove scaled == 16 * score(leanings, n) by { cases n }
+    proof a_complement_has_the_opposite_score(leanings, n)
     keys[n] = max(i32.wrap(15 - n) +% scaled, i32.wrap(7 - n) -% scaled)
   }
 
@@ -221,11 +268,29 @@ inline fn keys_of(leanings: Twice) -> Eight {
 // Returns how far the runner-up's key is below the winner's, to within 16. It either has another
 // pattern, or rounds one coordinate the other way.
 inline fn least_lead(constants: Constants, leanings: Twice, keys: Eight, bests: Eight) -> u32 {
+  spec number = Int(~bests[0] & 15)
+  proved require are_leanings(leanings), are_keys(leanings, keys), has_highest_key(leanings, number)
+  proved require every k in 0..8 { bests[k] == key(leanings, number) }
+  proved require every k in 0..8 {
+    constants.misrounding[k] == constants.misrounding[0]
+      and 64 * signed(leanings[k]).abs() <= constants.misrounding[0] <= 1 << 30
+  }
+
+  claim is_least_lead(constants.misrounding[0], leanings, keys, number, result)
+
   var leads = [u32(0); 8], least = u32.max_value()
   for k in 0..8 {
+    invariant every done in 0..k {
+      leads[done] == lead_in_lane(constants.misrounding[0], leanings, keys, number, done)
+    }
+
     if_odd = constants.misrounding[k] -% 64 * signed(leanings[k])
     if_even = constants.misrounding[k] +% 64 * signed(leanings[k])
     is_odd_here = i32.wrap(parities_by_key[k] <<% Int(bests[k] & 15)) < 0
+
+    proof a_key_finds_its_parities(leanings, number, k)
+    prove is_odd_here == is_odd(number, k)
+    proof only_the_winner_has_its_key(leanings, number, k)
 
     // This is 1 less than the difference, which makes the winner's own the largest.
     over_pattern = u32.wrap(bests[k] +% ~keys[k])
@@ -238,8 +303,12 @@ inline fn least_lead(constants: Constants, leanings: Twice, keys: Eight, bests: 
 
 // Puts the highest key in every lane.
 inline fn spread_max(keys: Eight) -> Eight {
+  claim every k in 0..8 { result[k] == highest_of(keys, 0, 3) }
+
   var most = keys
   for round in 0..3 {
+    invariant every k in 0..8 { most[k] == highest_of(keys, k, round) }
+
     before = most
     for k in 0..8 { most[k] = max(before[k], before[k ^ (1 << round)]) }
   }
@@ -248,25 +317,48 @@ inline fn spread_max(keys: Eight) -> Eight {
 }
 
 // Rounds as Grid.round does. The first four digits are in the low half of each result.
-inline fn digits_of_both_parities(constants: Constants, samples: Twice) -> (u64, u64) {
+inline fn digits_of_both_parities(
+  constants: Constants,
+  samples: Twice,
+  point: ProofOnly<Point>,
+) -> (u64, u64) {
+  spec bits = point.grid.digit_bits
+  proved require bits < 8, are_constants(constants, point.grid)
+  proved require every k in 0..16 { samples[k] == point.sample(k % 8) }
+  claim result.0 == packed(point, false) and result.1 == packed(point, true)
+
   var digits: Twice = [0; 16]
   for k in 0..16 {
+    invariant every done in 0..k { digits[done] == point.digit(done % 8, done >= 8) }
+
     raised = samples[k] +% constants.raise[k]
     digit = u16((u32(raised) * u32(constants.digit_count[k])) >> 16)
     digits[k] = if raised == 0xffff { 0 } else { digit }
+    proof high_bits_give_the_digit(point, k % 8, k >= 8)
+    prove digit == Int(raised) >> (16 - bits) by { cases bits }
   }
 
   pairs = weighted_pairs(digits, constants.pair_weights)
+  prove every k in 0..8 { pairs[k] == two_digits(point, 2 * (k % 4), k >= 4) } by { cases k, bits }
   var narrow: Twice = [0; 16]
   for k in 0..16 { narrow[k] = u16.wrap(pairs[k / 8 * 4 + k % 4]) }
   quads = weighted_pairs(narrow, constants.quad_weights)
+  prove every k in 0..8 { quads[k] == four_digits(point, 4 * (k % 2), k >= 4) } by { cases k, bits }
   var bytes = [u8(0); 32]
   for k in 0..32 { bytes[k] = u8.wrap(quads[k / 4] >> (8 * (k % 4))) }
+  proof words_are_joined(quads, bytes, 0)
+  proof words_are_joined(quads, bytes, 4)
   (bytes.load_le64(0), bytes.load_le64(16))
 }
 
 // Multiplies the items by the weights and adds each pair, which is one instruction.
 inline fn weighted_pairs(items: Twice, weights: Twice) -> Eight {
+  claim every k in 0..8 {
+    result[k] == i32.wrap(
+      product(items[2 * k], weights[2 * k]) + product(items[2 * k + 1], weights[2 * k + 1])
+    )
+  }
+
   var sums: Eight = [0; 8]
   for k in 0..8 {
     sums[k] = signed(items[2 * k]) * signed(weights[2 * k])

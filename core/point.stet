@@ -122,6 +122,22 @@ pub spec fn Point.wins_by(self, code: Code, number: Int, lead: Int) -> Bool {
   @leads_by(code, number, lead) and (lead > 0 or @is_first(code, number))
 }
 
+// The cheapest of the first few patterns, apart from this one.
+pub spec fn Point.cheapest_other(self, code: Code, number: Int, end: Int) -> Int {
+  opaque
+
+  claim 0 <= result < max(end, 2) and result != number
+  claim every n in 0..end { n == number or @price(code, n) >= @price(code, result) }
+
+  if end <= 0 { return Int(number == 0) }
+  earlier = @cheapest_other(code, number, end - 1)
+  if end - 1 != number and @price(code, end - 1) < @price(code, earlier) {
+    end - 1
+  } else {
+    earlier
+  }
+}
+
 pub spec fn Point.is_first(self, code: Code, number: Int) -> Bool {
   opaque
   every n in 0..number { @price(code, n) > @price(code, number) }
@@ -206,4 +222,41 @@ pub proof fn distance_is_rounded(point: Point, i: Int, is_odd: Bool) {
   claim point.distance(i, is_odd) == point.grid.round(point.sample(i), Int(is_odd)).distance
 
   roundings_share_a_step(point.grid, point.sample(i))
+}
+
+// The vector code finds a distance from the low bits of a sample, and a digit from the high ones.
+pub proof fn low_bits_give_the_distance(point: Point, i: Int) {
+  spec step = point.grid.step()
+  claim point.to_odd(i) == ((Int(point.sample(i)) & (2 * step - 1)) - step).abs() by {
+    cases point.grid.digit_bits
+  }
+
+  claim point.to_odd(i) == to_odd_in_16_bits(point.sample(i), u16(step)) by {
+    cases point.grid.digit_bits
+  }
+}
+
+pub spec fn to_odd_in_16_bits(sample: Sample, step: u16) -> u16 {
+  i16.wrap((sample & (step +% step -% 1)) -% step).abs()
+}
+
+pub proof fn high_bits_give_the_digit(point: Point, i: Int, is_odd: Bool) {
+  spec raised = point.sample(i) +% if is_odd { 0xffff } else { u16(point.grid.step() - 1) }
+  claim point.digit(i, is_odd)
+      == if raised == 0xffff { 0 } else { Int(raised) >> (16 - point.grid.digit_bits) } by {
+    cases point.grid.digit_bits
+  }
+}
+
+pub proof fn farthest_is_the_most(point: Point, pattern: Pattern, end: Int) {
+  require end > 0
+  claim every i in 0..end {
+    point.distance(i, is_set(pattern, i)) <= point.farthest(pattern, end)
+  }
+
+  claim any i in 0..end {
+    point.distance(i, is_set(pattern, i)) == point.farthest(pattern, end)
+  }
+
+  if end > 1 { farthest_is_the_most(point, pattern, end - 1) }
 }
