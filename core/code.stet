@@ -164,6 +164,9 @@ fn known_code(dimension: Int, generators: [Pattern]) -> Code {
 // The pattern with this number, for use in claims.
 pub spec fn Code.pattern(self, number: Int) -> Pattern { @patterns.get(number) else 0 }
 
+// The pattern that has all of a code's coordinates odd.
+pub fn Code.coordinates(self) -> Pattern { u32.max_value() >> (max_dimension - @dimension) }
+
 // Whether coordinate i of the pattern with this number is odd, for use in claims.
 pub spec fn Code.parity(self, number: Int, i: Int) -> Int {
   claim 0 <= result <= 1

@@ -10,7 +10,11 @@
 // connect, and its cheapest is found by deciding on each flip by itself. E8 has 4 cosets, and the
 // Golay code has 512.
 
-import ./code { Code, Pattern }
+part proofs/cosets
+
+import ./code {
+  Code, Pattern, max_dimension, numbers_add_as_patterns_do, patterns_stay_within_the_coordinates,
+}
 
 // The number of a pattern in Code.patterns.
 pub type Number = u16
@@ -20,6 +24,11 @@ const max_section_size = 8
 
 // If the section can be flipped, `number` is that of its coordinates as a pattern, and otherwise 0.
 pub data Section { coordinates: Pattern, number: Number }
+
+// The coordinates that change when the section is flipped.
+pub fn Section.flip(self) -> Pattern {
+  if @number == 0 { 0 } else { @coordinates }
+}
 
 // A place in a decoder's table of costs. The table starts with 0, and then has each coordinate's
 // even and odd costs, and then the sums.
@@ -37,7 +46,7 @@ pub data Cosets {
   sections: List<Section>,
   // The number of one pattern from each coset.
   numbers: List<Number>,
-  // Those patterns, padded with zeros if there aren't enough to fill a vector.
+  // Those patterns, padded with zeros to fill whole vectors.
   patterns: List<Pattern>,
   sums: List<Sum>,
   choices: List<Choice>,
@@ -46,7 +55,10 @@ pub data Cosets {
 }
 
 pub fn Cosets.of(code: Code) -> Cosets {
+  claim result.divide(code)
+
   sections = sections_of(code)
+  proof sections_are_of_the_code(code, sections)
   numbers = one_from_each_coset(code, sections)
   var plan = Plan { first_sum: even_entry(code.dimension) }, terms = List<u16>()
   terms.reserve_exact(numbers.size * sections.size)
@@ -55,55 +67,87 @@ pub fn Cosets.of(code: Code) -> Cosets {
   }
 
   var patterns = numbers.map(number => code.patterns[number])
-  patterns.grow_to(16, 0)
+  patterns.grow_to(numbers.size.round_up(lanes_for(numbers.size)), 0)
   Cosets { sections, numbers, patterns, sums: plan.sums, choices: plan.choices, terms }
+}
+
+// How many cosets single.stet prices at a time.
+pub fn lanes_for(coset_count: Size) -> Int {
+  if coset_count < 64 { 16 } else { 64 }
 }
 
 // Each section that can be flipped halves the number of cosets, so the lightest patterns go first.
 fn sections_of(code: Code) -> List<Section> {
-  var sections = List<Section>(), free = u32.max_value() >> (32 - code.dimension)
-  for size in code.min_distance..=max_section_size {
+  claim are_sections(code, result)
+
+  var sections = List<Section>(), free = code.coordinates()
+  for size in code.min_distance..max_section_size + 1 {
+    invariant leave_free(code, sections, free)
+
     if size > free.count_ones() { break }
     for number, pattern in code.patterns {
+      invariant leave_free(code, sections, free)
+
       if pattern & ~free == 0 and pattern.count_ones() == size {
-        sections.push(Section { coordinates: pattern, number: u16(number) })
+        section = Section { coordinates: pattern, number: u16(number) }
+        proof another_section_fits(code, sections, free, section)
+        sections.push(section)
         free ^= pattern
+        if size > free.count_ones() { break }
       }
     }
   }
 
-  for _ in 0..free.count_ones().ceil_div(max_section_size) {
-    coordinates = first_coordinates(free, max_section_size)
-    sections.push(Section { coordinates, number: 0 })
-    free ^= coordinates
+  while free != 0 {
+    invariant leave_free(code, sections, free)
+    decreases free
+
+    section = Section { coordinates: first_coordinates(free, max_section_size), number: 0 }
+    proof another_section_fits(code, sections, free, section)
+    sections.push(section)
+    free ^= section.coordinates
   }
 
   sections
 }
 
-// Elimination gives each flip a highest bit of its own, and just one number in each coset has none
-// of those bits.
+// Just one pattern in each coset is even in the first coordinate of each section that can be
+// flipped.
 fn one_from_each_coset(code: Code, sections: [Section]) -> List<Number> {
-  var flips = List<Number>(), highest_bits = 0
-  for section in sections {
-    if section.number == 0 { continue }
-    var flip = section.number
-    for earlier in flips { flip = min(flip, flip ^ earlier) }
-    flips.push(flip)
-    highest_bits |= 1 << (flip.bit_width() - 1)
+  proved require are_sections(code, sections)
+  claim are_one_from_each_coset(code, sections, result)
+
+  var firsts: Pattern = 0
+  for at, section in sections {
+    invariant are_firsts(sections, firsts, at)
+
+    proof another_first_is_added(code, sections, firsts, at)
+    firsts |= lowest_bit(section.flip())
   }
 
-  var numbers: List<Number> = [0]
-  for bit in 0..code.generator_count {
-    if highest_bits & (1 << bit) == 0 { numbers.append(numbers.map(n => n | (u16(1) << bit))) }
+  var numbers = List<Number>()
+  for number, pattern in code.patterns {
+    invariant are_even_in(code, firsts, numbers, number)
+
+    if pattern & firsts == 0 { numbers.push(u16(number)) }
   }
 
+  proof those_are_one_from_each_coset(code, sections, firsts, numbers)
   numbers
 }
 
-fn first_coordinates(coordinates: Pattern, count: Int) -> Pattern {
+fn lowest_bit(bits: Pattern) -> Pattern { bits & (0 -% bits) }
+
+fn first_coordinates(coordinates: Pattern, count: Size) -> Pattern {
+  claim result & ~coordinates == 0 and (result != 0 or coordinates == 0 or count == 0)
+
   var rest = coordinates
-  for _ in 0..count { rest &= rest -% 1 }
+  for dropped in 0..count {
+    invariant rest & ~coordinates == 0 and (rest < coordinates or coordinates == 0 or dropped == 0)
+
+    rest &= rest -% 1
+  }
+
   coordinates ^ rest
 }
 
@@ -154,4 +198,90 @@ fn Plan.entry(edit self, coordinates: Pattern, odd: Pattern) -> Entry {
   @sums.push(sum)
   @known[(coordinates, odd)] = entry
   entry
+}
+
+// The claims are written in terms of these definitions, which are never compiled.
+
+// Each pattern is in just one of these cosets.
+pub spec fn Cosets.divide(self, code: Code) -> Bool {
+  are_sections(code, @sections)
+    and are_one_from_each_coset(code, @sections, @numbers)
+    and 0 < @sections.size <= max_dimension
+    and 0 < @numbers.size <= @patterns.size < @numbers.size + 64
+    and @numbers.size <= code.patterns.size
+    and @numbers[0] == 0
+    and @patterns.size % lanes_for(@numbers.size) == 0
+    and every at, number in @numbers {
+      number < code.patterns.size and @patterns[at] == code.pattern(number)
+    }
+}
+
+pub spec fn are_sections(code: Code, sections: [Section]) -> Bool {
+  opaque
+  leave_free(code, sections, 0)
+}
+
+// The sections don't overlap, and have all of the code's coordinates but the free ones.
+spec fn leave_free(code: Code, sections: [Section], free: Pattern) -> Bool {
+  covered(sections, sections.size) == code.coordinates() ^ free
+    and free & ~code.coordinates() == 0
+    and sections.size + free.count_ones() <= max_dimension
+    and every at, section in sections {
+      section.is_of(code) and section.coordinates & covered(sections, at) == 0
+    }
+}
+
+pub spec fn Section.is_of(self, code: Code) -> Bool {
+  @coordinates != 0
+    and @coordinates & ~code.coordinates() == 0
+    and @number < code.patterns.size
+    and code.pattern(@number) == @flip()
+}
+
+// The coordinates of the first few sections.
+pub spec fn covered(sections: [Section], end: Int) -> Pattern {
+  if 0 < end <= sections.size {
+    covered(sections, end - 1) | sections[end - 1].coordinates
+  } else {
+    0
+  }
+}
+
+// A pattern's parities in this section.
+pub spec fn Section.of(self, pattern: Pattern) -> Pattern { pattern & @coordinates }
+
+// In this section, two patterns are the same or are a flip apart.
+pub spec fn Section.links(self, a: Pattern, b: Pattern) -> Bool {
+  (a ^ b) & @coordinates == 0 or (a ^ b) & @coordinates == @flip()
+}
+
+pub spec fn share_a_coset(sections: [Section], a: Pattern, b: Pattern) -> Bool {
+  opaque
+  every at in 0..sections.size { sections[at].links(a, b) }
+}
+
+pub spec fn are_one_from_each_coset(code: Code, sections: [Section], numbers: [Number]) -> Bool {
+  0 < numbers.size <= code.patterns.size
+    and numbers[0] == 0
+    and (every number in numbers { number < code.patterns.size })
+    and reach_every_pattern(code, sections, numbers)
+    and share_no_coset(code, sections, numbers)
+}
+
+pub spec fn reach_every_pattern(code: Code, sections: [Section], numbers: [Number]) -> Bool {
+  opaque
+  every n in 0..code.patterns.size {
+    any at in 0..numbers.size {
+      share_a_coset(sections, code.pattern(numbers[at]), code.pattern(n))
+    }
+  }
+}
+
+pub spec fn share_no_coset(code: Code, sections: [Section], numbers: [Number]) -> Bool {
+  opaque
+  every a in 0..numbers.size {
+    every b in 0..numbers.size {
+      a == b or not share_a_coset(sections, code.pattern(numbers[a]), code.pattern(numbers[b]))
+    }
+  }
 }

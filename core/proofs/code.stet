@@ -141,3 +141,20 @@ proof fn the_lightest_is_kept(
   prove every n in 0..added.size { (patterns + added)[patterns.size + n] == added[n] }
   prove every n in 0..patterns.size { (patterns + added)[n] == patterns[n] }
 }
+
+pub proof fn numbers_add_as_patterns_do(code: Code, a: u16, b: u16) {
+  require a < code.patterns.size, b < code.patterns.size
+  claim a ^ b < code.patterns.size and code.pattern(a ^ b) == code.pattern(a) ^ code.pattern(b)
+  claim (code.pattern(a) == code.pattern(b)) == (a == b)
+
+  prove has_difference(code.patterns, a, b)
+  prove a == b or weight(code.patterns[a] ^ code.patterns[b], code.dimension) > 0
+  prove weight(0, code.dimension) == 0 by { weight_counts_ones(0, code.dimension) }
+}
+
+pub proof fn patterns_stay_within_the_coordinates(code: Code, number: Int) {
+  claim code.pattern(number) & ~code.coordinates() == 0
+
+  spec pattern = code.pattern(number)
+  prove pattern.bit_width() <= code.dimension
+}
