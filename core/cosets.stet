@@ -10,10 +10,15 @@
 // connect, and its cheapest is found by deciding on each flip by itself. E8 has 4 cosets, and the
 // Golay code has 512.
 
-part proofs/cosets
+part proofs/cosets, proofs/flips
 
 import ./code {
   Code, Pattern, max_dimension, numbers_add_as_patterns_do, patterns_stay_within_the_coordinates,
+}
+
+import ./point {
+  Point, a_code_has_every_coordinate, nothing_has_no_price, prices_add_up, prices_are_limited,
+  prices_ignore_other_coordinates, all_coordinates,
 }
 
 // The number of a pattern in Code.patterns.

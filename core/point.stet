@@ -1,7 +1,9 @@
 // Says what a decoder has to answer for one received point, in terms of the prices of its patterns.
 // The plain decoder and each fast one are proved to give that answer. Nothing here is compiled.
 
-import ./code { Code, Pattern, max_dimension }
+part proofs/point
+
+import ./code { Code, Pattern, max_dimension, weight, weight_counts_ones }
 import ./decoded { Decoded }
 import ./grid { Grid, Sample, roundings_share_a_step }
 
@@ -166,97 +168,4 @@ pub spec fn Point.has_answer(self, code: Code, found: Decoded) -> Bool {
 spec fn Point.is_answer_by(self, code: Code, winner: Winner, found: Decoded) -> Bool {
   @wins_by(code, winner.number, winner.lead)
     and @is_rounding(code.pattern(winner.number), winner.number, winner.lead, found)
-}
-
-pub proof fn the_winner_gives_the_answer(
-  point: Point,
-  code: Code,
-  number: Int,
-  lead: Int,
-  found: Decoded,
-) {
-  require point.wins_by(code, number, lead),
-    point.is_rounding(code.pattern(number), number, lead, found)
-  claim point.has_answer(code, found)
-
-  prove point.is_answer_by(code, Winner { number, lead }, found)
-}
-
-pub proof fn there_is_one_answer(point: Point, code: Code, a: Decoded, b: Decoded) {
-  require point.has_answer(code, a), point.has_answer(code, b)
-  claim a == b
-
-  prove every one: Winner {
-    every other: Winner {
-      if point.is_answer_by(code, one, a) and point.is_answer_by(code, other, b) { a == b }
-    }
-  } by {
-    there_is_one_winner(point, code, one, other)
-  }
-}
-
-proof fn there_is_one_winner(point: Point, code: Code, a: Winner, b: Winner) {
-  require point.wins_by(code, a.number, a.lead), point.wins_by(code, b.number, b.lead)
-  claim a.number == b.number and a.lead == b.lead
-}
-
-// A sample's distances to its two nearest levels add up to a step, so the difference of their
-// squares is the step times their difference.
-pub proof fn prices_rank_errors(point: Point, a: Pattern, b: Pattern, end: Int) {
-  require end <= max_dimension
-
-  spec more =
-    point.price_before(all_coordinates, a, end) - point.price_before(all_coordinates, b, end)
-  claim point.squared_error(a, end) - point.squared_error(b, end)
-    == point.in_distance(more) * point.grid.step()
-
-  if end > 0 {
-    prices_rank_errors(point, a, b, end - 1)
-    spec (odd, even) = (point.distance(end - 1, true), point.distance(end - 1, false))
-    prove point.in_distance(point.cost(end - 1, true) - point.cost(end - 1, false)) == odd - even
-    prove odd * odd - even * even == (odd - even) * point.grid.step()
-  }
-}
-
-pub proof fn distance_is_rounded(point: Point, i: Int, is_odd: Bool) {
-  claim point.distance(i, is_odd) == point.grid.round(point.sample(i), Int(is_odd)).distance
-
-  roundings_share_a_step(point.grid, point.sample(i))
-}
-
-// The vector code finds a distance from the low bits of a sample, and a digit from the high ones.
-pub proof fn low_bits_give_the_distance(point: Point, i: Int) {
-  spec step = point.grid.step()
-  claim point.to_odd(i) == ((Int(point.sample(i)) & (2 * step - 1)) - step).abs() by {
-    cases point.grid.digit_bits
-  }
-
-  claim point.to_odd(i) == to_odd_in_16_bits(point.sample(i), u16(step)) by {
-    cases point.grid.digit_bits
-  }
-}
-
-pub spec fn to_odd_in_16_bits(sample: Sample, step: u16) -> u16 {
-  i16.wrap((sample & (step +% step -% 1)) -% step).abs()
-}
-
-pub proof fn high_bits_give_the_digit(point: Point, i: Int, is_odd: Bool) {
-  spec raised = point.sample(i) +% if is_odd { 0xffff } else { u16(point.grid.step() - 1) }
-  claim point.digit(i, is_odd)
-      == if raised == 0xffff { 0 } else { Int(raised) >> (16 - point.grid.digit_bits) } by {
-    cases point.grid.digit_bits
-  }
-}
-
-pub proof fn farthest_is_the_most(point: Point, pattern: Pattern, end: Int) {
-  require end > 0
-  claim every i in 0..end {
-    point.distance(i, is_set(pattern, i)) <= point.farthest(pattern, end)
-  }
-
-  claim any i in 0..end {
-    point.distance(i, is_set(pattern, i)) == point.farthest(pattern, end)
-  }
-
-  if end > 1 { farthest_is_the_most(point, pattern, end - 1) }
 }

@@ -62,7 +62,7 @@ proof fn sum_is_as_narrow(a: Pattern, b: Pattern, dimension: Dimension) {
   claim (a ^ b).bit_width() <= dimension by bits
 }
 
-proof fn weight_counts_ones(pattern: Pattern, dimension: Dimension) {
+pub proof fn weight_counts_ones(pattern: Pattern, dimension: Dimension) {
   require pattern.bit_width() <= dimension
   claim weight(pattern, dimension) == pattern.count_ones()
 

@@ -1,0 +1,229 @@
+// Lemmas about a point's prices and its answer.
+
+part of point
+
+pub proof fn the_winner_gives_the_answer(
+  point: Point,
+  code: Code,
+  number: Int,
+  lead: Int,
+  found: Decoded,
+) {
+  require point.wins_by(code, number, lead),
+    point.is_rounding(code.pattern(number), number, lead, found)
+  claim point.has_answer(code, found)
+
+  prove point.is_answer_by(code, Winner { number, lead }, found)
+}
+
+pub proof fn there_is_one_answer(point: Point, code: Code, a: Decoded, b: Decoded) {
+  require point.has_answer(code, a), point.has_answer(code, b)
+  claim a == b
+
+  prove every one: Winner {
+    every other: Winner {
+      if point.is_answer_by(code, one, a) and point.is_answer_by(code, other, b) { a == b }
+    }
+  } by {
+    there_is_one_winner(point, code, one, other)
+  }
+}
+
+proof fn there_is_one_winner(point: Point, code: Code, a: Winner, b: Winner) {
+  require point.wins_by(code, a.number, a.lead), point.wins_by(code, b.number, b.lead)
+  claim a.number == b.number and a.lead == b.lead
+}
+
+// A sample's distances to its two nearest levels add up to a step, so the difference of their
+// squares is the step times their difference.
+pub proof fn prices_rank_errors(point: Point, a: Pattern, b: Pattern, end: Int) {
+  require end <= max_dimension
+
+  spec more =
+    point.price_before(all_coordinates, a, end) - point.price_before(all_coordinates, b, end)
+  claim point.squared_error(a, end) - point.squared_error(b, end)
+    == point.in_distance(more) * point.grid.step()
+
+  if end > 0 {
+    prices_rank_errors(point, a, b, end - 1)
+    spec (odd, even) = (point.distance(end - 1, true), point.distance(end - 1, false))
+    prove point.in_distance(point.cost(end - 1, true) - point.cost(end - 1, false)) == odd - even
+    prove odd * odd - even * even == (odd - even) * point.grid.step()
+  }
+}
+
+pub proof fn distance_is_rounded(point: Point, i: Int, is_odd: Bool) {
+  claim point.distance(i, is_odd) == point.grid.round(point.sample(i), Int(is_odd)).distance
+
+  roundings_share_a_step(point.grid, point.sample(i))
+}
+
+// The vector code finds a distance from the low bits of a sample, and a digit from the high ones.
+pub proof fn low_bits_give_the_distance(point: Point, i: Int) {
+  spec step = point.grid.step()
+  claim point.to_odd(i) == ((Int(point.sample(i)) & (2 * step - 1)) - step).abs() by {
+    cases point.grid.digit_bits
+  }
+
+  claim point.to_odd(i) == to_odd_in_16_bits(point.sample(i), u16(step)) by {
+    cases point.grid.digit_bits
+  }
+}
+
+pub spec fn to_odd_in_16_bits(sample: Sample, step: u16) -> u16 {
+  i16.wrap((sample & (step +% step -% 1)) -% step).abs()
+}
+
+pub proof fn high_bits_give_the_digit(point: Point, i: Int, is_odd: Bool) {
+  spec raised = point.sample(i) +% if is_odd { 0xffff } else { u16(point.grid.step() - 1) }
+  claim point.digit(i, is_odd)
+      == if raised == 0xffff { 0 } else { Int(raised) >> (16 - point.grid.digit_bits) } by {
+    cases point.grid.digit_bits
+  }
+}
+
+pub proof fn farthest_is_the_most(point: Point, pattern: Pattern, end: Int) {
+  require end > 0
+  claim every i in 0..end {
+    point.distance(i, is_set(pattern, i)) <= point.farthest(pattern, end)
+  }
+
+  claim any i in 0..end {
+    point.distance(i, is_set(pattern, i)) == point.farthest(pattern, end)
+  }
+
+  if end > 1 { farthest_is_the_most(point, pattern, end - 1) }
+}
+
+pub proof fn prices_ignore_other_coordinates(
+  point: Point,
+  coordinates: Pattern,
+  a: Pattern,
+  b: Pattern,
+) {
+  require a & coordinates == b & coordinates
+  claim point.price_in(coordinates, a) == point.price_in(coordinates, b)
+
+  prove every i in 0..max_dimension {
+    if is_set(coordinates, i) { is_set(a, i) == is_set(b, i) }
+  } by {
+    bits_go_one_by_one(a, coordinates, i)
+    bits_go_one_by_one(b, coordinates, i)
+  }
+
+  prove every end in 0..point.samples.size + 1 {
+    point.price_before(coordinates, a, end) == point.price_before(coordinates, b, end)
+  }
+}
+
+pub proof fn prices_add_up(point: Point, a: Pattern, b: Pattern, pattern: Pattern) {
+  require a & b == 0
+  claim point.price_in(a | b, pattern) == point.price_in(a, pattern) + point.price_in(b, pattern)
+
+  prove every i in 0..max_dimension {
+    is_set(a | b, i) == (is_set(a, i) or is_set(b, i)) and not (is_set(a, i) and is_set(b, i))
+  } by {
+    bits_go_one_by_one(a, b, i)
+  }
+
+  prove every end in 0..point.samples.size + 1 {
+    point.price_before(a | b, pattern, end)
+      == point.price_before(a, pattern, end) + point.price_before(b, pattern, end)
+  }
+}
+
+pub proof fn bits_go_one_by_one(a: Pattern, b: Pattern, i: Int) {
+  require 0 <= i < max_dimension
+  claim is_set(a & b, i) == (is_set(a, i) and is_set(b, i)) by bits
+  claim is_set(a | b, i) == (is_set(a, i) or is_set(b, i)) by bits
+  claim is_set(a ^ b, i) == (is_set(a, i) != is_set(b, i)) by bits
+}
+
+pub proof fn nothing_has_no_price(point: Point, pattern: Pattern) {
+  claim point.price_in(0, pattern) == 0
+
+  prove every end in 0..point.samples.size + 1 { point.price_before(0, pattern, end) == 0 }
+}
+
+pub proof fn one_coordinate_has_its_cost(point: Point, i: Int, pattern: Pattern) {
+  require 0 <= i < point.samples.size <= max_dimension
+  claim point.price_in(u32(1) << i, pattern) == point.cost(i, is_set(pattern, i))
+
+  prove every other in 0..32 { is_set(u32(1) << i, other) == (other == i) }
+  prove every end in 0..point.samples.size + 1 {
+    point.price_before(u32(1) << i, pattern, end)
+      == if i < end { point.cost(i, is_set(pattern, i)) } else { 0 }
+  }
+}
+
+pub proof fn a_code_has_every_coordinate(point: Point, code: Code, pattern: Pattern) {
+  require point.samples.size == code.dimension
+  claim point.price_in(code.coordinates(), pattern) == point.price_in(all_coordinates, pattern)
+
+  prove every i in 0..code.dimension {
+    is_set(code.coordinates(), i) and is_set(all_coordinates, i)
+  }
+
+  prove every end in 0..point.samples.size + 1 {
+    point.price_before(code.coordinates(), pattern, end)
+      == point.price_before(all_coordinates, pattern, end)
+  }
+}
+
+// Only one of a coordinate's parities has a cost, and that's at most half a step, rounded up.
+pub proof fn prices_are_limited(point: Point, coordinates: Pattern, pattern: Pattern) {
+  require point.samples.size <= max_dimension
+
+  spec both = point.price_in(coordinates, pattern) + point.price_in(coordinates, ~pattern)
+  claim both == point.price_in(coordinates, 0) + point.price_in(coordinates, all_coordinates)
+  claim both <= coordinates.count_ones() * point.grid.step().ceil_div(2)
+  claim both <= 1 << 19
+
+  opposites_add_up(point, coordinates, pattern, point.samples.size)
+  weight_counts_ones(coordinates, max_dimension)
+  prove every end in point.samples.size..max_dimension + 1 {
+    weight(coordinates, end) >= weight(coordinates, point.samples.size)
+  }
+
+  prove 0 < point.grid.step().ceil_div(2) <= 1 << 14
+}
+
+proof fn opposites_add_up(point: Point, coordinates: Pattern, pattern: Pattern, end: Int) {
+  require end <= max_dimension
+
+  spec both =
+    point.price_before(coordinates, pattern, end) + point.price_before(coordinates, ~pattern, end)
+  claim both
+    == point.price_before(coordinates, 0, end)
+      + point.price_before(coordinates, all_coordinates, end)
+  claim both <= weight(coordinates, end) * point.grid.step().ceil_div(2)
+
+  if end > 0 {
+    opposites_add_up(point, coordinates, pattern, end - 1)
+    prove is_set(~pattern, end - 1) != is_set(pattern, end - 1)
+    prove point.cost(end - 1, true) + point.cost(end - 1, false) <= point.grid.step().ceil_div(2)
+    prove weight(coordinates, end)
+      == weight(coordinates, end - 1) + Int(is_set(coordinates, end - 1))
+  }
+}
+
+// A loop that visits some coordinates from the lowest up moves one cost at a time out of the rest.
+pub proof fn the_lowest_coordinate_comes_off(
+  point: Point,
+  code: Code,
+  rest: Pattern,
+  pattern: Pattern,
+) {
+  require point.samples.size == code.dimension, rest != 0, rest & ~code.coordinates() == 0
+
+  spec i = rest.trailing_zeros()
+  claim 0 <= i < code.dimension and (rest & (rest -% 1)) & ~code.coordinates() == 0
+  claim point.price_in(rest, pattern)
+    == point.cost(i, is_set(pattern, i)) + point.price_in(rest & (rest -% 1), pattern)
+
+  prove i < code.dimension by bits
+  prove (u32(1) << i) & (rest & (rest -% 1)) == 0
+    and (u32(1) << i) | (rest & (rest -% 1)) == rest by bits
+  one_coordinate_has_its_cost(point, i, pattern)
+  prices_add_up(point, u32(1) << i, rest & (rest -% 1), pattern)
+}
