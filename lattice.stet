@@ -50,7 +50,7 @@ pub type Codec {
   grid: Grid,
   decoder: Decoder,
 } where message_bits(code, grid) <= max_message_bits, method == :each_pattern or code.is_e8()
-  claim @decoder == Decoder.new(@code, @grid, true) or @decoder == Decoder.new(@code, @grid, false)
+  claim @decoder.is_for(@code, @grid)
 
 fn message_bits(code: Code, grid: Grid) -> Int {
   code.generator_count + code.dimension * grid.digit_bits

@@ -15,6 +15,10 @@ pub spec fn is_set(bits: Pattern, i: Int) -> Bool {
   0 <= i < max_dimension and (bits >> i) & 1 == 1
 }
 
+pub spec fn messages_fit(code: Code, grid: Grid) -> Bool {
+  code.generator_count + code.dimension * grid.digit_bits <= 64
+}
+
 pub spec fn Point.sample(self, i: Int) -> Sample { @samples.get(i) else 0 }
 
 // How far sample i is from its nearest odd level.

@@ -227,3 +227,59 @@ pub proof fn the_lowest_coordinate_comes_off(
   one_coordinate_has_its_cost(point, i, pattern)
   prices_add_up(point, u32(1) << i, rest & (rest -% 1), pattern)
 }
+
+// A message that's built a digit at a time always has room for the next.
+pub proof fn digits_fit(
+  point: Point,
+  pattern: Pattern,
+  number: Int,
+  number_bits: Int,
+  first: Int,
+  end: Int,
+) {
+  require number_bits >= 0, 0 <= number < 1 << number_bits, first <= end
+  decreases end - first
+  claim 0
+    <= point.digits(pattern, number, first, end)
+    < 1 << (number_bits + (end - first) * point.grid.digit_bits)
+
+  if end > first {
+    digits_fit(point, pattern, number, number_bits, first, end - 1)
+    fields_fit(
+      point.digits(pattern, number, first, end - 1),
+      number_bits + (end - 1 - first) * point.grid.digit_bits,
+      point.digit(end - 1, is_set(pattern, end - 1)),
+      point.grid.digit_bits,
+    )
+  }
+}
+
+proof fn fields_fit(high: Int, high_bits: Int, low: Int, low_bits: Int) {
+  require high_bits >= 0, low_bits >= 0, 0 <= high < 1 << high_bits, 0 <= low < 1 << low_bits
+  claim 0 <= high * (1 << low_bits) + low < 1 << (high_bits + low_bits)
+}
+
+pub proof fn shifting_joins_fields(high: u64, low: u64, low_bits: Int) {
+  require 0 <= low_bits < 64, low < 1 << low_bits, high * (1 << low_bits) + low < 1 << 64
+  claim (high <<% low_bits) | low == high * (1 << low_bits) + low by { cases low_bits }
+}
+
+pub proof fn another_digit_is_shifted_in(
+  point: Point,
+  code: Code,
+  number: Int,
+  message: u64,
+  i: Int,
+) {
+  spec pattern = code.pattern(number)
+
+  require messages_fit(code, point.grid), 0 <= number < code.patterns.size, 0 <= i < code.dimension
+  require message == point.digits(pattern, number, 0, i)
+
+  claim (message <<% point.grid.digit_bits) | u64(point.digit(i, is_set(pattern, i)))
+    == point.digits(pattern, number, 0, i + 1)
+
+  digits_fit(point, pattern, number, code.generator_count, 0, i + 1)
+  prove code.generator_count + (i + 1) * point.grid.digit_bits <= 64
+  shifting_joins_fields(message, u64(point.digit(i, is_set(pattern, i))), point.grid.digit_bits)
+}
