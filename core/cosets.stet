@@ -10,15 +10,16 @@
 // connect, and its cheapest is found by deciding on each flip by itself. E8 has 4 cosets, and the
 // Golay code has 512.
 
-part proofs/cosets, proofs/flips
+part proofs/cosets, proofs/flips, proofs/plan
 
 import ./code {
-  Code, Pattern, max_dimension, numbers_add_as_patterns_do, patterns_stay_within_the_coordinates,
+  Code, Dimension, Pattern, max_dimension, numbers_add_as_patterns_do,
+  patterns_stay_within_the_coordinates,
 }
 
 import ./point {
   Point, a_code_has_every_coordinate, nothing_has_no_price, prices_add_up, prices_are_limited,
-  prices_ignore_other_coordinates, all_coordinates,
+  prices_ignore_other_coordinates, all_coordinates, is_set, one_coordinate_has_its_cost,
 }
 
 // The number of a pattern in Code.patterns.
@@ -39,10 +40,17 @@ pub fn Section.flip(self) -> Pattern {
 // even and odd costs, and then the sums.
 pub type Entry = u16
 
-pub fn even_entry(coordinate: Int) -> Int { 1 + 2 * coordinate }
+pub fn even_entry(coordinate: Int) -> Int {
+  require 0 <= coordinate <= max_dimension
 
-// The cost of a few coordinates, as the sum of two earlier entries.
-pub data Sum { left: Entry, right: Entry }
+  1 + 2 * coordinate
+}
+
+// A few coordinates, and those of them that are odd.
+pub data Piece { coordinates: Pattern, odd: Pattern }
+
+// The cost of a piece, as the sum of two earlier entries.
+pub data Sum { left: Entry, right: Entry, piece: ProofOnly<Piece> }
 
 // The cost of a whole section, which is the lesser of these.
 pub data Choice { kept: Sum, flipped: Sum }
@@ -60,15 +68,28 @@ pub data Cosets {
 }
 
 pub fn Cosets.of(code: Code) -> Cosets {
-  claim result.divide(code)
+  claim result.divide(code) and result.are_planned(code)
 
   sections = sections_of(code)
   proof sections_are_of_the_code(code, sections)
   numbers = one_from_each_coset(code, sections)
-  var plan = Plan { first_sum: even_entry(code.dimension) }, terms = List<u16>()
+  var plan = Plan { dimension: code.dimension }, terms = List<u16>()
   terms.reserve_exact(numbers.size * sections.size)
-  for number in numbers {
-    for section in sections { terms.push(plan.choice(section, code.patterns[number])) }
+  for coset, number in numbers {
+    invariant plan.dimension == code.dimension and terms.size == coset * sections.size
+    invariant are_terms(code, sections, numbers, plan.choices, terms)
+
+    for at, section in sections {
+      invariant plan.dimension == code.dimension and terms.size == coset * sections.size + at
+      invariant are_terms(code, sections, numbers, plan.choices, terms)
+
+      spec before = plan.choices
+      term = plan.choice(section, code.patterns[number])
+      proof another_term_is_added(
+        code, sections, numbers, before, plan.choices, terms, term, coset, at,
+      )
+      terms.push(term)
+    }
   }
 
   var patterns = numbers.map(number => code.patterns[number])
@@ -158,50 +179,81 @@ fn first_coordinates(coordinates: Pattern, count: Size) -> Pattern {
 
 // Plans a table, with one entry for each cost however many cosets share it.
 type Plan {
-  first_sum: Int,
+  dimension: Dimension,
   sums: List<Sum> = [],
   choices: List<Choice> = [],
-  // A key is some coordinates, and those of them that are odd. A whole section's gives the index of
-  // its choice, and any other gives the entry of its sum.
-  known: Map<(Pattern, Pattern), u16> = Map(),
+  entries: Map<Piece, Entry> = Map(),
+  // A key is a whole section, and the coordinates that flipping it changes.
+  choice_indexes: Map<(Piece, Pattern), u16> = Map(),
 }
-
-fn Plan.choice(edit self, section: Section, pattern: Pattern) -> u16 {
-  odd = pattern & section.coordinates
-  flipped = if section.number == 0 { odd } else { odd ^ section.coordinates }
-  key = (section.coordinates, min(odd, flipped))
-  if @known.get(key) is some(index) { return index }
-
-  index = u16(@choices.size)
-  choice = Choice {
-    kept: @halves(section.coordinates, odd),
-    flipped: @halves(section.coordinates, flipped),
+  claim add_up(@dimension, @sums, @choices)
+  claim every piece, entry in @entries { is_entry_of(@dimension, @sums, entry, piece) }
+  claim every key, index in @choice_indexes {
+    index < @choices.size and @choices[index].is_between(key.0, key.1)
   }
 
-  @choices.push(choice)
-  @known[key] = index
+fn Plan.choice(edit self, section: Section, pattern: Pattern) -> u16 {
+  proved require section.coordinates.bit_width() <= @dimension
+  claim @dimension == old @dimension and (old @choices).is_prefix_of(@choices)
+  claim result < @choices.size and @choices[result].is_for(section, pattern)
+
+  odd = pattern & section.coordinates
+  piece = Piece { coordinates: section.coordinates, odd: min(odd, odd ^ section.flip()) }
+  if @choice_indexes.get((piece, section.flip())) is some(index) { return index }
+
+  index = u16(@choices.size)
+  kept = @halves(piece)
+  spec before = @sums
+  flipped = @halves(Piece { ..piece, odd: piece.odd ^ section.flip() })
+  proof more_sums_change_nothing(@dimension, before, @sums)
+  @choices.push(Choice { kept, flipped })
+  @choice_indexes[(piece, section.flip())] = index
   index
 }
 
-fn Plan.halves(edit self, coordinates: Pattern, odd: Pattern) -> Sum {
-  low = first_coordinates(coordinates, coordinates.count_ones() / 2)
+fn Plan.halves(edit self, piece: Piece) -> Sum {
+  proved require piece.coordinates.bit_width() <= @dimension
+  claim @dimension == old @dimension
+    and @choices == old @choices
+    and (old @sums).is_prefix_of(@sums)
+  claim result.piece == piece and result.adds_up(@dimension, @sums, @sums.size)
+
+  low = first_coordinates(piece.coordinates, piece.coordinates.count_ones() / 2)
+  proof halves_make_a_whole(piece, low, @dimension)
 
   // allow(may-not-terminate): each call halves a section of at most eight coordinates.
-  Sum { left: @entry(low, odd & low), right: @entry(coordinates ^ low, odd & ~low) }
+  left = @entry(piece.within(low))
+  spec before = @sums
+  right = @entry(piece.within(piece.coordinates ^ low))
+  proof more_sums_change_nothing(@dimension, before, @sums)
+  Sum { left, right, piece: proof_only(piece) }
 }
 
-fn Plan.entry(edit self, coordinates: Pattern, odd: Pattern) -> Entry {
-  if coordinates == 0 { return 0 }
-  if coordinates.count_ones() == 1 {
-    return u16(even_entry(coordinates.trailing_zeros()) + Int(odd != 0))
+fn Piece.within(self, coordinates: Pattern) -> Piece {
+  Piece { coordinates, odd: @odd & coordinates }
+}
+
+fn Plan.entry(edit self, piece: Piece) -> Entry {
+  proved require piece.coordinates.bit_width() <= @dimension, piece.odd & ~piece.coordinates == 0
+  claim @dimension == old @dimension
+    and @choices == old @choices
+    and (old @sums).is_prefix_of(@sums)
+  claim is_entry_of(@dimension, @sums, result, piece)
+
+  if piece.coordinates == 0 { return 0 }
+  if piece.coordinates.count_ones() == 1 {
+    proof a_lone_coordinate_has_an_entry(@dimension, @sums, piece)
+    return u16(even_entry(piece.coordinates.trailing_zeros()) + Int(piece.odd != 0))
   }
 
-  if @known.get((coordinates, odd)) is some(entry) { return entry }
+  if @entries.get(piece) is some(entry) { return entry }
 
-  sum = @halves(coordinates, odd)
-  entry = u16(@first_sum + @sums.size)
+  sum = @halves(piece)
+  entry = u16(even_entry(@dimension) + @sums.size)
+  proof another_sum_adds_up(@dimension, @sums, @choices, sum)
+  proof more_sums_change_nothing(@dimension, @sums, @sums + [sum])
   @sums.push(sum)
-  @known[(coordinates, odd)] = entry
+  @entries[piece] = entry
   entry
 }
 

@@ -11,7 +11,9 @@ import ./shortcut { Shortcut }
 // What's worked out once for a codec.
 pub data Decoder { cosets: Cosets, shortcut: Shortcut? }
 
-pub spec fn Decoder.is_for(self, code: Code, _grid: Grid) -> Bool { @cosets.divide(code) }
+pub spec fn Decoder.is_for(self, code: Code, _grid: Grid) -> Bool {
+  @cosets.divide(code) and @cosets.are_planned(code)
+}
 
 pub fn Decoder.new(code: Code, grid: Grid, shortcuts: Bool) -> Decoder {
   claim result.is_for(code, grid)
