@@ -10,7 +10,7 @@
 // connect, and its cheapest is found by deciding on each flip by itself. E8 has 4 cosets, and the
 // Golay code has 512.
 
-part proofs/cosets, proofs/flips, proofs/plan
+part proofs/cosets, proofs/flips, proofs/plan, proofs/ties
 
 import ./code {
   Code, Dimension, Pattern, max_dimension, numbers_add_as_patterns_do,
