@@ -20,7 +20,8 @@ import ./core/grid {
 import ./core/jobs { Work }
 import ./core/packing
 import ./core/point {
-  Point, distance_is_rounded, is_set, prices_rank_errors, the_winner_gives_the_answer,
+  Point, distance_is_rounded, points_are_chunks, there_is_one_answer, is_set, prices_rank_errors,
+  the_winner_gives_the_answer,
 }
 import ./core/ranking { Costs, Ranking, cost_before, cost_of, rank_each_pattern }
 import ./core/rows { lanes }
@@ -188,22 +189,32 @@ inline fn Codec.check_message(self, message: Message) fails MessageTooLarge {
 
 // Finds the point that's nearest to what was received. In a tie, the smallest message wins.
 pub fn Codec.decode(self, received: [Sample]) -> Decoded fails WrongSize {
+  claim never panics
   claim succeeds == (received.size == @dimension())
-  tested claim same as Codec.plain_decode
+  claim if succeeds { @is_decoding(received, result) }
+  claim if succeeds { @point(received).has_answer(@code, result) }
+  claim same as Codec.plain_decode
 
   if received.size != @dimension() {
     fail WrongSize { samples: received.size, expected: @dimension() }
   }
 
-  match @method {
+  found = match @method {
     :each_pattern => @decode_without_shortcut(received)
     :e8_shortcut => e8.decode(@grid, received)
   }
+
+  proof the_answer_is_the_plain_one(self, received, found)
+  found
 }
 
 // The plain decoder is the quickest for the smallest codes. A tie needs either it or the batch
 // code, which takes longer to start.
 simd fn Codec.decode_without_shortcut(self, received: [Sample]) -> Decoded fails WrongSize {
+  proved require received.size == @dimension()
+  claim never panics
+  claim succeeds and @point(received).has_answer(@code, result)
+
   additions = @code.patterns.size * @dimension()
   if additions <= 64 { return @plain_decode(received) }
   if single.decode(@code, @decoder.cosets, @grid, received) is some(found) { return found }
@@ -211,6 +222,7 @@ simd fn Codec.decode_without_shortcut(self, received: [Sample]) -> Decoded fails
 
   var settled = List<Decoded>()
   batch.decode(@code, @decoder.cosets, @grid, received, edit settled)
+  proof points_are_chunks(@code, @grid, received, 0)
   settled[0]
 }
 

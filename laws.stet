@@ -1,5 +1,4 @@
-// The package's rules. Each is proved for every codec, of the plain encoder and decoder. That
-// `encode` and `decode` give the same answers as those is only tested.
+// The package's rules, as its callers would see them. Each is proved for every codec.
 
 part of lattice
 
@@ -25,7 +24,7 @@ pub proof fn some_points_are_that_close(codec: Codec) {
 pub proof fn no_point_is_nearer(codec: Codec, received: [Sample], other: Message) {
   require received.size == codec.dimension(), other <= codec.max_message()
 
-  spec found = codec.plain_decode(received)
+  spec found = codec.decode(received)
   spec distance = squared_distance(received, codec.encode(other))
   claim if other == found.message {
     distance == found.squared_error
@@ -43,10 +42,10 @@ pub proof fn no_point_is_nearer(codec: Codec, received: [Sample], other: Message
 pub proof fn short_noise_changes_nothing(codec: Codec, message: Message, received: [Sample]) {
   require message <= codec.max_message(), received.size == codec.dimension()
   require 4 * squared_distance(received, codec.encode(message)) < codec.min_squared_spacing()
-  claim codec.plain_decode(received).message == message
+  claim codec.decode(received).message == message
 
   spec point = codec.encode(message)
-  spec found = codec.plain_decode(received).message
+  spec found = codec.decode(received).message
   distance_is_error(codec, received, point, message, codec.dimension())
   if found != message {
     points_are_apart(codec, point, message, found)

@@ -44,6 +44,9 @@ fn Codec.plain_decode(self, received: [Sample]) -> Decoded fails WrongSize {
   claim succeeds == (received.size == @dimension())
   claim if succeeds { @is_decoding(received, result) }
   claim if succeeds { @point(received).has_answer(@code, result) }
+  claim if fails problem {
+    problem == WrongSize { samples: received.size, expected: @dimension() }
+  }
 
   if received.size != @dimension() {
     fail WrongSize { samples: received.size, expected: @dimension() }

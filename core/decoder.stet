@@ -5,6 +5,7 @@ import ./code { Code }
 import ./cosets { Cosets }
 import ./decoded { Decoded }
 import ./grid { Grid, Sample }
+import ./point { messages_fit }
 import ./rows { lanes }
 import ./shortcut { Shortcut }
 
@@ -38,6 +39,8 @@ pub fn Decoder.decode_batch(
   samples: [Sample],
   edit out: List<Decoded>,
 ) {
+  proved require @is_for(code, grid), messages_fit(code, grid), samples.size % code.dimension == 0
+
   shortcut = @shortcut else return batch.decode(code, @cosets, grid, samples, edit out)
   dimension = code.dimension
   whole = samples.size.round_down(lanes * dimension)

@@ -173,3 +173,50 @@ spec fn Point.is_answer_by(self, code: Code, winner: Winner, found: Decoded) -> 
   @wins_by(code, winner.number, winner.lead)
     and @is_rounding(code.pattern(winner.number), winner.number, winner.lead, found)
 }
+
+// Point n of a batch. Any samples beyond the batch's end are 0.
+pub spec fn point_of(code: Code, grid: Grid, samples: [Sample], n: Int) -> Point {
+  opaque
+
+  claim result.grid == grid and result.samples.size == code.dimension
+  claim every i in 0..code.dimension {
+    result.samples[i] == (samples.get(n * code.dimension + i) else 0)
+  }
+
+  Point {
+    grid,
+    samples: range_list(0, code.dimension).map(i => samples.get(n * code.dimension + i) else 0),
+  }
+}
+
+// A list has grown by the answers for a batch's first few points.
+pub spec fn has_answers(
+  code: Code,
+  grid: Grid,
+  samples: [Sample],
+  count: Int,
+  before: [Decoded],
+  after: [Decoded],
+) -> Bool {
+  after.size == before.size + count and before.is_prefix_of(after) and every n in 0..count {
+    point_of(code, grid, samples, n).has_answer(code, after[before.size + n])
+  }
+}
+
+// The points of a batch that are being worked on, from `first` on.
+pub spec data Block { code: Code, grid: Grid, samples: List<Sample>, first: Int }
+
+pub spec fn Block.point(self, k: Int) -> Point { point_of(@code, @grid, @samples, @first + k) }
+
+pub spec fn Block.has_rows(self, rows: [[Sample; 32]]) -> Bool {
+  rows.size == @code.dimension and every i in 0..rows.size {
+    every k in 0..32 { rows[i][k] == @point(k).sample(i) }
+  }
+}
+
+// A list has grown by the answers for the block's first few points.
+pub spec fn Block.has_answers(self, count: Int, before: [Decoded], after: [Decoded]) -> Bool {
+  after.size == before.size + count
+    and before.is_prefix_of(after)
+    and every k in 0..count { @point(k).has_answer(@code, after[before.size + k]) }
+}

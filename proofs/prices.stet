@@ -69,3 +69,11 @@ proof fn roundings_agree(codec: Codec, received: [Sample], costs: Costs, number:
     distance_is_rounded(point, end - 1, is_set(pattern, end - 1))
   }
 }
+
+proof fn the_answer_is_the_plain_one(codec: Codec, received: [Sample], found: Decoded) {
+  require received.size == codec.dimension(), codec.point(received).has_answer(codec.code, found)
+  claim codec.plain_decode(received) returns plain and found == plain
+  claim codec.is_decoding(received, found)
+
+  there_is_one_answer(codec.point(received), codec.code, found, codec.plain_decode(received))
+}

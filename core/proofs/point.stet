@@ -283,3 +283,61 @@ pub proof fn another_digit_is_shifted_in(
   prove code.generator_count + (i + 1) * point.grid.digit_bits <= 64
   shifting_joins_fields(message, u64(point.digit(i, is_set(pattern, i))), point.grid.digit_bits)
 }
+
+// The digits of a run of coordinates can be gathered by themselves, and then joined to the rest.
+pub proof fn runs_of_digits_join(
+  point: Point,
+  pattern: Pattern,
+  number: Int,
+  first: Int,
+  end: Int,
+) {
+  require 0 <= first <= end
+  decreases end - first
+  claim point.digits(pattern, number, 0, end)
+    == point.digits(pattern, number, 0, first) * (1 << ((end - first) * point.grid.digit_bits))
+      + point.digits(pattern, 0, first, end)
+
+  if end > first {
+    runs_of_digits_join(point, pattern, number, first, end - 1)
+    prove 1 << ((end - first) * point.grid.digit_bits)
+      == (1 << ((end - 1 - first) * point.grid.digit_bits)) * point.grid.digit_count()
+  }
+}
+
+pub proof fn another_run_is_shifted_in(
+  point: Point,
+  code: Code,
+  number: Int,
+  message: u64,
+  digits: u64,
+  first: Int,
+  end: Int,
+) {
+  spec pattern = code.pattern(number)
+
+  require messages_fit(code, point.grid),
+    0 <= number < code.patterns.size,
+    0 <= first <= end <= code.dimension
+  require message == point.digits(pattern, number, 0, first),
+    digits == point.digits(pattern, 0, first, end)
+
+  spec run_bits = (end - first) * point.grid.digit_bits
+  claim 0 <= run_bits < 64
+    and (message <<% run_bits) | digits == point.digits(pattern, number, 0, end)
+
+  digits_fit(point, pattern, number, code.generator_count, 0, end)
+  digits_fit(point, pattern, 0, 0, first, end)
+  prove code.generator_count + end * point.grid.digit_bits <= 64
+  runs_of_digits_join(point, pattern, number, first, end)
+  shifting_joins_fields(message, digits, run_bits)
+}
+
+pub proof fn points_are_chunks(code: Code, grid: Grid, samples: [Sample], n: Int) {
+  require n >= 0, (n + 1) * code.dimension <= samples.size
+  claim point_of(code, grid, samples, n)
+    == Point { grid, samples: samples[n * code.dimension..(n + 1) * code.dimension] }
+
+  prove point_of(code, grid, samples, n).samples
+    == samples[n * code.dimension..(n + 1) * code.dimension]
+}
