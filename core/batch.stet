@@ -5,7 +5,7 @@
 
 part proofs/batch
 
-import ./code { Code, Pattern, max_dimension, numbers_add_as_patterns_do }
+import ./code { Code, Pattern, max_dimension, another_generator_is_selected, lowest_bits, selected }
 import ./cosets {
   Choice, Cosets, Section, Sum, a_sum_has_its_price, a_term_has_its_sections_prices, cheapened,
   coordinates_come_first, eliminated, even_entry, least_before, least_lead,

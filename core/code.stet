@@ -150,8 +150,17 @@ pub fn Code.is_e8(self) -> Bool { @dimension == 8 and @patterns == e8_patterns }
 
 // Whether this code has the patterns of Code.cubic, in the same order.
 pub fn Code.is_cubic(self) -> Bool {
+  claim if result {
+    @generator_count == @dimension and every n in 0..@patterns.size { @patterns[n] == n }
+  }
+
   for i in 0..@generator_count {
     if @patterns[1 << i] != 1 << i { return false }
+  }
+
+  prove every n in 0..@patterns.size { @patterns[n] == n } by {
+    cubic_patterns_are_their_numbers(self, u16(n), @generator_count)
+    prove lowest_bits(u16(n), @generator_count) == n
   }
 
   @generator_count == @dimension

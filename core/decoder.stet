@@ -12,8 +12,10 @@ import ./shortcut { Shortcut }
 // What's worked out once for a codec.
 pub data Decoder { cosets: Cosets, shortcut: Shortcut? }
 
-pub spec fn Decoder.is_for(self, code: Code, _grid: Grid) -> Bool {
-  @cosets.divide(code) and @cosets.are_planned(code)
+pub spec fn Decoder.is_for(self, code: Code, grid: Grid) -> Bool {
+  @cosets.divide(code)
+    and @cosets.are_planned(code)
+    and if @shortcut is some(shortcut) { shortcut.is_for(code, grid) } else { true }
 }
 
 pub fn Decoder.new(code: Code, grid: Grid, shortcuts: Bool) -> Decoder {

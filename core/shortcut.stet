@@ -8,9 +8,12 @@
 // A shortcut is only used if the sums fit its lanes, so a wrapping operator here is either on a
 // sample, or on a signed number that's kept in a u16.
 
-import ./code { Code }
+part proofs/halves, proofs/hadamard
+
+import ./code { Code, Pattern, e8_patterns, numbers_add_as_patterns_do }
 import ./decoded { Decoded }
 import ./grid { Grid, Sample }
+import ./point { Block, Point, all_coordinates, is_set }
 import ./rows { Row, Tile, lanes, point_in_lane, transposed, zip }
 
 // The parities of half a pattern in the low byte, and the pattern's number in the high one.
@@ -25,6 +28,8 @@ pub data Shortcut {
 
 // Returns none if there's no shortcut for this code with these levels.
 pub fn Shortcut.find(code: Code, grid: Grid) -> Shortcut? {
+  claim if result is some(shortcut) { shortcut.is_for(code, grid) }
+
   if code.dimension is not (4 | 7 | 8 | 16) { return none }
   half_size = code.dimension.ceil_div(2)
   if 2 * half_size * grid.step() > 1 << 16 or grid.digit_bits > 8 { return none }
@@ -40,21 +45,23 @@ pub fn Shortcut.find(code: Code, grid: Grid) -> Shortcut? {
 
   filler = code.dimension % 2
   if code.patterns.size != (4 * half_size) >> filler { return none }
+  ones = (u32(1) << half_size) - 1
   for j in 0..half_size {
-    var row: u32 = 0
-    for i in 0..half_size { row |= u32((i & j).count_ones() % 2) << i }
+    invariant every done in 0..j { is_row(code, shortcut.hadamard_rows[done], done) }
+
+    row = e8_patterns[j] & ones
     shortcut.hadamard_rows[j] = try half_of(code, (row | (row << half_size)) >> filler, row)
   }
 
-  ones = (u32(1) << half_size) - 1
-  for side in filler..2 {
-    shortcut.flips[side] = try half_of(code, (ones << (side * half_size)) >> filler, ones)
-  }
-
+  if filler == 0 { shortcut.flips[0] = try half_of(code, ones, ones) }
+  shortcut.flips[1] = try half_of(code, (ones << half_size) >> filler, ones)
   shortcut
 }
 
 fn half_of(code: Code, pattern: u32, parities: u32) -> Half? {
+  proved require parities < 256, code.patterns.size <= 256
+  claim if result is some(found) { is_half(code, found, pattern, parities) }
+
   u16(((try code.patterns.find(pattern)) << 8) | parities)
 }
 

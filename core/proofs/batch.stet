@@ -357,28 +357,6 @@ proof fn halves_are_added(low: u16, high: u16, generator: Pattern) {
     == joined(low, high) ^ generator
 }
 
-spec fn lowest_bits(number: u16, count: Int) -> u16 {
-  if 0 <= count < 16 { number & ((u16(1) << count) - 1) } else { number }
-}
-
-spec fn selected(code: Code, number: u16, bit: Int) -> Pattern {
-  if 0 <= bit < 16 and number & (u16(1) << bit) != 0 { code.pattern(1 << bit) } else { 0 }
-}
-
-proof fn another_generator_is_selected(code: Code, number: u16, bit: Int) {
-  require 0 <= bit < code.generator_count
-
-  claim code.pattern(lowest_bits(number, bit + 1))
-    == code.pattern(lowest_bits(number, bit)) ^ selected(code, number, bit)
-
-  prove lowest_bits(number, bit) < 1 << bit < code.patterns.size
-
-  numbers_add_as_patterns_do(code, lowest_bits(number, bit), u16(1) << bit)
-  prove lowest_bits(number, bit + 1)
-    == lowest_bits(number, bit)
-      ^ if number & (u16(1) << bit) != 0 { u16(1) << bit } else { 0 } by bits
-}
-
 spec fn Winners.are_of(self, block: Block) -> Bool {
   every k in 0..lanes {
     @numbers[k] < block.code.patterns.size

@@ -158,3 +158,39 @@ pub proof fn patterns_stay_within_the_coordinates(code: Code, number: Int) {
   spec pattern = code.pattern(number)
   prove pattern.bit_width() <= code.dimension
 }
+
+pub spec fn lowest_bits(number: u16, count: Int) -> u16 {
+  if 0 <= count < 16 { number & ((u16(1) << count) - 1) } else { number }
+}
+
+pub spec fn selected(code: Code, number: u16, bit: Int) -> Pattern {
+  if 0 <= bit < 16 and number & (u16(1) << bit) != 0 { code.pattern(1 << bit) } else { 0 }
+}
+
+pub proof fn another_generator_is_selected(code: Code, number: u16, bit: Int) {
+  require 0 <= bit < code.generator_count
+
+  claim code.pattern(lowest_bits(number, bit + 1))
+    == code.pattern(lowest_bits(number, bit)) ^ selected(code, number, bit)
+
+  prove lowest_bits(number, bit) < 1 << bit < code.patterns.size
+
+  numbers_add_as_patterns_do(code, lowest_bits(number, bit), u16(1) << bit)
+  prove lowest_bits(number, bit + 1)
+    == lowest_bits(number, bit)
+      ^ if number & (u16(1) << bit) != 0 { u16(1) << bit } else { 0 } by bits
+}
+
+proof fn cubic_patterns_are_their_numbers(code: Code, number: u16, count: Int) {
+  require 0 <= count <= code.generator_count,
+    every i in 0..code.generator_count { code.pattern(1 << i) == 1 << i }
+  claim code.pattern(lowest_bits(number, count)) == lowest_bits(number, count)
+
+  if count > 0 {
+    cubic_patterns_are_their_numbers(code, number, count - 1)
+    another_generator_is_selected(code, number, count - 1)
+    prove u32(lowest_bits(number, count))
+      == u32(lowest_bits(number, count - 1))
+        ^ if number & (u16(1) << (count - 1)) != 0 { u32(1) << (count - 1) } else { 0 } by bits
+  }
+}
