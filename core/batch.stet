@@ -16,7 +16,8 @@ import ./grid { Grid, Sample }
 import ./point {
   Block, Point, another_run_is_shifted_in, digits_fit, has_answers, high_bits_give_the_digit,
   is_set, low_bits_give_the_distance, messages_fit, nothing_has_no_price, prices_are_limited,
-  the_lowest_coordinate_comes_off, the_winner_gives_the_answer, to_odd_in_16_bits,
+  squares_are_limited, the_lowest_coordinate_comes_off, the_winner_gives_the_answer,
+  to_odd_in_16_bits,
 }
 import ./rows { Row, lanes, load_tile }
 

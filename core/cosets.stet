@@ -104,6 +104,7 @@ pub fn lanes_for(coset_count: Size) -> Int {
 
 // Each section that can be flipped halves the number of cosets, so the lightest patterns go first.
 fn sections_of(code: Code) -> List<Section> {
+  claim terminates
   claim are_sections(code, result)
 
   var sections = List<Section>(), free = code.coordinates()

@@ -47,7 +47,7 @@ pub fn Decoder.decode_batch(
   dimension = code.dimension
   whole = samples.size.round_down(lanes * dimension)
   start = out.size
-  tied = shortcut.decode(dimension, grid, samples[..whole], edit out)
+  tied = shortcut.decode(code, grid, samples[..whole], edit out)
   if not tied.is_empty() {
     var again = List<Sample>(), settled = List<Decoded>()
     again.reserve_exact(tied.size * dimension)

@@ -25,7 +25,7 @@ test "a shortcut reports just the points that have no margin" {
   shortcut = Shortcut.find(code, grid) else panic("there's a shortcut")
   var rng = random.new(1), found = List<Decoded>()
   samples = List.filled_by(1024 * code.dimension, _ => u16.wrap(rng.next()))
-  tied = shortcut.decode(code.dimension, grid, samples, edit found)
+  tied = shortcut.decode(code, grid, samples, edit found)
   expect 0 < tied.size < 100 and tied.size == found.count(answer => answer.margin == 0)
   expect tied.all(point => found[point].margin == 0)
 }

@@ -453,17 +453,3 @@ proof fn a_run_grows(
     cases point.grid.digit_bits
   }
 }
-
-proof fn squares_are_limited(point: Point, pattern: Pattern, first: Int, end: Int) {
-  require 0 <= first <= end
-  decreases end - first
-  claim 0
-    <= point.squared_error(pattern, end) - point.squared_error(pattern, first)
-    <= (end - first) * point.grid.step() * point.grid.step()
-
-  if end > first {
-    squares_are_limited(point, pattern, first, end - 1)
-    spec distance = point.distance(end - 1, is_set(pattern, end - 1))
-    prove 0 <= distance * distance <= point.grid.step() * point.grid.step()
-  }
-}

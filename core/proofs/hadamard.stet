@@ -5,12 +5,7 @@ part of shortcut
 pub spec fn Shortcut.is_for(self, code: Code, grid: Grid) -> Bool {
   suits(code.dimension, grid)
     and @number_bits == code.generator_count
-    and if @is_cubic {
-      code.generator_count == code.dimension
-        and every n in 0..code.patterns.size { code.patterns[n] == n }
-    } else {
-      @has_rows_of(code)
-    }
+    and if @is_cubic { is_cubic(code) } else { @has_rows_of(code) }
 }
 
 spec fn Shortcut.has_rows_of(self, code: Code) -> Bool {
@@ -331,7 +326,7 @@ spec fn hadamard_lead(point: Point, half: Int) -> Int {
   min(over_rows, over_flips)
 }
 
-pub proof fn the_best_row_wins(shortcut: Shortcut, code: Code, point: Point) {
+proof fn the_best_row_wins(shortcut: Shortcut, code: Code, point: Point) {
   spec n = code.dimension
 
   require shortcut.has_rows_of(code), point.samples.size == n, point.grid.digit_bits <= 8

@@ -31,12 +31,16 @@ spec fn ones_of(n: Int) -> Pattern {
   if n == 4 { 0x3 } else if n == 16 { 0xff } else { 0xf }
 }
 
+spec fn side_by_side(n: Int, low: Half, high: Half) -> u64 {
+  require is_shortcut_size(n)
+
+  (u64(low) & u64(ones_of(n))) | ((u64(high) & u64(ones_of(n))) << half_size_of(n))
+}
+
 // The lowest bits of these two are a pattern's parities in each half.
 spec fn are_halves(n: Int, pattern: Pattern, low: Half, high: Half) -> Bool {
   opaque
-  is_shortcut_size(n)
-    and u64(pattern) << (n % 2)
-      == (u64(low) & u64(ones_of(n))) | ((u64(high) & u64(ones_of(n))) << half_size_of(n))
+  is_shortcut_size(n) and u64(pattern) << (n % 2) == side_by_side(n, low, high)
 }
 
 proof fn a_half_has_its_parities(

@@ -341,3 +341,17 @@ pub proof fn points_are_chunks(code: Code, grid: Grid, samples: [Sample], n: Int
   prove point_of(code, grid, samples, n).samples
     == samples[n * code.dimension..(n + 1) * code.dimension]
 }
+
+pub proof fn squares_are_limited(point: Point, pattern: Pattern, first: Int, end: Int) {
+  require 0 <= first <= end
+  decreases end - first
+  claim 0
+    <= point.squared_error(pattern, end) - point.squared_error(pattern, first)
+    <= (end - first) * point.grid.step() * point.grid.step()
+
+  if end > first {
+    squares_are_limited(point, pattern, first, end - 1)
+    spec distance = point.distance(end - 1, is_set(pattern, end - 1))
+    prove 0 <= distance * distance <= point.grid.step() * point.grid.step()
+  }
+}
