@@ -20,8 +20,8 @@ import ./core/grid {
 import ./core/jobs { Work }
 import ./core/packing
 import ./core/point {
-  Point, distance_is_rounded, points_are_chunks, there_is_one_answer, is_set, prices_rank_errors,
-  the_winner_gives_the_answer,
+  Point, distance_is_rounded, has_answers, point_of, slices_keep_their_points, points_are_chunks,
+  there_is_one_answer, is_set, prices_rank_errors, the_winner_gives_the_answer,
 }
 import ./core/ranking { Costs, Ranking, cost_before, cost_of, rank_each_pattern }
 import ./core/rows { lanes }
@@ -190,6 +190,7 @@ inline fn Codec.check_message(self, message: Message) fails MessageTooLarge {
 // Finds the point that's nearest to what was received. In a tie, the smallest message wins.
 pub fn Codec.decode(self, received: [Sample]) -> Decoded fails WrongSize {
   claim never panics
+  claim terminates
   claim succeeds == (received.size == @dimension())
   claim if succeeds { @is_decoding(received, result) }
   claim if succeeds { @point(received).has_answer(@code, result) }
@@ -229,20 +230,33 @@ simd fn Codec.decode_without_shortcut(self, received: [Sample]) -> Decoded fails
 // Decodes points that were received one after another. It gives the answers of `decode`, and is
 // several times faster. A large batch is shared between cores.
 pub fn Codec.decode_all(self, samples: [Sample]) -> List<Decoded> fails PartialPoint {
+  claim never panics
+  claim terminates
   claim succeeds == (samples.size % @dimension() == 0)
-  tested claim if succeeds {
-    result == samples.chunks(@dimension()).map(point => @decode(point))
+  claim if succeeds {
+    has_answers(@code, @grid, samples, samples.size / @dimension(), [], result)
   }
 
   points = @point_count(samples)
   if points < (if @method == :e8_shortcut { lanes } else { few_points }) {
-    return samples.chunks(@dimension())
-      .map(point => @decode(point) catch _ { panic("each chunk is a whole point") })
+    var found = List<Decoded>()
+    found.reserve_exact(points)
+    for n in 0..points {
+      invariant has_answers(@code, @grid, samples, n, [], found)
+
+      proof points_are_chunks(@code, @grid, samples, n)
+      found.push(@decode(samples.chunk(n, @dimension())) catch _ {
+        panic("each chunk is a whole point")
+      })
+    }
+
+    return found
   }
 
   work = Work { points, ns_for_each_block: @decoder.ns_for_each_block(@code) }
   blank = Decoded { message: 0, squared_error: 0, margin: 0 }
   work.list(points, lanes, blank, (first, end, edit out) => {
+    proof slices_keep_their_points(@code, @grid, samples, first, end)
     @decoder.decode_batch(@code, @grid, samples[first * @dimension()..end * @dimension()], edit out)
   })
 }

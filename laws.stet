@@ -37,6 +37,30 @@ pub proof fn no_point_is_nearer(codec: Codec, received: [Sample], other: Message
   distance_is_error(codec, received, codec.encode(other), other, codec.dimension())
 }
 
+// So the laws about `decode` hold of `decode_all` too.
+pub proof fn a_batch_has_the_answers_of_its_points(codec: Codec, samples: [Sample], n: Size) {
+  spec size = codec.dimension()
+
+  require samples.size % size == 0, n < samples.size / size
+
+  spec received = samples[n * size..][..size]
+  claim codec.decode_all(samples).size == samples.size / size
+  claim codec.decode_all(samples)[n] == codec.decode(received)
+
+  points_are_chunks(codec.code, codec.grid, samples, n)
+  the_answer_is_that_of_decode(codec, received, codec.decode_all(samples)[n])
+}
+
+// Whether a codec has its shortcuts changes no answer, even in a tie.
+pub proof fn every_method_gives_the_same_answer(a: Codec, b: Codec, received: [Sample]) {
+  require a.code == b.code, a.step() == b.step(), received.size == a.dimension()
+  claim a.decode(received) == b.decode(received)
+
+  prove a.grid == b.grid
+
+  there_is_one_answer(a.point(received), a.code, a.decode(received), b.decode(received))
+}
+
 // The noise is the distance from the point to what was received. Lengths here are squared, so half
 // the spacing is a quarter of its square.
 pub proof fn short_noise_changes_nothing(codec: Codec, message: Message, received: [Sample]) {

@@ -5,9 +5,11 @@ import ./code { Code }
 import ./cosets { Cosets }
 import ./decoded { Decoded }
 import ./grid { Grid, Sample }
-import ./point { messages_fit }
+import ./point {
+  another_point_is_gathered, answers_are_joined, has_answers, messages_fit, point_of,
+}
 import ./rows { lanes }
-import ./shortcut { Shortcut }
+import ./shortcut { Shortcut, has_answers_but }
 
 // What's worked out once for a codec.
 pub data Decoder { cosets: Cosets, shortcut: Shortcut? }
@@ -42,22 +44,76 @@ pub fn Decoder.decode_batch(
   edit out: List<Decoded>,
 ) {
   proved require @is_for(code, grid), messages_fit(code, grid), samples.size % code.dimension == 0
+  claim never panics
+  claim has_answers(code, grid, samples, samples.size / code.dimension, old out, out)
 
   shortcut = @shortcut else return batch.decode(code, @cosets, grid, samples, edit out)
   dimension = code.dimension
-  whole = samples.size.round_down(lanes * dimension)
+  points = samples.size / dimension
+  whole = points.round_down(lanes)
+  blocks = samples[..whole * dimension]
+  prove blocks.size == whole / lanes * (dimension * lanes) and blocks.size / dimension == whole
   start = out.size
-  tied = shortcut.decode(code, grid, samples[..whole], edit out)
+  tied = shortcut.decode(code, grid, blocks, edit out)
   if not tied.is_empty() {
-    var again = List<Sample>(), settled = List<Decoded>()
-    again.reserve_exact(tied.size * dimension)
-    settled.reserve_exact(tied.size)
-    for point in tied { again.extend(samples.chunk(point, dimension)) }
-    batch.decode(code, @cosets, grid, again, edit settled)
-    for at, point in tied { out[start + point] = settled[at] }
+    @settle(code, grid, blocks, tied, edit out, start, proof_only(old out))
   }
 
-  if whole < samples.size {
-    batch.decode(code, @cosets, grid, samples[whole..], edit out)
+  prove has_answers(code, grid, blocks, whole, old out, out)
+  spec before = out
+  if whole < points {
+    prove samples.size - blocks.size == (points - whole) * dimension
+    batch.decode(code, @cosets, grid, samples[whole * dimension..], edit out)
+  }
+
+  proof answers_are_joined(code, grid, samples, whole, points, old out, before, out)
+}
+
+// Decodes again those points that a shortcut left in a tie. The answers begin at `start`.
+fn Decoder.settle(
+  self,
+  code: Code,
+  grid: Grid,
+  samples: [Sample],
+  tied: [Int],
+  edit out: List<Decoded>,
+  start: Size,
+  before: ProofOnly<List<Decoded>>,
+) {
+  spec count = samples.size / code.dimension
+  proved require @is_for(code, grid), messages_fit(code, grid), start == before.size
+  proved require has_answers_but(code, grid, samples, count, tied, before, out)
+  claim never panics
+  claim has_answers(code, grid, samples, count, before, out)
+
+  dimension = code.dimension
+  var again = List<Sample>(), settled = List<Decoded>()
+  again.reserve_exact(tied.size * dimension)
+  settled.reserve_exact(tied.size)
+  for at, point in tied {
+    invariant again.size == at * dimension
+    invariant every done in 0..at {
+      point_of(code, grid, again, done) == point_of(code, grid, samples, tied[done])
+    }
+
+    prove (point + 1) * dimension <= samples.size
+    proof another_point_is_gathered(code, grid, again, at, samples, point)
+    again.extend(samples.chunk(point, dimension))
+  }
+
+  batch.decode(code, @cosets, grid, again, edit settled)
+  prove settled.size == tied.size
+  prove every at in 0..tied.size {
+    point_of(code, grid, samples, tied[at]).has_answer(code, settled[at])
+  }
+
+  for at, point in tied {
+    invariant out.size == start + count and before.is_prefix_of(out)
+    invariant every n in 0..count {
+      (any later in at..tied.size { tied[later] == n })
+        or point_of(code, grid, samples, n).has_answer(code, out[start + n])
+    }
+
+    out[start + point] = settled[at]
   }
 }

@@ -77,3 +77,10 @@ proof fn the_answer_is_the_plain_one(codec: Codec, received: [Sample], found: De
 
   there_is_one_answer(codec.point(received), codec.code, found, codec.plain_decode(received))
 }
+
+proof fn the_answer_is_that_of_decode(codec: Codec, received: [Sample], found: Decoded) {
+  require received.size == codec.dimension(), codec.point(received).has_answer(codec.code, found)
+  claim codec.decode(received) succeeds and codec.decode(received) == found
+
+  there_is_one_answer(codec.point(received), codec.code, found, codec.decode(received))
+}

@@ -355,3 +355,83 @@ pub proof fn squares_are_limited(point: Point, pattern: Pattern, first: Int, end
     prove 0 <= distance * distance <= point.grid.step() * point.grid.step()
   }
 }
+
+// Some whole points of a batch are a batch themselves.
+pub proof fn slices_keep_their_points(
+  code: Code,
+  grid: Grid,
+  samples: [Sample],
+  first: Int,
+  end: Int,
+) {
+  spec size = code.dimension
+
+  require 0 <= first <= end, end * size <= samples.size
+
+  spec slice = samples[first * size..end * size]
+  claim slice.size == (end - first) * size
+    and slice.size / size == end - first
+    and slice.size % size == 0
+  claim every n in first..end {
+    point_of(code, grid, slice, n - first) == point_of(code, grid, samples, n)
+  } by {
+    points_are_chunks(code, grid, slice, n - first)
+    points_are_chunks(code, grid, samples, n)
+    prove slice[(n - first) * size..(n - first + 1) * size] == samples[n * size..(n + 1) * size]
+  }
+}
+
+pub proof fn another_point_is_gathered(
+  code: Code,
+  grid: Grid,
+  gathered: [Sample],
+  count: Int,
+  samples: [Sample],
+  n: Int,
+) {
+  spec size = code.dimension
+
+  require count >= 0, gathered.size == count * size, n >= 0, (n + 1) * size <= samples.size
+
+  spec longer = gathered + samples[n * size..(n + 1) * size]
+  claim every at in 0..count {
+    point_of(code, grid, longer, at) == point_of(code, grid, gathered, at)
+  }
+
+  claim point_of(code, grid, longer, count) == point_of(code, grid, samples, n)
+
+  slices_keep_their_points(code, grid, longer, 0, count)
+  prove longer[0 * size..count * size] == gathered
+  points_are_chunks(code, grid, longer, count)
+  points_are_chunks(code, grid, samples, n)
+  prove longer[count * size..(count + 1) * size] == samples[n * size..(n + 1) * size]
+}
+
+pub proof fn answers_are_joined(
+  code: Code,
+  grid: Grid,
+  samples: [Sample],
+  cut: Int,
+  count: Int,
+  start: [Decoded],
+  between: [Decoded],
+  after: [Decoded],
+) {
+  require 0 <= cut <= count, samples.size == count * code.dimension
+  require has_answers(code, grid, samples[..cut * code.dimension], cut, start, between)
+  require has_answers(code, grid, samples[cut * code.dimension..], count - cut, between, after)
+  claim has_answers(code, grid, samples, count, start, after)
+
+  slices_keep_their_points(code, grid, samples, 0, cut)
+  slices_keep_their_points(code, grid, samples, cut, count)
+  prove every n in 0..count {
+    point_of(code, grid, samples, n).has_answer(code, after[start.size + n])
+  } by {
+    if n < cut {
+      prove after[start.size + n] == between[start.size + n]
+    } else {
+      prove point_of(code, grid, samples[cut * code.dimension..], n - cut)
+        .has_answer(code, after[between.size + (n - cut)])
+    }
+  }
+}
