@@ -26,6 +26,27 @@ spec fn Codec.is_point_of(self, point: [Sample], message: Int) -> Bool {
   point.size == @dimension() and every i in 0..point.size { point[i] == @coordinate(message, i) }
 }
 
+// It's this sample of these messages' points, counted from the start of the first.
+spec fn Codec.is_sample_at(self, messages: [Message], at: Int, sample: Sample) -> Bool {
+  opaque
+  messages.get(at / @dimension()) is some(message)
+    and @is_message(message)
+    and sample == @coordinate(message, at % @dimension())
+}
+
+spec fn Codec.are_points_of(self, samples: [Sample], messages: [Message]) -> Bool {
+  samples.size == messages.size * @dimension()
+    and every at in 0..samples.size { @is_sample_at(messages, at, samples[at]) }
+}
+
+spec fn Codec.names_the_first_bad(self, messages: [Message], problem: MessageTooLarge) -> Bool {
+  problem.max_message == @max_message() and any at in 0..messages.size {
+    messages[at] == problem.message
+      and not @is_message(messages[at])
+      and every earlier in 0..at { @is_message(messages[earlier]) }
+  }
+}
+
 // The squared distance from one of the samples to that coordinate of a message's point.
 spec fn Codec.error_at(self, samples: [Sample], message: Int, i: Int) -> Int {
   claim result >= 0

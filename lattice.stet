@@ -164,21 +164,79 @@ pub fn Codec.encode(self, message: Message) -> List<Sample> fails MessageTooLarg
 
 // Returns the points that carry these messages, one after another.
 pub fn Codec.encode_all(self, messages: [Message]) -> List<Sample> fails MessageTooLarge {
-  tested claim succeeds == messages.all(message => @is_message(message))
-  tested claim if succeeds { result == messages.flat_map(message => @encode(message)) }
+  claim never panics
+  claim succeeds == messages.all(message => @is_message(message))
+  claim if succeeds { @are_points_of(result, messages) }
+  claim if fails problem { @names_the_first_bad(messages, problem) }
 
   if messages.size < few_points {
     var samples = List.filled(messages.size * @dimension(), u16(0))
-    for at, message in messages { @write_point(message, edit samples.chunk(at, @dimension())) }
+    for at, message in messages {
+      invariant samples.size == messages.size * @dimension()
+        and every done in 0..at { @is_message(messages[done]) }
+      invariant every done in 0..at * @dimension() { @is_sample_at(messages, done, samples[done]) }
+
+      @write_point(message, edit samples.chunk(at, @dimension()))
+      prove every done in 0..(at + 1) * @dimension() {
+        @is_sample_at(messages, done, samples[done])
+      } by {
+        if done >= at * @dimension() {
+          prove done / @dimension() == at and done % @dimension() == done - at * @dimension()
+        }
+      }
+    }
+
     return samples
   }
 
+  (samples, seen) = @encode_unchecked(messages)
+  if seen > @max_message() { @check_messages(messages) }
+  proof the_encoder_gives_the_points(self, messages, samples)
+  samples
+}
+
+// Also returns a number that no message is above, and that's too large only if one of them is.
+fn Codec.encode_unchecked(self, messages: [Message]) -> (List<Sample>, u64) {
+  spec size = messages.size * @dimension()
+  claim never panics
+  claim encoder.has_samples(@code, @grid, messages, size, [], result.0)
+  claim every message in messages { message <= result.1 }
+
   work = Work { points: messages.size, ns_for_each_block: encoder.ns_for_each_block(@code) }
-  work.list(messages.size * @dimension(), lanes * @dimension(), u16(0), (first, end, edit out) => {
-    if encoder.encode(@code, @grid, messages[first..end], edit out) > @max_message() {
-      for message in messages[first..end] { @check_message(message) }
-    }
-  })
+  if not work.is_worth_sharing() {
+    var samples = List<Sample>()
+    samples.reserve_exact(messages.size * @dimension())
+    seen = encoder.encode(@code, @grid, messages, edit samples)
+    return (samples, seen)
+  }
+
+  (samples, seen) = work.shared_list(
+    messages.size * @dimension(),
+    lanes * @dimension(),
+    u16(0),
+    (first, end, edit out) => {
+      proof encoder.slices_keep_their_samples(@code, @grid, messages, first, end)
+      encoder.encode(@code, @grid, messages[first..end], edit out)
+    },
+  )
+
+  prove every job in 0..seen.size {
+    are_at_most(messages, job * work.job_points(), (job + 1) * work.job_points(), seen[job])
+  }
+
+  prove every at in 0..messages.size {
+    at / work.job_points() < seen.size and messages[at] <= seen[at / work.job_points()]
+  }
+
+  (samples, seen.max() else 0)
+}
+
+fn Codec.check_messages(self, messages: [Message]) fails MessageTooLarge {
+  claim never panics
+  claim succeeds == every message in messages { @is_message(message) }
+  claim if fails problem { @names_the_first_bad(messages, problem) }
+
+  for message in messages { @check_message(message) }
 }
 
 inline fn Codec.check_message(self, message: Message) fails MessageTooLarge {

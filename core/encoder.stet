@@ -1,7 +1,10 @@
 // Encodes a batch, 32 points at a time.
 
-import ./code { Code, max_dimension }
+part proofs/encoder
+
+import ./code { Code, Pattern, max_dimension, numbers_add_as_patterns_do }
 import ./grid { Grid, Sample }
+import ./point { is_set, messages_fit }
 import ./rows { Row, Tile, lanes, point_in_lane, transposed }
 
 type Block = [u64; lanes]
@@ -15,6 +18,11 @@ pub fn ns_for_each_block(code: Code) -> Int {
 // Appends the points of some messages. Returns every bit that's set in any message, so that the
 // caller can check them all at once. The point of one that's too large is meaningless.
 pub fn encode(code: Code, grid: Grid, messages: [u64], edit out: List<Sample>) -> u64 {
+  proved require messages_fit(code, grid)
+  claim never panics
+  claim has_samples(code, grid, messages, messages.size * code.dimension, old out, out)
+  claim every message in messages { message <= result }
+
   whole = messages.size.round_down(lanes)
   seen = match code.dimension {
     4 => encode_blocks<4>(code, grid, messages[..whole], edit out)
@@ -25,80 +33,210 @@ pub fn encode(code: Code, grid: Grid, messages: [u64], edit out: List<Sample>) -
   }
 
   if whole == messages.size { return seen }
-  seen | encode_any(code, grid, messages[whole..], edit out)
+  spec between = out
+  seen_later = encode_any(code, grid, messages[whole..], edit out)
+  proof samples_are_joined(code, grid, messages, whole, messages.size, old out, between, out)
+  prove max(seen, seen_later) <= seen | seen_later
+  seen | seen_later
 }
 
 // With a fixed dimension, the samples can be shuffled into place without leaving the registers.
 simd fn encode_blocks<n>(code: Code, grid: Grid, messages: [u64], edit out: List<Sample>) -> u64 {
+  proved require messages_fit(code, grid), code.dimension == n, messages.size % lanes == 0
+  claim never panics
+  claim has_samples(code, grid, messages, messages.size * n, old out, out)
+  claim every message in messages { message <= result }
+
   tables = pattern_tables(code, 0)
   var seen = [u64(0); 8]
   for at in 0..messages.size / lanes {
+    invariant has_samples(code, grid, messages[..at * lanes], at * lanes * n, old out, out)
+    invariant are_seen(messages[..at * lanes], seen)
+
+    spec (before, seen_before) = (out, seen)
     block = load_block(messages[at * lanes..][..lanes], edit seen)
-    patterns = patterns_of(code, tables, word_of(block, n * grid.digit_bits))
-    var tiles = [[[u16(0); lanes]; 8]; (n + 7) / 8]
-    for t in 0..(n + 7) / 8 { tiles[t] = tile_of(grid, block, patterns, n, 8 * t) }
-
-    for j in 0..n {
-      var row: Row = [0; lanes]
-      for k in 0..lanes {
-        (point, i) = ((lanes * j + k) / n, (lanes * j + k) % n)
-        row[k] = tiles[i / 8][point / 4][8 * (point % 4) + i % 8]
-      }
-
-      out.extend(row)
-    }
+    proof more_are_seen(messages, at * lanes, (at + 1) * lanes, block, seen_before, seen)
+    append_block<n>(code, grid, tables, block, edit out)
+    proof samples_are_joined(
+      code,
+      grid,
+      messages,
+      at * lanes,
+      (at + 1) * lanes,
+      old out,
+      before,
+      out,
+    )
   }
 
   all_bits(seen)
+}
+
+inline fn append_block<n>(
+  code: Code,
+  grid: Grid,
+  tables: PatternTables,
+  block: Block,
+  edit out: List<Sample>,
+) {
+  proved require messages_fit(code, grid), code.dimension == n, are_tables(code, 0, tables)
+  claim never panics
+  claim has_samples(code, grid, block, lanes * n, old out, out)
+
+  patterns = patterns_of(code, tables, word_of(block, n * grid.digit_bits), proof_only(0))
+  proof words_have_the_numbers(code, grid, block, 0, patterns)
+  var tiles = [[[u16(0); lanes]; 8]; (n + 7) / 8]
+  for t in 0..(n + 7) / 8 {
+    invariant every done in 0..t { is_tile(code, grid, block, 8 * done, tiles[done]) }
+
+    tiles[t] = tile_of(proof_only(code), grid, block, patterns, n, 8 * t)
+  }
+
+  for j in 0..n {
+    invariant has_samples(code, grid, block, lanes * j, old out, out)
+
+    var row: Row = [0; lanes]
+    for k in 0..lanes {
+      invariant every done in 0..k { row[done] == sample_at(code, grid, block, lanes * j + done) }
+
+      (point, i) = ((lanes * j + k) / n, (lanes * j + k) % n)
+      proof a_tile_has_a_sample(code, grid, block, 8 * (i / 8), tiles[i / 8], point, i)
+      row[k] = tiles[i / 8][point / 4][8 * (point % 4) + i % 8]
+    }
+
+    proof more_samples_are_appended(code, grid, block, lanes * j, old out, out, row)
+    out.extend(row)
+  }
 }
 
 simd fn encode_any(code: Code, grid: Grid, messages: [u64], edit out: List<Sample>) -> u64 {
+  proved require messages_fit(code, grid)
+  claim never panics
+  claim has_samples(code, grid, messages, messages.size * code.dimension, old out, out)
+  claim every message in messages { message <= result }
+
   dimension = code.dimension
   tables = [pattern_tables(code, 0), pattern_tables(code, 16)]
   var seen = [u64(0); 8], padded: Block = [0; lanes], points = [u16(0); lanes * max_dimension]
-  for some_messages in messages.chunks(lanes) {
+  for at in 0..messages.size.ceil_div(lanes) {
+    spec done = min(at * lanes, messages.size)
+
+    invariant has_samples(code, grid, messages[..done], done * dimension, old out, out)
+    invariant are_seen(messages[..done], seen)
+
+    (first, end) = (at * lanes, min((at + 1) * lanes, messages.size))
+    some_messages = messages[first..end]
     if some_messages.size < lanes { padded[..some_messages.size].copy_from(some_messages) }
+    spec (before, seen_before) = (out, seen)
     block =
       load_block(if some_messages.size < lanes { padded[..] } else { some_messages }, edit seen)
+    prove block[..end - first] == some_messages
+    proof more_are_seen(messages, first, end, block, seen_before, seen)
     for j in 0..dimension { out.prefetch(out.size + (2 * dimension + j) * lanes) }
-    numbers = word_of(block, dimension * grid.digit_bits)
-
-    // Eight samples are always stored, and any that run into the next point are replaced later.
-    for t in reverse 0..dimension.ceil_div(8) {
-      patterns = patterns_of(code, tables[t / 2], numbers)
-      tile = tile_of(grid, block, patterns, dimension, 8 * t)
-      for r in 0..8 {
-        for quarter in 0..4 {
-          edit samples = points[(4 * r + quarter) * dimension + 8 * t..][..8]
-          for i in 0..8 { samples[i] = tile[r][8 * quarter + i] }
-        }
-      }
-    }
-
+    store_block(code, grid, tables, block, edit points)
+    proof points_are_appended(code, grid, block, end - first, points, out)
     out.extend(points[..some_messages.size * dimension])
+    proof samples_are_joined(code, grid, messages, first, end, old out, before, out)
   }
 
   all_bits(seen)
 }
 
+type Points = [Sample; lanes * max_dimension]
+
+inline fn store_block(
+  code: Code,
+  grid: Grid,
+  tables: [PatternTables; 2],
+  block: Block,
+  edit points: Points,
+) {
+  proved require messages_fit(code, grid),
+    are_tables(code, 0, tables[0]),
+    are_tables(code, 16, tables[1])
+  claim never panics
+  claim are_stored(code, grid, block, 0, 0, points)
+
+  dimension = code.dimension
+  numbers = word_of(block, dimension * grid.digit_bits)
+
+  // Eight samples are always stored, and any that run into the next point are replaced later.
+  for t in reverse 0..dimension.ceil_div(8) {
+    invariant are_stored(code, grid, block, 8 * t, 0, points)
+
+    patterns = patterns_of(code, tables[t / 2], numbers, proof_only(t / 2 * 16))
+    proof words_have_the_numbers(code, grid, block, t / 2 * 16, patterns)
+    tile = tile_of(proof_only(code), grid, block, patterns, dimension, 8 * t)
+    for r in 0..8 {
+      invariant are_stored(code, grid, block, 8 * t + 8, 4 * r, points)
+
+      for quarter in 0..4 {
+        invariant are_stored(code, grid, block, 8 * t + 8, 4 * r + quarter, points)
+
+        spec before = points
+        start = (4 * r + quarter) * dimension + 8 * t
+        prove 0 <= start <= lanes * max_dimension - 8
+        edit samples = points[start..][..8]
+        for i in 0..8 { samples[i] = tile[r][8 * quarter + i] }
+        proof eight_more_are_stored(code, grid, block, 8 * t, tile, 4 * r + quarter, before, points)
+      }
+    }
+  }
+}
+
 inline fn load_block(messages: [u64], edit seen: [u64; 8]) -> Block {
+  proved require messages.size == lanes
+  claim never panics
+  claim result == messages
+    and are_seen(result, seen)
+    and every k in 0..8 { is_within((old seen)[k], seen[k]) }
+
   var block: Block = [0; lanes]
   for k in 0..lanes { block[k] = messages[k] }
-  for j in 0..lanes / 8 {
-    for k in 0..8 { seen[k] |= block[8 * j + k] }
+  for k in 0..8 {
+    seen[k] |= block[k] | block[8 + k] | block[16 + k] | block[24 + k]
   }
 
+  prove every k in 0..8 {
+    is_within((old seen)[k], seen[k]) and every j in 0..4 { is_within(block[8 * j + k], seen[k]) }
+  } by {
+    each_is_within_them_all((old seen)[k], block[k], block[8 + k], block[16 + k], block[24 + k])
+  }
+
+  prove every k in 0..lanes { is_within(block[8 * (k / 8) + k % 8], seen[k % 8]) }
   block
 }
 
 inline fn all_bits(seen: [u64; 8]) -> u64 {
+  claim every bits in seen { bits <= result }
+
   var all: u64 = 0
-  for bits in seen { all |= bits }
+  for at, bits in seen {
+    invariant every done in 0..at { seen[done] <= all }
+
+    all |= bits
+  }
+
   all
 }
 
 // Returns a few coordinates of each point, in the form that they have in memory.
-inline fn tile_of(grid: Grid, block: Block, patterns: Row, dimension: Int, first: Int) -> Tile {
+inline fn tile_of(
+  code: ProofOnly<Code>,
+  grid: Grid,
+  block: Block,
+  patterns: Row,
+  dimension: Int,
+  first: Int,
+) -> Tile {
+  proved require messages_fit(code, grid),
+    dimension == code.dimension,
+    0 <= first < dimension,
+    first % 8 == 0
+  proved require are_patterns(code, grid, block, first / 16 * 16, patterns)
+  claim never panics
+  claim is_tile(code, grid, block, first, result)
+
   bits = grid.digit_bits
   digit_mask = ~(u16.max_value() >> bits)
   step = u16(grid.step())
@@ -106,10 +244,24 @@ inline fn tile_of(grid: Grid, block: Block, patterns: Row, dimension: Int, first
   // The next digit is in the highest bits of these, and four fit there unless they're wide.
   var digits: Row = [0; lanes], columns: Tile = [[0; lanes]; 8]
   for i in 0..8 {
+    invariant i == 0 or every k in 0..lanes {
+      digits[k] == digits_at(block[point_in_lane(k)], bits, dimension - first, i - 1)
+    }
+
+    invariant every done in 0..min(i, dimension - first) {
+      every k in 0..lanes {
+        columns[done][k] == sample_of(code, grid, block[point_in_lane(k)], first + done)
+      }
+    }
+
     if i % 4 == 0 or bits > 4 {
       digits = word_of(block, (dimension - first - i) * bits - 16)
     } else {
       for k in 0..lanes { digits[k] <<%= bits }
+    }
+
+    prove every k in 0..lanes {
+      digits[k] == digits_at(block[point_in_lane(k)], bits, dimension - first, i)
     }
 
     parity_mask = u16(1) << ((first + i) % 16)
@@ -117,18 +269,38 @@ inline fn tile_of(grid: Grid, block: Block, patterns: Row, dimension: Int, first
       even = digits[k] & digit_mask
       columns[i][k] = if patterns[k] & parity_mask == 0 { even } else { even +% step }
     }
+
+    prove every k in 0..lanes {
+      first + i >= dimension
+        or columns[i][k] == sample_of(code, grid, block[point_in_lane(k)], first + i)
+    } by {
+      if first + i < dimension {
+        the_highest_bits_make_a_sample(code, grid, block[point_in_lane(k)], first, i)
+      }
+    }
   }
 
-  transposed(columns)
+  tile = transposed(columns)
+  proof transposing_puts_points_together(code, grid, block, first, columns, tile)
+  tile
 }
 
 // Returns 16 bits of each message, from this one up and wrapping around, in the lanes that
 // `transposed` needs. Narrowing them in two steps lets each step be one shuffle.
 inline fn word_of(block: Block, lowest_bit: Int) -> Row {
+  proved require -1000 <= lowest_bit <= 1000
+  claim every k in 0..lanes { result[k] == word_at(block[point_in_lane(k)], lowest_bit) }
+
   var rotated: Block = [0; lanes], words = [u16(0); 4 * lanes], word: Row = [0; lanes]
   for k in 0..lanes { rotated[k] = block[k].rotate_right(lowest_bit & 63) }
   for j in 0..4 {
+    invariant every point in 0..8 * j { words[4 * point] == u16.wrap(rotated[point]) }
+
     for k in 0..lanes {
+      invariant every point in 0..8 * j + (k + 3) / 4 {
+        words[4 * point] == u16.wrap(rotated[point])
+      }
+
       words[lanes * j + k] = u16.wrap(rotated[8 * j + k / 4] >> (16 * (k % 4)))
     }
   }
@@ -144,6 +316,7 @@ inline fn word_of(block: Block, lowest_bit: Int) -> Row {
     word[k] = if k % 8 < 4 { pairs[0][k] } else { pairs[1][k] }
   }
 
+  prove every k in 0..lanes { word[k] == words[4 * point_in_lane(k)] }
   word
 }
 
@@ -152,23 +325,55 @@ inline fn word_of(block: Block, lowest_bit: Int) -> Row {
 type PatternTables = [[u16; 16]; 4]
 
 fn pattern_tables(code: Code, first: Int) -> PatternTables {
+  proved require first == 0 or first == 16
+  claim never panics
+  claim are_tables(code, first, result)
+
   var tables: PatternTables = [[0; 16]; 4]
   for t in 0..code.generator_count.ceil_div(4) {
+    invariant every done in 0..t {
+      every nibble in 0..16 {
+        tables[done][nibble] == sixteen_of(code, u16(nibble << (4 * done)), first)
+      }
+    }
+
     for nibble in 0..16 {
-      tables[t][nibble] =
-        u16.wrap(code.patterns[(nibble << (4 * t)) & (code.patterns.size - 1)] >> first)
+      number = u16(nibble << (4 * t)) & number_mask(code)
+      tables[t][nibble] = u16.wrap(code.patterns[number] >> first)
     }
   }
 
   tables
 }
 
-inline fn patterns_of(code: Code, tables: PatternTables, numbers: Row) -> Row {
+fn number_mask(code: Code) -> u16 { u16(code.patterns.size - 1) }
+
+// The tables have the coordinates from `first` on.
+inline fn patterns_of(
+  code: Code,
+  tables: PatternTables,
+  numbers: Row,
+  first: ProofOnly<Int>,
+) -> Row {
+  proved require first == 0 or first == 16, are_tables(code, first, tables)
+  claim never panics
+  claim every k in 0..lanes { result[k] == sixteen_of(code, numbers[k], first) }
+
   var patterns: Row = [0; lanes]
   for t in 0..4 {
+    invariant every k in 0..lanes {
+      patterns[k] == sixteen_of(code, lowest_nibbles(numbers[k], t), first)
+    }
+
     if t == 0 or 4 * t < code.generator_count {
       table = tables[t]
       for k in 0..lanes { patterns[k] ^= table[Int((numbers[k] >> (4 * t)) & 15)] }
+    }
+
+    prove every k in 0..lanes {
+      patterns[k] == sixteen_of(code, lowest_nibbles(numbers[k], t + 1), first)
+    } by {
+      another_nibble_selects(code, numbers[k], t, first)
     }
   }
 

@@ -1,5 +1,6 @@
 // Divides the making of a long list into jobs, and runs them on several cores if that's worthwhile.
 
+import parallel
 import ./rows { lanes }
 
 // Waking the other cores takes about 100 microseconds, and the list has to be zeroed for them.
@@ -13,22 +14,25 @@ const max_job_points = 1 << 12
 pub data Work { points: Size, ns_for_each_block: Int where it > 0 }
 
 // A whole number of blocks, so that it's also a whole number of bytes.
-fn Work.job_points(self) -> Int {
+pub fn Work.job_points(self) -> Int {
+  claim result % lanes == 0 and lanes <= result <= max_job_points
+
   (job_ns / @ns_for_each_block * lanes).clamp(lanes, max_job_points)
 }
 
-fn Work.is_worth_sharing(self) -> Bool { @points / lanes > least_shared_ns / @ns_for_each_block }
+pub fn Work.is_worth_sharing(self) -> Bool {
+  @points / lanes > least_shared_ns / @ns_for_each_block
+}
 
 // Makes a list of `size` items, of which each block of points has `block_items`, though the last
 // may have fewer. `append(first, end, edit out)` adds the items of those points.
-pub inline fn Work.list<T: Plain, E>(
+pub inline fn Work.list<T: Plain>(
   self,
   size: Size,
   block_items: Size,
   zero: T,
-  append: pure fn(Int, Int, edit List<T>) fails E,
-) -> List<T> fails E {
-  job_points = @job_points()
+  append: pure fn(Int, Int, edit List<T>),
+) -> List<T> {
   if not @is_worth_sharing() {
     var items = List<T>()
     items.reserve_exact(size)
@@ -36,14 +40,33 @@ pub inline fn Work.list<T: Plain, E>(
     return items
   }
 
-  var items = List.filled(size, zero)
-  items.parallel_chunks(job_points / lanes * block_items, (start, edit chunk) => {
-    first = start / block_items * lanes
-    var part = List<T>()
-    part.reserve_exact(chunk.size)
-    append(first, min(first + job_points, @points), edit part)
-    chunk.copy_from(part)
+  (items, _) = @shared_list(size, block_items, zero, (first, end, edit out) => {
+    append(first, end, edit out)
+    0
   })
 
   items
+}
+
+// Makes such a list on several cores, and also returns a number from each job.
+pub inline fn Work.shared_list<T: Plain>(
+  self,
+  size: Size,
+  block_items: Size,
+  zero: T,
+  append: pure fn(Int, Int, edit List<T>) -> u64,
+) -> (List<T>, List<u64>) {
+  job_points = @job_points()
+  job_items = job_points / lanes * block_items
+  var items = List.filled(size, zero), numbers = List.filled(size.ceil_div(job_items), u64(0))
+  parallel.each_index(numbers.size, job => {
+    first = job * job_points
+    edit chunk = items.chunk_up_to(job, job_items)
+    var part = List<T>()
+    part.reserve_exact(chunk.size)
+    numbers[job] = append(first, min(first + job_points, @points), edit part)
+    chunk.copy_from(part)
+  })
+
+  (items, numbers)
 }

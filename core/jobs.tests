@@ -1,15 +1,6 @@
-type Refused { point: Int }
-
 // Each point has three items, and the list leaves out the last one.
-fn numbered(work: Work, refused: [Int]) -> List<Int> {
-  size = max(3 * work.points - 1, 0)
-  work.list(size, 3 * lanes, -1, (first, end, edit out) => {
-    for point in first..end {
-      if refused.has(point) { fail Refused { point } }
-    }
-
-    for item in 3 * first..min(3 * end, size) { out.push(item) }
-  })
+fn append_numbered(size: Size, first: Int, end: Int, edit out: List<Int>) {
+  for item in 3 * first..min(3 * end, size) { out.push(item) }
 }
 
 test "the list is the same, however the work is divided" {
@@ -18,10 +9,22 @@ test "the list is the same, however the work is divided" {
     ns_for_each_block: each(1, 20_000, 1 << 30),
   }
 
-  expect numbered(work, []) == List.filled_by(max(3 * work.points - 1, 0), item => item)
+  size = max(3 * work.points - 1, 0)
+  items = work.list(
+    size,
+    3 * lanes,
+    -1,
+    (first, end, edit out) => append_numbered(size, first, end, edit out),
+  )
+  expect items == List.filled_by(size, item => item)
 }
 
-test "the first failure is the one that's reported" {
-  work = Work { points: 1000, ns_for_each_block: each(1, 20_000) }
-  expect numbered(work, [900, 70]) fails Refused { point: 70 }
+test "each job's number is returned, in order" {
+  work = Work { points: 200, ns_for_each_block: 20_000 }
+  (_, ends) = work.shared_list(599, 3 * lanes, -1, (first, end, edit out) => {
+    append_numbered(599, first, end, edit out)
+    u64(end)
+  })
+
+  expect ends == [64, 128, 192, 200]
 }

@@ -129,3 +129,34 @@ proof fn shifts_find_the_coordinate(codec: Codec, message: Message, i: Int) {
   spec rest = message >> (digits_after * codec.grid.digit_bits)
   prove codec.digit(message, i) == rest & u64(codec.grid.digit_count() - 1)
 }
+
+proof fn the_encoder_gives_the_points(codec: Codec, messages: [Message], samples: [Sample]) {
+  spec size = codec.dimension()
+
+  require every message in messages { codec.is_message(message) }
+  require encoder.has_samples(codec.code, codec.grid, messages, messages.size * size, [], samples)
+
+  claim codec.are_points_of(samples, messages)
+
+  prove every at in 0..samples.size { codec.is_sample_at(messages, at, samples[at]) } by {
+    prove at / size < messages.size
+    the_encoder_gives_a_coordinate(codec, messages[at / size], at % size)
+    prove samples[at] == encoder.sample_at(codec.code, codec.grid, messages, at)
+  }
+}
+
+proof fn the_encoder_gives_a_coordinate(codec: Codec, message: Message, i: Int) {
+  require codec.is_message(message), 0 <= i < codec.dimension()
+  claim encoder.sample_of(codec.code, codec.grid, message, i) == codec.coordinate(message, i)
+
+  shifts_find_the_pattern(codec, message)
+  shifts_find_the_coordinate(codec, message, i)
+  spec number = message >> (codec.dimension() * codec.grid.digit_bits)
+  prove u16.wrap(number) & u16(codec.code.patterns.size - 1) == number by {
+    cases codec.code.generator_count
+  }
+}
+
+spec fn are_at_most(messages: [Message], first: Int, end: Int, most: Int) -> Bool {
+  every at in max(first, 0)..min(end, messages.size) { messages[at] <= most }
+}

@@ -129,6 +129,16 @@ test "a batch of messages has their points, for the usual codes at every number 
   }
 }
 
+// There are enough of these long points for the batch to be shared between cores.
+test "a large batch is refused for its first bad message" {
+  codec = Codec.new(Code.new(32, [1]), 2)
+  var messages = List.filled(50_000, u64(1))
+  messages[49_999] = 3
+  expect codec.encode_all(messages) fails MessageTooLarge { message: 3, max_message: 1 }
+  messages[9000] = 2
+  expect codec.encode_all(messages) fails MessageTooLarge { message: 2, max_message: 1 }
+}
+
 test "a bad batch is refused" {
   codec = Codec.new(Code.e8(), 2)
   expect codec.decode_all(List.filled(12, u16(0))) fails PartialPoint { samples: 12, dimension: 8 }
