@@ -95,3 +95,23 @@ spec fn Codec.is_runner_up(self, received: [Sample], other: Int, found: Decoded)
     and other != found.message
     and @error(received, other) == found.squared_error + found.margin
 }
+
+// Some bytes, cut into messages with the highest bit first.
+spec fn Codec.messages_of(self, bytes: [u8]) -> [Message] {
+  opaque
+  spec width = @bits_per_point()
+  claim packing.is_message_count(bytes.size, width, result.size)
+  claim every n in 0..result.size {
+    result[n] == of_bytes(bytes).value(n * width, width) and @is_message(result[n])
+  }
+
+  range_list(0, (8 * bytes.size).ceil_div(@bits_per_point())).map(n => @message_of(bytes, n))
+}
+
+spec fn Codec.message_of(self, bytes: [u8], n: Int) -> Message {
+  claim @is_message(result)
+
+  proof values_fit(of_bytes(bytes), n * @bits_per_point(), @bits_per_point())
+
+  u64(of_bytes(bytes).value(n * @bits_per_point(), @bits_per_point()))
+}

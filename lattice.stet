@@ -5,9 +5,17 @@
 
 pub module
 
-part plain, definitions, laws, proofs/digits, proofs/nearest, proofs/prices, proofs/spacing
+part plain
+part definitions
+part laws
+part proofs/bytes
+part proofs/digits
+part proofs/nearest
+part proofs/prices
+part proofs/spacing
 
 import ./core/batch
+import ./core/bits { copied_bytes_keep_their_bits, of_bytes, values_fit }
 import ./core/code { are_apart, max_dimension, parity_at, weight }
 import ./core/decoded
 import ./core/decoder { Decoder }
@@ -321,6 +329,9 @@ pub fn Codec.decode_all(self, samples: [Sample]) -> List<Decoded> fails PartialP
 
 // Returns the points that carry these bytes, highest bit first. The last is filled out with zeros.
 pub fn Codec.encode_bytes(self, bytes: [u8]) -> List<Sample> {
+  claim never panics
+  claim @are_points_of(result, @messages_of(bytes))
+
   width = @bits_per_point()
   points = packing.message_count(bytes.size, width)
   work = Work {
@@ -328,10 +339,30 @@ pub fn Codec.encode_bytes(self, bytes: [u8]) -> List<Sample> {
     ns_for_each_block: encoder.ns_for_each_block(@code) + packing.ns_for_each_block,
   }
 
-  work.list(points * @dimension(), lanes * @dimension(), u16(0), (first, end, edit out) => {
-    messages = packing.split(bytes[first * width / 8..min(end * width / 8, bytes.size)], width)
-    _ = encoder.encode(@code, @grid, messages, edit out)
-  })
+  spec all = @messages_of(bytes)
+  prove all.size == points
+  prove points * @dimension() <= points.ceil_div(lanes) * (lanes * @dimension())
+  samples = work.list(
+    points * @dimension(),
+    lanes * @dimension(),
+    u16(0),
+    (first, end, edit out) => {
+      prove is_job(points, first, end)
+      proof blocks_have_their_samples(first, end, points, @dimension())
+      proof whole_blocks_are_whole_bytes(bytes.size, width, points, first, end)
+      messages = packing.split(bytes[first * width / 8..min(end * width / 8, bytes.size)], width)
+      proof a_job_has_its_messages(self, bytes, first, end, messages)
+      proof encoder.slices_keep_their_samples(@code, @grid, all, first, end)
+      _ = encoder.encode(@code, @grid, messages, edit out)
+      prove every at in first * @dimension()..end * @dimension() {
+        out[at - first * @dimension()] == encoder.sample_at(@code, @grid, all, at)
+      }
+    },
+  )
+
+  prove every at in 0..samples.size { samples[at] == encoder.sample_at(@code, @grid, all, at) }
+  proof the_encoder_gives_the_points(self, all, samples)
+  samples
 }
 
 // Undoes `encode_bytes`. It needs the number of bytes, since the filling can look like more.

@@ -12,6 +12,7 @@
 
 part proofs/cosets, proofs/flips, proofs/plan, proofs/ties
 
+import ./bits { rows_and_columns_are_found }
 import ./code {
   Code, Dimension, Pattern, max_dimension, numbers_add_as_patterns_do,
   patterns_stay_within_the_coordinates,

@@ -61,6 +61,7 @@ pub inline fn Work.shared_list<T: Plain>(
   var items = List.filled(size, zero), numbers = List.filled(size.ceil_div(job_items), u64(0))
   parallel.each_index(numbers.size, job => {
     first = job * job_points
+    proof a_job_has_whole_blocks(@points, size, block_items, job_points, job)
     edit chunk = items.chunk_up_to(job, job_items)
     var part = List<T>()
     part.reserve_exact(chunk.size)
@@ -69,4 +70,24 @@ pub inline fn Work.shared_list<T: Plain>(
   })
 
   (items, numbers)
+}
+
+proof fn a_job_has_whole_blocks(
+  points: Int,
+  size: Int,
+  block_items: Int,
+  job_points: Int,
+  job: Int,
+) {
+  require points >= 0, block_items >= 0, job >= 0, job_points > 0, job_points % lanes == 0
+
+  spec job_items = job_points / lanes * block_items
+  spec first = job * job_points
+  claim first % lanes == 0 and first / lanes * block_items == job * job_items
+  claim (first + job_points) / lanes * block_items == job * job_items + job_items
+  claim if size <= points.ceil_div(lanes) * block_items and job * job_items < size {
+    first < points and (first + job_points < points or size <= job * job_items + job_items)
+  }
+
+  prove first == lanes * (job * (job_points / lanes))
 }

@@ -1,25 +1,57 @@
 // Cuts bytes into messages of a few bits each, and joins them again. The highest bit comes first.
 
+part proofs/packing
+
+import ./bits {
+  Bits, an_item_is_its_bits, copied_bytes_keep_their_bits, of_bytes, values_fit, values_join,
+  values_split,
+}
+
 pub type Width = Int where 1 <= it <= 64
 
 // Roughly how long it takes to split or join 32 messages.
 pub const ns_for_each_block = 20
 
-pub fn message_count(byte_count: Size, width: Width) -> Int { (8 * byte_count).ceil_div(width) }
+pub fn message_count(byte_count: Size, width: Width) -> Int {
+  claim is_message_count(byte_count, width, result)
+
+  (8 * byte_count).ceil_div(width)
+}
+
+// These are just enough messages to hold the bytes.
+pub spec fn is_message_count(byte_count: Int, width: Int, count: Int) -> Bool {
+  count >= 0 and (count - 1) * width < 8 * byte_count <= count * width
+}
 
 // The last message is filled out with zeros.
 pub fn split(bytes: [u8], width: Width) -> List<u64> {
+  claim never panics
+  claim result.size == message_count(bytes.size, width)
+  claim every at in 0..result.size { result[at] == of_bytes(bytes).value(at * width, width) }
+
   count = message_count(bytes.size, width)
 
   // Reading a message looks at nine bytes, so the last few come from a padded copy.
   direct = 8 * max(bytes.size - 8, 0) / width
   var messages = List.filled(count, u64(0))
-  for at in 0..direct { messages[at] = bits_at(bytes, at * width, width) }
+  for at in 0..direct {
+    invariant messages.size == count
+      and every done in 0..at { messages[done] == of_bytes(bytes).value(done * width, width) }
+
+    prove (at + 1) * width <= direct * width
+    messages[at] = bits_at(bytes, at * width, width)
+  }
 
   skipped = direct * width / 8
   var last = [u8(0); 32]
   last[..bytes.size - skipped].copy_from(bytes[skipped..])
+  prove every at in 0..64 { (last.get(at) else 0) == (bytes.get(skipped + at) else 0) }
   for at in direct..count {
+    invariant messages.size == count
+      and every done in 0..at { messages[done] == of_bytes(bytes).value(done * width, width) }
+
+    prove direct * width <= at * width < 8 * bytes.size
+    proof copied_bytes_keep_their_bits(last, bytes, skipped, at * width - 8 * skipped, width)
     messages[at] = bits_at(last, at * width - 8 * skipped, width)
   }
 
@@ -27,9 +59,14 @@ pub fn split(bytes: [u8], width: Width) -> List<u64> {
 }
 
 inline fn bits_at(bytes: [u8], first_bit: Size, width: Width) -> u64 {
+  proved require first_bit / 8 + 9 <= bytes.size
+  claim never panics
+  claim result == of_bytes(bytes).value(first_bit, width)
+
   (at, skip) = (first_bit >> 3, first_bit & 7)
   var bits = bytes.load_be64(at) <<% skip
   if width > 57 { bits |= u64(bytes[at + 8]) >> (8 - skip) }
+  proof a_shifted_word_starts_with_the_bits(bytes, at, skip, width)
   bits >> (64 - width)
 }
 

@@ -109,11 +109,6 @@ proof fn another_term_is_added(
   }
 }
 
-proof fn rows_and_columns_are_found(row: Int, column: Int, width: Int) {
-  require row >= 0, 0 <= column < width
-  claim (row * width + column) / width == row and (row * width + column) % width == column
-}
-
 proof fn more_sums_change_nothing(dimension: Dimension, before: [Sum], after: [Sum]) {
   require before.is_prefix_of(after)
   claim every entry in 0..even_entry(dimension) + before.size {
