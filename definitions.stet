@@ -115,3 +115,17 @@ spec fn Codec.message_of(self, bytes: [u8], n: Int) -> Message {
 
   u64(of_bytes(bytes).value(n * @bits_per_point(), @bits_per_point()))
 }
+
+// The bits of the messages that some received points are decoded as.
+spec fn Codec.messages_in(self, samples: [Sample]) -> Bits {
+  opaque
+
+  claim result.width == @bits_per_point() and result.items.size == samples.size / @dimension()
+  claim every n in 0..result.items.size {
+    result.items[n] == point_of(@code, @grid, samples, n).message(@code)
+  }
+
+  items = range_list(0, samples.size / @dimension())
+    .map(n => point_of(@code, @grid, samples, n).message(@code))
+  Bits { items, width: @bits_per_point() }
+}

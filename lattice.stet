@@ -15,7 +15,10 @@ part proofs/prices
 part proofs/spacing
 
 import ./core/batch
-import ./core/bits { copied_bytes_keep_their_bits, of_bytes, values_fit }
+import ./core/bits {
+  Bits, an_item_is_its_bits, copied_bytes_keep_their_bits, cutting_keeps_the_bits, of_bytes,
+  slices_keep_their_bits, values_fit,
+}
 import ./core/code { are_apart, max_dimension, parity_at, weight }
 import ./core/decoded
 import ./core/decoder { Decoder }
@@ -25,11 +28,12 @@ import ./core/grid {
   Grid, distance_around, levels_are_apart, next_nearest_level, roundings_share_a_step, square,
   wrapped_distance,
 }
-import ./core/jobs { Work }
+import ./core/jobs { Work, is_job }
 import ./core/packing
 import ./core/point {
-  Point, distance_is_rounded, has_answers, point_of, slices_keep_their_points, points_are_chunks,
-  there_is_one_answer, is_set, prices_rank_errors, the_winner_gives_the_answer,
+  Point, an_answer_has_the_message, distance_is_rounded, has_answers, point_of,
+  slices_keep_their_points, points_are_chunks, there_is_one_answer, is_set, prices_rank_errors,
+  the_winner_gives_the_answer,
 }
 import ./core/ranking { Costs, Ranking, cost_before, cost_of, rank_each_pattern }
 import ./core/rows { lanes }
@@ -340,34 +344,52 @@ pub fn Codec.encode_bytes(self, bytes: [u8]) -> List<Sample> {
   }
 
   spec all = @messages_of(bytes)
-  prove all.size == points
-  prove points * @dimension() <= points.ceil_div(lanes) * (lanes * @dimension())
-  samples = work.list(
-    points * @dimension(),
-    lanes * @dimension(),
-    u16(0),
-    (first, end, edit out) => {
-      prove is_job(points, first, end)
-      proof blocks_have_their_samples(first, end, points, @dimension())
-      proof whole_blocks_are_whole_bytes(bytes.size, width, points, first, end)
-      messages = packing.split(bytes[first * width / 8..min(end * width / 8, bytes.size)], width)
-      proof a_job_has_its_messages(self, bytes, first, end, messages)
-      proof encoder.slices_keep_their_samples(@code, @grid, all, first, end)
-      _ = encoder.encode(@code, @grid, messages, edit out)
-      prove every at in first * @dimension()..end * @dimension() {
-        out[at - first * @dimension()] == encoder.sample_at(@code, @grid, all, at)
-      }
-    },
-  )
+  block_samples = lanes * @dimension()
+  prove all.size == points and points * @dimension() <= points.ceil_div(lanes) * block_samples
+  samples = work.list(points * @dimension(), block_samples, u16(0), (first, end, edit out) => {
+    @append_points(bytes, first, end, edit out)
+  })
 
   prove every at in 0..samples.size { samples[at] == encoder.sample_at(@code, @grid, all, at) }
   proof the_encoder_gives_the_points(self, all, samples)
   samples
 }
 
+// Appends one job's share of the points that carry these bytes.
+fn Codec.append_points(self, bytes: [u8], first: Int, end: Int, edit out: List<Sample>) {
+  spec all = @messages_of(bytes)
+  spec block_samples = lanes * @dimension()
+  spec start = first / lanes * block_samples
+  require is_job(packing.message_count(bytes.size, @bits_per_point()), first, end)
+  proved require out.is_empty()
+  claim never panics
+  claim start + out.size
+    == if end == all.size { all.size * @dimension() } else { end / lanes * block_samples }
+  claim start + out.size <= all.size * @dimension()
+  claim every at in start..start + out.size {
+    out[at - start] == encoder.sample_at(@code, @grid, all, at)
+  }
+
+  width = @bits_per_point()
+  proof blocks_have_their_samples(first, end, @messages_of(bytes).size, @dimension())
+  proof whole_blocks_are_whole_bytes(bytes.size, width, @messages_of(bytes).size, first, end)
+  messages = packing.split(bytes[first * width / 8..min(end * width / 8, bytes.size)], width)
+  proof a_job_has_its_messages(self, bytes, first, end, messages)
+  proof encoder.slices_keep_their_samples(@code, @grid, @messages_of(bytes), first, end)
+  _ = encoder.encode(@code, @grid, messages, edit out)
+}
+
 // Undoes `encode_bytes`. It needs the number of bytes, since the filling can look like more.
 pub fn Codec.decode_bytes(self, samples: [Sample], byte_count: Size) -> List<u8>
     fails PartialPoint | WrongPointCount {
+  claim never panics
+  claim succeeds
+    == (samples.size % @dimension() == 0
+      and packing.is_message_count(byte_count, @bits_per_point(), samples.size / @dimension()))
+  claim if succeeds {
+    result.size == byte_count and packing.are_written(@messages_in(samples), result, byte_count)
+  }
+
   width = @bits_per_point()
   points = @point_count(samples)
   expected = packing.message_count(byte_count, width)
@@ -378,18 +400,52 @@ pub fn Codec.decode_bytes(self, samples: [Sample], byte_count: Size) -> List<u8>
     ns_for_each_block: @decoder.ns_for_each_block(@code) + packing.ns_for_each_block,
   }
 
-  work.list(byte_count, lanes * width / 8, u8(0), (first, end, edit out) => {
-    var found = List<Decoded>()
-    found.reserve_exact(end - first)
-    @decoder.decode_batch(
-      @code,
-      @grid,
-      samples[first * @dimension()..end * @dimension()],
-      edit found,
-    )
-    size = min(end * width / 8, byte_count) - first * width / 8
-    out.extend(packing.join(found, answer => answer.message, width, size))
+  block_bytes = lanes / 8 * width
+  prove byte_count <= points.ceil_div(lanes) * block_bytes
+  work.list(byte_count, block_bytes, u8(0), (first, end, edit out) => {
+    @append_bytes(samples, byte_count, first, end, edit out)
   })
+}
+
+// Appends the bytes that one job's points carry.
+fn Codec.append_bytes(
+  self,
+  samples: [Sample],
+  byte_count: Size,
+  first: Int,
+  end: Int,
+  edit out: List<u8>,
+) {
+  spec points = samples.size / @dimension()
+  spec block_bytes = lanes / 8 * @bits_per_point()
+  spec start = first / lanes * block_bytes
+  require is_job(samples.size / @dimension(), first, end)
+  proved require out.is_empty(), packing.is_message_count(byte_count, @bits_per_point(), points)
+  claim never panics
+  claim start + out.size == if end == points { byte_count } else { end / lanes * block_bytes }
+  claim start + out.size <= byte_count
+  claim every at in start..start + out.size {
+    out[at - start] == @messages_in(samples).value(8 * at, 8)
+  }
+
+  width = @bits_per_point()
+  proof whole_blocks_are_whole_bytes(byte_count, width, samples.size / @dimension(), first, end)
+  proof blocks_have_their_bytes(first, end, width)
+  prove end * @dimension() <= samples.size
+  proof slices_keep_their_points(@code, @grid, samples, first, end)
+  var found = List<Decoded>()
+  found.reserve_exact(end - first)
+  @decoder.decode_batch(@code, @grid, samples[first * @dimension()..end * @dimension()], edit found)
+
+  proof a_job_has_its_bits(self, samples, first, end, found)
+  size = min(end * width / 8, byte_count) - first * width / 8
+  out.extend(packing.join(found, width, size))
+  prove every at in 0..size {
+    out[at] == @messages_in(samples).value(first * width + 8 * at, 8)
+  } by {
+    prove 8 * size <= found.size * width
+    slices_keep_their_bits(packing.bits_of(found, width), @messages_in(samples), first, 8 * at, 8)
+  }
 }
 
 fn Codec.point_count(self, samples: [Sample]) -> Size fails PartialPoint {

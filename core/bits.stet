@@ -127,3 +127,52 @@ pub proof fn copied_bytes_keep_their_bits(
 
   a_value_is_just_its_bits(of_bytes(copied), first, of_bytes(bytes), 8 * skipped + first, count)
 }
+
+pub proof fn slices_keep_their_bits(
+  slice: Bits,
+  whole: Bits,
+  skipped: Int,
+  first: Int,
+  count: Int,
+) {
+  spec width = whole.width
+
+  require width > 0,
+    slice.width == width,
+    skipped >= 0,
+    first >= 0,
+    first + count <= slice.items.size * width
+  require every at in 0..slice.items.size { whole.items.get(skipped + at) == slice.items[at] }
+
+  claim slice.value(first, count) == whole.value(skipped * width + first, count)
+
+  prove every place in first..first + count {
+    slice.at(place) == whole.at(place + skipped * width)
+  } by {
+    prove place / width < slice.items.size
+    rows_and_columns_are_found(skipped + place / width, place % width, width)
+    prove (place + skipped * width) / width == skipped + place / width
+      and (place + skipped * width) % width == place % width
+  }
+
+  a_value_is_just_its_bits(slice, first, whole, skipped * width + first, count)
+}
+
+// Cutting some bits into items of another width changes none of them.
+pub proof fn cutting_keeps_the_bits(cut: Bits, whole: Bits, first: Int, count: Int) {
+  spec width = cut.width
+
+  require cut.fit(), first >= 0, first + count <= cut.items.size * width
+  require every at in 0..cut.items.size { cut.items[at] == whole.value(at * width, width) }
+
+  claim cut.value(first, count) == whole.value(first, count)
+
+  prove every place in first..first + count { cut.at(place) == whole.at(place) } by {
+    spec at = place / width
+    prove 0 <= at < cut.items.size and at * width <= place < at * width + width
+    an_item_is_its_bits(cut, at)
+    a_value_is_just_its_bits(cut, at * width, whole, at * width, width)
+  }
+
+  a_value_is_just_its_bits(cut, first, whole, first, count)
+}

@@ -56,38 +56,54 @@ pub inline fn Work.shared_list<T: Plain>(
   zero: T,
   append: pure fn(Int, Int, edit List<T>) -> u64,
 ) -> (List<T>, List<u64>) {
-  job_points = @job_points()
-  job_items = job_points / lanes * block_items
+  job_items = @job_points() / lanes * block_items
   var items = List.filled(size, zero), numbers = List.filled(size.ceil_div(job_items), u64(0))
-  parallel.each_index(numbers.size, job => {
-    first = job * job_points
-    proof a_job_has_whole_blocks(@points, size, block_items, job_points, job)
-    edit chunk = items.chunk_up_to(job, job_items)
+  parallel.each_index(numbers.size, at => {
+    job = @job(at, size, block_items)
     var part = List<T>()
-    part.reserve_exact(chunk.size)
-    numbers[job] = append(first, min(first + job_points, @points), edit part)
-    chunk.copy_from(part)
+    part.reserve_exact(job.item_count)
+    numbers[at] = append(job.first, job.end, edit part)
+    items.chunk_up_to(at, job_items).copy_from(part)
   })
 
   (items, numbers)
 }
 
-proof fn a_job_has_whole_blocks(
-  points: Int,
-  size: Int,
-  block_items: Int,
-  job_points: Int,
-  job: Int,
-) {
-  require points >= 0, block_items >= 0, job >= 0, job_points > 0, job_points % lanes == 0
+// A job starts with a block, and ends with one unless it's the last.
+pub fn is_job(points: Int, first: Int, end: Int) -> Bool {
+  0 <= first <= end <= points
+    and first % lanes == 0
+    and (end % lanes == 0 or end == points)
+    and (first < points or first == 0)
+}
 
-  spec job_items = job_points / lanes * block_items
-  spec first = job * job_points
-  claim first % lanes == 0 and first / lanes * block_items == job * job_items
-  claim (first + job_points) / lanes * block_items == job * job_items + job_items
-  claim if size <= points.ceil_div(lanes) * block_items and job * job_items < size {
-    first < points and (first + job_points < points or size <= job * job_items + job_items)
+data Job { first: Int, end: Int, item_count: Int }
+
+// A job has whole blocks, so its items start and end where its points do.
+fn Work.job(self, at: Size, size: Size, block_items: Size) -> Job {
+  require 0 < block_items <= 1 << 32, at < size.ceil_div(@job_points() / lanes * block_items)
+
+  spec job_items = @job_points() / lanes * block_items
+  spec next = result.first + @job_points()
+  claim never panics
+  claim result.first == at * @job_points()
+    and result.first % lanes == 0
+    and result.end == min(next, @points)
+  claim result.item_count == min(job_items, size - at * job_items)
+  claim result.first / lanes * block_items == at * job_items
+  claim next / lanes * block_items == at * job_items + job_items
+  claim if size <= @points.ceil_div(lanes) * block_items {
+    is_job(@points, result.first, result.end)
+      and (next < @points or size <= at * job_items + job_items)
   }
 
-  prove first == lanes * (job * (job_points / lanes))
+  points = @job_points()
+  items = points / lanes * block_items
+  prove at * items < size and at * (points / lanes) <= at * items
+  prove at * points == lanes * (at * (points / lanes))
+  Job {
+    first: at * points,
+    end: min(at * points + points, @points),
+    item_count: min(items, size - at * items),
+  }
 }

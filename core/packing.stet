@@ -3,9 +3,9 @@
 part proofs/packing
 
 import ./bits {
-  Bits, an_item_is_its_bits, copied_bytes_keep_their_bits, of_bytes, values_fit, values_join,
-  values_split,
+  Bits, an_item_is_its_bits, copied_bytes_keep_their_bits, of_bytes, values_join, values_split,
 }
+import ./decoded { Decoded }
 
 pub type Width = Int where 1 <= it <= 64
 
@@ -71,23 +71,34 @@ inline fn bits_at(bytes: [u8], first_bit: Size, width: Width) -> u64 {
 }
 
 // The bits beyond the last byte are ignored, whatever noise has made of them.
-pub inline fn join<T>(
-  items: [T],
-  message_of: fn(T) -> u64,
-  width: Width,
-  byte_count: Size,
-) -> List<u8> {
-  require items.size == message_count(byte_count, width)
+pub inline fn join(found: [Decoded], width: Width, byte_count: Size) -> List<u8> {
+  require found.size == message_count(byte_count, width)
+  spec bits = bits_of(found, width)
+  proved require bits.fit()
+  claim never panics
+  claim result.size == byte_count and are_written(bits, result, byte_count)
 
   // Eight bytes are stored at a time, and the filling can be almost as long again.
   var bytes = List.filled(byte_count + 16, u8(0))
   var writer = Writer {}
+  source: ProofOnly<Bits> = proof_only(bits_of(found, width))
   if width <= 56 {
-    for item in items { writer.write(edit bytes, message_of(item), width) }
+    for at, answer in found {
+      invariant bytes.size == byte_count + 16 and writer.has_written(bits, at * width, bytes)
+
+      proof an_item_is_its_bits(bits, at)
+      prove at * width <= (found.size - 1) * width
+      writer.write(edit bytes, answer.message, width, source)
+    }
   } else {
-    for item in items {
-      writer.write(edit bytes, message_of(item) >> 32, width - 32)
-      writer.write(edit bytes, message_of(item) & 0xffff_ffff, 32)
+    for at, answer in found {
+      invariant bytes.size == byte_count + 16 and writer.has_written(bits, at * width, bytes)
+
+      proof an_item_is_its_bits(bits, at)
+      proof values_split(bits, at * width, width - 32, 32)
+      prove at * width <= (found.size - 1) * width
+      writer.write(edit bytes, answer.message >> 32, width - 32, source)
+      writer.write(edit bytes, answer.message & 0xffff_ffff, 32, source)
     }
   }
 
@@ -98,13 +109,42 @@ pub inline fn join<T>(
 // The highest few bits of `pending` are those of a byte that isn't full yet.
 data Writer { at: Size = 0, pending: u64 = 0, pending_count: Int where 0 <= it < 8 = 0 }
 
-inline fn Writer.write(edit self, edit bytes: [u8], value: u64, width: Int) {
+// The value is the next few bits of the source.
+inline fn Writer.write(
+  edit self,
+  edit bytes: [u8],
+  value: u64,
+  width: Int,
+  source: ProofOnly<Bits>,
+) {
   require 1 <= width <= 56
+  proved require @has_written(source, @place(), bytes),
+    value == source.value(@place(), width),
+    @at + 8 <= bytes.size
+  claim never panics
+  claim @has_written(source, (old self).place() + width, bytes)
 
   count = @pending_count + width
   bits = @pending | (value <<% (64 - count))
+  proof a_value_joins_the_pending_bits(source, 8 * @at, @pending_count, width, @pending, value)
   bytes.store_be64(@at, bits)
+  proof whole_bytes_are_written(source, old bytes, bytes, @at, count, bits)
+  proof the_rest_is_pending(source, 8 * @at, count, bits)
   @at += count >> 3
   @pending = bits <<% (count & 56)
   @pending_count = count & 7
+}
+
+// The messages of some answers, for use in claims.
+pub spec fn bits_of(found: [Decoded], width: Int) -> Bits {
+  opaque
+
+  claim result.width == width and result.items.size == found.size
+  claim every at in 0..found.size { result.items[at] == found[at].message }
+
+  Bits { items: found.map(answer => Int(answer.message)), width }
+}
+
+pub spec fn are_written(bits: Bits, bytes: [u8], count: Int) -> Bool {
+  count <= bytes.size and every at in 0..count { bytes[at] == bits.value(8 * at, 8) }
 }

@@ -1,5 +1,5 @@
 fn joined(messages: [u64], width: Width, byte_count: Size) -> List<u8> {
-  join(messages, message => message, width, byte_count)
+  join(messages.map(message => Decoded { message, squared_error: 0, margin: 0 }), width, byte_count)
 }
 
 // Takes one bit at a time.

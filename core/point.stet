@@ -169,6 +169,23 @@ pub spec fn Point.has_answer(self, code: Code, found: Decoded) -> Bool {
   any winner: Winner { @is_answer_by(code, winner, found) }
 }
 
+// The first of the cheapest among the first few patterns.
+spec fn Point.cheapest(self, code: Code, end: Int) -> Int {
+  claim 0 <= result < max(end, 1)
+  claim every n in 0..end { @price(code, n) >= @price(code, result) + Int(n < result) }
+
+  if end <= 1 { return 0 }
+  earlier = @cheapest(code, end - 1)
+  if @price(code, end - 1) < @price(code, earlier) { end - 1 } else { earlier }
+}
+
+// The message in the answer.
+pub spec fn Point.message(self, code: Code) -> Int {
+  opaque
+  number = @cheapest(code, code.patterns.size)
+  @digits(code.pattern(number), number, 0, @samples.size)
+}
+
 spec fn Point.is_answer_by(self, code: Code, winner: Winner, found: Decoded) -> Bool {
   @wins_by(code, winner.number, winner.lead)
     and @is_rounding(code.pattern(winner.number), winner.number, winner.lead, found)

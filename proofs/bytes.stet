@@ -2,14 +2,6 @@
 
 part of lattice
 
-// A job starts with a block, and ends with one unless it's the last.
-spec fn is_job(points: Int, first: Int, end: Int) -> Bool {
-  0 <= first <= end <= points
-    and first % lanes == 0
-    and (end % lanes == 0 or end == points)
-    and (first < points or first == 0)
-}
-
 proof fn whole_blocks_are_whole_bytes(
   byte_count: Size,
   width: packing.Width,
@@ -24,7 +16,7 @@ proof fn whole_blocks_are_whole_bytes(
   claim first * width == 8 * start
     and 0 <= start <= stop
     and 0 <= end * width <= 8 * byte_count + 64
-  claim stop == byte_count or end * width == 8 * stop
+  claim if end == points { stop == byte_count } else { end * width == 8 * stop }
   claim packing.message_count(stop - start, width) == end - first
 
   prove first * width == 8 * (4 * (first / lanes) * width)
@@ -68,4 +60,47 @@ proof fn blocks_have_their_samples(first: Int, end: Int, points: Int, size: Int)
   require first % lanes == 0, end <= points, size > 0
   claim first / lanes * (lanes * size) == first * size and end * size <= points * size
   claim end % lanes != 0 or end / lanes * (lanes * size) == end * size
+}
+
+proof fn blocks_have_their_bytes(first: Int, end: Int, width: Int) {
+  require first % lanes == 0, first >= 0, end >= 0, width > 0
+  claim first / lanes * (4 * width) == first * width / 8
+  claim end % lanes != 0 or end / lanes * (4 * width) == end * width / 8
+}
+
+proof fn a_job_has_its_bits(
+  codec: Codec,
+  samples: [Sample],
+  first: Int,
+  end: Int,
+  found: [Decoded],
+) {
+  spec size = codec.dimension()
+
+  require 0 <= first <= end <= samples.size / size, end * size <= samples.size
+  require has_answers(
+    codec.code,
+    codec.grid,
+    samples[first * size..end * size],
+    end - first,
+    [],
+    found,
+  )
+
+  spec bits = packing.bits_of(found, codec.bits_per_point())
+  claim bits.fit() and every at in 0..found.size {
+    codec.messages_in(samples).items.get(first + at) == bits.items[at]
+  }
+
+  slices_keep_their_points(codec.code, codec.grid, samples, first, end)
+  prove every at in 0..found.size {
+    codec.is_message(found[at].message)
+      and found[at].message == codec.messages_in(samples).items[first + at]
+  } by {
+    an_answer_has_the_message(
+      point_of(codec.code, codec.grid, samples, first + at),
+      codec.code,
+      found[at],
+    )
+  }
 }

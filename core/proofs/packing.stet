@@ -51,3 +51,91 @@ proof fn shifts_cancel(n: Int, up: Int, farther: Int) {
   require n >= 0, 0 <= up <= 64, farther >= 0
   claim (n << up) >> (up + farther) == n >> farther
 }
+
+spec fn Writer.place(self) -> Int { 8 * @at + @pending_count }
+
+spec fn Writer.has_written(self, bits: Bits, count: Int, bytes: [u8]) -> Bool {
+  @place() == count
+    and are_written(bits, bytes, @at)
+    and starts_with(@pending, bits, 8 * @at, @pending_count)
+}
+
+// A word has a few of the bits at its top, and nothing else.
+spec fn starts_with(word: u64, bits: Bits, first: Int, count: Int) -> Bool {
+  0 <= count < 64 and word == bits.value(first, count) << (64 - count)
+}
+
+proof fn a_value_joins_the_pending_bits(
+  bits: Bits,
+  first: Int,
+  count: Int,
+  width: Int,
+  pending: u64,
+  value: u64,
+) {
+  require count < 8,
+    1 <= width <= 56,
+    starts_with(pending, bits, first, count),
+    value == bits.value(first + count, width)
+  claim starts_with(pending | (value <<% (64 - (count + width))), bits, first, count + width)
+
+  values_join(bits, first, count, width)
+  fields_sit_side_by_side(bits.value(first, count), count, value, width, pending)
+}
+
+proof fn fields_sit_side_by_side(high: Int, count: Int, low: u64, width: Int, word: u64) {
+  require 0 <= count < 8,
+    1 <= width <= 56,
+    0 <= high < 1 << count,
+    low < 1 << width,
+    word == high << (64 - count)
+  claim word | (low <<% (64 - (count + width)))
+    == (high * (1 << width) + low) << (64 - (count + width))
+
+  spec shifted = low <<% (64 - (count + width))
+  prove shifted == low << (64 - (count + width)) and shifted < 1 << (64 - count)
+  prove word | shifted == word + shifted by { cases count }
+  prove (high * (1 << width)) << (64 - (count + width)) == high << (64 - count)
+}
+
+proof fn a_stored_word_has_its_bytes(word: u64, k: Int) {
+  require 0 <= k < 8
+  claim big_endian_bytes(word, 8)[k] == (word >> (56 - 8 * k)) % 256 by {
+    cases k
+    unfold big_endian_bytes(word, 8) 9
+  }
+}
+
+proof fn whole_bytes_are_written(
+  bits: Bits,
+  before: [u8],
+  after: [u8],
+  at: Int,
+  count: Int,
+  word: u64,
+) {
+  require 0 <= at,
+    at + 8 <= before.size,
+    are_written(bits, before, at),
+    starts_with(word, bits, 8 * at, count)
+  require after == before[..at] + big_endian_bytes(word, 8) + before[at + 8..]
+  claim are_written(bits, after, at + count / 8)
+
+  prove every done in at..at + count / 8 { after[done] == bits.value(8 * done, 8) } by {
+    spec k = done - at
+    a_stored_word_has_its_bytes(word, k)
+    values_split(bits, 8 * at, 8 * k + 8, count - (8 * k + 8))
+    shifts_cancel(bits.value(8 * at, count), 64 - count, count - (8 * k + 8))
+    prove word >> (56 - 8 * k) == bits.value(8 * at, 8 * k + 8)
+    values_split(bits, 8 * at, 8 * k, 8)
+  }
+}
+
+proof fn the_rest_is_pending(bits: Bits, first: Int, count: Int, word: u64) {
+  require starts_with(word, bits, first, count)
+  claim starts_with(word <<% (count & 56), bits, first + count / 8 * 8, count % 8) by {
+    cases count
+  }
+
+  values_join(bits, first, count / 8 * 8, count % 8)
+}

@@ -29,6 +29,29 @@ pub proof fn there_is_one_answer(point: Point, code: Code, a: Decoded, b: Decode
   }
 }
 
+pub proof fn an_answer_has_the_message(point: Point, code: Code, found: Decoded) {
+  require point.has_answer(code, found), point.samples.size == code.dimension
+  claim found.message == point.message(code)
+  claim found.message < 1 << (code.generator_count + code.dimension * point.grid.digit_bits)
+
+  prove every winner: Winner {
+    if point.is_answer_by(code, winner, found) {
+      found.message == point.message(code)
+        and found.message < 1 << (code.generator_count + code.dimension * point.grid.digit_bits)
+    }
+  } by {
+    prove winner.number == point.cheapest(code, code.patterns.size)
+    digits_fit(
+      point,
+      code.pattern(winner.number),
+      winner.number,
+      code.generator_count,
+      0,
+      code.dimension,
+    )
+  }
+}
+
 proof fn there_is_one_winner(point: Point, code: Code, a: Winner, b: Winner) {
   require point.wins_by(code, a.number, a.lead), point.wins_by(code, b.number, b.lead)
   claim a.number == b.number and a.lead == b.lead
