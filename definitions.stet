@@ -129,3 +129,12 @@ spec fn Codec.messages_in(self, samples: [Sample]) -> Bits {
     .map(n => point_of(@code, @grid, samples, n).message(@code))
   Bits { items, width: @bits_per_point() }
 }
+
+// The noise on point n is shorter than half the minimum spacing.
+spec fn Codec.has_short_noise(self, sent: [Sample], received: [Sample], n: Int) -> Bool {
+  (first, end) = (n * @dimension(), (n + 1) * @dimension())
+  0 <= first
+    and end <= min(sent.size, received.size)
+    and 4 * squared_distance_before(received[first..end], sent[first..end], @dimension())
+      < @min_squared_spacing()
+}

@@ -17,7 +17,7 @@ part proofs/spacing
 import ./core/batch
 import ./core/bits {
   Bits, an_item_is_its_bits, copied_bytes_keep_their_bits, cutting_keeps_the_bits, of_bytes,
-  slices_keep_their_bits, values_fit,
+  rows_and_columns_are_found, slices_keep_their_bits, values_fit,
 }
 import ./core/code { are_apart, max_dimension, parity_at, weight }
 import ./core/decoded

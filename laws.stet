@@ -68,11 +68,42 @@ pub proof fn short_noise_changes_nothing(codec: Codec, message: Message, receive
   require 4 * squared_distance(received, codec.encode(message)) < codec.min_squared_spacing()
   claim codec.decode(received).message == message
 
-  spec point = codec.encode(message)
-  spec found = codec.decode(received).message
-  distance_is_error(codec, received, point, message, codec.dimension())
-  if found != message {
-    points_are_apart(codec, point, message, found)
-    a_detour_is_no_shorter(codec, point, received, message, found, codec.dimension())
-  }
+  short_noise_leaves_the_point_nearest(
+    codec,
+    message,
+    codec.encode(message),
+    received,
+    codec.decode(received),
+  )
+}
+
+// So the laws about `decode` say what `decode_bytes` makes of any noise.
+pub proof fn bytes_have_the_messages_of_their_points(codec: Codec, samples: [Sample], n: Size) {
+  spec size = codec.dimension()
+
+  require n < samples.size / size
+
+  spec received = samples[n * size..][..size]
+  claim codec.messages_in(samples).items[n] == codec.decode(received).message
+
+  a_received_point_has_its_message(codec, samples, n)
+}
+
+pub proof fn short_noise_changes_no_bytes(codec: Codec, bytes: [u8], received: [Sample]) {
+  spec sent = codec.encode_bytes(bytes)
+
+  require received.size == sent.size
+  require every n in 0..sent.size / codec.dimension() { codec.has_short_noise(sent, received, n) }
+
+  claim codec.decode_bytes(received, bytes.size) == bytes
+
+  short_noise_changes_no_bits(codec, bytes, codec.encode_bytes(bytes), received)
+}
+
+pub proof fn bytes_come_back(codec: Codec, bytes: [u8]) {
+  spec sent = codec.encode_bytes(bytes)
+  claim codec.decode_bytes(sent, bytes.size) == bytes
+
+  no_noise_is_short(codec, codec.encode_bytes(bytes))
+  short_noise_changes_no_bits(codec, bytes, codec.encode_bytes(bytes), codec.encode_bytes(bytes))
 }

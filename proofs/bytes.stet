@@ -104,3 +104,103 @@ proof fn a_job_has_its_bits(
     )
   }
 }
+
+proof fn a_received_point_has_its_message(codec: Codec, samples: [Sample], n: Int) {
+  spec size = codec.dimension()
+
+  require 0 <= n < samples.size / size
+
+  spec received = samples[n * size..][..size]
+  claim received == samples[n * size..(n + 1) * size]
+  claim codec.plain_decode(received) returns found
+    and found.message == codec.messages_in(samples).items[n]
+
+  points_are_chunks(codec.code, codec.grid, samples, n)
+  prove received == samples[n * size..(n + 1) * size]
+  the_plain_answer_has_the_message(codec, received)
+}
+
+proof fn the_plain_answer_has_the_message(codec: Codec, received: [Sample]) {
+  require received.size == codec.dimension()
+  claim codec.plain_decode(received) returns found
+    and found.message == codec.point(received).message(codec.code)
+
+  an_answer_has_the_message(codec.point(received), codec.code, codec.plain_decode(received))
+}
+
+proof fn points_go_by_messages(codec: Codec, samples: [Sample], messages: [Message], n: Int) {
+  spec size = codec.dimension()
+
+  require codec.are_points_of(samples, messages), 0 <= n < messages.size
+
+  claim (n + 1) * size <= samples.size
+    and codec.is_point_of(samples[n * size..(n + 1) * size], messages[n])
+
+  prove (n + 1) * size <= samples.size
+  prove every i in 0..size { samples[n * size + i] == codec.coordinate(messages[n], i) } by {
+    rows_and_columns_are_found(n, i, size)
+    prove codec.is_sample_at(messages, n * size + i, samples[n * size + i])
+  }
+}
+
+proof fn no_noise_is_short(codec: Codec, sent: [Sample]) {
+  spec size = codec.dimension()
+  claim every n in 0..sent.size / size { codec.has_short_noise(sent, sent, n) } by {
+    prove (n + 1) * size <= sent.size
+    distance_to_itself_is_zero(sent[n * size..(n + 1) * size], size)
+  }
+}
+
+proof fn short_noise_changes_no_message(
+  codec: Codec,
+  message: Message,
+  point: [Sample],
+  received: [Sample],
+) {
+  require codec.is_message(message), codec.is_point_of(point, message), received.size == point.size
+  require 4 * squared_distance_before(received, point, point.size) < codec.min_squared_spacing()
+  claim codec.point(received).message(codec.code) == message
+
+  the_plain_answer_has_the_message(codec, received)
+  short_noise_leaves_the_point_nearest(
+    codec,
+    message,
+    point,
+    received,
+    codec.plain_decode(received),
+  )
+}
+
+proof fn short_noise_changes_no_bits(
+  codec: Codec,
+  bytes: [u8],
+  sent: [Sample],
+  received: [Sample],
+) {
+  spec size = codec.dimension()
+  spec messages = codec.messages_of(bytes)
+
+  require codec.are_points_of(sent, messages), received.size == sent.size
+  require every n in 0..sent.size / size { codec.has_short_noise(sent, received, n) }
+
+  claim received.size % size == 0 and received.size / size == messages.size
+  claim every at in 0..bytes.size { codec.messages_in(received).value(8 * at, 8) == bytes[at] } by {
+    cutting_keeps_the_bits(codec.messages_in(received), of_bytes(bytes), 8 * at, 8)
+    an_item_is_its_bits(of_bytes(bytes), at)
+  }
+
+  rows_and_columns_are_found(messages.size, 0, size)
+  prove every n in 0..messages.size { codec.messages_in(received).items[n] == messages[n] } by {
+    points_go_by_messages(codec, sent, messages, n)
+    points_are_chunks(codec.code, codec.grid, received, n)
+    prove codec.has_short_noise(sent, received, n)
+    short_noise_changes_no_message(
+      codec,
+      messages[n],
+      sent[n * size..(n + 1) * size],
+      received[n * size..(n + 1) * size],
+    )
+  }
+
+  prove codec.messages_in(received).fit()
+}

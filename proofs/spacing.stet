@@ -94,6 +94,25 @@ proof fn another_parity_costs_a_step(
   }
 }
 
+proof fn short_noise_leaves_the_point_nearest(
+  codec: Codec,
+  message: Message,
+  point: [Sample],
+  received: [Sample],
+  found: Decoded,
+) {
+  require codec.is_message(message), codec.is_point_of(point, message), received.size == point.size
+  require 4 * squared_distance_before(received, point, point.size) < codec.min_squared_spacing()
+  require codec.is_decoding(received, found)
+  claim found.message == message
+
+  distance_is_error(codec, received, point, message, codec.dimension())
+  if found.message != message {
+    points_are_apart(codec, point, message, found.message)
+    a_detour_is_no_shorter(codec, point, received, message, found.message, codec.dimension())
+  }
+}
+
 // This is the triangle inequality, in a form that needs no square roots.
 proof fn a_detour_is_no_shorter(
   codec: Codec,
