@@ -126,6 +126,7 @@ fn sections_of(code: Code) -> List<Section> {
     }
   }
 
+  // allow(may-not-terminate): `stet prove` shows that it does, for the claim above.
   while free != 0 {
     invariant leave_free(code, sections, free)
     decreases free
@@ -141,7 +142,7 @@ fn sections_of(code: Code) -> List<Section> {
 
 // Just one pattern in each coset is even in the first coordinate of each section that can be
 // flipped.
-fn one_from_each_coset(code: Code, sections: [Section]) -> List<Number> {
+simd fn one_from_each_coset(code: Code, sections: [Section]) -> List<Number> {
   proved require are_sections(code, sections)
   claim are_one_from_each_coset(code, sections, result)
 
@@ -153,11 +154,22 @@ fn one_from_each_coset(code: Code, sections: [Section]) -> List<Number> {
     firsts |= lowest_bit(section.flip())
   }
 
-  var numbers = List<Number>()
-  for number, pattern in code.patterns {
-    invariant are_even_in(code, firsts, numbers, number)
+  // Most patterns are passed over, and a search does that with vector instructions.
+  var numbers = List<Number>(), next = 0
+  while code.patterns[next..].find_where(pattern => pattern & firsts == 0) is some(skipped) {
+    invariant 0 <= next <= code.patterns.size and are_even_in(code, firsts, numbers, next)
+    decreases code.patterns.size - next
 
-    if pattern & firsts == 0 { numbers.push(u16(number)) }
+    prove every n in next..next + skipped {
+      code.patterns[next..][n - next] == code.pattern(n) and code.pattern(n) & firsts != 0
+    }
+
+    numbers.push(u16(next + skipped))
+    next += skipped + 1
+  }
+
+  prove every n in next..code.patterns.size {
+    code.patterns[next..][n - next] == code.pattern(n) and code.pattern(n) & firsts != 0
   }
 
   proof those_are_one_from_each_coset(code, sections, firsts, numbers)
