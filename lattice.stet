@@ -177,6 +177,7 @@ pub fn Codec.encode(self, message: Message) -> List<Sample> fails MessageTooLarg
 // Returns the points that carry these messages, one after another.
 pub fn Codec.encode_all(self, messages: [Message]) -> List<Sample> fails MessageTooLarge {
   claim never panics
+  claim terminates
   claim succeeds == messages.all(message => @is_message(message))
   claim if succeeds { @are_points_of(result, messages) }
   claim if fails problem { @names_the_first_bad(messages, problem) }
@@ -334,6 +335,7 @@ pub fn Codec.decode_all(self, samples: [Sample]) -> List<Decoded> fails PartialP
 // Returns the points that carry these bytes, highest bit first. The last is filled out with zeros.
 pub fn Codec.encode_bytes(self, bytes: [u8]) -> List<Sample> {
   claim never panics
+  claim terminates
   claim @are_points_of(result, @messages_of(bytes))
 
   width = @bits_per_point()
@@ -383,6 +385,7 @@ fn Codec.append_points(self, bytes: [u8], first: Int, end: Int, edit out: List<S
 pub fn Codec.decode_bytes(self, samples: [Sample], byte_count: Size) -> List<u8>
     fails PartialPoint | WrongPointCount {
   claim never panics
+  claim terminates
   claim succeeds
     == (samples.size % @dimension() == 0
       and packing.is_message_count(byte_count, @bits_per_point(), samples.size / @dimension()))
