@@ -54,23 +54,44 @@ These are nanoseconds for each point, from bench/main.stet on one core of an AMD
 - The time to decode grows with the number of cosets. A coset is a set of patterns that are priced together (core/cosets.stet).
 - Batches have a shortcut for D4 at 4 to 512 levels, for E7 and E8 at 8 levels or more, and for the Reed-Muller (16, 5) code at 16. So do Z4, Z7, Z8 and Z16 at the same levels as those. A point that ends in a tie is decoded twice, so a batch of nothing but ties takes up to ten times as long.
 - A call that would take over about 250 microseconds, including one on bytes, runs on several cores. Set `STET_CORES=1` to prevent that.
-- A codec plans its decoding when it's made, which takes 0.6 microseconds for E8 and 20 for the Golay code, so keep it.
+- A codec plans its decoding when it's made, which takes 0.5 microseconds for E8 and 20 for the Golay code, so keep it.
 
 bench/sweep.stet times a whole sweep of error rates, of 190 million points. On four cores it spends about 0.45 s in the package, and needs only a few MiB beyond the lists that are passed in and returned.
 
 ## What's proved
-plain.stet has a plain encoder, and a plain decoder that tries every pattern. These hold of those two, for every codec. laws.stet states them, along with the claims in plain.stet.
-- The plain decoder returns a nearest point by wrapped squared distance, and of those the one with the smallest message. Its squared error and its margin are exact.
-- The plain encoder gives different messages different points, whose squared distance is at least `min_squared_spacing()`.
-- If noise is shorter than half that spacing, the plain decoder returns the message that was sent.
+These hold of the calls that you make, for every codec, with its shortcuts or without. The claims are at the top of each call in lattice.stet and of `Code.new`, and the rules that compare calls are in laws.stet. definitions.stet has the terms that they use.
 
-These hold of the calls themselves.
-- `encode` accepts just the messages up to `max_message()`, and never panics.
-- `decode` and `decode_all` refuse samples only if there's a wrong number of them. That they never panic is only tested.
+**Making a codec**
+- `Code.new` accepts just 1 to 16 independent generators that fit 1 to 32 coordinates. Pattern n of its code is the combination of the generators that n selects.
+- `Codec.new` accepts just the numbers of levels that are described above, and its codec has that code and that many levels.
+
+**Encoding**
+- `encode` accepts just the messages up to `max_message()`, and returns the message's point, laid out as described above.
+- Different messages have different points. No two are closer than `min_squared_spacing()` says, and some two are just that close.
+- `encode_all` returns those points in order. It refuses a batch only if a message is too large, and then names the first.
+
+**Decoding**
+- `decode` returns a nearest point by wrapped squared distance, and of those the one with the smallest message. Its squared error and its margin are exact.
+- If noise is shorter than half the minimum spacing, `decode` returns the message that was sent.
+- `decode_all` gives each point the answer of `decode`, and turning the shortcuts off changes no answer.
+- Both refuse samples only if there's a wrong number of them.
+
+**Bytes**
+- `encode_bytes` cuts the bytes into messages, highest bit first and filled out with zeros, and returns their points.
+- `decode_bytes` returns the first bits of the messages that `decode` finds. It refuses samples only if they aren't just enough points for `byte_count`.
+- Bytes come back as they were sent, if the noise on each point is shorter than half the minimum spacing.
+
+None of those six calls to encode and decode ever panics. The proofs follow the vector code, with its wrapping sums, and the sharing of a batch between cores. They say nothing about time or memory, and they take the compiler on trust.
 
 ## What's only tested
-- `encode` and `decode`, which use vector code, give the answers of the plain encoder and decoder. So for them the first three rules above rest on tests. Those compare the two on random codes, on the usual ones at every number of levels, and on inputs that are full of ties.
-- `decode_all` gives the answers of `decode`, with the shortcuts or without, on those inputs and on the largest code.
-- `encode_all` gives the points of `encode`, and bytes come back as they were sent.
 - An optimized build gives those answers too, on several cores, with and without AVX-512. test/large.sh checks that on millions of points.
-- A codec has the patterns and levels that you asked for, and some two points are as close as `min_squared_spacing()` says. Tests compare small codecs with a model that searches every point.
+- `Code.e8()`, `Code.e7()`, `Code.checkerboard(n)` and `Code.cubic(n)` have their textbook sizes and distances.
+- `Code.new` and `Codec.new` never panic. Tests make random codes of up to 32 coordinates and 16 generators.
+- The reasons and numbers in a failure of `Code.new`, `Codec.new`, `decode_all` or `decode_bytes`.
+- The codes that should have a shortcut do, and the fast decoders only give up on ties. Otherwise the answers would be right, but slow.
+- The claims' terms mean what this page says. Tests compare small codecs with a model that searches every point, and bytes with one that moves a bit at a time.
+
+## Finding your way in the proofs
+core/point.stet says what a decoder has to answer, in terms of the prices of a point's patterns. Only one answer fits. The plain decoder in plain.stet gives it, and is proved to find the nearest point. Each fast decoder in core/ gives it too, so a new one needs only that claim.
+
+Lemmas are in proofs/ and core/proofs/. `stet doc FILE --code` prints a file without its proofs.

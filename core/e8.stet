@@ -3,7 +3,7 @@
 // Calls overlap in the processor unless many instructions are waiting for an earlier result. So as
 // much as possible is worked out for both parities, before the winning pattern is known.
 //
-// Apart from those on samples, the wrapping operators here never wrap.
+// Apart from those on samples, the wrapping operators here are proved not to wrap.
 
 part proofs/e8
 
