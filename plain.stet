@@ -41,6 +41,7 @@ inline fn Codec.write_point(self, message: Message, edit point: [Sample]) {
 
 fn Codec.plain_decode(self, received: [Sample]) -> Decoded fails WrongSize {
   claim never panics
+  claim terminates
   claim succeeds == (received.size == @dimension())
   claim if succeeds { @is_decoding(received, result) }
   claim if succeeds { @point(received).has_answer(@code, result) }

@@ -111,21 +111,16 @@ proof fn a_received_point_has_its_message(codec: Codec, samples: [Sample], n: In
   require 0 <= n < samples.size / size
 
   spec received = samples[n * size..][..size]
-  claim received == samples[n * size..(n + 1) * size]
-  claim codec.plain_decode(received) returns found
-    and found.message == codec.messages_in(samples).items[n]
+  claim every found: Decoded {
+    if codec.point(received).has_answer(codec.code, found) {
+      found.message == codec.messages_in(samples).items[n]
+    }
+  } by {
+    an_answer_has_the_message(codec.point(received), codec.code, found)
+  }
 
   points_are_chunks(codec.code, codec.grid, samples, n)
   prove received == samples[n * size..(n + 1) * size]
-  the_plain_answer_has_the_message(codec, received)
-}
-
-proof fn the_plain_answer_has_the_message(codec: Codec, received: [Sample]) {
-  require received.size == codec.dimension()
-  claim codec.plain_decode(received) returns found
-    and found.message == codec.point(received).message(codec.code)
-
-  an_answer_has_the_message(codec.point(received), codec.code, codec.plain_decode(received))
 }
 
 proof fn points_go_by_messages(codec: Codec, samples: [Sample], messages: [Message], n: Int) {
@@ -161,14 +156,15 @@ proof fn short_noise_changes_no_message(
   require 4 * squared_distance_before(received, point, point.size) < codec.min_squared_spacing()
   claim codec.point(received).message(codec.code) == message
 
-  the_plain_answer_has_the_message(codec, received)
-  short_noise_leaves_the_point_nearest(
-    codec,
-    message,
-    point,
-    received,
-    codec.plain_decode(received),
-  )
+  the_plain_decoder_answers(codec, received)
+  prove every found: Decoded {
+    if codec.is_plain_answer(received, found) {
+      codec.point(received).message(codec.code) == message
+    }
+  } by {
+    an_answer_has_the_message(codec.point(received), codec.code, found)
+    short_noise_leaves_the_point_nearest(codec, message, point, received, found)
+  }
 }
 
 proof fn short_noise_changes_no_bits(

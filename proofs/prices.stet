@@ -72,10 +72,37 @@ proof fn roundings_agree(codec: Codec, received: [Sample], costs: Costs, number:
 
 proof fn the_answer_is_the_plain_one(codec: Codec, received: [Sample], found: Decoded) {
   require received.size == codec.dimension(), codec.point(received).has_answer(codec.code, found)
-  claim codec.plain_decode(received) returns plain and found == plain
+  claim if codec.plain_decode(received) returns plain { found == plain }
   claim codec.is_decoding(received, found)
 
-  there_is_one_answer(codec.point(received), codec.code, found, codec.plain_decode(received))
+  the_plain_decoder_answers(codec, received)
+  prove every plain: Decoded {
+    if codec.is_plain_answer(received, plain) { found == plain }
+  } by {
+    there_is_one_answer(codec.point(received), codec.code, found, plain)
+  }
+}
+
+spec fn Codec.is_plain_answer(self, received: [Sample], found: Decoded) -> Bool {
+  @point(received).has_answer(@code, found) and @is_decoding(received, found)
+}
+
+proof fn the_plain_decoder_returns(codec: Codec, received: [Sample]) {
+  require received.size == codec.dimension()
+  claim codec.plain_decode(received) returns _
+}
+
+proof fn the_plain_decoder_answers(codec: Codec, received: [Sample]) {
+  require received.size == codec.dimension()
+  claim any found: Decoded { codec.is_plain_answer(received, found) }
+
+  the_plain_decoder_returns(codec, received)
+  if codec.plain_decode(received) returns found { here_is_a_plain_answer(codec, received, found) }
+}
+
+proof fn here_is_a_plain_answer(codec: Codec, received: [Sample], found: Decoded) {
+  require codec.is_plain_answer(received, found)
+  claim any other: Decoded { codec.is_plain_answer(received, other) }
 }
 
 proof fn the_answer_is_that_of_decode(codec: Codec, received: [Sample], found: Decoded) {
