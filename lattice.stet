@@ -16,10 +16,10 @@ part proofs/spacing
 
 import ./core/batch
 import ./core/bits {
-  Bits, an_item_is_its_bits, copied_bytes_keep_their_bits, cutting_keeps_the_bits, of_bytes,
-  rows_and_columns_are_found, slices_keep_their_bits, values_fit,
+  Bits, copied_bytes_keep_their_bits, cutting_keeps_the_bits, of_bytes, slices_keep_their_bits,
+  values_fit,
 }
-import ./core/code { are_apart, max_dimension, parity_at, weight }
+import ./core/code { max_dimension, parity_at, weight }
 import ./core/decoded
 import ./core/decoder { Decoder }
 import ./core/e8
@@ -31,9 +31,8 @@ import ./core/grid {
 import ./core/jobs { Work, is_job }
 import ./core/packing
 import ./core/point {
-  Point, an_answer_has_the_message, distance_is_rounded, has_answers, point_of,
-  slices_keep_their_points, points_are_chunks, there_is_one_answer, is_set, prices_rank_errors,
-  the_winner_gives_the_answer,
+  Point, an_answer_has_the_message, distance_is_rounded, has_answers, is_set, point_of,
+  points_are_chunks, prices_rank_errors, slices_keep_their_points, there_is_one_answer,
 }
 import ./core/ranking { Costs, Ranking, cost_before, cost_of, rank_each_pattern }
 import ./core/rows { lanes }
@@ -187,16 +186,8 @@ pub fn Codec.encode_all(self, messages: [Message]) -> List<Sample> fails Message
     for at, message in messages {
       invariant samples.size == messages.size * @dimension()
         and every done in 0..at { @is_message(messages[done]) }
-      invariant every done in 0..at * @dimension() { @is_sample_at(messages, done, samples[done]) }
 
       @write_point(message, edit samples.chunk(at, @dimension()))
-      prove every done in 0..(at + 1) * @dimension() {
-        @is_sample_at(messages, done, samples[done])
-      } by {
-        if done >= at * @dimension() {
-          prove done / @dimension() == at and done % @dimension() == done - at * @dimension()
-        }
-      }
     }
 
     return samples
@@ -294,7 +285,6 @@ simd fn Codec.decode_without_shortcut(self, received: [Sample]) -> Decoded fails
 
   var settled = List<Decoded>()
   batch.decode(@code, @decoder.cosets, @grid, received, edit settled)
-  proof points_are_chunks(@code, @grid, received, 0)
   settled[0]
 }
 
@@ -313,8 +303,6 @@ pub fn Codec.decode_all(self, samples: [Sample]) -> List<Decoded> fails PartialP
     var found = List<Decoded>()
     found.reserve_exact(points)
     for n in 0..points {
-      invariant has_answers(@code, @grid, samples, n, [], found)
-
       proof points_are_chunks(@code, @grid, samples, n)
       found.push(@decode(samples.chunk(n, @dimension())) catch _ {
         panic("each chunk is a whole point")
@@ -373,7 +361,6 @@ fn Codec.append_points(self, bytes: [u8], first: Int, end: Int, edit out: List<S
   }
 
   width = @bits_per_point()
-  proof blocks_have_their_samples(first, end, @messages_of(bytes).size, @dimension())
   proof whole_blocks_are_whole_bytes(bytes.size, width, @messages_of(bytes).size, first, end)
   messages = packing.split(bytes[first * width / 8..min(end * width / 8, bytes.size)], width)
   proof a_job_has_its_messages(self, bytes, first, end, messages)
@@ -433,9 +420,6 @@ fn Codec.append_bytes(
 
   width = @bits_per_point()
   proof whole_blocks_are_whole_bytes(byte_count, width, samples.size / @dimension(), first, end)
-  proof blocks_have_their_bytes(first, end, width)
-  prove end * @dimension() <= samples.size
-  proof slices_keep_their_points(@code, @grid, samples, first, end)
   var found = List<Decoded>()
   found.reserve_exact(end - first)
   @decoder.decode_batch(@code, @grid, samples[first * @dimension()..end * @dimension()], edit found)
@@ -446,7 +430,6 @@ fn Codec.append_bytes(
   prove every at in 0..size {
     out[at] == @messages_in(samples).value(first * width + 8 * at, 8)
   } by {
-    prove 8 * size <= found.size * width
     slices_keep_their_bits(packing.bits_of(found, width), @messages_in(samples), first, 8 * at, 8)
   }
 }

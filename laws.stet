@@ -47,7 +47,6 @@ pub proof fn a_batch_has_the_answers_of_its_points(codec: Codec, samples: [Sampl
   claim codec.decode_all(samples).size == samples.size / size
   claim codec.decode_all(samples)[n] == codec.decode(received)
 
-  points_are_chunks(codec.code, codec.grid, samples, n)
   the_answer_is_that_of_decode(codec, received, codec.decode_all(samples)[n])
 }
 
@@ -55,8 +54,6 @@ pub proof fn a_batch_has_the_answers_of_its_points(codec: Codec, samples: [Sampl
 pub proof fn every_method_gives_the_same_answer(a: Codec, b: Codec, received: [Sample]) {
   require a.code == b.code, a.step() == b.step(), received.size == a.dimension()
   claim a.decode(received) == b.decode(received)
-
-  prove a.grid == b.grid
 
   there_is_one_answer(a.point(received), a.code, a.decode(received), b.decode(received))
 }

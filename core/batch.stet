@@ -9,15 +9,14 @@ import ./code { Code, Pattern, max_dimension, another_generator_is_selected, low
 import ./cosets {
   Choice, Cosets, Section, Sum, a_sum_has_its_price, a_term_has_its_sections_prices, cheapened,
   coordinates_come_first, eliminated, even_entry, least_before, least_lead,
-  sections_are_of_the_code, the_cheapest_coset_has_the_winner, the_smallest_wins,
+  the_cheapest_coset_has_the_winner, the_smallest_wins,
 }
 import ./decoded { Decoded }
 import ./grid { Grid, Sample }
 import ./point {
-  Block, Point, another_run_is_shifted_in, digits_fit, has_answers, high_bits_give_the_digit,
-  is_set, low_bits_give_the_distance, messages_fit, nothing_has_no_price, prices_are_limited,
-  squares_are_limited, the_lowest_coordinate_comes_off, the_winner_gives_the_answer,
-  to_odd_in_16_bits,
+  Block, Point, another_run_is_shifted_in, digits_fit, has_answers, is_set,
+  low_bits_give_the_distance, messages_fit, prices_are_limited, squares_are_limited,
+  the_lowest_coordinate_comes_off, the_winner_gives_the_answer,
 }
 import ./rows { Row, lanes, load_tile }
 
@@ -76,7 +75,6 @@ fn costs_fit_16_bits(cosets: Cosets, grid: Grid) -> Bool {
   var total = 0
   for at, section in cosets.sections {
     invariant total == most_before(cosets.sections, grid, at) and total <= at * 65_535
-    invariant every done in 0..at { most_for(cosets.sections[done], grid) <= 65_535 }
 
     most = section.coordinates.count_ones() * grid.step().ceil_div(2)
     if most > u16.max_value() { return false }
@@ -104,19 +102,15 @@ simd fn decode_with<T: Cost>(
   var table = List.filled(first_choice + cosets.choices.size, [T.of(0); lanes])
   var rows = [[u16(0); lanes]; max_dimension], padded = List<Sample>()
   for at in 0..points.ceil_div(lanes) {
-    invariant table.size == first_choice + cosets.choices.size and starts_with_zeros(table)
     invariant has_answers(code, grid, samples, min(at * lanes, points), old out, out)
 
     block: ProofOnly<Block> = proof_only(Block { code, grid, samples, first: at * lanes })
-    prove at * lanes * dimension <= points * dimension
     rest = samples[at * lanes * dimension..]
     load_rows(code, rest, edit padded, edit rows, block)
     for j in 0..dimension { rest.prefetch((dimension + j) * lanes) }
     fill_table(cosets, grid, rows[..dimension], edit table, block)
     winners = find_winners(code, cosets, table, table[first_choice..], block)
-    spec before = out
     finish(grid, rows[..dimension], winners, min(points - at * lanes, lanes), edit out, block)
-    proof another_block_is_answered(block, min(points - at * lanes, lanes), old out, before, out)
   }
 }
 
@@ -152,13 +146,6 @@ inline fn load_rows(
     tile = load_tile(samples, dimension, 8 * eighth)
     for i in 0..8 { rows[8 * eighth + i] = tile[i] }
   }
-
-  prove every i in 0..dimension {
-    every k in 0..lanes { rows[i][k] == block.point(k).sample(i) }
-  } by {
-    prove 0 <= k * dimension + i < least_size
-      and (block.first + k) * dimension + i == start + (k * dimension + i)
-  }
 }
 
 // The costs of the choices go at the end of the table.
@@ -179,8 +166,6 @@ inline fn fill_table<T: Cost>(
 
   step = u16(grid.step())
   for i, row in rows {
-    invariant starts_with_zeros(table) and every done in 0..i { has_costs_at(block, table, done) }
-
     var even = [T.of(0); lanes], odd = [T.of(0); lanes]
     for k in 0..lanes {
       to_odd = i16.wrap((row[k] & (step +% step -% 1)) -% step).abs()
@@ -200,9 +185,7 @@ inline fn fill_table<T: Cost>(
   }
 
   proof costs_are_the_first_entries(block, cosets, table)
-  spec costs = table
   for at, sum in cosets.sums {
-    invariant every entry in 0..even_entry(rows.size) { table[entry] == costs[entry] }
     invariant every entry in 0..even_entry(rows.size) + at {
       is_entry(block, cosets, entry, table[entry])
     }
@@ -213,9 +196,7 @@ inline fn fill_table<T: Cost>(
     table[even_entry(rows.size) + at] = added
   }
 
-  spec sums = table
   for at, choice in cosets.choices {
-    invariant every entry in 0..first_choice { table[entry] == sums[entry] }
     invariant every done in 0..at {
       is_choice(block, cosets.choices[done], table[first_choice + done])
     }
@@ -239,7 +220,6 @@ inline fn fill_table<T: Cost>(
       least,
     )
     for k in 0..lanes { least[k] = min(least[k], kept[k]) }
-    prove is_choice(block, choice, least)
     table[table.size - cosets.choices.size + at] = least
   }
 }
@@ -343,13 +323,11 @@ inline fn rank_cosets<T: Cost>(
       is_ranked(cosets, block.point(k), coset, best[k].value(), second[k].value(), numbers[k], most)
     }
 
-    prove (coset + 1) * section_count <= terms.size
     costs = total(
       choices,
       terms[coset * section_count..][..section_count],
       proof_only(Coset { block, cosets, index: coset }),
     )
-    spec (old_best, old_second, old_numbers) = (best, second, numbers)
     for k in 0..lanes {
       numbers[k] = if costs[k] < best[k] { number } else { numbers[k] }
       second[k] = min(second[k], max(costs[k], best[k]))
@@ -364,16 +342,6 @@ inline fn rank_cosets<T: Cost>(
         best[k].value(),
         second[k].value(),
         numbers[k],
-        most,
-      )
-    } by {
-      another_coset_is_ranked(
-        cosets,
-        block.point(k),
-        coset,
-        old_best[k].value(),
-        old_second[k].value(),
-        old_numbers[k],
         most,
       )
     }
@@ -410,7 +378,6 @@ inline fn choose_flips<T: Cost>(
   }
 
   unflipped = patterns_of(code, numbers)
-  proof sections_are_of_the_code(code, sections)
   for at, section in cosets.sections {
     invariant every k in 0..lanes {
       are_flipped(
@@ -456,7 +423,6 @@ inline fn smallest_numbers<T: Cost>(
       smallest[k] == cosets.smallest_before(block.point(k), best[k].value(), coset)
     }
 
-    prove (coset + 1) * cosets.sections.size <= cosets.terms.size
     costs = total(
       choices,
       cosets.terms.chunk(coset, cosets.sections.size),
@@ -503,12 +469,12 @@ inline fn smallest_in_coset<T: Cost>(
 
   var numbers: Row = [number; lanes]
   unflipped = patterns_of(code, numbers)
-  proof sections_are_of_the_code(code, sections)
   for at, section in cosets.sections {
     invariant every k in 0..lanes {
       numbers[k] == cheapened(block.point(k), sections, first, number, at)
     }
 
+    // Each earlier flip has been reduced by those before it.
     invariant every done in 0..at { is_free_flip(block, sections, first, done, free_flips[done]) }
 
     var flips: Row = [0; lanes]
@@ -520,10 +486,8 @@ inline fn smallest_in_coset<T: Cost>(
       }
     }
 
-    prove every k in 0..lanes { flips[k] == section.free_flip(block.point(k), first) }
     proof reducing_eliminates(block, sections, first, flips, free_flips[..at], at)
     free_flips[at] = reduced(flips, free_flips[..at])
-    prove is_free_flip(block, sections, first, at, free_flips[at])
   }
 
   proof reducing_eliminates(
@@ -544,9 +508,7 @@ inline fn reduced(numbers: Row, flips: [Row]) -> Row {
   }
 
   var least = numbers
-  for at, flip in flips {
-    invariant every k in 0..lanes { least[k] == reduced_in_lane(numbers[k], flips, k, at) }
-
+  for flip in flips {
     for k in 0..lanes { least[k] = min(least[k], least[k] ^ flip[k]) }
   }
 
@@ -572,7 +534,6 @@ inline fn section_costs<T: Cost>(
 
   var kept = [T.of(0); lanes], flipped = [T.of(0); lanes], rest = section.coordinates
   while rest != 0 {
-    invariant rest & ~block.code.coordinates() == 0
     invariant every k in 0..lanes {
       are_paid(
         block.point(k),
@@ -586,7 +547,7 @@ inline fn section_costs<T: Cost>(
 
     decreases rest
 
-    spec (before, old_kept, old_flipped) = (rest, kept, flipped)
+    spec before = rest
     proof the_lowest_coordinate_comes_off(block.point(0), block.code, rest, 0)
     i = rest.trailing_zeros()
     rest &= rest -% 1
@@ -619,9 +580,6 @@ inline fn section_costs<T: Cost>(
   prove every k in 0..lanes {
     block.point(k).price_in(0, pattern_in(patterns, k)) == 0
       and block.point(k).price_in(0, ~pattern_in(patterns, k)) == 0
-  } by {
-    nothing_has_no_price(block.point(k), pattern_in(patterns, k))
-    nothing_has_no_price(block.point(k), ~pattern_in(patterns, k))
   }
 
   (kept, flipped)
@@ -690,7 +648,6 @@ inline fn finish(
   prove 0 < run <= 15 and run == longest_run(grid)
   var first = 0
   while first < rows.size {
-    invariant 0 <= first <= rows.size
     invariant every k in 0..lanes {
       is_rounded(
         block.point(k),
@@ -706,10 +663,9 @@ inline fn finish(
     decreases rows.size - first
 
     end = min(first + run, rows.size)
-    spec (old_messages, old_errors) = (messages, errors)
+    spec old_messages = messages
     (digits, squares) = round_run(grid, rows, winners.patterns, first, end, edit farthest, block)
     run_bits = (end - first) * digit_bits
-    prove 0 <= run_bits <= 15 by { cases digit_bits }
     for k in 0..lanes {
       messages[k] = (messages[k] <<% run_bits) | u64(digits[k])
       errors[k] +%= Int(squares[k])
@@ -753,7 +709,8 @@ inline fn finish(
 
     margin = Int(leads[k]) << step_bits
     found = Decoded { message: messages[k], squared_error: errors[k], margin }
-    prove margin == block.point(k).margin(winners.leads[k], farthest[k])
+
+    // This is where a lane's work meets what a decoder has to answer.
     proof the_winner_gives_the_answer(
       block.point(k),
       block.code,
@@ -893,8 +850,6 @@ inline fn has_equal<T: Cost>(a: [T; lanes], b: [T; lanes]) -> Bool {
 
   var found: u32 = 0
   for k in 0..lanes {
-    invariant (found != 0) == any done in 0..k { a[done] == b[done] }
-
     found |= if a[k] == b[k] { u32(1) << k } else { 0 }
   }
 

@@ -49,8 +49,6 @@ pub proof fn values_join(bits: Bits, first: Int, high_count: Int, low_count: Int
   spec low = bits.value(first + high_count, low_count)
   claim whole == high * (1 << low_count) + low and high < 1 << high_count and low < 1 << low_count
 
-  values_fit(bits, first, high_count)
-  values_fit(bits, first + high_count, low_count)
   if low_count > 0 { values_join(bits, first, high_count, low_count - 1) }
 }
 
@@ -62,11 +60,6 @@ pub proof fn values_split(bits: Bits, first: Int, high_count: Int, low_count: In
   claim whole % (1 << low_count) == bits.value(first + high_count, low_count)
 
   values_join(bits, first, high_count, low_count)
-  rows_and_columns_are_found(
-    bits.value(first, high_count),
-    bits.value(first + high_count, low_count),
-    1 << low_count,
-  )
 }
 
 pub proof fn rows_and_columns_are_found(row: Int, column: Int, width: Int) {
@@ -89,8 +82,6 @@ proof fn an_item_starts_with_its_highest_bits(bits: Bits, n: Int, count: Int) {
 
   if count > 0 {
     an_item_starts_with_its_highest_bits(bits, n, count - 1)
-    rows_and_columns_are_found(n, count - 1, bits.width)
-    prove bits.at(n * bits.width + count - 1) == (item >> (bits.width - count)) % 2
     prove item >> (bits.width - count + 1) == (item >> (bits.width - count)) / 2
   }
 }
@@ -119,13 +110,7 @@ pub proof fn copied_bytes_keep_their_bits(
 
   prove every place in first..first + count {
     of_bytes(copied).at(place) == of_bytes(bytes).at(place + 8 * skipped)
-  } by {
-    prove (copied.get(place / 8) else 0) == (bytes.get(skipped + place / 8) else 0)
-    prove (of_bytes(copied).items.get(place / 8) else 0)
-      == (of_bytes(bytes).items.get((place + 8 * skipped) / 8) else 0)
   }
-
-  a_value_is_just_its_bits(of_bytes(copied), first, of_bytes(bytes), 8 * skipped + first, count)
 }
 
 pub proof fn slices_keep_their_bits(
@@ -145,17 +130,6 @@ pub proof fn slices_keep_their_bits(
   require every at in 0..slice.items.size { whole.items.get(skipped + at) == slice.items[at] }
 
   claim slice.value(first, count) == whole.value(skipped * width + first, count)
-
-  prove every place in first..first + count {
-    slice.at(place) == whole.at(place + skipped * width)
-  } by {
-    prove place / width < slice.items.size
-    rows_and_columns_are_found(skipped + place / width, place % width, width)
-    prove (place + skipped * width) / width == skipped + place / width
-      and (place + skipped * width) % width == place % width
-  }
-
-  a_value_is_just_its_bits(slice, first, whole, skipped * width + first, count)
 }
 
 // Cutting some bits into items of another width changes none of them.
@@ -169,10 +143,7 @@ pub proof fn cutting_keeps_the_bits(cut: Bits, whole: Bits, first: Int, count: I
 
   prove every place in first..first + count { cut.at(place) == whole.at(place) } by {
     spec at = place / width
-    prove 0 <= at < cut.items.size and at * width <= place < at * width + width
     an_item_is_its_bits(cut, at)
     a_value_is_just_its_bits(cut, at * width, whole, at * width, width)
   }
-
-  a_value_is_just_its_bits(cut, first, whole, first, count)
 }

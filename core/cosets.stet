@@ -19,7 +19,7 @@ import ./code {
 }
 
 import ./point {
-  Point, a_code_has_every_coordinate, nothing_has_no_price, prices_add_up, prices_are_limited,
+  Point, a_code_has_every_coordinate, prices_add_up, prices_are_limited,
   prices_ignore_other_coordinates, all_coordinates, is_set, one_coordinate_has_its_cost,
 }
 
@@ -76,19 +76,11 @@ pub fn Cosets.of(code: Code) -> Cosets {
   numbers = one_from_each_coset(code, sections)
   var plan = Plan { dimension: code.dimension }, terms = List<u16>()
   terms.reserve_exact(numbers.size * sections.size)
-  for coset, number in numbers {
-    invariant plan.dimension == code.dimension and terms.size == coset * sections.size
+  for number in numbers {
     invariant are_terms(code, sections, numbers, plan.choices, terms)
 
-    for at, section in sections {
-      invariant plan.dimension == code.dimension and terms.size == coset * sections.size + at
-      invariant are_terms(code, sections, numbers, plan.choices, terms)
-
-      spec before = plan.choices
+    for section in sections {
       term = plan.choice(section, code.patterns[number])
-      proof another_term_is_added(
-        code, sections, numbers, before, plan.choices, terms, term, coset, at,
-      )
       terms.push(term)
     }
   }
@@ -114,8 +106,6 @@ fn sections_of(code: Code) -> List<Section> {
 
     if size > free.count_ones() { break }
     for number, pattern in code.patterns {
-      invariant leave_free(code, sections, free)
-
       if pattern & ~free == 0 and pattern.count_ones() == size {
         section = Section { coordinates: pattern, number: u16(number) }
         proof another_section_fits(code, sections, free, section)
@@ -128,7 +118,6 @@ fn sections_of(code: Code) -> List<Section> {
 
   // allow(may-not-terminate): `stet prove` shows that it does, for the claim above.
   while free != 0 {
-    invariant leave_free(code, sections, free)
     decreases free
 
     section = Section { coordinates: first_coordinates(free, max_section_size), number: 0 }
@@ -148,8 +137,6 @@ simd fn one_from_each_coset(code: Code, sections: [Section]) -> List<Number> {
 
   var firsts: Pattern = 0
   for at, section in sections {
-    invariant are_firsts(sections, firsts, at)
-
     proof another_first_is_added(code, sections, firsts, at)
     firsts |= lowest_bit(section.flip())
   }
@@ -160,16 +147,8 @@ simd fn one_from_each_coset(code: Code, sections: [Section]) -> List<Number> {
     invariant 0 <= next <= code.patterns.size and are_even_in(code, firsts, numbers, next)
     decreases code.patterns.size - next
 
-    prove every n in next..next + skipped {
-      code.patterns[next..][n - next] == code.pattern(n) and code.pattern(n) & firsts != 0
-    }
-
     numbers.push(u16(next + skipped))
     next += skipped + 1
-  }
-
-  prove every n in next..code.patterns.size {
-    code.patterns[next..][n - next] == code.pattern(n) and code.pattern(n) & firsts != 0
   }
 
   proof those_are_one_from_each_coset(code, sections, firsts, numbers)
@@ -217,9 +196,7 @@ fn Plan.choice(edit self, section: Section, pattern: Pattern) -> u16 {
 
   index = u16(@choices.size)
   kept = @halves(piece)
-  spec before = @sums
   flipped = @halves(Piece { ..piece, odd: piece.odd ^ section.flip() })
-  proof more_sums_change_nothing(@dimension, before, @sums)
   @choices.push(Choice { kept, flipped })
   @choice_indexes[(piece, section.flip())] = index
   index
@@ -237,9 +214,7 @@ fn Plan.halves(edit self, piece: Piece) -> Sum {
 
   // allow(may-not-terminate): each call halves a section of at most eight coordinates.
   left = @entry(piece.within(low))
-  spec before = @sums
   right = @entry(piece.within(piece.coordinates ^ low))
-  proof more_sums_change_nothing(@dimension, before, @sums)
   Sum { left, right, piece: proof_only(piece) }
 }
 
@@ -264,8 +239,6 @@ fn Plan.entry(edit self, piece: Piece) -> Entry {
 
   sum = @halves(piece)
   entry = u16(even_entry(@dimension) + @sums.size)
-  proof another_sum_adds_up(@dimension, @sums, @choices, sum)
-  proof more_sums_change_nothing(@dimension, @sums, @sums + [sum])
   @sums.push(sum)
   @entries[piece] = entry
   entry

@@ -5,9 +5,7 @@ import ./code { Code }
 import ./cosets { Cosets }
 import ./decoded { Decoded }
 import ./grid { Grid, Sample }
-import ./point {
-  another_point_is_gathered, answers_are_joined, has_answers, messages_fit, point_of,
-}
+import ./point { answers_are_joined, has_answers, messages_fit, point_of }
 import ./rows { lanes }
 import ./shortcut { Shortcut, has_answers_but }
 
@@ -52,17 +50,14 @@ pub fn Decoder.decode_batch(
   points = samples.size / dimension
   whole = points.round_down(lanes)
   blocks = samples[..whole * dimension]
-  prove blocks.size == whole / lanes * (dimension * lanes) and blocks.size / dimension == whole
   start = out.size
   tied = shortcut.decode(code, grid, blocks, edit out)
   if not tied.is_empty() {
     @settle(code, grid, blocks, tied, edit out, start, proof_only(old out))
   }
 
-  prove has_answers(code, grid, blocks, whole, old out, out)
   spec before = out
   if whole < points {
-    prove samples.size - blocks.size == (points - whole) * dimension
     batch.decode(code, @cosets, grid, samples[whole * dimension..], edit out)
   }
 
@@ -96,16 +91,10 @@ fn Decoder.settle(
       point_of(code, grid, again, done) == point_of(code, grid, samples, tied[done])
     }
 
-    prove (point + 1) * dimension <= samples.size
-    proof another_point_is_gathered(code, grid, again, at, samples, point)
     again.extend(samples.chunk(point, dimension))
   }
 
   batch.decode(code, @cosets, grid, again, edit settled)
-  prove settled.size == tied.size
-  prove every at in 0..tied.size {
-    point_of(code, grid, samples, tied[at]).has_answer(code, settled[at])
-  }
 
   for at, point in tied {
     invariant out.size == start + count and before.is_prefix_of(out)

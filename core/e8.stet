@@ -66,10 +66,6 @@ pub inline fn encode(grid: Grid, message: u64) -> List<Sample> {
   for k in 0..16 { bytes[k] = u8.wrap(message >> (8 * (k % 8))) }
   for k in 0..16 { picked[k] = bytes[Int(layout.digit_bytes[k] & 15)] }
   for i in 0..8 {
-    invariant every done in 0..i {
-      point[done] == grid.sample_of(message, 7 - done, is_odd(number, done))
-    }
-
     window = u16(picked[2 * i]) | (u16(picked[2 * i + 1]) << 8)
     proof a_layout_finds_a_digit(grid, message, number, i)
     prove window == window_at(

@@ -36,7 +36,6 @@ pub fn encode(code: Code, grid: Grid, messages: [u64], edit out: List<Sample>) -
   spec between = out
   seen_later = encode_any(code, grid, messages[whole..], edit out)
   proof samples_are_joined(code, grid, messages, whole, messages.size, old out, between, out)
-  prove max(seen, seen_later) <= seen | seen_later
   seen | seen_later
 }
 
@@ -53,9 +52,8 @@ simd fn encode_blocks<n>(code: Code, grid: Grid, messages: [u64], edit out: List
     invariant has_samples(code, grid, messages[..at * lanes], at * lanes * n, old out, out)
     invariant are_seen(messages[..at * lanes], seen)
 
-    spec (before, seen_before) = (out, seen)
+    spec before = out
     block = load_block(messages[at * lanes..][..lanes], edit seen)
-    proof more_are_seen(messages, at * lanes, (at + 1) * lanes, block, seen_before, seen)
     append_block<n>(code, grid, tables, block, edit out)
     proof samples_are_joined(
       code,
@@ -93,8 +91,6 @@ inline fn append_block<n>(
   }
 
   for j in 0..n {
-    invariant has_samples(code, grid, block, lanes * j, old out, out)
-
     var row: Row = [0; lanes]
     for k in 0..lanes {
       invariant every done in 0..k { row[done] == sample_at(code, grid, block, lanes * j + done) }
@@ -104,7 +100,6 @@ inline fn append_block<n>(
       row[k] = tiles[i / 8][point / 4][8 * (point % 4) + i % 8]
     }
 
-    proof more_samples_are_appended(code, grid, block, lanes * j, old out, out, row)
     out.extend(row)
   }
 }
@@ -121,17 +116,14 @@ simd fn encode_any(code: Code, grid: Grid, messages: [u64], edit out: List<Sampl
   for at in 0..messages.size.ceil_div(lanes) {
     spec done = min(at * lanes, messages.size)
 
-    invariant has_samples(code, grid, messages[..done], done * dimension, old out, out)
     invariant are_seen(messages[..done], seen)
 
     (first, end) = (at * lanes, min((at + 1) * lanes, messages.size))
     some_messages = messages[first..end]
     if some_messages.size < lanes { padded[..some_messages.size].copy_from(some_messages) }
-    spec (before, seen_before) = (out, seen)
+    spec before = out
     block =
       load_block(if some_messages.size < lanes { padded[..] } else { some_messages }, edit seen)
-    prove block[..end - first] == some_messages
-    proof more_are_seen(messages, first, end, block, seen_before, seen)
     for j in 0..dimension { out.prefetch(out.size + (2 * dimension + j) * lanes) }
     store_block(code, grid, tables, block, edit points)
     proof points_are_appended(code, grid, block, end - first, points, out)
@@ -162,20 +154,19 @@ inline fn store_block(
 
   // Eight samples are always stored, and any that run into the next point are replaced later.
   for t in reverse 0..dimension.ceil_div(8) {
+    // Only a point's last eight can run on, and those are stored first.
     invariant are_stored(code, grid, block, 8 * t, 0, points)
 
     patterns = patterns_of(code, tables[t / 2], numbers, proof_only(t / 2 * 16))
     proof words_have_the_numbers(code, grid, block, t / 2 * 16, patterns)
     tile = tile_of(proof_only(code), grid, block, patterns, dimension, 8 * t)
     for r in 0..8 {
-      invariant are_stored(code, grid, block, 8 * t + 8, 4 * r, points)
-
       for quarter in 0..4 {
+        // Points are stored in order, so none is run into once it's done.
         invariant are_stored(code, grid, block, 8 * t + 8, 4 * r + quarter, points)
 
         spec before = points
         start = (4 * r + quarter) * dimension + 8 * t
-        prove 0 <= start <= lanes * max_dimension - 8
         edit samples = points[start..][..8]
         for i in 0..8 { samples[i] = tile[r][8 * quarter + i] }
         proof eight_more_are_stored(code, grid, block, 8 * t, tile, 4 * r + quarter, before, points)
@@ -197,13 +188,6 @@ inline fn load_block(messages: [u64], edit seen: [u64; 8]) -> Block {
     seen[k] |= block[k] | block[8 + k] | block[16 + k] | block[24 + k]
   }
 
-  prove every k in 0..8 {
-    is_within((old seen)[k], seen[k]) and every j in 0..4 { is_within(block[8 * j + k], seen[k]) }
-  } by {
-    each_is_within_them_all((old seen)[k], block[k], block[8 + k], block[16 + k], block[24 + k])
-  }
-
-  prove every k in 0..lanes { is_within(block[8 * (k / 8) + k % 8], seen[k % 8]) }
   block
 }
 
@@ -211,11 +195,7 @@ inline fn all_bits(seen: [u64; 8]) -> u64 {
   claim every bits in seen { bits <= result }
 
   var all: u64 = 0
-  for at, bits in seen {
-    invariant every done in 0..at { seen[done] <= all }
-
-    all |= bits
-  }
+  for bits in seen { all |= bits }
 
   all
 }
@@ -294,8 +274,6 @@ inline fn word_of(block: Block, lowest_bit: Int) -> Row {
   var rotated: Block = [0; lanes], words = [u16(0); 4 * lanes], word: Row = [0; lanes]
   for k in 0..lanes { rotated[k] = block[k].rotate_right(lowest_bit & 63) }
   for j in 0..4 {
-    invariant every point in 0..8 * j { words[4 * point] == u16.wrap(rotated[point]) }
-
     for k in 0..lanes {
       invariant every point in 0..8 * j + (k + 3) / 4 {
         words[4 * point] == u16.wrap(rotated[point])
@@ -316,7 +294,6 @@ inline fn word_of(block: Block, lowest_bit: Int) -> Row {
     word[k] = if k % 8 < 4 { pairs[0][k] } else { pairs[1][k] }
   }
 
-  prove every k in 0..lanes { word[k] == words[4 * point_in_lane(k)] }
   word
 }
 
@@ -331,12 +308,6 @@ fn pattern_tables(code: Code, first: Int) -> PatternTables {
 
   var tables: PatternTables = [[0; 16]; 4]
   for t in 0..code.generator_count.ceil_div(4) {
-    invariant every done in 0..t {
-      every nibble in 0..16 {
-        tables[done][nibble] == sixteen_of(code, u16(nibble << (4 * done)), first)
-      }
-    }
-
     for nibble in 0..16 {
       number = u16(nibble << (4 * t)) & number_mask(code)
       tables[t][nibble] = u16.wrap(code.patterns[number] >> first)

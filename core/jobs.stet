@@ -100,7 +100,6 @@ fn Work.job(self, at: Size, size: Size, block_items: Size) -> Job {
   points = @job_points()
   items = points / lanes * block_items
   prove at * items < size and at * (points / lanes) <= at * items
-  prove at * points == lanes * (at * (points / lanes))
   Job {
     first: at * points,
     end: min(at * points + points, @points),

@@ -34,23 +34,15 @@ pub fn split(bytes: [u8], width: Width) -> List<u64> {
   // Reading a message looks at nine bytes, so the last few come from a padded copy.
   direct = 8 * max(bytes.size - 8, 0) / width
   var messages = List.filled(count, u64(0))
-  for at in 0..direct {
-    invariant messages.size == count
-      and every done in 0..at { messages[done] == of_bytes(bytes).value(done * width, width) }
-
-    prove (at + 1) * width <= direct * width
-    messages[at] = bits_at(bytes, at * width, width)
-  }
+  for at in 0..direct { messages[at] = bits_at(bytes, at * width, width) }
 
   skipped = direct * width / 8
   var last = [u8(0); 32]
   last[..bytes.size - skipped].copy_from(bytes[skipped..])
-  prove every at in 0..64 { (last.get(at) else 0) == (bytes.get(skipped + at) else 0) }
   for at in direct..count {
     invariant messages.size == count
       and every done in 0..at { messages[done] == of_bytes(bytes).value(done * width, width) }
 
-    prove direct * width <= at * width < 8 * bytes.size
     proof copied_bytes_keep_their_bits(last, bytes, skipped, at * width - 8 * skipped, width)
     messages[at] = bits_at(last, at * width - 8 * skipped, width)
   }

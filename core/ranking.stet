@@ -27,6 +27,7 @@ pub fn rank_each_pattern(code: Code, costs: Costs) -> Ranking {
 
   var ranking = Ranking.starting_with(pattern_cost(code, costs, 0))
   for number in 1..code.patterns.size {
+    // The patterns so far have been ranked.
     invariant ranking.ranks(code, costs, number)
 
     ranking.offer(number, pattern_cost(code, costs, number))

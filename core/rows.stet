@@ -70,9 +70,7 @@ pub inline fn load_tile(block: [Sample], dimension: Dimension, first: Int) -> Ti
       }
     }
 
-    spec before = tile
     for quarter in 0..4 {
-      invariant every done in 0..r { tile[done] == before[done] }
       invariant every k in 0..8 * quarter {
         tile[r][k] == block[(k / 8 * 8 + r) * dimension + first + k % 8]
       }

@@ -16,7 +16,7 @@ import ./grid { Grid, Sample }
 import ./point {
   Block, Point, all_coordinates, bits_go_one_by_one, digits_fit, farthest_is_the_most,
   high_bits_give_the_digit, is_set, low_bits_give_the_distance, messages_fit, point_of,
-  runs_of_digits_join, squares_are_limited, the_winner_gives_the_answer, to_odd_in_16_bits,
+  runs_of_digits_join, squares_are_limited, to_odd_in_16_bits,
 }
 import ./rows { Row, Tile, lanes, point_in_lane, transposed, zip }
 
@@ -168,13 +168,9 @@ simd fn decode_blocks<n, half>(
   }
 
   for at in max(block_count - 2, 0)..block_count {
-    invariant are_stored(batch, at, tied_blocks, old out, out)
-
     spec (old_out, old_tied) = (out, tied_blocks)
     tied_blocks.push((at, waiting[at & 3].ties))
     for eighth in 0..lanes / 8 {
-      invariant waiting[at & 3].are_appended(n, grid, is_long, 8 * eighth, old_out, out)
-
       append_eight<n>(grid, is_long, waiting[at & 3], 8 * eighth, edit out, proof_only(old_out))
     }
 
@@ -226,7 +222,6 @@ inline fn decode_block<n, half>(
   samples = load_halves<n, half>(points, block)
   distances = [distances_to_odd(grid, samples[0]), distances_to_odd(grid, samples[1])]
   proof low_bits_give_the_distances(block, 0, samples[0], distances[0])
-  proof low_bits_give_the_distances(block, 1, samples[1], distances[1])
   if at >= 2 {
     append_eight<n>(grid, is_long, waiting[due], 0, edit out, start)
   }
@@ -266,14 +261,8 @@ fn tied_points(tied_blocks: [(Int, u32)], block_count: ProofOnly<Int>) -> List<I
 
   var points = List<Int>()
   for at, (block, tied_lanes) in tied_blocks {
-    invariant every point in points { 0 <= point < block_count * lanes }
-    invariant every done in 0..at {
-      are_listed(tied_blocks[done].0, tied_blocks[done].1, 0, points)
-    }
-
     var rest = tied_lanes
     while rest != 0 {
-      invariant every point in points { 0 <= point < block_count * lanes }
       invariant every done in 0..at {
         are_listed(tied_blocks[done].0, tied_blocks[done].1, 0, points)
       }
@@ -308,8 +297,6 @@ inline fn append_eight<n>(
   if is_long {
     half_bits = (n + 1) / 2 * grid.digit_bits
     for point in first..first + 8 {
-      invariant answers.are_appended(n, grid, is_long, point, start, out)
-
       at = answer_at(point)
       number = u64(answers.message_parts[0][at]) <<% (n * grid.digit_bits)
       message = number
@@ -319,8 +306,6 @@ inline fn append_eight<n>(
     }
   } else {
     for point in first..first + 8 {
-      invariant answers.are_appended(n, grid, is_long, point, start, out)
-
       at = answer_at(point)
       message = answers.message_parts[2][at]
       out.push(Decoded { message, squared_error: answers.errors[at], margin: answers.margins[at] })
@@ -368,7 +353,6 @@ inline fn load_halves<n, half>(points: [Sample], block: ProofOnly<Block>) -> [[R
   }
 
   proof padded_samples_are_the_halves(block, points, 0, halves[0])
-  proof padded_samples_are_the_halves(block, points, 1, halves[1])
   halves
 }
 
@@ -384,13 +368,6 @@ inline fn load_eight<n>(points: [Sample], eighth: Int) -> Tile {
 
   var tile: Tile = [[0; lanes]; 8]
   for r in 0..8 {
-    invariant every done in 0..r {
-      every k in 0..lanes {
-        tile[done][k]
-          == points[(4 * done + k / 8) * n + min(max(8 * eighth + k % 8 - n % 2, 0), n - 1)]
-      }
-    }
-
     if n >= 8 {
       for k in 0..lanes {
         tile[r][k] = points[(4 * r + k / 8) * n + 8 * eighth + k % 8]
@@ -543,7 +520,6 @@ inline fn rank_rows<n, half>(
     }
 
     scores = row_scores<n>(gaps[0][j], gaps[1][j])
-    spec before = Ranking { best, second, rows, gaps: [low_gaps, high_gaps] }
     for k in 0..lanes {
       is_better = scores[k] > best[k]
       low_gaps[k] = if is_better { gaps[0][j][k] } else { low_gaps[k] }
@@ -564,12 +540,6 @@ inline fn rank_rows<n, half>(
         low_gaps[k],
         high_gaps[k],
       )
-    } by {
-      prove is_gap(lane(block, k), 0, j, gaps[0][j][k])
-        and is_gap(lane(block, k), 1, j, gaps[1][j][k])
-      prove scores[k] == lifted_score(lane(block, k), j)
-      prove before.ranks(shortcut, lane(block, k), k, j)
-      another_row_is_ranked(lane(block, k), j)
     }
   }
 
@@ -716,10 +686,6 @@ inline fn sums_of_squares<half>(distances: [Row; half]) -> Wide {
 
     squares = squares_of_pairs(distances[2 * pair], distances[2 * pair + 1])
     for at in 0..lanes { errors[at] +%= squares[at] }
-    prove every at in 0..lanes {
-      squares_in_lane(distances, lane_at(at), 2 * pair + 2)
-        == squares_in_lane(distances, lane_at(at), 2 * pair) + squares[at]
-    }
   }
 
   errors
@@ -734,18 +700,12 @@ inline fn squares_of_pairs(a: Row, b: Row) -> Wide {
 
   var squares: Wide = [0; lanes]
   for side in 0..2 {
-    invariant every at in 0..16 * side {
-      squares[at] == u32.wrap(square(a[lane_at(at)]) +% square(b[lane_at(at)]))
-    }
-
     both = zip(a, b, side)
     for k in 0..lanes / 2 {
       invariant every at in 0..16 * side + k {
         squares[at] == u32.wrap(square(a[lane_at(at)]) +% square(b[lane_at(at)]))
       }
 
-      prove both[2 * k] == a[lane_at(16 * side + k)]
-        and both[2 * k + 1] == b[lane_at(16 * side + k)]
       squares[16 * side + k] = u32.wrap(square(both[2 * k]) +% square(both[2 * k + 1]))
     }
   }
@@ -802,7 +762,7 @@ inline fn finish<n, half>(
     spec k = lane_at(at)
     spec (low, high) = (winners.halves[0][k], winners.halves[1][k])
     prove leads[k] == least_lead(lane(block, k), low, high, winners.leads[k])
-    prove margins[at] == leads[k] * 2 * grid.step() by { cases grid.digit_bits }
+    prove margins[at] == leads[k] * 2 * grid.step()
     the_parts_make_the_message(
       block,
       k,
@@ -831,9 +791,6 @@ inline fn zero_lanes(row: Row) -> u32 {
 
   var found: u32 = 0
   for k in 0..lanes {
-    invariant every j in 0..lanes { has_bit32(found, j) == (j < k and row[j] == 0) }
-
-    proof set_bit_if32(found, k, row[k] == 0)
     found |= if row[k] == 0 { u32(1) << k } else { 0 }
   }
 
@@ -912,18 +869,8 @@ inline fn joined(high: Row, low: Row) -> [u32; lanes] {
 
   var wide = [u32(0); lanes]
   for side in 0..2 {
-    invariant every at in 0..16 * side {
-      wide[at] == low[lane_at(at)] + (Int(high[lane_at(at)]) << 16)
-    }
-
     both = zip(low, high, side)
     for k in 0..lanes / 2 {
-      invariant every at in 0..16 * side + k {
-        wide[at] == low[lane_at(at)] + (Int(high[lane_at(at)]) << 16)
-      }
-
-      prove both[2 * k] == low[lane_at(16 * side + k)]
-        and both[2 * k + 1] == high[lane_at(16 * side + k)]
       wide[16 * side + k] = u32(both[2 * k]) | (u32(both[2 * k + 1]) << 16)
     }
   }

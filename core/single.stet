@@ -16,7 +16,7 @@ import ./grid { Grid, Sample }
 import ./point {
   Point, all_coordinates, another_digit_is_shifted_in, distance_is_rounded, is_set,
   low_bits_give_the_distance, messages_fit, nothing_has_no_price, prices_are_limited,
-  the_lowest_coordinate_comes_off, the_winner_gives_the_answer,
+  the_lowest_coordinate_comes_off,
 }
 
 type Leanings = [i32; max_dimension]
@@ -96,7 +96,6 @@ inline fn round_within(
     invariant squared_error == point.squared_error(pattern, i) and 0 <= squared_error <= i << 30
 
     rounded = grid.round(sample, parity_at(pattern, i))
-    prove parity_at(pattern, i) == Int(is_set(pattern, i))
     proof distance_is_rounded(point, i, is_set(pattern, i))
     proof another_digit_is_shifted_in(point, code, number, message, i)
     message = (message <<% grid.digit_bits) | u64(rounded.digit)
@@ -108,7 +107,6 @@ inline fn round_within(
   if grid.digit_bits > 0 { margin = min(margin, grid.cost_of_misrounding(farthest)) }
   prove margin == point.margin(cost_lead, farthest) by { cases grid.digit_bits }
   found = Decoded { message, squared_error, margin }
-  proof the_winner_gives_the_answer(point, code, number, cost_lead, found)
   found
 }
 
@@ -132,7 +130,6 @@ inline fn best_coset<lanes>(
 
     first = block * lanes
     scores = coset_scores<lanes>(cosets, leanings, first, given)
-    spec (old_best, old_second, old_places) = (best, second, places)
     for k in 0..lanes {
       places[k] = if scores[k] > best[k] { i32.wrap(first) } else { places[k] }
       second[k] = max(second[k], min(scores[k], best[k]))
@@ -141,17 +138,6 @@ inline fn best_coset<lanes>(
 
     prove every k in 0..lanes {
       ranks_lane(cosets, given.point, lanes, k, block + 1, best[k], second[k], places[k])
-    } by {
-      a_lane_takes_another_score(
-        cosets,
-        given.point,
-        lanes,
-        k,
-        block,
-        old_best[k],
-        old_second[k],
-        old_places[k],
-      )
     }
   }
 
@@ -219,14 +205,12 @@ inline fn coset_scores<lanes>(
   some_patterns = cosets.patterns[first..][..lanes]
   var patterns = [u32(0); lanes], scores = [i32(0); lanes]
   for k in 0..lanes { patterns[k] = some_patterns[k] }
-  proof sections_are_of_the_code(given.code, cosets.sections)
   for at, section in cosets.sections {
     invariant every k in 0..lanes {
       scores[k] == score_before(given.point, cosets.sections, patterns[k], at)
     }
 
     parts = section_scores(section, leanings, patterns, given)
-    spec before = scores
     if section.number == 0 {
       for k in 0..lanes { scores[k] +%= parts[k] }
     } else {
@@ -265,7 +249,6 @@ inline fn section_scores<lanes>(
 
   var odd_sums = [i32(0); lanes], sum: i32 = 0, rest = section.coordinates
   while rest != 0 {
-    invariant rest & ~given.code.coordinates() == 0
     invariant sum == odd_sum(point, all, all_coordinates) - odd_sum(point, rest, all_coordinates)
     invariant every k in 0..lanes {
       odd_sums[k] == odd_sum(point, all, patterns[k]) - odd_sum(point, rest, patterns[k])

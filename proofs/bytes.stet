@@ -18,13 +18,6 @@ proof fn whole_blocks_are_whole_bytes(
     and 0 <= end * width <= 8 * byte_count + 64
   claim if end == points { stop == byte_count } else { end * width == 8 * stop }
   claim packing.message_count(stop - start, width) == end - first
-
-  prove first * width == 8 * (4 * (first / lanes) * width)
-  prove end % lanes != 0 or end * width == 8 * (4 * (end / lanes) * width)
-  prove (end - 1) * width <= (points - 1) * width
-    and (first == 0 or first * width <= (points - 1) * width)
-  prove first * width <= end * width and (end - 1) * width < 8 * byte_count
-  prove (end - first - 1) * width < 8 * (stop - start) <= (end - first) * width
 }
 
 proof fn a_job_has_its_messages(
@@ -48,24 +41,10 @@ proof fn a_job_has_its_messages(
 
   claim messages == codec.messages_of(bytes)[first..end]
 
-  whole_blocks_are_whole_bytes(bytes.size, width, codec.messages_of(bytes).size, first, end)
   prove every at in 0..messages.size { messages[at] == codec.messages_of(bytes)[first + at] } by {
     prove 0 <= at * width and at * width + width <= end * width - first * width
     copied_bytes_keep_their_bits(some_bytes, bytes, start, at * width, width)
-    prove 8 * start + at * width == (first + at) * width
   }
-}
-
-proof fn blocks_have_their_samples(first: Int, end: Int, points: Int, size: Int) {
-  require first % lanes == 0, end <= points, size > 0
-  claim first / lanes * (lanes * size) == first * size and end * size <= points * size
-  claim end % lanes != 0 or end / lanes * (lanes * size) == end * size
-}
-
-proof fn blocks_have_their_bytes(first: Int, end: Int, width: Int) {
-  require first % lanes == 0, first >= 0, end >= 0, width > 0
-  claim first / lanes * (4 * width) == first * width / 8
-  claim end % lanes != 0 or end / lanes * (4 * width) == end * width / 8
 }
 
 proof fn a_job_has_its_bits(
@@ -92,7 +71,6 @@ proof fn a_job_has_its_bits(
     codec.messages_in(samples).items.get(first + at) == bits.items[at]
   }
 
-  slices_keep_their_points(codec.code, codec.grid, samples, first, end)
   prove every at in 0..found.size {
     codec.is_message(found[at].message)
       and found[at].message == codec.messages_in(samples).items[first + at]
@@ -120,7 +98,6 @@ proof fn a_received_point_has_its_message(codec: Codec, samples: [Sample], n: In
   }
 
   points_are_chunks(codec.code, codec.grid, samples, n)
-  prove received == samples[n * size..(n + 1) * size]
 }
 
 proof fn points_go_by_messages(codec: Codec, samples: [Sample], messages: [Message], n: Int) {
@@ -130,18 +107,11 @@ proof fn points_go_by_messages(codec: Codec, samples: [Sample], messages: [Messa
 
   claim (n + 1) * size <= samples.size
     and codec.is_point_of(samples[n * size..(n + 1) * size], messages[n])
-
-  prove (n + 1) * size <= samples.size
-  prove every i in 0..size { samples[n * size + i] == codec.coordinate(messages[n], i) } by {
-    rows_and_columns_are_found(n, i, size)
-    prove codec.is_sample_at(messages, n * size + i, samples[n * size + i])
-  }
 }
 
 proof fn no_noise_is_short(codec: Codec, sent: [Sample]) {
   spec size = codec.dimension()
   claim every n in 0..sent.size / size { codec.has_short_noise(sent, sent, n) } by {
-    prove (n + 1) * size <= sent.size
     distance_to_itself_is_zero(sent[n * size..(n + 1) * size], size)
   }
 }
@@ -182,14 +152,11 @@ proof fn short_noise_changes_no_bits(
   claim received.size % size == 0 and received.size / size == messages.size
   claim every at in 0..bytes.size { codec.messages_in(received).value(8 * at, 8) == bytes[at] } by {
     cutting_keeps_the_bits(codec.messages_in(received), of_bytes(bytes), 8 * at, 8)
-    an_item_is_its_bits(of_bytes(bytes), at)
   }
 
-  rows_and_columns_are_found(messages.size, 0, size)
   prove every n in 0..messages.size { codec.messages_in(received).items[n] == messages[n] } by {
     points_go_by_messages(codec, sent, messages, n)
     points_are_chunks(codec.code, codec.grid, received, n)
-    prove codec.has_short_noise(sent, received, n)
     short_noise_changes_no_message(
       codec,
       messages[n],
@@ -197,6 +164,4 @@ proof fn short_noise_changes_no_bits(
       received[n * size..(n + 1) * size],
     )
   }
-
-  prove codec.messages_in(received).fit()
 }

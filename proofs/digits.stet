@@ -103,8 +103,6 @@ proof fn another_digit_fits(codec: Codec, message: Int, digit: Int, count: Int) 
   require 0 <= message < 1 << bits
 
   claim (message << codec.grid.digit_bits) + digit < 1 << (bits + codec.grid.digit_bits) <= 1 << 64
-
-  prove bits + codec.grid.digit_bits <= 64
 }
 
 proof fn shifts_find_the_pattern(codec: Codec, message: Message) {
@@ -139,9 +137,7 @@ proof fn the_encoder_gives_the_points(codec: Codec, messages: [Message], samples
   claim codec.are_points_of(samples, messages)
 
   prove every at in 0..samples.size { codec.is_sample_at(messages, at, samples[at]) } by {
-    prove at / size < messages.size
     the_encoder_gives_a_coordinate(codec, messages[at / size], at % size)
-    prove samples[at] == encoder.sample_at(codec.code, codec.grid, messages, at)
   }
 }
 

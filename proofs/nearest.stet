@@ -216,7 +216,6 @@ proof fn other_digits_lose(
   } by {
     one_coordinate(codec, received, costs, other, i)
     excess_adds_up(codec, received, costs, other, i, codec.dimension())
-    prove codec.grid.digit_bits > 0
     prove codec.misrounding(codec.rounded_distance(received, ranking.best, i))
       >= codec.misrounding(farthest)
   }

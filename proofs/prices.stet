@@ -48,7 +48,6 @@ proof fn the_best_rounding_is_the_answer(
     prove point.leads_by(codec.code, ranking.best, lead)
       and point.is_first(codec.code, ranking.best)
     prove found.margin == point.margin(lead, farthest)
-    the_winner_gives_the_answer(point, codec.code, ranking.best, lead, found)
   }
 }
 
@@ -65,7 +64,6 @@ proof fn roundings_agree(codec: Codec, received: [Sample], costs: Costs, number:
 
   if end > 0 {
     roundings_agree(codec, received, costs, number, end - 1)
-    prove Int(is_set(pattern, end - 1)) == codec.code.parity(number, end - 1)
     distance_is_rounded(point, end - 1, is_set(pattern, end - 1))
   }
 }
@@ -97,12 +95,6 @@ proof fn the_plain_decoder_answers(codec: Codec, received: [Sample]) {
   claim any found: Decoded { codec.is_plain_answer(received, found) }
 
   the_plain_decoder_returns(codec, received)
-  if codec.plain_decode(received) returns found { here_is_a_plain_answer(codec, received, found) }
-}
-
-proof fn here_is_a_plain_answer(codec: Codec, received: [Sample], found: Decoded) {
-  require codec.is_plain_answer(received, found)
-  claim any other: Decoded { codec.is_plain_answer(received, other) }
 }
 
 proof fn the_answer_is_that_of_decode(codec: Codec, received: [Sample], found: Decoded) {

@@ -186,15 +186,10 @@ proof fn the_neighbor_is_that_close(codec: Codec, origin: [Sample]) {
   require codec.is_point_of(origin, 0)
   claim codec.error(origin, codec.neighbor_of_zero()) == codec.min_squared_spacing()
 
-  zero_has_no_digits(codec, codec.dimension())
-  prove every i in 0..codec.dimension() { origin[i] == 0 } by {
-    zero_has_no_digits(codec, codec.dimension() - 1 - i)
-  }
+  prove every i in 0..codec.dimension() { origin[i] == 0 }
 
   steps_to_the_neighbor(codec, origin, codec.dimension())
 }
-
-proof fn zero_has_no_digits(codec: Codec, count: Int) { claim codec.without_digits(0, count) == 0 }
 
 proof fn steps_to_the_neighbor(codec: Codec, origin: [Sample], end: Int) {
   require 0 <= end <= origin.size, origin.size == codec.dimension()

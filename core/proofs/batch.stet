@@ -35,9 +35,6 @@ proof fn prices_fit(cosets: Cosets, point: Point, pattern: Pattern, most: Int, a
 
   prices_are_limited(point, sections[at].coordinates, pattern)
   least_prices_are_limited(point, sections, pattern, at + 1)
-  prove every end in at + 1..sections.size + 1 {
-    most_before(sections, point.grid, at + 1) <= most_before(sections, point.grid, end)
-  }
 }
 
 proof fn least_prices_are_limited(point: Point, sections: [Section], pattern: Pattern, end: Int) {
@@ -48,25 +45,6 @@ proof fn least_prices_are_limited(point: Point, sections: [Section], pattern: Pa
   if end > 0 {
     least_prices_are_limited(point, sections, pattern, end - 1)
     prices_are_limited(point, sections[end - 1].coordinates, pattern)
-  }
-}
-
-proof fn another_block_is_answered(
-  block: Block,
-  count: Int,
-  start: [Decoded],
-  before: [Decoded],
-  after: [Decoded],
-) {
-  require block.first >= 0, count >= 0
-  require has_answers(block.code, block.grid, block.samples, block.first, start, before),
-    block.has_answers(count, before, after)
-  claim has_answers(block.code, block.grid, block.samples, block.first + count, start, after)
-
-  prove every n in 0..block.first + count {
-    block.point(n - block.first).has_answer(block.code, after[start.size + n])
-  } by {
-    cases n < block.first
   }
 }
 
@@ -138,7 +116,6 @@ proof fn costs_are_the_first_entries<T: Cost>(block: Block, cosets: Cosets, tabl
     is_entry(block, cosets, entry, table[entry])
   } by {
     spec i = max(entry - 1, 0) / 2
-    prove has_costs_at(block, table, i)
     prove every k in 0..lanes {
       table[entry][k].value() == cosets.entry_price(block.code, block.point(k), entry)
     } by {
@@ -211,33 +188,6 @@ spec fn is_ranked(
     } else {
       any coset in 0..end { coset != winner and cosets.price(point, coset) == second }
     }
-}
-
-proof fn another_coset_is_ranked(
-  cosets: Cosets,
-  point: Point,
-  coset: Int,
-  best: Int,
-  second: Int,
-  number: Int,
-  most: Int,
-) {
-  spec cost = cosets.price(point, coset)
-
-  require 0 <= coset < cosets.numbers.size,
-    cost <= most,
-    best <= most,
-    is_ranked(cosets, point, coset, best, second, number, most)
-
-  claim is_ranked(
-    cosets,
-    point,
-    coset + 1,
-    min(best, cost),
-    min(second, max(cost, best)),
-    if cost < best { cosets.numbers[coset] } else { number },
-    most,
-  )
 }
 
 proof fn the_ranking_finds_the_lead(
@@ -315,7 +265,6 @@ proof fn reducing_eliminates(
 
   if end > 0 {
     reducing_eliminates(block, sections, first, numbers, flips, end - 1)
-    prove is_free_flip(block, sections, first, end - 1, flips[end - 1])
   }
 }
 
@@ -345,9 +294,7 @@ spec fn pattern_in(patterns: Patterns, k: Int) -> Pattern {
 
 proof fn halves_have_the_bits(patterns: Patterns, k: Int, i: Int) {
   require 0 <= k < lanes, 0 <= i < max_dimension
-  claim is_set(pattern_in(patterns, k), i) == (patterns[i / 16][k] & (u16(1) << (i % 16)) != 0) by {
-    cases i
-  }
+  claim is_set(pattern_in(patterns, k), i) == (patterns[i / 16][k] & (u16(1) << (i % 16)) != 0)
 
   claim is_set(~pattern_in(patterns, k), i) != is_set(pattern_in(patterns, k), i)
 }
@@ -404,16 +351,10 @@ proof fn raising_rounds(point: Point, i: Int, is_odd: Bool) {
   spec step = u16(point.grid.step())
   spec raised = point.sample(i) +% if is_odd { 0xffff } else { step - 1 }
   claim point.digit(i, is_odd)
-      == if raised == 0xffff { 0 } else { raised >> 1 >> (15 - point.grid.digit_bits) } by {
-    cases point.grid.digit_bits
-  }
+    == if raised == 0xffff { 0 } else { raised >> 1 >> (15 - point.grid.digit_bits) }
 
-  claim point.distance(i, is_odd)
-      == i16.wrap((raised & (step +% step -% 1)) -% (step - 1)).abs() by {
-    cases point.grid.digit_bits
-  }
+  claim point.distance(i, is_odd) == i16.wrap((raised & (step +% step -% 1)) -% (step - 1)).abs()
 
-  high_bits_give_the_digit(point, i, is_odd)
   low_bits_give_the_distance(point, i)
 }
 
@@ -442,14 +383,9 @@ proof fn a_run_grows(
   )
 
   digits_fit(point, pattern, 0, 0, first, i + 1)
-  prove (i + 1 - first) * point.grid.digit_bits <= 15 by { cases point.grid.digit_bits }
+  prove (i + 1 - first) * point.grid.digit_bits <= 15
   prove point.digits(pattern, 0, first, i + 1) < 1 << 15
-  prove (digits <<% point.grid.digit_bits) | digit == point.digits(pattern, 0, first, i + 1) by {
-    cases point.grid.digit_bits
-  }
+  prove (digits <<% point.grid.digit_bits) | digit == point.digits(pattern, 0, first, i + 1)
 
   squares_are_limited(point, pattern, first, i + 1)
-  prove (i + 1 - first) * point.grid.step() * point.grid.step() < 1 << 32 by {
-    cases point.grid.digit_bits
-  }
 }

@@ -120,10 +120,7 @@ proof fn later_generators_are_unused(generators: [Pattern], n: Int, used: Int, c
   claim combination(generators, n, count) == combination(generators, n, used)
   claim n < 1 << count
 
-  if count > used {
-    later_generators_are_unused(generators, n, used, count - 1)
-    another_generator_doubles(generators, n, count - 1)
-  }
+  if count > used { later_generators_are_unused(generators, n, used, count - 1) }
 }
 
 proof fn the_lightest_is_kept(
@@ -137,9 +134,6 @@ proof fn the_lightest_is_kept(
   require (after == before and has_weight(patterns, dimension, before))
     or any n in 0..added.size { weight(added[n], dimension) == after }
   claim has_weight(patterns + added, dimension, after)
-
-  prove every n in 0..added.size { (patterns + added)[patterns.size + n] == added[n] }
-  prove every n in 0..patterns.size { (patterns + added)[n] == patterns[n] }
 }
 
 pub proof fn numbers_add_as_patterns_do(code: Code, a: u16, b: u16) {
@@ -148,7 +142,6 @@ pub proof fn numbers_add_as_patterns_do(code: Code, a: u16, b: u16) {
   claim (code.pattern(a) == code.pattern(b)) == (a == b)
 
   prove has_difference(code.patterns, a, b)
-  prove a == b or weight(code.patterns[a] ^ code.patterns[b], code.dimension) > 0
   prove weight(0, code.dimension) == 0 by { weight_counts_ones(0, code.dimension) }
 }
 
@@ -172,8 +165,6 @@ pub proof fn another_generator_is_selected(code: Code, number: u16, bit: Int) {
 
   claim code.pattern(lowest_bits(number, bit + 1))
     == code.pattern(lowest_bits(number, bit)) ^ selected(code, number, bit)
-
-  prove lowest_bits(number, bit) < 1 << bit < code.patterns.size
 
   numbers_add_as_patterns_do(code, lowest_bits(number, bit), u16(1) << bit)
   prove lowest_bits(number, bit + 1)

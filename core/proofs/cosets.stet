@@ -17,12 +17,6 @@ proof fn another_section_fits(code: Code, sections: [Section], free: Pattern, se
   taking_bits_leaves_fewer(free, section.coordinates)
   prove section.coordinates & ~code.coordinates() == 0 by bits
   prove section.coordinates & (code.coordinates() ^ free) == 0 by bits
-  spec longer = sections + [section]
-  prove every at in 0..longer.size {
-    longer[at].is_of(code) and longer[at].coordinates & covered(longer, at) == 0
-  } by {
-    cases at < sections.size
-  }
 }
 
 proof fn taking_bits_leaves_fewer(bits: Pattern, taken: Pattern) {
@@ -54,16 +48,6 @@ proof fn later_sections_overlap_none(code: Code, sections: [Section], early: Int
   claim sections[late].coordinates & sections[early].coordinates == 0
 
   earlier_sections_are_covered(sections, early, late)
-  a_part_overlaps_less(
-    sections[early].coordinates,
-    covered(sections, late),
-    sections[late].coordinates,
-  )
-}
-
-proof fn a_part_overlaps_less(some_bits: Pattern, whole: Pattern, other: Pattern) {
-  require some_bits & ~whole == 0, other & whole == 0
-  claim some_bits & other == 0 and other & some_bits == 0 by bits
 }
 
 proof fn earlier_sections_are_covered(sections: [Section], at: Int, end: Int) {
@@ -106,7 +90,6 @@ pub proof fn sections_tell_patterns_apart(code: Code, sections: [Section], a: Nu
   spec difference = code.pattern(a) ^ code.pattern(b)
   claim any at in 0..sections.size { difference & sections[at].coordinates != 0 }
 
-  sections_are_of_the_code(code, sections)
   numbers_add_as_patterns_do(code, a, b)
   patterns_stay_within_the_coordinates(code, a ^ b)
   a_covered_bit_has_a_section(sections, difference, sections.size)
@@ -123,10 +106,6 @@ proof fn a_covered_bit_has_a_section(sections: [Section], bits: Pattern, end: In
 pub proof fn cosets_do_not_overlap(sections: [Section], a: Pattern, b: Pattern, shared: Pattern) {
   require share_a_coset(sections, a, shared), share_a_coset(sections, b, shared)
   claim share_a_coset(sections, a, b)
-
-  prove every at in 0..sections.size { sections[at].links(a, b) } by {
-    prove sections[at].links(a, shared) and sections[at].links(b, shared)
-  }
 }
 
 // These bits are the first coordinates of those of the first few sections that can be flipped.
@@ -274,7 +253,6 @@ proof fn those_are_one_from_each_coset(
       a == b or not share_a_coset(sections, code.pattern(numbers[a]), code.pattern(numbers[b]))
     }
   } by {
-    prove numbers[a] != numbers[b]
     spec (one, other) = (code.pattern(numbers[a]), code.pattern(numbers[b]))
     sections_tell_patterns_apart(code, sections, numbers[a], numbers[b])
     prove every at in 0..sections.size { (one ^ other) & sections[at].coordinates == 0 } by {

@@ -94,7 +94,7 @@ proof fn a_bit_joins_its_half(half: Int, low: Half, high: Half, i: Int) {
 
 proof fn halves_are_joined(n: Int, pattern: Pattern, low: Half, high: Half) {
   require are_just_halves(n, pattern, low, high)
-  claim (low | (high <<% half_size_of(n))) >> (n % 2) == pattern and pattern < 1 << n by { cases n }
+  claim (low | (high <<% half_size_of(n))) >> (n % 2) == pattern and pattern < 1 << n
 }
 
 proof fn the_nearest_has_its_parities(point: Point, end: Int, i: Int) {
@@ -104,7 +104,6 @@ proof fn the_nearest_has_its_parities(point: Point, end: Int, i: Int) {
   if end > 0 {
     the_nearest_has_its_parities(point, end - 1, i)
     bits_go_one_by_one(nearest(point, end - 1), u32(1) << (end - 1), i)
-    prove is_set(u32(1) << (end - 1), i) == (i == end - 1)
   }
 }
 
@@ -184,6 +183,4 @@ proof fn the_nearest_parities_win(point: Point, code: Code, low: Half, high: Hal
     other_parities_cost_their_leanings(point, best ^ (u32(1) << at), at, n)
     prove point.price(code, best ^ (u32(1) << at)) == lead
   }
-
-  prove point.leads_by(code, best, lead)
 }

@@ -40,7 +40,7 @@ spec fn are_constants(constants: Constants, grid: Grid) -> Bool {
 
 proof fn constants_are_right(grid: Grid) {
   require grid.digit_bits < 8
-  claim are_constants(constants_by_digit_bits[grid.digit_bits], grid) by { cases grid.digit_bits }
+  claim are_constants(constants_by_digit_bits[grid.digit_bits], grid)
 }
 
 spec fn product(a: u16, b: u16) -> Int { Int(signed(a)) * Int(signed(b)) }
@@ -136,11 +136,6 @@ proof fn a_key_has_its_number(leanings: Twice, keys: Eight, best: i32) {
   spec number = Int(~best & 15)
   claim has_highest_key(leanings, number) and best == key(leanings, number)
 
-  prove (every k in 0..8 { keys[k] <= best }) and any k in 0..8 { keys[k] == best } by {
-    unfold highest_of(keys, 0, 3) 4
-  }
-
-  prove every n in 0..16 { key(leanings, n) <= keys[n % 8] }
   prove every n in 0..16 {
     if key(leanings, n) == best { n == number }
   }
@@ -149,9 +144,7 @@ proof fn a_key_has_its_number(leanings: Twice, keys: Eight, best: i32) {
 proof fn a_key_finds_its_parities(leanings: Twice, number: Int, k: Int) {
   require 0 <= number < 16, 0 <= k < 8
   claim Int(i32(key(leanings, number)) & 15) == 15 - number
-  claim (i32.wrap(parities_by_key[k] <<% (15 - number)) < 0) == is_odd(number, k) by {
-    cases k, number
-  }
+  claim (i32.wrap(parities_by_key[k] <<% (15 - number)) < 0) == is_odd(number, k)
 }
 
 proof fn only_the_winner_has_its_key(leanings: Twice, number: Int, k: Int) {
@@ -217,11 +210,7 @@ proof fn errors_add_up(point: Point, leanings: Twice, number: Int, end: Int) {
       + end * half * half
       - 2 * half * score_before(leanings, number, end)
 
-  if end > 0 {
-    errors_add_up(point, leanings, number, end - 1)
-    prove point.distance(end - 1, is_set(e8_patterns[number], end - 1))
-      == half - signed_leaning(leanings, number, end - 1)
-  }
+  if end > 0 { errors_add_up(point, leanings, number, end - 1) }
 }
 
 proof fn scores_rank_prices(point: Point, leanings: Twice, a: Int, b: Int, end: Int) {
@@ -295,10 +284,7 @@ proof fn the_runner_up_has_a_lane(leanings: Twice, keys: Eight, number: Int, sec
 
   claim any k in 0..8 { k != number % 8 and keys[k] >= 16 * score(leanings, second) }
 
-  spec other = if second % 8 == number % 8 { (number + 1) % 8 } else { second % 8 }
   a_complement_has_the_opposite_score(leanings, number % 8)
-  a_complement_has_the_opposite_score(leanings, other)
-  prove keys[other] >= 16 * score(leanings, second)
 }
 
 spec fn two_digits(point: Point, first: Int, is_odd: Bool) -> Int {
@@ -317,9 +303,7 @@ spec fn packed(point: Point, is_odd: Bool) -> Int {
 proof fn words_are_joined(words: Eight, bytes: [u8; 32], first: Int) {
   require first == 0 or first == 4, words[first] >= 0, words[first + 1] >= 0
   require every k in 0..32 { bytes[k] == u8.wrap(words[k / 4] >> (8 * (k % 4))) }
-  claim bytes.load_le64(4 * first) == words[first] + (Int(words[first + 1]) << 32) by {
-    cases first
-  }
+  claim bytes.load_le64(4 * first) == words[first] + (Int(words[first + 1]) << 32)
 }
 
 // Digit i of a word that's packed in that way.
@@ -374,8 +358,8 @@ proof fn packing_keeps_the_digits(point: Point, is_odd: Bool, word: u64) {
 
   require bits < 8, word == packed(point, is_odd)
 
-  claim has_only_fields(word, bits) by { cases bits }
-  claim every i in 0..8 { field(word, bits, i) == point.digit(i, is_odd) } by { cases bits, i }
+  claim has_only_fields(word, bits)
+  claim every i in 0..8 { field(word, bits, i) == point.digit(i, is_odd) }
 }
 
 proof fn masks_choose_fields(bits: Int, number: Int, even: u64, odd: u64) {

@@ -30,16 +30,6 @@ pub spec fn has_samples(
   }
 }
 
-pub proof fn samples_go_by_points(code: Code, grid: Grid, messages: [u64], point: Int, i: Int) {
-  require 0 <= point < messages.size, 0 <= i < code.dimension
-  claim point * code.dimension + i < messages.size * code.dimension
-  claim sample_at(code, grid, messages, point * code.dimension + i)
-    == sample_of(code, grid, messages[point], i)
-
-  prove (point * code.dimension + i) / code.dimension == point
-    and (point * code.dimension + i) % code.dimension == i
-}
-
 pub proof fn slices_keep_their_samples(
   code: Code,
   grid: Grid,
@@ -54,10 +44,6 @@ pub proof fn slices_keep_their_samples(
   claim every at in first * size..end * size {
     sample_at(code, grid, messages[first..end], at - first * size)
       == sample_at(code, grid, messages, at)
-  } by {
-    prove first <= at / size < end
-    samples_go_by_points(code, grid, messages, at / size, at % size)
-    samples_go_by_points(code, grid, messages[first..end], at / size - first, at % size)
   }
 }
 
@@ -78,34 +64,6 @@ proof fn samples_are_joined(
   require has_samples(code, grid, messages[cut..end], (end - cut) * size, between, after)
 
   claim has_samples(code, grid, messages[..end], end * size, start, after)
-
-  slices_keep_their_samples(code, grid, messages, 0, cut)
-  slices_keep_their_samples(code, grid, messages, cut, end)
-  slices_keep_their_samples(code, grid, messages, 0, end)
-  prove every at in 0..end * size {
-    after[start.size + at] == sample_at(code, grid, messages, at)
-  } by {
-    if at < cut * size {
-      prove after[start.size + at] == between[start.size + at]
-    } else {
-      prove after[between.size + (at - cut * size)]
-        == sample_at(code, grid, messages[cut..end], at - cut * size)
-    }
-  }
-}
-
-proof fn more_samples_are_appended(
-  code: Code,
-  grid: Grid,
-  messages: [u64],
-  count: Int,
-  start: [Sample],
-  before: [Sample],
-  added: [Sample],
-) {
-  require has_samples(code, grid, messages, count, start, before),
-    every at in 0..added.size { added[at] == sample_at(code, grid, messages, count + at) }
-  claim has_samples(code, grid, messages, count + added.size, start, before + added)
 }
 
 spec fn is_within(bits: u64, all: u64) -> Bool {
@@ -115,40 +73,6 @@ spec fn is_within(bits: u64, all: u64) -> Bool {
 
 spec fn are_seen(messages: [u64], seen: [u64; 8]) -> Bool {
   every at, message in messages { is_within(message, seen[at % 8]) }
-}
-
-proof fn each_is_within_them_all(seen: u64, a: u64, b: u64, c: u64, d: u64) {
-  spec all = seen | (a | b | c | d)
-  claim is_within(seen, all)
-    and is_within(a, all)
-    and is_within(b, all)
-    and is_within(c, all)
-    and is_within(d, all)
-}
-
-proof fn more_are_seen(
-  messages: [u64],
-  first: Int,
-  end: Int,
-  block: Block,
-  before: [u64; 8],
-  after: [u64; 8],
-) {
-  require 0 <= first <= end <= min(first + lanes, messages.size),
-    first % 8 == 0,
-    block[..end - first] == messages[first..end]
-  require are_seen(messages[..first], before),
-    are_seen(block, after),
-    every k in 0..8 { is_within(before[k], after[k]) }
-  claim are_seen(messages[..end], after)
-
-  prove every at in 0..end { is_within(messages[at], after[at % 8]) } by {
-    if at < first {
-      prove is_within(messages[at], before[at % 8]) and is_within(before[at % 8], after[at % 8])
-    } else {
-      prove is_within(block[at - first], after[(at - first) % 8])
-    }
-  }
 }
 
 spec fn word_at(message: u64, lowest_bit: Int) -> u16 {
@@ -188,8 +112,8 @@ proof fn another_nibble_selects(code: Code, number: u16, t: Int, first: Int) {
 
   spec mask = number_mask(code)
   spec earlier = lowest_nibbles(number, t) & mask
-  prove lowest_nibbles(number, t + 1) & mask == earlier ^ (nibble & mask) by { cases t }
-  prove 4 * t < code.generator_count or nibble & mask == 0 by { cases t, code.generator_count }
+  prove lowest_nibbles(number, t + 1) & mask == earlier ^ (nibble & mask)
+  prove 4 * t < code.generator_count or nibble & mask == 0
   numbers_add_as_patterns_do(code, earlier, nibble & mask)
   sixteens_add(code.pattern(earlier), code.pattern(nibble & mask), first)
 }
@@ -270,10 +194,8 @@ proof fn the_top_of_a_word_is_a_field(message: u64, end: Int, width: Int) {
     == (message >> (end - width)) & ((u64(1) << width) - 1)
 
   if end >= 16 {
-    prove (end - 16) & 63 == end - 16 by { cases end }
     a_field_is_within_the_message(message, end - 16, width)
   } else {
-    prove (end - 16) & 63 == end + 48 by { cases end }
     a_field_is_at_its_bottom(message, end, width)
   }
 }
@@ -285,14 +207,6 @@ proof fn a_field_is_within_the_message(message: u64, turn: Int, width: Int) {
 
   spec rest = message >> turn
   prove u16.wrap(message.rotate_right(turn)) == u16.wrap(rest) by bits
-  a_word_has_its_top(rest, width)
-  prove rest >> (16 - width) == message >> (turn + 16 - width)
-}
-
-proof fn a_word_has_its_top(rest: u64, width: Int) {
-  require 0 <= width <= 16
-  claim u64(u16.wrap(rest)) >> (16 - width)
-    == (rest >> (16 - width)) & ((u64(1) << width) - 1) by bits
 }
 
 proof fn a_field_is_at_its_bottom(message: u64, end: Int, width: Int) {
@@ -305,9 +219,7 @@ proof fn a_field_ends_in_a_digit(word: u16, rest: u64, bits: Int, shift: Int) {
   require 0 <= bits <= 15, 0 <= shift < 16, shift + bits <= 16
   require u64(word) >> (16 - (shift + bits)) == rest & ((u64(1) << (shift + bits)) - 1)
   claim (word <<% shift) & ~(u16.max_value() >> bits)
-      == (rest & u64((1 << bits) - 1)) << (16 - bits) by {
-    cases bits, shift
-  }
+    == (rest & u64((1 << bits) - 1)) << (16 - bits)
 }
 
 proof fn transposing_puts_points_together(
@@ -331,17 +243,6 @@ proof fn transposing_puts_points_together(
   }
 
   claim is_tile(code, grid, block, first, tile)
-
-  prove every point in 0..lanes {
-    every i in 0..count {
-      tile[point / 4][8 * (point % 4) + i] == sample_of(code, grid, block[point], first + i)
-    }
-  } by {
-    spec k = point % 4 * 8 + point / 4
-    prove point_in_lane(k) == point
-    prove (8 * (point % 4) + i) % 8 == i and (8 * (point % 4) + i) / 8 == point % 4
-    prove tile[point / 4][8 * (point % 4) + i] == columns[i][k]
-  }
 }
 
 proof fn shifts_add_up(message: u64, bits: Int, last_few: Int, i: Int) {
@@ -352,7 +253,7 @@ proof fn shifts_add_up(message: u64, bits: Int, last_few: Int, i: Int) {
   if i % 4 > 0 {
     shifts_add_up(message, bits, last_few, i - 1)
     spec word = word_at(message, (last_few - (i - i % 4)) * bits - 16)
-    prove (word <<% ((i - 1) % 4 * bits)) <<% bits == word <<% (i % 4 * bits) by { cases i, bits }
+    prove (word <<% ((i - 1) % 4 * bits)) <<% bits == word <<% (i % 4 * bits)
   }
 }
 
@@ -371,29 +272,20 @@ proof fn the_highest_bits_make_a_sample(code: Code, grid: Grid, message: u64, fi
     == if parities & (u16(1) << ((first + i) % 16)) == 0 { even } else { even +% u16(grid.step()) }
 
   spec after = code.dimension - 1 - (first + i)
-  prove 0 <= after * bits <= code.dimension * bits - bits
   spec digit = (message >> (after * bits)) & u64((1 << bits) - 1)
   spec shifts = if bits > 4 { 0 } else { i % 4 }
   spec end = (code.dimension - first - (i - shifts)) * bits
   if bits <= 4 { shifts_add_up(message, bits, code.dimension - first, i) }
-  prove end - shifts * bits - bits == after * bits
-      and end < 64
-      and 0 <= shifts * bits <= min(12, 16 - bits) by {
-    cases bits
-  }
 
   a_word_has_a_digit(message, end, bits, shifts * bits)
   prove even == digit << (16 - bits)
   sixteen_have_the_bit(pattern_of(code, grid, message), first + i)
-  prove (first + i) / 16 == first / 16
-  prove even + grid.step() < 65_536 and even == (2 * digit) << grid.step_bits() by { cases bits }
+  prove even + grid.step() < 65_536 and even == (2 * digit) << grid.step_bits()
 }
 
 proof fn sixteen_have_the_bit(pattern: Pattern, i: Int) {
   require 0 <= i < max_dimension
-  claim (u16.wrap(pattern >> (i / 16 * 16)) & (u16(1) << (i % 16)) != 0) == is_set(pattern, i) by {
-    cases i
-  }
+  claim (u16.wrap(pattern >> (i / 16 * 16)) & (u16(1) << (i % 16)) != 0) == is_set(pattern, i)
 }
 
 // The tile has the coordinates from `first` on, as they lie in memory.
@@ -420,8 +312,6 @@ proof fn a_tile_has_a_sample(
     0 <= first <= i < min(first + 8, code.dimension)
   claim tile[point / 4][8 * (point % 4) + (i - first)]
     == sample_at(code, grid, block, point * code.dimension + i)
-
-  samples_go_by_points(code, grid, block, point, i)
 }
 
 // Each point has its coordinates from `first` on, and the first few points have eight more.
@@ -467,21 +357,6 @@ proof fn eight_more_are_stored(
     }
 
   claim are_stored(code, grid, block, first + 8, point + 1, after)
-
-  prove every at in 0..lanes * size {
-    at % size < (if at / size <= point { first } else { first + 8 })
-      or after[at] == sample_at(code, grid, block, at)
-  } by {
-    spec (its_point, i) = (at / size, at % size)
-    prove at == its_point * size + i
-    if its_point < point {
-      prove at < start
-    } else if its_point > point {
-      prove at >= point * size + i
-    } else if first <= i < first + 8 {
-      a_tile_has_a_sample(code, grid, block, first, tile, point, i)
-    }
-  }
 }
 
 proof fn points_are_appended(
@@ -498,6 +373,4 @@ proof fn points_are_appended(
 
   claim 0 <= size <= lanes * code.dimension
   claim has_samples(code, grid, block[..count], size, before, before + points[..size])
-
-  slices_keep_their_samples(code, grid, block, 0, count)
 }

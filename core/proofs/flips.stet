@@ -215,11 +215,8 @@ pub proof fn excess_adds_up(
     excess == share
   }
 
-  if end == 0 {
-    nothing_has_no_price(point, pattern)
-  } else {
+  if end > 0 {
     excess_adds_up(code, point, sections, first, pattern, at, end - 1)
-    a_section_overlaps_no_other(code, sections, end - 1)
     prices_add_up(point, covered(sections, end - 1), sections[end - 1].coordinates, pattern)
     a_section_is_right_or_wrong(sections[end - 1], point, first, pattern)
   }
@@ -241,7 +238,6 @@ pub proof fn a_pattern_costs_no_less_than_its_coset(
     excess_before(point, sections, cosets.pattern(coset), code.pattern(number), sections.size)
   claim point.price(code, number) == cosets.price(point, coset) + excess and excess >= 0
 
-  sections_are_of_the_code(code, sections)
   a_code_has_every_coordinate(point, code, code.pattern(number))
   excess_adds_up(
     code,
@@ -307,7 +303,6 @@ pub proof fn the_cheapest_has_its_cosets_price(
     a_section_is_right_or_wrong(sections[at], point, first, code.pattern(number))
   }
 
-  prove share_a_coset(sections, first, code.pattern(number))
   a_pattern_costs_no_less_than_its_coset(cosets, code, point, coset, number)
   excess_adds_up(code, point, sections, first, code.pattern(number), -1, sections.size)
 }
@@ -398,7 +393,6 @@ proof fn one_wrong_flip_costs_just_its_gap(
     a_section_is_right_or_wrong(sections[other], point, first, code.pattern(number))
   }
 
-  prove share_a_coset(sections, first, code.pattern(number))
   a_pattern_costs_no_less_than_its_coset(cosets, code, point, coset, number)
   excess_adds_up(code, point, sections, first, code.pattern(number), at, sections.size)
 }
@@ -428,7 +422,6 @@ proof fn some_pattern_is_runner_up(
     if sections[at].number != 0 and lead == sections[at].gap(point, first) { has_runner_up }
   } by {
     one_wrong_flip_costs_just_its_gap(cosets, code, point, coset, at)
-    prove winner ^ sections[at].number != winner
   }
 
   prove every other in 0..cosets.numbers.size {

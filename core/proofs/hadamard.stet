@@ -104,10 +104,7 @@ proof fn flips_make_a_candidate(n: Int, candidate: Candidate) {
   spec row = e8_patterns[candidate.row] & ones_of(n)
   spec low_flip = if candidate.flips_low { ones_of(n) } else { 0 }
   spec high_flip = if candidate.flips_high { (ones_of(n) << half_size_of(n)) >> (n % 2) } else { 0 }
-  claim candidate.pattern(n)
-      == ((row | (row << half_size_of(n))) >> (n % 2)) ^ low_flip ^ high_flip by {
-    cases n, candidate.row
-  }
+  claim candidate.pattern(n) == ((row | (row << half_size_of(n))) >> (n % 2)) ^ low_flip ^ high_flip
 }
 
 proof fn a_candidate_has_its_halves(n: Int, candidate: Candidate, low: Half, high: Half) {
@@ -132,7 +129,7 @@ spec fn candidate_in(n: Int, pattern: Pattern) -> Candidate {
 
 proof fn a_pattern_tells_its_candidate(n: Int, candidate: Candidate) {
   require candidate.is_for(n)
-  claim candidate_in(n, candidate.pattern(n)) == candidate by { cases n, candidate.row }
+  claim candidate_in(n, candidate.pattern(n)) == candidate
 }
 
 proof fn candidates_have_their_own_numbers(
@@ -181,13 +178,6 @@ proof fn every_pattern_is_a_candidate(shortcut: Shortcut, code: Code, number: In
   if every at in 0..count { shortcut.number(nth_candidate(n, at)) != number } {
     spec numbers = range_list(0, count + 1)
       .map(at => if at < count { Int(shortcut.number(nth_candidate(n, at))) } else { number })
-    prove every b in 0..count + 1 {
-      every a in 0..b { numbers[a] != numbers[b] }
-    } by {
-      if b < count {
-        candidates_have_their_own_numbers(shortcut, code, nth_candidate(n, a), nth_candidate(n, b))
-      }
-    }
 
     pigeonhole_in_range(numbers, each => each, 0, count)
   }
@@ -229,7 +219,6 @@ proof fn scores_give_prices(
 
   if end > 0 {
     scores_give_prices(point, row, parities, is_flipped, end - 1)
-    prove point.grid.step() % 2 == 0 and is_set(all_coordinates, end - 1)
   }
 }
 
@@ -237,8 +226,6 @@ proof fn a_half_has_its_rows_parities(n: Int, row: Int, is_flipped: Bool, pariti
   require is_shortcut_size(n), 0 <= row < 8, u32(parities) & 0xff == parities_of(n, row, is_flipped)
   claim every i in 0..half_size_of(n) {
     is_set(parities, i) == (is_set(e8_patterns[row], i) != is_flipped)
-  } by {
-    cases i
   }
 }
 
@@ -274,7 +261,6 @@ proof fn a_candidates_score_gives_its_price(
   a_candidate_is_a_pattern(shortcut, code, candidate)
   halves_make_a_point(point, candidate.pattern(n), low, high)
   a_half_has_its_rows_parities(n, candidate.row, candidate.flips_low, low)
-  a_half_has_its_rows_parities(n, candidate.row, candidate.flips_high, high)
   scores_give_prices(half_point(point, 0), row, low, candidate.flips_low, half_size_of(n))
   scores_give_prices(half_point(point, 1), row, high, candidate.flips_high, half_size_of(n))
 }
@@ -341,14 +327,12 @@ proof fn the_best_row_wins(shortcut: Shortcut, code: Code, point: Point) {
   a_candidate_is_a_pattern(shortcut, code, winner)
   a_candidates_score_gives_its_price(shortcut, code, point, winner)
   spec second = best_of_row(point, second_row(point, half))
-  a_candidates_score_gives_its_price(shortcut, code, point, second)
   prove every other in 0..code.patterns.size {
     other == number or point.price(code, other) >= point.price(code, number) + lead
   } by {
     spec candidate = candidate_in(n, code.pattern(other))
     every_pattern_is_a_candidate(shortcut, code, other)
     a_candidates_score_gives_its_price(shortcut, code, point, candidate)
-    prove candidate.score(point) <= row_score(point, candidate.row)
   }
 
   spec runner_up = if lead == gap(point, 1, winner.row).abs() {
@@ -361,5 +345,4 @@ proof fn the_best_row_wins(shortcut: Shortcut, code: Code, point: Point) {
 
   a_candidates_score_gives_its_price(shortcut, code, point, runner_up)
   candidates_have_their_own_numbers(shortcut, code, winner, runner_up)
-  prove point.price(code, shortcut.number(runner_up)) == point.price(code, number) + lead
 }

@@ -53,9 +53,7 @@ proof fn a_half_has_its_parities(
 ) {
   require are_halves(n, pattern, low, high), 0 <= side <= 1, 0 <= i < half_size_of(n)
   claim is_shortcut_size(n)
-  claim is_set(if side == 0 { low } else { high }, i) == is_set(pattern, start_of(n, side) + i) by {
-    cases n, side, i
-  }
+  claim is_set(if side == 0 { low } else { high }, i) == is_set(pattern, start_of(n, side) + i)
 }
 
 spec fn price_of_half(point: Point, parities: Half) -> Int {
@@ -103,11 +101,7 @@ proof fn a_half_has_its_samples(point: Point, side: Int, i: Int, is_odd: Bool) {
   claim half.to_odd(i) == point.to_odd(at) and half.digit(i, is_odd) == point.digit(at, is_odd)
   claim if at < 0 {
     half.to_odd(i) == point.grid.step() and half.digit(i, false) == 0
-  } by {
-    cases point.grid.digit_bits
   }
-
-  prove half.sample(i) == point.sample(at)
 }
 
 proof fn halves_make_a_point(point: Point, pattern: Pattern, low: Half, high: Half) {
@@ -126,7 +120,6 @@ proof fn halves_make_a_point(point: Point, pattern: Pattern, low: Half, high: Ha
   claim point.digits(pattern, 0, 0, n - half) == first.digits(low, 0, 0, half)
   claim point.digits(pattern, 0, n - half, n) == second.digits(high, 0, 0, half)
 
-  prove is_shortcut_size(n)
   a_half_carries_on(point, pattern, low, high, 0, half)
   a_half_carries_on(point, pattern, low, high, 1, half)
 }

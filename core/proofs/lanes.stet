@@ -76,19 +76,6 @@ proof fn padded_samples_are_the_halves(block: Block, points: [Sample], side: Int
   }
 
   claim are_samples(halves_of(block, side), rows)
-
-  prove every i in 0..rows.size {
-    every k in 0..lanes { rows[i][k] == halves_of(block, side)[k].sample(i) }
-  } by {
-    spec coordinate = start_of(n, side) + i
-    prove halves_of(block, side)[k].sample(i) == lane(block, k).sample(coordinate)
-    if coordinate >= 0 {
-      spec at = point_in_lane(k) * n + coordinate
-      prove 0 <= at < points.size by { cases n }
-      prove block.samples.get(block.first * n + at) == points[at]
-      prove (block.first + point_in_lane(k)) * n + coordinate == block.first * n + at
-    }
-  }
 }
 
 proof fn low_bits_give_the_distances(block: Block, side: Int, samples: [Row], distances: [Row]) {
@@ -170,7 +157,6 @@ proof fn the_transform_gives_the_gaps(block: Block, side: Int, distances: [Row],
     every k in 0..lanes { is_gap(lane(block, k), side, j, gaps[j][k]) }
   } by {
     the_transform_gives_a_score(halves_of(block, side)[k], distances, j, k)
-    prove gap(lane(block, k), side, j) == transformed(block.grid, distances, j, k, half)
   }
 }
 
@@ -183,11 +169,7 @@ proof fn the_transform_gives_a_score(point: Point, distances: [Row], j: Int, k: 
   require 0 <= j < half, 0 <= k < lanes, every i in 0..half { distances[i][k] == point.to_odd(i) }
 
   spec found = score(point, e8_patterns[j], half)
-  claim transformed(point.grid, distances, j, k, half) == found and found.abs() <= 1 << 14 by {
-    cases half, j
-    unfold transformed(point.grid, distances, j, k, half) 9
-    unfold score(point, e8_patterns[j], half) 9
-  }
+  claim transformed(point.grid, distances, j, k, half) == found and found.abs() <= 1 << 14
 
   prove point.grid.step() % 2 == 0
 }
@@ -199,17 +181,6 @@ spec fn lifted_score(point: Point, row: Int) -> Int {
 
 spec fn score_of_gaps(n: Int, low: u16, high: u16) -> u16 {
   (if n % 2 == 0 { size_of(low) } else { low +% (1 << 14) }) +% size_of(high)
-}
-
-proof fn another_row_is_ranked(point: Point, row: Int) {
-  require row >= 1
-
-  spec best = row_score(point, best_row(point, row))
-  spec lesser = min(best, row_score(point, row))
-  claim best_row(point, row + 1)
-    == if row_score(point, row) > best { row } else { best_row(point, row) }
-  claim row_score(point, second_row(point, row + 1))
-    == if row == 1 { lesser } else { max(row_score(point, second_row(point, row)), lesser) }
 }
 
 spec fn is_ranked(
@@ -300,11 +271,7 @@ proof fn a_stack_is_packed(grid: Grid, rows: [Row], k: Int, end: Int, count: Int
     count <= end <= rows.size
   require grid.digit_bits >= 1, count * grid.digit_bits <= 16
   claim stacked(grid, rows, k, end, count)
-      == packed(grid, rows, k, end - count, end) << (16 - count * grid.digit_bits) by {
-    cases count, grid.digit_bits
-    unfold stacked(grid, rows, k, end, count) 9
-    unfold packed(grid, rows, k, end - count, end) 9
-  }
+    == packed(grid, rows, k, end - count, end) << (16 - count * grid.digit_bits)
 }
 
 proof fn stacks_are_joined(grid: Grid, high: [Row], low: [Row], count: Int, k: Int) {
@@ -316,9 +283,7 @@ proof fn stacks_are_joined(grid: Grid, high: [Row], low: [Row], count: Int, k: I
   spec spare_bits = 16 - count * grid.digit_bits
   spec upper = stacked(grid, high, k, count, count) >> spare_bits
   claim (stacked(grid, low, k, low.size, count) + (Int(upper) << 16)) >> spare_bits
-      == packed_pair(grid, high, low, count, k) by {
-    cases count, grid.digit_bits
-  }
+    == packed_pair(grid, high, low, count, k)
 
   a_stack_is_packed(grid, high, k, count, count)
   a_stack_is_packed(grid, low, k, low.size, count)
@@ -403,9 +368,7 @@ proof fn raised_samples_have_the_digits(
 proof fn a_raised_sample_has_its_digit(point: Point, parities: Half, i: Int) {
   require point.distance(i, is_set(parities, i)) < point.grid.step()
   claim Int(raised_sample(point, parities, i)) >> (16 - point.grid.digit_bits)
-      == point.digit(i, is_set(parities, i)) by {
-    cases point.grid.digit_bits
-  }
+    == point.digit(i, is_set(parities, i))
 
   high_bits_give_the_digit(point, i, is_set(parities, i))
   low_bits_give_the_distance(point, i)
@@ -425,7 +388,6 @@ proof fn a_half_is_packed(point: Point, parities: Half, raised: [Row], k: Int) {
   raised_samples_have_the_digits(point, parities, raised, k, 0, half / 2)
   raised_samples_have_the_digits(point, parities, raised, k, half / 2, half)
   runs_of_digits_join(point, parities, 0, half / 2, half)
-  prove half - half / 2 == half / 2
 }
 
 spec fn message_of(n: Int, grid: Grid, number: Int, first: Int, second: Int) -> Int {
@@ -448,14 +410,10 @@ proof fn shifting_joins_the_parts(n: Int, grid: Grid, number: u16, first: Int, s
   spec message = message_of(n, grid, number, first, second)
   claim if message < 1 << 64 {
     joined_parts(n, grid, number, u32.wrap(first), u32.wrap(second)) == message
-  } by {
-    cases n, bits
   }
 
   claim if message < 1 << 32 and n * bits < 32 {
     (u32(number) <<% (n * bits)) | u32.wrap(first * (1 << (half * bits)) + second) == message
-  } by {
-    cases n, bits
   }
 }
 
@@ -552,7 +510,5 @@ proof fn the_halves_give_the_answer(
 
   halves_make_a_point(point, code.pattern(number), low, high)
   squares_are_limited(point, code.pattern(number), 0, n)
-  prove n * point.grid.step() * point.grid.step() < 1 << 32 by { cases point.grid.digit_bits }
-  prove found.margin == point.margin(lead, point.farthest(code.pattern(number), n))
-  the_winner_gives_the_answer(point, code, number, lead, found)
+  prove n * point.grid.step() * point.grid.step() < 1 << 32
 }

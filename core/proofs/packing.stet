@@ -9,8 +9,6 @@ proof fn bytes_are_big_endian(bytes: [u8], at: Int, count: Int) {
   if count > 0 {
     bytes_are_big_endian(bytes, at, count - 1)
     values_join(of_bytes(bytes), 8 * at, 8 * (count - 1), 8)
-    an_item_is_its_bits(of_bytes(bytes), at + count - 1)
-    prove bytes[at..at + count][..count - 1] == bytes[at..at + count - 1]
   }
 }
 
@@ -24,9 +22,8 @@ proof fn a_shifted_word_starts_with_the_bits(bytes: [u8], at: Int, skip: Int, wi
   spec bits = of_bytes(bytes)
   spec first = 8 * at + skip
   bytes_are_big_endian(bytes, at, 8)
-  loads_64(bytes, at)
   values_join(bits, 8 * at, skip, 64 - skip)
-  prove shifted == bits.value(first, 64 - skip) << skip by { cases skip }
+  prove shifted == bits.value(first, 64 - skip) << skip
   if width > 57 {
     an_item_is_its_bits(bits, at + 8)
     values_split(bits, 8 * at + 64, skip, 8 - skip)
@@ -34,7 +31,6 @@ proof fn a_shifted_word_starts_with_the_bits(bytes: [u8], at: Int, skip: Int, wi
     spec low = u64(bytes[at + 8]) >> (8 - skip)
     prove low == bits.value(first + (64 - skip), skip)
     low_bits_fill_the_gap(bytes.load_be64(at), low, skip)
-    prove word == bits.value(first, 64)
     values_split(bits, first, width, 64 - width)
   } else {
     values_split(bits, first, width, 64 - skip - width)
@@ -95,15 +91,6 @@ proof fn fields_sit_side_by_side(high: Int, count: Int, low: u64, width: Int, wo
   spec shifted = low <<% (64 - (count + width))
   prove shifted == low << (64 - (count + width)) and shifted < 1 << (64 - count)
   prove word | shifted == word + shifted by { cases count }
-  prove (high * (1 << width)) << (64 - (count + width)) == high << (64 - count)
-}
-
-proof fn a_stored_word_has_its_bytes(word: u64, k: Int) {
-  require 0 <= k < 8
-  claim big_endian_bytes(word, 8)[k] == (word >> (56 - 8 * k)) % 256 by {
-    cases k
-    unfold big_endian_bytes(word, 8) 9
-  }
 }
 
 proof fn whole_bytes_are_written(
@@ -123,19 +110,15 @@ proof fn whole_bytes_are_written(
 
   prove every done in at..at + count / 8 { after[done] == bits.value(8 * done, 8) } by {
     spec k = done - at
-    a_stored_word_has_its_bytes(word, k)
     values_split(bits, 8 * at, 8 * k + 8, count - (8 * k + 8))
     shifts_cancel(bits.value(8 * at, count), 64 - count, count - (8 * k + 8))
-    prove word >> (56 - 8 * k) == bits.value(8 * at, 8 * k + 8)
     values_split(bits, 8 * at, 8 * k, 8)
   }
 }
 
 proof fn the_rest_is_pending(bits: Bits, first: Int, count: Int, word: u64) {
   require starts_with(word, bits, first, count)
-  claim starts_with(word <<% (count & 56), bits, first + count / 8 * 8, count % 8) by {
-    cases count
-  }
+  claim starts_with(word <<% (count & 56), bits, first + count / 8 * 8, count % 8)
 
   values_join(bits, first, count / 8 * 8, count % 8)
 }

@@ -84,45 +84,6 @@ spec fn are_terms(
   every at, term in terms { is_term(code, sections, numbers, choices, term, at) }
 }
 
-proof fn another_term_is_added(
-  code: Code,
-  sections: [Section],
-  numbers: [Number],
-  before: [Choice],
-  choices: [Choice],
-  terms: [u16],
-  term: u16,
-  coset: Int,
-  at: Int,
-) {
-  require are_terms(code, sections, numbers, before, terms), before.is_prefix_of(choices)
-  require 0 <= coset < numbers.size,
-    0 <= at < sections.size,
-    terms.size == coset * sections.size + at
-  require term < choices.size, choices[term].is_for(sections[at], code.pattern(numbers[coset]))
-  claim are_terms(code, sections, numbers, choices, terms + [term])
-
-  rows_and_columns_are_found(coset, at, sections.size)
-  prove every t in 0..terms.size { is_term(code, sections, numbers, choices, terms[t], t) } by {
-    prove is_term(code, sections, numbers, before, terms[t], t)
-    prove before[terms[t]] == choices[terms[t]]
-  }
-}
-
-proof fn more_sums_change_nothing(dimension: Dimension, before: [Sum], after: [Sum]) {
-  require before.is_prefix_of(after)
-  claim every entry in 0..even_entry(dimension) + before.size {
-    piece_at(dimension, after, entry) == piece_at(dimension, before, entry)
-  }
-}
-
-proof fn another_sum_adds_up(dimension: Dimension, sums: [Sum], choices: [Choice], sum: Sum) {
-  require add_up(dimension, sums, choices), sum.adds_up(dimension, sums, sums.size)
-  claim add_up(dimension, sums + [sum], choices)
-
-  more_sums_change_nothing(dimension, sums, sums + [sum])
-}
-
 proof fn halves_make_a_whole(piece: Piece, low: Pattern, dimension: Dimension) {
   require low & ~piece.coordinates == 0, piece.coordinates.bit_width() <= dimension
   claim piece.is_made_of(piece.within(low), piece.within(piece.coordinates ^ low))
@@ -156,7 +117,6 @@ pub proof fn coordinates_come_first(cosets: Cosets, code: Code, point: Point, i:
   claim cosets.entry_price(code, point, even_entry(i)) == point.cost(i, false)
   claim cosets.entry_price(code, point, even_entry(i) + 1) == point.cost(i, true)
 
-  nothing_has_no_price(point, 0)
   one_coordinate_has_its_cost(point, i, 0)
   one_coordinate_has_its_cost(point, i, u32(1) << i)
   prove is_set(u32(1) << i, i) and not is_set(0, i)
@@ -203,7 +163,6 @@ pub proof fn a_term_has_its_sections_prices(
   claim min(one, other) == min(kept, flipped) and max(one, other) == max(kept, flipped)
 
   rows_and_columns_are_found(coset, at, cosets.sections.size)
-  prove place < cosets.terms.size
   prove is_term(code, cosets.sections, cosets.numbers, cosets.choices, cosets.terms[place], place)
   spec first = cosets.pattern(coset)
   flips_undo_each_other(section, first, first)

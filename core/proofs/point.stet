@@ -12,21 +12,11 @@ pub proof fn the_winner_gives_the_answer(
   require point.wins_by(code, number, lead),
     point.is_rounding(code.pattern(number), number, lead, found)
   claim point.has_answer(code, found)
-
-  prove point.is_answer_by(code, Winner { number, lead }, found)
 }
 
 pub proof fn there_is_one_answer(point: Point, code: Code, a: Decoded, b: Decoded) {
   require point.has_answer(code, a), point.has_answer(code, b)
   claim a == b
-
-  prove every one: Winner {
-    every other: Winner {
-      if point.is_answer_by(code, one, a) and point.is_answer_by(code, other, b) { a == b }
-    }
-  } by {
-    there_is_one_winner(point, code, one, other)
-  }
 }
 
 pub proof fn an_answer_has_the_message(point: Point, code: Code, found: Decoded) {
@@ -40,7 +30,6 @@ pub proof fn an_answer_has_the_message(point: Point, code: Code, found: Decoded)
         and found.message < 1 << (code.generator_count + code.dimension * point.grid.digit_bits)
     }
   } by {
-    prove winner.number == point.cheapest(code, code.patterns.size)
     digits_fit(
       point,
       code.pattern(winner.number),
@@ -50,11 +39,6 @@ pub proof fn an_answer_has_the_message(point: Point, code: Code, found: Decoded)
       code.dimension,
     )
   }
-}
-
-proof fn there_is_one_winner(point: Point, code: Code, a: Winner, b: Winner) {
-  require point.wins_by(code, a.number, a.lead), point.wins_by(code, b.number, b.lead)
-  claim a.number == b.number and a.lead == b.lead
 }
 
 // A sample's distances to its two nearest levels add up to a step, so the difference of their
@@ -84,13 +68,9 @@ pub proof fn distance_is_rounded(point: Point, i: Int, is_odd: Bool) {
 // The vector code finds a distance from the low bits of a sample, and a digit from the high ones.
 pub proof fn low_bits_give_the_distance(point: Point, i: Int) {
   spec step = point.grid.step()
-  claim point.to_odd(i) == ((Int(point.sample(i)) & (2 * step - 1)) - step).abs() by {
-    cases point.grid.digit_bits
-  }
+  claim point.to_odd(i) == ((Int(point.sample(i)) & (2 * step - 1)) - step).abs()
 
-  claim point.to_odd(i) == to_odd_in_16_bits(point.sample(i), u16(step)) by {
-    cases point.grid.digit_bits
-  }
+  claim point.to_odd(i) == to_odd_in_16_bits(point.sample(i), u16(step))
 }
 
 pub spec fn to_odd_in_16_bits(sample: Sample, step: u16) -> u16 {
@@ -100,9 +80,7 @@ pub spec fn to_odd_in_16_bits(sample: Sample, step: u16) -> u16 {
 pub proof fn high_bits_give_the_digit(point: Point, i: Int, is_odd: Bool) {
   spec raised = point.sample(i) +% if is_odd { 0xffff } else { u16(point.grid.step() - 1) }
   claim point.digit(i, is_odd)
-      == if raised == 0xffff { 0 } else { Int(raised) >> (16 - point.grid.digit_bits) } by {
-    cases point.grid.digit_bits
-  }
+    == if raised == 0xffff { 0 } else { Int(raised) >> (16 - point.grid.digit_bits) }
 }
 
 pub proof fn farthest_is_the_most(point: Point, pattern: Pattern, end: Int) {
@@ -126,17 +104,6 @@ pub proof fn prices_ignore_other_coordinates(
 ) {
   require a & coordinates == b & coordinates
   claim point.price_in(coordinates, a) == point.price_in(coordinates, b)
-
-  prove every i in 0..max_dimension {
-    if is_set(coordinates, i) { is_set(a, i) == is_set(b, i) }
-  } by {
-    bits_go_one_by_one(a, coordinates, i)
-    bits_go_one_by_one(b, coordinates, i)
-  }
-
-  prove every end in 0..point.samples.size + 1 {
-    point.price_before(coordinates, a, end) == point.price_before(coordinates, b, end)
-  }
 }
 
 pub proof fn prices_add_up(point: Point, a: Pattern, b: Pattern, pattern: Pattern) {
@@ -145,13 +112,6 @@ pub proof fn prices_add_up(point: Point, a: Pattern, b: Pattern, pattern: Patter
 
   prove every i in 0..max_dimension {
     is_set(a | b, i) == (is_set(a, i) or is_set(b, i)) and not (is_set(a, i) and is_set(b, i))
-  } by {
-    bits_go_one_by_one(a, b, i)
-  }
-
-  prove every end in 0..point.samples.size + 1 {
-    point.price_before(a | b, pattern, end)
-      == point.price_before(a, pattern, end) + point.price_before(b, pattern, end)
   }
 }
 
@@ -164,8 +124,6 @@ pub proof fn bits_go_one_by_one(a: Pattern, b: Pattern, i: Int) {
 
 pub proof fn nothing_has_no_price(point: Point, pattern: Pattern) {
   claim point.price_in(0, pattern) == 0
-
-  prove every end in 0..point.samples.size + 1 { point.price_before(0, pattern, end) == 0 }
 }
 
 pub proof fn one_coordinate_has_its_cost(point: Point, i: Int, pattern: Pattern) {
@@ -186,11 +144,6 @@ pub proof fn a_code_has_every_coordinate(point: Point, code: Code, pattern: Patt
   prove every i in 0..code.dimension {
     is_set(code.coordinates(), i) and is_set(all_coordinates, i)
   }
-
-  prove every end in 0..point.samples.size + 1 {
-    point.price_before(code.coordinates(), pattern, end)
-      == point.price_before(all_coordinates, pattern, end)
-  }
 }
 
 // Only one of a coordinate's parities has a cost, and that's at most half a step, rounded up.
@@ -204,11 +157,6 @@ pub proof fn prices_are_limited(point: Point, coordinates: Pattern, pattern: Pat
 
   opposites_add_up(point, coordinates, pattern, point.samples.size)
   weight_counts_ones(coordinates, max_dimension)
-  prove every end in point.samples.size..max_dimension + 1 {
-    weight(coordinates, end) >= weight(coordinates, point.samples.size)
-  }
-
-  prove 0 < point.grid.step().ceil_div(2) <= 1 << 14
 }
 
 proof fn opposites_add_up(point: Point, coordinates: Pattern, pattern: Pattern, end: Int) {
@@ -224,9 +172,6 @@ proof fn opposites_add_up(point: Point, coordinates: Pattern, pattern: Pattern, 
   if end > 0 {
     opposites_add_up(point, coordinates, pattern, end - 1)
     prove is_set(~pattern, end - 1) != is_set(pattern, end - 1)
-    prove point.cost(end - 1, true) + point.cost(end - 1, false) <= point.grid.step().ceil_div(2)
-    prove weight(coordinates, end)
-      == weight(coordinates, end - 1) + Int(is_set(coordinates, end - 1))
   }
 }
 
@@ -244,7 +189,6 @@ pub proof fn the_lowest_coordinate_comes_off(
   claim point.price_in(rest, pattern)
     == point.cost(i, is_set(pattern, i)) + point.price_in(rest & (rest -% 1), pattern)
 
-  prove i < code.dimension by bits
   prove (u32(1) << i) & (rest & (rest -% 1)) == 0
     and (u32(1) << i) | (rest & (rest -% 1)) == rest by bits
   one_coordinate_has_its_cost(point, i, pattern)
@@ -268,23 +212,12 @@ pub proof fn digits_fit(
 
   if end > first {
     digits_fit(point, pattern, number, number_bits, first, end - 1)
-    fields_fit(
-      point.digits(pattern, number, first, end - 1),
-      number_bits + (end - 1 - first) * point.grid.digit_bits,
-      point.digit(end - 1, is_set(pattern, end - 1)),
-      point.grid.digit_bits,
-    )
   }
-}
-
-proof fn fields_fit(high: Int, high_bits: Int, low: Int, low_bits: Int) {
-  require high_bits >= 0, low_bits >= 0, 0 <= high < 1 << high_bits, 0 <= low < 1 << low_bits
-  claim 0 <= high * (1 << low_bits) + low < 1 << (high_bits + low_bits)
 }
 
 pub proof fn shifting_joins_fields(high: u64, low: u64, low_bits: Int) {
   require 0 <= low_bits < 64, low < 1 << low_bits, high * (1 << low_bits) + low < 1 << 64
-  claim (high <<% low_bits) | low == high * (1 << low_bits) + low by { cases low_bits }
+  claim (high <<% low_bits) | low == high * (1 << low_bits) + low
 }
 
 pub proof fn another_digit_is_shifted_in(
@@ -360,9 +293,6 @@ pub proof fn points_are_chunks(code: Code, grid: Grid, samples: [Sample], n: Int
   require n >= 0, (n + 1) * code.dimension <= samples.size
   claim point_of(code, grid, samples, n)
     == Point { grid, samples: samples[n * code.dimension..(n + 1) * code.dimension] }
-
-  prove point_of(code, grid, samples, n).samples
-    == samples[n * code.dimension..(n + 1) * code.dimension]
 }
 
 pub proof fn squares_are_limited(point: Point, pattern: Pattern, first: Int, end: Int) {
@@ -372,11 +302,7 @@ pub proof fn squares_are_limited(point: Point, pattern: Pattern, first: Int, end
     <= point.squared_error(pattern, end) - point.squared_error(pattern, first)
     <= (end - first) * point.grid.step() * point.grid.step()
 
-  if end > first {
-    squares_are_limited(point, pattern, first, end - 1)
-    spec distance = point.distance(end - 1, is_set(pattern, end - 1))
-    prove 0 <= distance * distance <= point.grid.step() * point.grid.step()
-  }
+  if end > first { squares_are_limited(point, pattern, first, end - 1) }
 }
 
 // Some whole points of a batch are a batch themselves.
@@ -397,37 +323,7 @@ pub proof fn slices_keep_their_points(
     and slice.size % size == 0
   claim every n in first..end {
     point_of(code, grid, slice, n - first) == point_of(code, grid, samples, n)
-  } by {
-    points_are_chunks(code, grid, slice, n - first)
-    points_are_chunks(code, grid, samples, n)
-    prove slice[(n - first) * size..(n - first + 1) * size] == samples[n * size..(n + 1) * size]
   }
-}
-
-pub proof fn another_point_is_gathered(
-  code: Code,
-  grid: Grid,
-  gathered: [Sample],
-  count: Int,
-  samples: [Sample],
-  n: Int,
-) {
-  spec size = code.dimension
-
-  require count >= 0, gathered.size == count * size, n >= 0, (n + 1) * size <= samples.size
-
-  spec longer = gathered + samples[n * size..(n + 1) * size]
-  claim every at in 0..count {
-    point_of(code, grid, longer, at) == point_of(code, grid, gathered, at)
-  }
-
-  claim point_of(code, grid, longer, count) == point_of(code, grid, samples, n)
-
-  slices_keep_their_points(code, grid, longer, 0, count)
-  prove longer[0 * size..count * size] == gathered
-  points_are_chunks(code, grid, longer, count)
-  points_are_chunks(code, grid, samples, n)
-  prove longer[count * size..(count + 1) * size] == samples[n * size..(n + 1) * size]
 }
 
 pub proof fn answers_are_joined(
@@ -446,15 +342,4 @@ pub proof fn answers_are_joined(
   claim has_answers(code, grid, samples, count, start, after)
 
   slices_keep_their_points(code, grid, samples, 0, cut)
-  slices_keep_their_points(code, grid, samples, cut, count)
-  prove every n in 0..count {
-    point_of(code, grid, samples, n).has_answer(code, after[start.size + n])
-  } by {
-    if n < cut {
-      prove after[start.size + n] == between[start.size + n]
-    } else {
-      prove point_of(code, grid, samples[cut * code.dimension..], n - cut)
-        .has_answer(code, after[between.size + (n - cut)])
-    }
-  }
 }

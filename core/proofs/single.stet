@@ -42,7 +42,6 @@ proof fn the_lowest_leaning_comes_off(
 
   the_lowest_coordinate_comes_off(given.point, given.code, rest, pattern)
   the_lowest_coordinate_comes_off(given.point, given.code, rest, 0)
-  prove (pattern & (rest & (0 -% rest)) != 0) == is_set(pattern, rest.trailing_zeros()) by bits
 }
 
 proof fn odd_sums_give_the_score(point: Point, coordinates: Pattern, pattern: Pattern) {
@@ -52,8 +51,6 @@ proof fn odd_sums_give_the_score(point: Point, coordinates: Pattern, pattern: Pa
     == point.price_in(coordinates, ~pattern) - point.price_in(coordinates, pattern)
 
   nothing_has_no_price(point, 0)
-  nothing_has_no_price(point, pattern)
-  nothing_has_no_price(point, all_coordinates)
   prices_are_limited(point, coordinates, pattern)
 }
 
@@ -120,34 +117,6 @@ spec fn ranks_lane(
     })
 }
 
-proof fn a_lane_takes_another_score(
-  cosets: Cosets,
-  point: Point,
-  lanes: Int,
-  k: Int,
-  block: Int,
-  best: Int,
-  second: Int,
-  first: Int,
-) {
-  require lanes == 16 or lanes == 64, 0 <= k < lanes, block >= 0
-  require ranks_lane(cosets, point, lanes, k, block, best, second, first)
-
-  spec next = score(cosets, point, block * lanes + k)
-  claim ranks_lane(
-    cosets,
-    point,
-    lanes,
-    k,
-    block + 1,
-    max(best, next),
-    max(second, min(next, best)),
-    if next > best { block * lanes } else { first },
-  ) by {
-    cases lanes == 16
-  }
-}
-
 spec fn rival(best: [i32], second: [i32], places: [i32], winner: Int, k: Int) -> Int {
   if places.get(k) == winner { second.get(k) else 0 } else { best.get(k) else 0 }
 }
@@ -206,33 +175,11 @@ proof fn the_best_lane_has_the_best_coset(
     )
   }
 
-  prove every k in 0..lanes {
-    places[k] >= 0
-      and places[k] % lanes == k
-      and best[k] == score(cosets, point, places[k])
-      and second[k] <= best[k]
-  } by {
-    cases lanes == 16
-  }
-
   prove every coset in 0..cosets.numbers.size {
     score(cosets, point, coset) <= highest
       and (coset == winner or score(cosets, point, coset) <= next)
   } by {
     spec k = coset % lanes
-    prove coset == places[k] or score(cosets, point, coset) <= second[k] by { cases lanes == 16 }
-    prove rival(best, second, places, winner, k) <= next
-  }
-
-  prove score(cosets, point, 0) <= highest
-  prove 0 <= winner < cosets.numbers.size
-    and score(cosets, point, winner) == highest
-    and next <= highest
-  prove every k in 0..lanes {
-    if rival(best, second, places, winner, k) == next and next != no_score {
-      any other in 0..cosets.numbers.size {
-        other != winner and score(cosets, point, other) == next
-      }
-    }
+    prove coset == places[k] or score(cosets, point, coset) <= second[k]
   }
 }

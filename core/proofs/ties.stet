@@ -191,7 +191,6 @@ proof fn a_free_change_is_no_excess(
       and section.excess(point, first, winner ^ change) == 0)
 
   a_section_is_right_or_wrong(section, point, first, winner ^ change)
-  sections_go_one_by_one(section, winner, change)
   prove (section.of(winner ^ change) == section.of(winner)) == (section.of(change) == 0)
   prove (section.of(winner ^ change) == section.of(winner) ^ section.flip())
     == (section.of(change) == section.flip())
@@ -326,7 +325,6 @@ pub proof fn the_smallest_wins(
     the_smallest_has_its_cosets_price(cosets, code, point, other)
   }
 
-  prove smallest < code.patterns.size and point.price(code, smallest) == price
   prove every n in 0..smallest { point.price(code, n) > price } by {
     spec its_coset = cosets.coset_of(code, n)
     a_pattern_costs_no_less_than_its_coset(cosets, code, point, its_coset, u16(n))
@@ -334,6 +332,4 @@ pub proof fn the_smallest_wins(
       no_cheapest_is_smaller(cosets, code, point, its_coset, u16(n))
     }
   }
-
-  prove point.is_first(code, smallest)
 }

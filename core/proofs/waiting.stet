@@ -86,15 +86,6 @@ spec fn are_stored(
     }
 }
 
-proof fn a_point_keeps_its_lane(point: Int) {
-  require 0 <= point < lanes
-  claim 0 <= answer_at(point) < lanes
-      and lane_at(answer_at(point)) == lane_of(point)
-      and point_in_lane(lane_of(point)) == point by {
-    cases point
-  }
-}
-
 proof fn another_block_is_stored(
   batch: Block,
   at: Int,
@@ -112,26 +103,6 @@ proof fn another_block_is_stored(
   require answers.are_appended(batch.code.dimension, batch.grid, is_long, lanes, before, after)
   require tied == old_tied + [(at, answers.ties)] or (tied == old_tied and answers.ties == 0)
   claim are_stored(batch, at + 1, tied, start, after)
-
-  prove every n in 0..(at + 1) * lanes {
-    is_tied(tied, n)
-      or point_of(batch.code, batch.grid, batch.samples, n)
-        .has_answer(batch.code, after[start.size + n])
-  } by {
-    if n < at * lanes {
-      prove every t in 0..old_tied.size { tied[t] == old_tied[t] }
-      prove after[start.size + n] == before[start.size + n]
-    } else {
-      spec point = n - at * lanes
-      a_point_keeps_its_lane(point)
-      prove after[before.size + point]
-        == answers.at(batch.code.dimension, batch.grid, is_long, answer_at(point))
-      prove lane_of(n) == lane_of(point) and n / lanes == at
-      prove if has_bit32(answers.ties, lane_of(n)) {
-        tied[old_tied.size] == (at, answers.ties) and is_tied(tied, n)
-      }
-    }
-  }
 }
 
 // The list has each point of the block that's tied, unless its lane is among the rest.
