@@ -58,3 +58,10 @@ test "bad levels, and a message that's too large, are refused" {
 test "squared distances wrap" (a: [u16; 3], b: [u16; 3]) {
   expect squared_distance(a, b) == model_distance(a, b)
 }
+
+test "a point that was cut short has no distance from the one that was sent" {
+  codec = Codec.new(Code.e8(), 16)
+  received = codec.encode(123)[..7]
+  problem = "{squared_distance(codec.encode(123), received)}" catch e { "{e}" }
+  expect problem == "expected 8 samples, but got 7"
+}
