@@ -13,7 +13,7 @@ SPEC.md is a brief, so these were decided here.
 3. Two different messages never share a point.
 4. Noise shorter than half the minimum spacing never changes my message.
 5. The squared error and the margin that I'm told are exact.
-6. Nothing that I give a codec to encode or decode makes it panic.
+6. No samples, messages or bytes that I pass in make a call panic, except that `squared_distance` takes at most 2³² samples.
 
 ## Other rules
 - A code with no generators is refused. Its lattice would only be a larger Zn.

@@ -34,7 +34,7 @@ demo/main.stet compares the error rates of four lattices under Gaussian noise. B
 | `encode_all(messages)`, `decode_all(samples)` | Many points, one after another. Use these for speed. A large batch is shared between cores |
 | `encode_bytes(bytes)`, `decode_bytes(samples, byte_count)` | Bytes, cut into messages with the highest bit first |
 | `dimension()`, `bits_per_point()`, `max_message()`, `step()`, `min_squared_spacing()` | The codec's measurements |
-| `squared_distance(a, b)` | The wrapped squared distance of two points |
+| `squared_distance(a, b)` | The wrapped squared distance of two points of the same size |
 
 A bad code or number of levels, a message that's too large and a wrong number of samples are failures that you can catch.
 
@@ -75,13 +75,14 @@ These hold of the calls that you make, for every codec, with its shortcuts or wi
 - If noise is shorter than half the minimum spacing, `decode` returns the message that was sent.
 - `decode_all` gives each point the answer of `decode`, and turning the shortcuts off changes no answer.
 - Both refuse samples only if there's a wrong number of them.
+- `squared_distance` is exact, and refuses two points only if their sizes differ.
 
 **Bytes**
 - `encode_bytes` cuts the bytes into messages, highest bit first and filled out with zeros, and returns their points.
 - `decode_bytes` returns the first bits of the messages that `decode` finds. It refuses samples only if they aren't just enough points for `byte_count`.
 - Bytes come back as they were sent, if the noise on each point is shorter than half the minimum spacing.
 
-None of those six calls to encode and decode ever panics. The proofs follow the vector code, with its wrapping sums, and the sharing of a batch between cores. They say nothing about time or memory, and they take the compiler on trust.
+None of the six calls that encode and decode ever panics. Nor does `squared_distance`, up to its limit of 2³² samples. The proofs follow the vector code, with its wrapping sums, and the sharing of a batch between cores. They say nothing about time or memory, and they take the compiler on trust.
 
 ## What's only tested
 - An optimized build gives those answers too, on several cores, with and without AVX-512. test/large.sh checks that on millions of points.

@@ -443,11 +443,15 @@ fn Codec.point_count(self, samples: [Sample]) -> Size fails PartialPoint {
 }
 
 // The sum of the squared differences of two points' samples, each taken the shorter way around.
-pub fn squared_distance(a: [Sample], b: [Sample]) -> Int {
-  require a.size == b.size
+// The second has to have as many samples as the first.
+pub fn squared_distance(a: [Sample], b: [Sample]) -> Int fails WrongSize {
   require a.size <= 1 << 32  // The sum of more might not fit in an Int.
   claim never panics
-  claim result == squared_distance_before(a, b, a.size)
+  claim succeeds == (a.size == b.size)
+  claim if succeeds { result == squared_distance_before(a, b, a.size) }
+  claim if fails problem { problem == WrongSize { samples: b.size, expected: a.size } }
+
+  if a.size != b.size { fail WrongSize { samples: b.size, expected: a.size } }
 
   var total = 0
   for i, sample in a {

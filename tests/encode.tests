@@ -1,4 +1,4 @@
-import lattice { Code, Codec, MessageTooLarge, squared_distance }
+import lattice { Code, Codec, MessageTooLarge, WrongSize, squared_distance }
 import ./helpers { codec_of }
 import ./model { model_distance, small_models }
 
@@ -60,8 +60,7 @@ test "squared distances wrap" (a: [u16; 3], b: [u16; 3]) {
 }
 
 test "a point that was cut short has no distance from the one that was sent" {
-  codec = Codec.new(Code.e8(), 16)
-  received = codec.encode(123)[..7]
-  problem = "{squared_distance(codec.encode(123), received)}" catch e { "{e}" }
-  expect problem == "expected 8 samples, but got 7"
+  sent = Codec.new(Code.e8(), 16).encode(123)
+  expect squared_distance(sent, sent[..7]) fails WrongSize { samples: 7, expected: 8 }
+  expect squared_distance(sent[..7], sent) fails WrongSize { samples: 8, expected: 7 }
 }
