@@ -1,5 +1,5 @@
 // Compares `encode` and `decode` with the plain versions. The tests in tests/ compare the rest with
-// those two.
+// those two. No answer shows whether a codec has its shortcut, so that's tested here too.
 
 import random
 import ./tests/helpers {
@@ -53,4 +53,25 @@ test "a point of E8 has the plain answer" (received: [u16; 8], message: u64, dig
   expect codec.decode(received) == codec.plain_decode(received)
   expect codec.encode(message & codec.max_message())
     == codec.plain_encode(message & codec.max_message())
+}
+
+// These are the codes and levels that README.md lists.
+test "a codec has a shortcut for batches at just the right levels, and only if it's wanted" {
+  reed_muller = Code.new(16, [0xffff, 0xaaaa, 0xcccc, 0xf0f0, 0xff00])
+  for (code, least_levels, most_levels) in [
+    (Code.checkerboard(4), 4, 512),
+    (Code.cubic(4), 4, 512),
+    (Code.e7(), 8, 512),
+    (Code.cubic(7), 8, 512),
+    (Code.e8(), 8, 256),
+    (Code.cubic(8), 8, 256),
+    (reed_muller, 16, 16),
+    (Code.cubic(16), 16, 16),
+  ] {
+    for codec in at_every_level(code) {
+      levels = 65_536 / codec.step()
+      expect (codec.decoder.shortcut is not none) == (least_levels <= levels <= most_levels)
+      expect Codec.new(code, levels, shortcuts: false).decoder.shortcut is none
+    }
+  }
 }

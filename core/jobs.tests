@@ -28,3 +28,11 @@ test "each job's number is returned, in order" {
 
   expect ends == [64, 128, 192, 200]
 }
+
+// Work that was never shared would give the right answers, but slowly.
+test "work is shared if it would take over about 250 microseconds" {
+  ns_for_each_block = each(10, 1000, 20_000)
+  short = Work { points: 200_000 / ns_for_each_block * lanes, ns_for_each_block }
+  long = Work { points: 300_000 / ns_for_each_block * lanes, ns_for_each_block }
+  expect long.is_worth_sharing() and not short.is_worth_sharing()
+}

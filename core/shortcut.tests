@@ -19,13 +19,23 @@ test "there's none for other codes, or where the sums or the digits wouldn't fit
 }
 
 // A shortcut that called everything a tie would give the right answers, but slowly.
-test "a shortcut reports just the points that have no margin" {
-  code = each(Code.checkerboard(4), Code.e7(), Code.e8(), Code.cubic(8))
-  grid = Grid { digit_bits: 7 }
+fn expect_just_the_ties(code: Code, grid: Grid, points: Size) {
   shortcut = Shortcut.find(code, grid) else panic("there's a shortcut")
   var rng = random.new(1), found = List<Decoded>()
-  samples = List.filled_by(1024 * code.dimension, _ => u16.wrap(rng.next()))
+  samples = List.filled_by(points * code.dimension, _ => u16.wrap(rng.next()))
   tied = shortcut.decode(code, grid, samples, edit found)
   expect 0 < tied.size < 100 and tied.size == found.count(answer => answer.margin == 0)
   expect tied.all(point => found[point].margin == 0)
+}
+
+test "a shortcut reports just the points that have no margin" {
+  code =
+    each(Code.checkerboard(4), Code.e7(), Code.e8(), Code.cubic(4), Code.cubic(7), Code.cubic(8))
+  expect_just_the_ties(code, Grid { digit_bits: 7 }, 1024)
+}
+
+// Their steps are longer, so it takes more points to meet a tie.
+test "so does a shortcut for 16 coordinates" {
+  code = each(Code.new(16, [0xffff, 0xaaaa, 0xcccc, 0xf0f0, 0xff00]), Code.cubic(16))
+  expect_just_the_ties(code, Grid { digit_bits: 3 }, 4096)
 }
