@@ -3,13 +3,15 @@ test "a pattern's number selects its generators" {
 }
 
 test "the built-in codes have their textbook sizes and distances" {
+  expect Code.e8().dimension == 8 and Code.e7().dimension == 7
   expect Code.e8().patterns.size == 16 and Code.e8().min_distance == 4
   expect Code.e7().patterns.size == 8 and Code.e7().min_distance == 4
   for n in 1..=16 {
     cubic = Code.cubic(n)
-    expect cubic.patterns.size == 1 << n and cubic.min_distance == 1
+    expect cubic.dimension == n and cubic.patterns.size == 1 << n and cubic.min_distance == 1
 
     checkerboard = Code.checkerboard(n + 1)
+    expect checkerboard.dimension == n + 1
     expect checkerboard.patterns.size == 1 << n and checkerboard.min_distance == 2
     expect checkerboard.patterns.all(pattern => pattern.count_ones() % 2 == 0)
   }
