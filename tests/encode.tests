@@ -50,7 +50,7 @@ test "a message can use all 64 bits" {
 
 test "bad levels, and a message that's too large, are refused" {
   levels = each(-4, 0, 1, 3, 6, 131_072)
-  expect Codec.new(Code.e8(), levels) fails :bad_levels(_)
+  expect Codec.new(Code.e8(), levels) fails :bad_levels(n) and n == levels
   expect Codec.new(Code.e8(), 512) fails :too_many_bits(68)
   expect Codec.new(Code.e8(), 2).encode(16) fails MessageTooLarge { message: 16, max_message: 15 }
 }
