@@ -62,7 +62,7 @@ bench/sweep.stet times a whole sweep of error rates, of 190 million points. On f
 These hold of the calls that you make, for every codec, with its shortcuts or without. The claims are at the top of each call in lattice.stet and of `Code.new`, and the rules that compare calls are in laws.stet. definitions.stet has the terms that they use.
 
 **Making a codec**
-- `Code.new` accepts just 1 to 16 independent generators that fit 1 to 32 coordinates. Pattern n of its code is the combination of the generators that n selects.
+- `Code.new` accepts just 1 to 16 independent generators that fit 1 to 32 coordinates, and never panics. Pattern n of its code is the combination of the generators that n selects.
 - `Codec.new` accepts just the numbers of levels that are described above, and its codec has that code and that many levels.
 
 **Encoding**
@@ -87,7 +87,7 @@ None of the six calls that encode and decode ever panics. Nor does `squared_dist
 ## What's only tested
 - An optimized build gives those answers too, on several cores, with and without AVX-512. test/large.sh checks that on millions of points.
 - `Code.e8()`, `Code.e7()`, `Code.checkerboard(n)` and `Code.cubic(n)` have their textbook sizes and distances.
-- `Code.new` and `Codec.new` never panic. Tests make random codes of up to 32 coordinates and 16 generators.
+- `Codec.new` never panics. Tests make random codes of up to 32 coordinates and 16 generators.
 - The reasons and numbers in a failure of `Code.new`, `Codec.new`, `decode_all` or `decode_bytes`.
 - The codes that should have a shortcut do, and the fast decoders only give up on ties. Otherwise the answers would be right, but slow.
 - The claims' terms mean what this page says. Tests compare small codecs with a model that searches every point, and bytes with one that moves a bit at a time.

@@ -53,6 +53,7 @@ CodeError is Shown {
 
 // Makes the code of every combination of the generators, by exclusive or.
 pub fn Code.new(dimension: Int, generators: [Pattern]) -> Code fails CodeError {
+  claim never panics
   claim succeeds == are_generators(dimension, generators)
   claim if succeeds { result.is_made_from(dimension, generators) }
 
