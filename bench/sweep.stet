@@ -1,5 +1,5 @@
-// Times a researcher's sweep of error rates, which is the load in TICKET.md. Only the package's
-// calls are timed. Name some parts to run just those, as in `sweep e8 golay bytes`.
+// Times a researcher's sweep of error rates. Only the package's calls are timed. Name some parts to
+// run just those, as in `sweep e8 golay bytes`.
 //
 // The answers go to standard output and the times to standard error, so builds can be compared.
 
