@@ -6,6 +6,8 @@ SPEC.md is a brief, so these were decided here.
 - **How small is a small code?** Up to 32 coordinates and 16 generators, since the time to decode can double with each generator. A point carries up to 64 bits.
 - **Who is the runner-up?** The nearest point of any other message, even one with the same odd and even pattern. The margin is its squared distance minus the winner's.
 - **Does "rounding within each allowed pattern" mean one pattern at a time?** No. Each pattern is still ranked by the cost of rounding within it, but those that differ only by flipping a few disjoint groups of coordinates are priced together. Batches of a few codes besides E8 have a shortcut too.
+- **How fast does a tie have to be?** The decoders are tuned for samples that use all 16 bits, where ties are rare. Coarsely rounded samples tie often, and the larger codes are then several times slower (see Speed in README.md). The alternative is to settle ties in the first pass, which would probably slow every other point.
+- **What if a built-in code is asked for in too many dimensions?** `Code.cubic(24)` and `Code.checkerboard(24)` panic, since n is taken to be the programmer's own choice. The alternative is a failure, as `Code.new` gives.
 
 ## Rules that must always hold
 1. No point is nearer to what I received than the one that I'm given, by wrapped squared distance.

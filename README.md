@@ -52,7 +52,8 @@ These are nanoseconds for each point, from bench/main.stet on one core of an AMD
 | Golay (24, 12) | 4,096 | 512 | 2.2 | 400 | 60 |
 
 - The time to decode grows with the number of cosets. A coset is a set of patterns that are priced together (core/cosets.stet).
-- Batches have a shortcut for D4 at 4 to 512 levels, for E7 and E8 at 8 levels or more, and for the Reed-Muller (16, 5) code at 16. So do Z4, Z7, Z8 and Z16 at the same levels as those. A point that ends in a tie is decoded twice, so a batch of nothing but ties takes up to ten times as long.
+- Batches have a shortcut for D4 at 4 to 512 levels, for E7 and E8 at 8 levels or more, and for the Reed-Muller (16, 5) code at 16. So do Z4, Z7, Z8 and Z16 at the same levels as those. Those decode a tie twice, so a batch of nothing but ties takes about ten times as long.
+- Ties slow the larger codes too, and they're common if samples are coarsely rounded. With samples rounded to an eighth of a step or more, the Golay code and D16 took 3 to 16 times as long. With every sample halfway between two levels, the Reed-Muller (32, 16) code took 65 times as long in a batch, and 160 times, or a millisecond a point, in `decode`.
 - A call that would take over about 250 microseconds, including one on bytes, runs on several cores. Set `STET_CORES=1` to prevent that.
 - A codec plans its decoding when it's made, which takes 0.5 microseconds for E8 and 20 for the Golay code, so keep it.
 
@@ -82,14 +83,14 @@ These hold of the calls that you make, for every codec, with its shortcuts or wi
 - `decode_bytes` returns the first bits of the messages that `decode` finds. It refuses samples only if they aren't just enough points for `byte_count`.
 - Bytes come back as they were sent, if the noise on each point is shorter than half the minimum spacing.
 
-None of the six calls that encode and decode ever panics. Nor does `squared_distance`, up to its limit of 2³² samples. The proofs follow the vector code, with its wrapping sums, and the sharing of a batch between cores. They say nothing about time or memory, and they take the compiler on trust.
+None of the six calls that encode and decode ever panics. Nor does `squared_distance`, up to its limit of 2³² samples. The proofs follow the vector code, with its wrapping sums, and the sharing of a batch between cores. They say nothing about time or memory, and they take the compiler and its standard library on trust.
 
 ## What's only tested
 - An optimized build gives those answers too, on several cores, with and without AVX-512. test/large.sh checks that on millions of points.
 - `Code.e8()`, `Code.e7()`, `Code.checkerboard(n)` and `Code.cubic(n)` have their textbook sizes and distances.
 - `Codec.new` never panics. Tests make random codes of up to 32 coordinates and 16 generators.
 - The reasons and numbers in a failure of `Code.new`, `Codec.new`, `decode_all` or `decode_bytes`.
-- The codes that should have a shortcut do, and the fast decoders only give up on ties. Otherwise the answers would be right, but slow.
+- The codes that should have a shortcut do, long work is shared between cores, and the fast decoders only give up on ties. Otherwise the answers would be right, but slow.
 - The claims' terms mean what this page says. Tests compare small codecs with a model that searches every point, and bytes with one that moves a bit at a time.
 
 ## Finding your way in the proofs
