@@ -1,13 +1,6 @@
 # Notes
 ## Open questions about the spec
-SPEC.md is a brief, so these were decided here.
-- **Which point wins a tie?** The one with the smallest message. A tie shows as a margin of 0.
-- **What is the wrapping range?** That of a 16-bit sample, 0 to 65,535. The caller chooses how many levels divide it, which is a power of two so that a point carries a whole number of bits.
-- **How small is a small code?** Up to 32 coordinates and 16 generators, since the time to decode can double with each generator. A point carries up to 64 bits.
-- **Who is the runner-up?** The nearest point of any other message, even one with the same odd and even pattern. The margin is its squared distance minus the winner's.
-- **Does "rounding within each allowed pattern" mean one pattern at a time?** No. Each pattern is still ranked by the cost of rounding within it, but those that differ only by flipping a few disjoint groups of coordinates are priced together. Batches of a few codes besides E8 have a shortcut too.
-- **How fast does a tie have to be?** The decoders are tuned for samples that use all 16 bits, where ties are rare. Coarsely rounded samples tie often, and the larger codes are then several times slower (see Speed in README.md). The alternative is to settle ties in the first pass, which would probably slow every other point.
-- **What if a built-in code is asked for in too many dimensions?** `Code.cubic(24)` and `Code.checkerboard(24)` panic, since n is taken to be the programmer's own choice. The alternative is a failure, as `Code.new` gives.
+- **What if a ratio's deviation is too large for a trial?** Ratios go down to -100 decibels, but below about -33 for E8 at 16 levels the deviation is over 65,536. `deviation_at` returns it as the formula gives it, and a trial then refuses it. The alternative is to refuse the ratio.
 
 ## Rules that must always hold
 1. No point is nearer to what I received than the one that I'm given, by wrapped squared distance.
@@ -16,10 +9,28 @@ SPEC.md is a brief, so these were decided here.
 4. Noise shorter than half the minimum spacing never changes my message.
 5. The squared error and the margin that I'm told are exact.
 6. No samples, messages or bytes that I pass in make a call panic, except that `squared_distance` takes at most 2³² samples.
+7. A trial's results are exactly what I get by decoding its replayed samples one point at a time, and comparing with its replayed messages.
+8. The same request always gives the same results, on any machine and number of cores, with shortcuts or without. Without a limit, the parts' counts add up to the whole's.
+9. The noise on a trial's nth sample depends only on the seed, the deviation and n.
+10. Nothing that I give to a trial, a replay, a count of my own channel's errors or a ratio makes it panic.
 
 ## Other rules
+The owner has settled these seven, which were open questions.
+- A tie is won by the smallest message, and shows as a margin of 0.
+- The wrapping range is that of a 16-bit sample, 0 to 65,535. The caller chooses how many levels divide it, which is a power of two so that a point carries a whole number of bits.
+- A code has up to 32 coordinates and 16 generators, since the time to decode can double with each generator. A point carries up to 64 bits.
+- The runner-up is the nearest point of any other message, even one with the same odd and even pattern. The margin is its squared distance minus the winner's.
+- Patterns needn't be tried one at a time. Each is still ranked by the cost of rounding within it, but those that differ only by flipping a few disjoint groups of coordinates are priced together. Batches of a few codes besides E8 have a shortcut too.
+- Ties may be slow. The decoders are tuned for samples that use all 16 bits, where ties are rare.
+- A built-in code in too many dimensions, such as `Code.cubic(24)` or `Code.checkerboard(24)`, panics, since n is the programmer's own choice.
+
+These were decided here.
 - A code with no generators is refused. Its lattice would only be a larger Zn.
 - A codec's `method` is `:e8_shortcut` only if its generators are those of `Code.e8()`, in the same order. It says how single points are done. A batch's shortcut needs the same patterns in any order, or for Zn the generators of `Code.cubic`.
 - Digits are in plain binary and not a Gray code, so one wrong point can have many wrong bits.
 - `encode_bytes` fills the last message with zeros, and `decode_bytes` ignores whatever noise has made of them. It refuses samples that have more or fewer points than `byte_count` needs.
 - A batch with one bad message, or with part of a point at its end, is refused whole. The failure names the first bad message.
+- A trial's limit counts only its own wrong points, so to extend a trial, subtract those that it has already found.
+- The message of a trial's point depends only on the seed, the point's number and the bits in a point. So trials at different deviations send the same messages.
+- A request with a bad value is refused even if it's for no points. No points from 2⁴⁸ is a good request.
+- If a request has several bad values, the failure names the first of its deviation, start, number of points and limit. For my own channel, a wrong number of samples comes before a message that's too large.
