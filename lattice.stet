@@ -6,6 +6,7 @@
 pub module
 
 part plain
+part trials
 part definitions
 part laws
 part proofs/bytes
@@ -20,6 +21,7 @@ import ./core/bits {
   values_fit,
 }
 import ./core/code { max_dimension, parity_at, weight }
+import ./core/counts
 import ./core/decoded
 import ./core/decoder { Decoder }
 import ./core/e8

@@ -1,4 +1,4 @@
-import lattice { Code, Codec }
+import lattice { Code, Codec, Counts }
 import random { Rng }
 import ./model { Model }
 
@@ -115,4 +115,22 @@ pub fn extreme_samples(edit rng: Rng, codec: Codec) -> List<u16> {
 
   for _ in 0..8 * codec.dimension() { samples.push(u16.wrap(rng.below(4) * codec.step())) }
   samples
+}
+
+// A slow model of counting errors, which decodes a point and compares a bit at a time.
+pub fn counts_one_at_a_time(codec: Codec, sent: [u64], received: [u16], start: Int = 0) -> Counts {
+  var counts = Counts {}
+  for n, message in sent {
+    found = codec.decode(received.chunk(n, codec.dimension()))
+    counts.points += 1
+    if found.margin == 0 { counts.ties += 1 }
+    if found.message == message { continue }
+    counts.wrong_points += 1
+    if counts.first_wrong is none { counts.first_wrong = start + n }
+    for bit in 0..64 {
+      if (found.message >> bit) & 1 != (message >> bit) & 1 { counts.wrong_bits += 1 }
+    }
+  }
+
+  counts
 }

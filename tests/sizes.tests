@@ -5,7 +5,7 @@ import lattice { Codec, PartialPoint, WrongPointCount, WrongSize, squared_distan
 import random
 import ./helpers { any_codec }
 
-type Call = decode | decode_all | decode_bytes | squared_distance
+type Call = decode | decode_all | decode_bytes | squared_distance | count_errors
 
 // Returns the text of the call's failure, or none if it answers.
 fn refusal(call: Call, codec: Codec, samples: [u16], byte_count: Size) -> Text? {
@@ -15,6 +15,7 @@ fn refusal(call: Call, codec: Codec, samples: [u16], byte_count: Size) -> Text? 
       :decode_all => _ = codec.decode_all(samples)
       :decode_bytes => _ = codec.decode_bytes(samples, byte_count)
       :squared_distance => _ = squared_distance(codec.encode(0), samples)
+      :count_errors => _ = codec.count_errors([0], samples)
     }
   } catch e {
     return "{e}"
@@ -33,7 +34,7 @@ test "every call refuses just the wrong numbers of samples, and says how many it
     samples = List.filled_by(size, _ => u16.wrap(rng.next()))
     for call in Call.all {
       expect refusal(call, codec, samples, byte_count) == match call {
-        :decode | :squared_distance if size != dimension =>
+        :decode | :squared_distance | :count_errors if size != dimension =>
           "{WrongSize { samples: size, expected: dimension }}"
         :decode_all | :decode_bytes if size % dimension != 0 =>
           "{PartialPoint { samples: size, dimension }}"

@@ -1,0 +1,42 @@
+// Counts the errors in some points that were sent and decoded.
+
+import ./decoded { Decoded }
+
+pub data Counts {
+  // How many were sent.
+  points: Int = 0,
+  // Those that were decoded as another message.
+  wrong_points: Int = 0,
+  // The bits in which those messages differ from the ones that were sent.
+  wrong_bits: Int = 0,
+  // The points with a margin of 0, whether they were right or wrong.
+  ties: Int = 0,
+  // The number of the first wrong point.
+  first_wrong: Int? = none,
+}
+
+// Compares the answers with the messages. The first of these points has the number `start`.
+pub simd fn count(sent: [u64], found: [Decoded], start: Int) -> Counts {
+  require sent.size == found.size, 0 <= start <= 1 << 48
+
+  // There's no branch here, since in heavy noise it would often be mispredicted.
+  var wrong_points = 0, wrong_bits = 0, ties = 0
+  for n, message in sent {
+    wrong_points += Int(found[n].message != message)
+    wrong_bits += (found[n].message ^ message).count_ones()
+    ties += Int(found[n].margin == 0)
+  }
+
+  first_wrong = if wrong_points > 0 { find_wrong(sent, found).map(n => start + n) } else { none }
+  Counts { points: sent.size, wrong_points, wrong_bits, ties, first_wrong }
+}
+
+fn find_wrong(sent: [u64], found: [Decoded]) -> Size? {
+  require sent.size == found.size
+
+  for n, message in sent {
+    if found[n].message != message { return n }
+  }
+
+  none
+}
