@@ -15,6 +15,7 @@ part proofs/nearest
 part proofs/prices
 part proofs/spacing
 
+import math { tau }
 import ./core/batch
 import ./core/bits {
   Bits, copied_bytes_keep_their_bits, cutting_keeps_the_bits, of_bytes, slices_keep_their_bits,
@@ -27,8 +28,8 @@ import ./core/decoder { Decoder }
 import ./core/e8
 import ./core/encoder
 import ./core/grid {
-  Grid, distance_around, levels_are_apart, next_nearest_level, roundings_share_a_step, square,
-  wrapped_distance,
+  Grid, distance_around, levels_are_apart, next_nearest_level, roundings_share_a_step, sample_range,
+  square, wrapped_distance,
 }
 import ./core/jobs { Work, is_job }
 import ./core/packing
