@@ -4,15 +4,32 @@ part of lattice
 
 pub type Counts = counts.Counts
 
+// A trial's messages, and the samples that were received for them, one point after another.
+pub data Replay { messages: List<Message>, samples: List<Sample> }
+
+const max_deviation = 65_536.0
 const max_decibels = 100.0
+const max_trial_points = 1 << 48
+const max_replay_points = 1_000_000
 
 // Each case has the value that was refused.
-pub type TrialError = bad_ratio(F64)
+pub type TrialError =
+  | bad_deviation(F64)
+  | bad_ratio(F64)
+  | bad_start(Int)
+  | bad_points(Int)
+  | past_the_end(Int, Int)
+  | replay_too_long(Int)
 
 TrialError is Shown {
   fn text(self) -> Text {
     match self {
+      :bad_deviation(x) => "a deviation has to be from 0 to {max_deviation}, not {x}"
       :bad_ratio(x) => "a ratio has to be from -{max_decibels} to {max_decibels} decibels, not {x}"
+      :bad_start(n) => "the start has to be 0 or more, not {n}"
+      :bad_points(n) => "the number of points has to be 0 or more, not {n}"
+      :past_the_end(start, points) => "a start of {start} and {points} points add up to over 2^48"
+      :replay_too_long(n) => "a replay can have up to {max_replay_points} points, not {n}"
     }
   }
 }
@@ -25,6 +42,34 @@ pub fn Codec.deviation_at(self, decibels: F64) -> F64 fails TrialError {
   // Each point has as much room as a cube with this side.
   side = F64(sample_range) / (F64(@bits_per_point()) / F64(@dimension())).exp2()
   side / (tau * 1.0.exp() * 10.0.pow(decibels / 10.0)).sqrt()
+}
+
+// Returns what a trial with this seed and deviation sends and receives, for some of its points. It
+// takes no longer for a late start.
+pub fn Codec.replay(self, seed: u64, deviation: F64, points: Int, start: Int = 0) -> Replay
+    fails TrialError {
+  check_request(deviation, points, start)
+  if points > max_replay_points { fail :replay_too_long(points) }
+  @send(Draws { seed, deviation }, start, start + points)
+}
+
+fn check_request(deviation: F64, points: Int, start: Int) fails TrialError {
+  if not (0.0 <= deviation <= max_deviation) { fail :bad_deviation(deviation) }
+  if start < 0 { fail :bad_start(start) }
+  if points < 0 { fail :bad_points(points) }
+  if points > max_trial_points - start { fail :past_the_end(start, points) }
+}
+
+// Draws the messages of some points, encodes them and adds noise, all on one core.
+fn Codec.send(self, draws: Draws, first: Int, end: Int) -> Replay {
+  require 0 <= first <= end <= max_trial_points
+
+  messages = draws.messages(@max_message(), first, end - first)
+  var samples = List<Sample>()
+  samples.reserve_exact(messages.size * @dimension())
+  _ = encoder.encode(@code, @grid, messages, edit samples)
+  draws.add_noise(first * @dimension(), edit samples)
+  Replay { messages, samples }
 }
 
 // Decodes what came through a channel of your own, and counts its errors. Points are numbered from
