@@ -25,7 +25,7 @@ import ./core/code { max_dimension, parity_at, weight }
 import ./core/counts
 import ./core/decoded
 import ./core/decoder { Decoder }
-import ./core/draws { Draws }
+import ./core/draws { Draws, ns_for_each_draw }
 import ./core/e8
 import ./core/encoder
 import ./core/grid {

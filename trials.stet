@@ -12,6 +12,9 @@ const max_decibels = 100.0
 const max_trial_points = 1 << 48
 const max_replay_points = 1_000_000
 
+// A trial runs this many jobs at a time, so that its memory doesn't grow.
+const round_jobs = 4096
+
 // Each case has the value that was refused.
 pub type TrialError =
   | bad_deviation(F64)
@@ -42,6 +45,45 @@ pub fn Codec.deviation_at(self, decibels: F64) -> F64 fails TrialError {
   // Each point has as much room as a cube with this side.
   side = F64(sample_range) / (F64(@bits_per_point()) / F64(@dimension())).exp2()
   side / (tau * 1.0.exp() * 10.0.pow(decibels / 10.0)).sqrt()
+}
+
+// Sends random messages through Gaussian noise with this standard deviation, and counts the errors.
+// A point's draws depend on its number and not on `start`, so a trial can be extended or split.
+pub fn Codec.trial(self, seed: u64, deviation: F64, points: Int, start: Int = 0) -> Counts
+    fails TrialError {
+  check_request(deviation, points, start)
+
+  draws = Draws { seed, deviation }
+  var total = Counts {}
+  while total.points < points {
+    round = @trial_work(points - total.points)
+    next = start + total.points
+    for job in round.map_jobs((first, end) => @count_points(draws, next + first, next + end)) {
+      total = total.followed_by(job)
+    }
+  }
+
+  total
+}
+
+// The next round of a trial that has this many points left.
+fn Codec.trial_work(self, left: Size) -> Work {
+  ns_for_each_block = @decoder.ns_for_each_block(@code)
+    + encoder.ns_for_each_block(@code)
+    + lanes * (@dimension() + 1) * ns_for_each_draw
+  all = Work { points: left, ns_for_each_block }
+  Work { points: min(left, round_jobs * all.job_points()), ns_for_each_block }
+}
+
+// Runs some of a trial's points, on one core.
+fn Codec.count_points(self, draws: Draws, first: Int, end: Int) -> Counts {
+  require 0 <= first <= end <= max_trial_points
+
+  sent = @send(draws, first, end)
+  var found = List<Decoded>()
+  found.reserve_exact(end - first)
+  @decoder.decode_batch(@code, @grid, sent.samples, edit found)
+  counts.count(sent.messages, found, first)
 }
 
 // Returns what a trial with this seed and deviation sends and receives, for some of its points. It

@@ -15,6 +15,17 @@ pub data Counts {
   first_wrong: Int? = none,
 }
 
+// The counts of these points and of some that come just after them.
+pub fn Counts.followed_by(self, later: Counts) -> Counts {
+  Counts {
+    points: @points + later.points,
+    wrong_points: @wrong_points + later.wrong_points,
+    wrong_bits: @wrong_bits + later.wrong_bits,
+    ties: @ties + later.ties,
+    first_wrong: @first_wrong else later.first_wrong,
+  }
+}
+
 // Compares the answers with the messages. The first of these points has the number `start`.
 pub simd fn count(sent: [u64], found: [Decoded], start: Int) -> Counts {
   require sent.size == found.size, 0 <= start <= 1 << 48

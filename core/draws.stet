@@ -13,8 +13,18 @@ pub type Position = Int where 0 <= it <= 1 << 54
 
 type Purpose = messages | noise
 
+// A rough estimate, which only decides how a trial is shared between cores.
+pub const ns_for_each_draw = 2
+
 // SplitMix64's step and its mixing function (prng.di.unimi.it).
 const gamma: u64 = 0x9e37_79b9_7f4a_7c15
+const steps: [u64; block_size] = steps_in_a_block()
+
+fn steps_in_a_block() -> [u64; block_size] {
+  var multiples = [u64(0); block_size]
+  for k in 0..block_size { multiples[k] = u64(k + 1) *% gamma }
+  multiples
+}
 
 inline fn mixed(n: u64) -> u64 {
   once = (n ^ (n >> 30)) *% 0xbf58_476d_1ce4_e5b9
@@ -27,7 +37,7 @@ inline fn mixed(n: u64) -> u64 {
 inline fn random_block(seed: u64, purpose: Purpose, block: Position) -> [u64; block_size] {
   start = mixed(mixed(mixed(seed) +% u64(2 * block + Int(purpose)) *% gamma) ^ seed)
   var draws = [u64(0); block_size]
-  for k in 0..block_size { draws[k] = mixed(start +% u64(k + 1) *% gamma) }
+  for k in 0..block_size { draws[k] = mixed(start +% steps[k]) }
   draws
 }
 

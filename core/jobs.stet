@@ -69,6 +69,17 @@ pub inline fn Work.shared_list<T: Plain>(
   (items, numbers)
 }
 
+// Returns `run(first, end)` for each job's points, in order.
+pub inline fn Work.map_jobs<T: Plain>(self, run: pure fn(Int, Int) -> T) -> List<T> {
+  size = @job_points()
+  jobs = @points.ceil_div(size)
+  if @is_worth_sharing() {
+    parallel.filled_by(jobs, at => run(at * size, min(at * size + size, @points)))
+  } else {
+    List.filled_by(jobs, at => run(at * size, min(at * size + size, @points)))
+  }
+}
+
 // A job starts with a block, and ends with one unless it's the last.
 pub fn is_job(points: Int, first: Int, end: Int) -> Bool {
   0 <= first <= end <= points

@@ -36,3 +36,11 @@ test "work is shared if it would take over about 250 microseconds" {
   long = Work { points: 300_000 / ns_for_each_block * lanes, ns_for_each_block }
   expect long.is_worth_sharing() and not short.is_worth_sharing()
 }
+
+test "jobs are mapped in order, whether or not they're shared" {
+  expect Work { points: 0, ns_for_each_block: 20_000 }.map_jobs((first, _) => first) == []
+  expect Work { points: 130, ns_for_each_block: 20_000 }.map_jobs((first, end) => (first, end))
+    == [(0, 64), (64, 128), (128, 130)]
+  expect Work { points: 70, ns_for_each_block: 200_000 }.map_jobs((first, end) => (first, end))
+    == [(0, 32), (32, 64), (64, 70)]
+}

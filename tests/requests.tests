@@ -1,14 +1,18 @@
-// Gives a replay every kind of bad request, and the good ones beside them.
+// Gives a trial and a replay every kind of bad request, and the good ones beside them.
 
 import lattice { Code, Codec }
 
 const last = (1 << 48) - 1
 
-// Returns the text of the failure, or none if there isn't one.
+// Returns the text of the failure, or none if there isn't one. It has to be the same for both
+// calls.
 fn refusal(deviation: F64, points: Int, start: Int) -> Text? {
   codec = Codec.new(Code.new(32, [0xffff_ffff]), 4)
-  _ = codec.replay(u64.max_value(), deviation, points, start) catch e { return "{e}" }
-  none
+  var texts: [Text?; 2] = [none, none]
+  _ = codec.trial(u64.max_value(), deviation, points, start) catch e { texts[0] = "{e}" }
+  _ = codec.replay(u64.max_value(), deviation, points, start) catch e { texts[1] = "{e}" }
+  expect texts[0] == texts[1]
+  texts[0]
 }
 
 test "a deviation has to be a number from 0 to 65,536" {

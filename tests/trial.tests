@@ -1,0 +1,70 @@
+// Compares trials with their replays, and with each other.
+
+import lattice { Code, Codec, Counts }
+import random
+import ./helpers { any_codec, at_every_level, counts_one_at_a_time, usual_codes }
+
+fn replayed(codec: Codec, seed: u64, deviation: F64, points: Int, start: Int) -> Counts {
+  replay = codec.replay(seed, deviation, points, start)
+  counts_one_at_a_time(codec, replay.messages, replay.samples, start)
+}
+
+test "a trial has the counts of its replay, decoded one point at a time" (seed: u64) {
+  var rng = random.new(seed)
+  codec = any_codec(edit rng, 1 + rng.below(7))
+  deviation = 0.5 * rng.float() * F64(codec.step())
+  (points, start) = (rng.below(1 << rng.below(11)), rng.below(1 << rng.below(48)))
+  expect codec.trial(seed, deviation, points, start)
+    == replayed(codec, seed, deviation, points, start)
+}
+
+// The most levels have the smallest step, and so many ties.
+test "a trial of several jobs has those counts too, with shortcuts or without" {
+  code = usual_codes()[each(0..usual_codes().size)]
+  codecs = at_every_level(code)
+  for codec in [codecs[2], codecs[codecs.size - 1]] {
+    deviation = codec.deviation_at(2.0)
+    counts = codec.trial(7, deviation, 5000, start: 77)
+    expect counts.wrong_points > 0 and counts == replayed(codec, 7, deviation, 5000, 77)
+    plain = Codec.new(code, 65_536 / codec.step(), shortcuts: false)
+    expect plain.trial(7, deviation, 5000, start: 77) == counts
+  }
+}
+
+test "a late trial has the counts of its replay, given as my own channel" {
+  codec = Codec.new(Code.e8(), 16)
+  (deviation, start) = (codec.deviation_at(0.0), 1_000_000_000_000)
+  replay = codec.replay(1, deviation, 1000, start)
+  own = codec.count_errors(replay.messages, replay.samples)
+  first = own.first_wrong else panic("0 decibels is a lot of noise")
+  expect codec.trial(1, deviation, 1000, start) == Counts { ..own, first_wrong: start + first }
+}
+
+test "the parts' counts add up to the whole's" (seed: u64) {
+  var rng = random.new(seed)
+  codec = Codec.new(Code.checkerboard(4), 512)
+  (start, first, second) = (rng.below(1000), rng.below(5000), rng.below(5000))
+  deviation = codec.deviation_at(6.0 * rng.float())
+  a = codec.trial(seed, deviation, first, start)
+  b = codec.trial(seed, deviation, second, start + first)
+  expect codec.trial(seed, deviation, first + second, start) == Counts {
+    points: first + second,
+    wrong_points: a.wrong_points + b.wrong_points,
+    wrong_bits: a.wrong_bits + b.wrong_bits,
+    ties: a.ties + b.ties,
+    first_wrong: a.first_wrong else b.first_wrong,
+  }
+}
+
+test "no points, and no noise, have no errors" (seed: u64) {
+  codec = Codec.new(Code.e8(), 16)
+  nothing = Counts { points: 0, wrong_points: 0, wrong_bits: 0, ties: 0, first_wrong: none }
+  expect codec.trial(seed, 65_536.0, 0, start: 5) == nothing
+  expect codec.trial(seed, 0.0, 1000) == Counts { ..nothing, points: 1000 }
+}
+
+test "nothing but noise leaves one point in 16 right" {
+  expect 936_200
+    <= Codec.new(Code.cubic(1), 16).trial(1, 65_536.0, 1_000_000).wrong_points
+    <= 938_800
+}
