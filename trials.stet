@@ -12,8 +12,11 @@ const max_decibels = 100.0
 const max_trial_points = 1 << 48
 const max_replay_points = 1_000_000
 
-// A trial runs this many jobs at a time, so that its memory doesn't grow.
-const round_jobs = 4096
+// No trial has enough points to reach this.
+const no_limit = max_trial_points + 1
+
+// A trial runs in rounds of up to this many jobs, so that its memory doesn't grow.
+const max_round_jobs = 4096
 
 // Each case has the value that was refused.
 pub type TrialError =
@@ -22,6 +25,7 @@ pub type TrialError =
   | bad_start(Int)
   | bad_points(Int)
   | past_the_end(Int, Int)
+  | bad_limit(Int)
   | replay_too_long(Int)
 
 TrialError is Shown {
@@ -32,6 +36,7 @@ TrialError is Shown {
       :bad_start(n) => "the start has to be 0 or more, not {n}"
       :bad_points(n) => "the number of points has to be 0 or more, not {n}"
       :past_the_end(start, points) => "a start of {start} and {points} points add up to over 2^48"
+      :bad_limit(n) => "a limit on wrong points has to be 1 or more, not {n}"
       :replay_too_long(n) => "a replay can have up to {max_replay_points} points, not {n}"
     }
   }
@@ -49,16 +54,33 @@ pub fn Codec.deviation_at(self, decibels: F64) -> F64 fails TrialError {
 
 // Sends random messages through Gaussian noise with this standard deviation, and counts the errors.
 // A point's draws depend on its number and not on `start`, so a trial can be extended or split.
-pub fn Codec.trial(self, seed: u64, deviation: F64, points: Int, start: Int = 0) -> Counts
-    fails TrialError {
+// With a limit, it stops just after that many wrong points.
+pub fn Codec.trial(
+  self,
+  seed: u64,
+  deviation: F64,
+  points: Int,
+  start: Int = 0,
+  limit: Int? = none,
+) -> Counts fails TrialError {
   check_request(deviation, points, start)
+  most_wrong = limit else no_limit
+  if most_wrong < 1 { fail :bad_limit(most_wrong) }
 
   draws = Draws { seed, deviation }
   var total = Counts {}
   while total.points < points {
-    round = @trial_work(points - total.points)
+    round = @next_round(total.points, points - total.points)
     next = start + total.points
-    for job in round.map_jobs((first, end) => @count_points(draws, next + first, next + end)) {
+    jobs = round.map_jobs((first, end) => @count_points(draws, next + first, next + end, no_limit))
+    for job in jobs {
+      room = most_wrong - total.wrong_points
+      if job.wrong_points >= room {
+        // No job knew what the earlier ones would find, so this one is run again to see where.
+        first = start + total.points
+        return total.followed_by(@count_points(draws, first, first + job.points, room))
+      }
+
       total = total.followed_by(job)
     }
   }
@@ -66,24 +88,25 @@ pub fn Codec.trial(self, seed: u64, deviation: F64, points: Int, start: Int = 0)
   total
 }
 
-// The next round of a trial that has this many points left.
-fn Codec.trial_work(self, left: Size) -> Work {
+// A round is no longer than all the earlier ones, so a trial does little work beyond its limit.
+fn Codec.next_round(self, done: Size, left: Size) -> Work {
   ns_for_each_block = @decoder.ns_for_each_block(@code)
     + encoder.ns_for_each_block(@code)
     + lanes * (@dimension() + 1) * ns_for_each_draw
-  all = Work { points: left, ns_for_each_block }
-  Work { points: min(left, round_jobs * all.job_points()), ns_for_each_block }
+  job_points = Work { points: left, ns_for_each_block }.job_points()
+  Work { points: min(left, done.clamp(job_points, max_round_jobs * job_points)), ns_for_each_block }
 }
 
-// Runs some of a trial's points, on one core.
-fn Codec.count_points(self, draws: Draws, first: Int, end: Int) -> Counts {
-  require 0 <= first <= end <= max_trial_points
+// Runs some of a trial's points on one core, as far as a limit on wrong points.
+fn Codec.count_points(self, draws: Draws, first: Int, end: Int, limit: Int) -> Counts {
+  require 0 <= first <= end <= max_trial_points, limit >= 1
 
   sent = @send(draws, first, end)
   var found = List<Decoded>()
   found.reserve_exact(end - first)
   @decoder.decode_batch(@code, @grid, sent.samples, edit found)
-  counts.count(sent.messages, found, first)
+  counted = counts.points_to_limit(sent.messages, found, limit)
+  counts.count(sent.messages[..counted], found[..counted], first)
 }
 
 // Returns what a trial with this seed and deviation sends and receives, for some of its points. It

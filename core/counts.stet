@@ -38,16 +38,22 @@ pub simd fn count(sent: [u64], found: [Decoded], start: Int) -> Counts {
     ties += Int(found[n].margin == 0)
   }
 
-  first_wrong = if wrong_points > 0 { find_wrong(sent, found).map(n => start + n) } else { none }
+  first_wrong = if wrong_points > 0 { start + points_to_limit(sent, found, 1) - 1 } else { none }
   Counts { points: sent.size, wrong_points, wrong_bits, ties, first_wrong }
 }
 
-fn find_wrong(sent: [u64], found: [Decoded]) -> Size? {
-  require sent.size == found.size
+// Returns the number of points up to and including the one that reaches a limit on wrong points, or
+// of all of them if none does.
+pub fn points_to_limit(sent: [u64], found: [Decoded], limit: Int) -> Size {
+  require sent.size == found.size, limit >= 1
 
+  if limit > sent.size { return sent.size }
+
+  var wrong_points = 0
   for n, message in sent {
-    if found[n].message != message { return n }
+    wrong_points += Int(found[n].message != message)
+    if wrong_points == limit { return n + 1 }
   }
 
-  none
+  sent.size
 }

@@ -36,3 +36,11 @@ test "the start and the number of points add up to at most 2^48" {
       == "a start of {start} and {points} points add up to over 2^48"
   }
 }
+
+test "a limit has to be 1 or more" {
+  codec = Codec.new(Code.e8(), 16)
+  bad = each(0, -1, Int.min_value())
+  expect ("{codec.trial(1, 1.0, each(0, 1), limit: bad)}" catch e { "{e}" })
+    == "a limit on wrong points has to be 1 or more, not {bad}"
+  for good in [1, Int.max_value()] { expect codec.trial(1, 1.0, 5, limit: good).points == 5 }
+}

@@ -68,3 +68,38 @@ test "nothing but noise leaves one point in 16 right" {
     <= Codec.new(Code.cubic(1), 16).trial(1, 65_536.0, 1_000_000).wrong_points
     <= 938_800
 }
+
+test "a trial of 2^48 points stops just after the one that reaches its limit" (seed: u64) {
+  codec = Codec.new(Code.e7(), 16)
+  deviation = codec.deviation_at(3.0)
+  counts = codec.trial(seed, deviation, 1 << 48, limit: 100)
+  expect counts.wrong_points == 100
+  expect codec.trial(seed, deviation, counts.points) == counts
+  expect codec.trial(seed, deviation, counts.points - 1).wrong_points == 99
+}
+
+test "100 wrong points of E7 take about 23,000" {
+  codec = Codec.new(Code.e7(), 16)
+  expect 11_500 <= codec.trial(1, codec.deviation_at(3.0), 1 << 48, limit: 100).points <= 34_500
+}
+
+// These points make several jobs, each of whole blocks of 32. In light noise a limit is often a
+// job's last wrong point, and in heavy noise it can be the job's very first or last point.
+test "a limit counts the points up to it, and nothing later" {
+  codec = Codec.new(Code.new(32, List.filled_by(9, i => u32(0x00b7_1d63) << i)), 2)
+  (deviation, points, start) = (each(11_300.0, 65_536.0), 1300, 1000)
+  replay = codec.replay(3, deviation, points, start)
+  var wrong = 0
+  for n, found in codec.decode_all(replay.samples) {
+    if found.message == replay.messages[n] { continue }
+    wrong += 1
+    if wrong <= 30 or n % 64 == 0 or n % 64 == 63 {
+      expect codec.trial(3, deviation, points, start, limit: wrong)
+        == codec.trial(3, deviation, n + 1, start)
+    }
+  }
+
+  expect wrong > 10
+  expect codec.trial(3, deviation, points, start, limit: wrong + 1)
+    == replayed(codec, 3, deviation, points, start)
+}
