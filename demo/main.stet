@@ -23,20 +23,17 @@ fn send_words(edit rng: Rng) {
   Console.print("and a margin of {first.margin.with_commas()}.")
 }
 
-// Sends random messages, and returns how many of them came back wrong.
-fn count_errors(edit rng: Rng, codec: Codec, message_count: Size, deviation: F64) -> Int {
-  sent = List.filled_by(message_count, _ => rng.next() & codec.max_message())
-  found = codec.decode_all(with_noise(edit rng, codec.encode_all(sent), deviation))
-  var errors = 0
-  for at, message in sent { errors += Int(found[at].message != message) }
-  errors
+// A longer point has more samples to go wrong in, so errors are counted for each sample.
+fn wrong_points_per_sample(codec: Codec, decibels: F64, sample_count: Size) -> F64 {
+  counts = codec.trial(1, codec.deviation_at(decibels), sample_count / codec.dimension())
+  F64(counts.wrong_points) / F64(counts.points * codec.dimension())
 }
 
-// D2 is a square grid turned on its corner, so it stands for sending with no code. It carries as
-// many bits in a sample as E8 does.
-fn compare_lattices(edit rng: Rng) {
-  sample_count = 56_000
-  deviations = [800, 1000, 1200, 1400]
+// D2 is a square grid turned on its corner, so it stands for sending with no code. The lattices
+// carry different numbers of bits in a sample, which an equal volume-to-noise ratio allows for.
+fn compare_lattices() {
+  sample_count = 560_000
+  ratios = [1.0, 2.0, 3.0, 4.0]
   lattices = [
     ("D2", Code.checkerboard(2)),
     ("D4", Code.checkerboard(4)),
@@ -44,15 +41,14 @@ fn compare_lattices(edit rng: Rng) {
     ("E8", Code.e8()),
   ]
 
-  Console.print("\nWrong points in {sample_count.with_commas()} samples, by the noise's deviation:")
-  Console.print("    bits/sample" + deviations.map(n => "{n}".pad_start(7)).join(""))
+  Console.print("\nWrong points per sample, by the volume-to-noise ratio:")
+  Console.print("    bits/sample" + ratios.map(decibels => "{decibels} dB".pad_start(9)).join(""))
   for (name, code) in lattices {
     codec = Codec.new(code, 16)
     rate = F64(codec.bits_per_point()) / F64(codec.dimension())
     var line = name + rate.to_fixed(2).pad_start(13)
-    for deviation in deviations {
-      errors = count_errors(edit rng, codec, sample_count / codec.dimension(), F64(deviation))
-      line += "{errors}".pad_start(7)
+    for decibels in ratios {
+      line += wrong_points_per_sample(codec, decibels, sample_count).to_fixed(5).pad_start(9)
     }
 
     Console.print(line)
@@ -62,5 +58,5 @@ fn compare_lattices(edit rng: Rng) {
 fn main() {
   var rng = random.new(1)
   send_words(edit rng)
-  compare_lattices(edit rng)
+  compare_lattices()
 }

@@ -8,8 +8,13 @@ test "the demo's words survive the noise" {
 }
 
 test "E8 loses far fewer points than a square grid that carries as much" {
-  var rng = random.new(5)
-  square = count_errors(edit rng, Codec.new(Code.checkerboard(2), 16), 20_000, 1000.0)
-  e8 = count_errors(edit rng, Codec.new(Code.e8(), 16), 5000, 1000.0)
-  expect 0 < e8 < square / 5
+  square = wrong_points_per_sample(Codec.new(Code.checkerboard(2), 16), 3.0, 400_000)
+  e8 = wrong_points_per_sample(Codec.new(Code.e8(), 16), 3.0, 400_000)
+  expect 0.0 < e8 < square / 5.0
+}
+
+test "at an equal ratio, D4 is better than the square grid" {
+  square = wrong_points_per_sample(Codec.new(Code.checkerboard(2), 16), 3.0, 400_000)
+  d4 = wrong_points_per_sample(Codec.new(Code.checkerboard(4), 16), 3.0, 400_000)
+  expect 0.0 < d4 < square / 2.0
 }
