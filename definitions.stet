@@ -138,3 +138,79 @@ spec fn Codec.has_short_noise(self, sent: [Sample], received: [Sample], n: Int) 
     and 4 * squared_distance_before(received[first..end], sent[first..end], @dimension())
       < @min_squared_spacing()
 }
+
+// What becomes of a message when this point is received. The laws show that `decode` agrees.
+spec fn outcome_at(code: Code, sent: Message, received: Point) -> Outcome {
+  opaque
+  is_tie = any found: Decoded { received.has_answer(code, found) and found.margin == 0 }
+  outcome_of(sent, u64.wrap(received.message(code)), is_tie)
+}
+
+spec fn outcomes_in(code: Code, grid: Grid, sent: [Message], received: [Sample]) -> [Outcome] {
+  opaque
+
+  claim result.size == sent.size and every n in 0..sent.size {
+    result[n] == outcome_at(code, sent[n], point_of(code, grid, received, n))
+  }
+
+  range_list(0, sent.size).map(n => outcome_at(code, sent[n], point_of(code, grid, received, n)))
+}
+
+spec fn is_request(deviation: F64, points: Int, start: Int) -> Bool {
+  0.0 <= deviation <= 65_536.0 and start >= 0 and points >= 0 and start + points <= 1 << 48
+}
+
+// All the points of a trial. It has no start, no shortcuts and no jobs, so none of them can matter.
+spec data Trial { code: Code, grid: Grid, max_message: Message, draws: Draws }
+
+spec fn Codec.trial_of(self, draws: Draws) -> Trial {
+  Trial { code: @code, grid: @grid, max_message: @max_message(), draws }
+}
+
+spec fn Trial.message(self, n: Int) -> Message { @draws.message_at(@max_message, n) }
+
+// A sample as it's received, counted from the start of point 0.
+spec fn Trial.sample(self, at: Int) -> Sample {
+  opaque
+  sent = encoder.sample_of(@code, @grid, @message(at / @code.dimension), at % @code.dimension)
+  u16.wrap(sent) +% @draws.noise_at(at)
+}
+
+spec fn Trial.has_replay(self, start: Int, points: Int, replay: Replay) -> Bool {
+  replay.messages.size == points
+    and replay.samples.size == points * @code.dimension
+    and (every n in 0..points { replay.messages[n] == @message(start + n) })
+    and every at in 0..replay.samples.size {
+      replay.samples[at] == @sample(start * @code.dimension + at)
+    }
+}
+
+spec fn Trial.point(self, n: Int) -> Point {
+  opaque
+
+  claim result.grid == @grid and result.samples.size == @code.dimension
+  claim every i in 0..@code.dimension { result.samples[i] == @sample(n * @code.dimension + i) }
+
+  size = @code.dimension
+  Point { grid: @grid, samples: range_list(0, size).map(i => @sample(n * size + i)) }
+}
+
+spec fn Trial.outcome(self, n: Int) -> Outcome {
+  opaque
+  outcome_at(@code, @message(n), @point(n))
+}
+
+spec fn Trial.outcomes(self, start: Int, points: Int) -> [Outcome] {
+  opaque
+
+  claim result.size == max(points, 0)
+  claim every n in 0..points { result[n] == @outcome(start + n) }
+
+  range_list(0, max(points, 0)).map(n => @outcome(start + n))
+}
+
+// These are the counts of the points from `start`, as far as the limit or the number wanted.
+spec fn Trial.has_counts(self, start: Int, wanted: Int, limit: Int, found: Counts) -> Bool {
+  sent = @outcomes(start, found.points)
+  are_counts_of(found, sent, start) and stops_at(sent, wanted, limit)
+}

@@ -14,6 +14,7 @@ part proofs/digits
 part proofs/nearest
 part proofs/prices
 part proofs/spacing
+part proofs/trials
 
 import math { tau }
 import ./core/batch
@@ -22,7 +23,7 @@ import ./core/bits {
   values_fit,
 }
 import ./core/code { max_dimension, parity_at, weight }
-import ./core/counts
+import ./core/counts { Outcome, are_counts_of, outcome_of, outcomes_of, stops_at, wrong_in }
 import ./core/decoded
 import ./core/decoder { Decoder }
 import ./core/draws { Draws, ns_for_each_draw }

@@ -104,3 +104,127 @@ pub proof fn bytes_come_back(codec: Codec, bytes: [u8]) {
   no_noise_is_short(codec, codec.encode_bytes(bytes))
   short_noise_changes_no_bits(codec, bytes, codec.encode_bytes(bytes), codec.encode_bytes(bytes))
 }
+
+// So the counts of `count_errors` are those of decoding one point at a time.
+pub proof fn each_point_is_counted_as_it_decodes(
+  codec: Codec,
+  sent: [Message],
+  received: [Sample],
+  n: Size,
+) {
+  spec size = codec.dimension()
+
+  require received.size == sent.size * size, n < sent.size
+
+  spec point = received[n * size..][..size]
+  spec found = codec.decode(point)
+  claim outcomes_in(codec.code, codec.grid, sent, received)[n]
+    == outcome_of(sent[n], found.message, found.margin == 0)
+
+  points_are_chunks(codec.code, codec.grid, received, n)
+  an_answer_gives_the_outcome(codec.code, sent[n], codec.point(point), codec.decode(point))
+}
+
+// With a limit, the replay is of the points that were sent.
+pub proof fn a_trial_has_the_counts_of_its_replay(
+  codec: Codec,
+  seed: u64,
+  deviation: F64,
+  points: Int,
+  start: Int,
+  limit: Int?,
+) {
+  require is_request(deviation, points, start), (limit else 1) >= 1
+
+  spec found = codec.trial(seed, deviation, points, start, limit)
+  spec replay = codec.replay(seed, deviation, found.points, start)
+  claim if found.points <= 1_000_000 {
+    are_counts_of(
+      found,
+      outcomes_in(codec.code, codec.grid, replay.messages, replay.samples),
+      start,
+    )
+  } by {
+    a_replay_has_the_outcomes(
+      codec.trial_of(Draws { seed, deviation }),
+      start,
+      found.points,
+      replay,
+    )
+  }
+}
+
+pub proof fn the_parts_add_up(
+  codec: Codec,
+  seed: u64,
+  deviation: F64,
+  first: Size,
+  second: Size,
+  start: Int,
+) {
+  require is_request(deviation, first + second, start)
+  claim if codec.trial(seed, deviation, first, start) returns a
+      and codec.trial(seed, deviation, second, start + first) returns b
+      and codec.trial(seed, deviation, first + second, start) returns whole {
+    whole.points == a.points + b.points
+      and whole.wrong_points == a.wrong_points + b.wrong_points
+      and whole.wrong_bits == a.wrong_bits + b.wrong_bits
+      and whole.ties == a.ties + b.ties
+      and whole.first_wrong == (a.first_wrong else b.first_wrong)
+  }
+
+  if codec.trial(seed, deviation, first, start) returns a
+      and codec.trial(seed, deviation, second, start + first) returns b
+      and codec.trial(seed, deviation, first + second, start) returns whole {
+    the_whole_is_its_parts(codec.trial_of(Draws { seed, deviation }), start, a, b, whole)
+  }
+}
+
+pub proof fn shortcuts_change_no_trial(
+  a: Codec,
+  b: Codec,
+  seed: u64,
+  deviation: F64,
+  points: Int,
+  start: Int,
+  limit: Int?,
+) {
+  require a.code == b.code, a.step() == b.step()
+  require is_request(deviation, points, start), (limit else 1) >= 1
+
+  spec (x, y) =
+    (a.trial(seed, deviation, points, start, limit), b.trial(seed, deviation, points, start, limit))
+  claim x == y
+
+  prove a.grid == b.grid and a.max_message() == b.max_message()
+  a_trial_has_one_result(
+    a.trial_of(Draws { seed, deviation }),
+    start,
+    points,
+    limit else points + 1,
+    x,
+    y,
+  )
+}
+
+// The noise's term names no codec, so every codec meets the same noise.
+pub proof fn a_replay_is_its_points_and_the_noise(
+  codec: Codec,
+  seed: u64,
+  deviation: F64,
+  points: Int,
+  start: Int,
+  at: Size,
+) {
+  spec size = codec.dimension()
+
+  require is_request(deviation, points, start), points <= 1_000_000, at < points * size
+
+  spec replay = codec.replay(seed, deviation, points, start)
+  spec noise = Draws { seed, deviation }.noise_at(start * size + at)
+  claim codec.is_message(replay.messages[at / size])
+  claim replay.samples[at] == codec.encode(replay.messages[at / size])[at % size] +% noise
+
+  noisy_points_are_received(codec.trial_of(Draws { seed, deviation }), start, replay.messages)
+  the_encoder_gives_a_coordinate(codec, replay.messages[at / size], at % size)
+}

@@ -42,19 +42,31 @@ inline fn random_block(seed: u64, purpose: Purpose, block: Position) -> [u64; bl
 }
 
 simd fn Draws.message_block(self, block: Position) -> [u64; block_size] {
+  claim never panics
+  claim terminates
+
   random_block(@seed, :messages, block)
 }
 
 simd fn Draws.noise_block(self, block: Position) -> [u16; block_size] {
+  claim never panics
+  claim terminates
+
   noise_of(random_block(@seed, :noise, block), @deviation)
 }
 
 // The messages of some points. The largest message has to be one less than a power of two.
 pub simd fn Draws.messages(self, max_message: u64, start: Position, count: Size) -> List<u64> {
   require start + count <= 1 << 54, count <= 1 << 48
+  claim never panics
+  claim result.size == count
+    and every n in 0..count { result[n] == @message_at(max_message, start + n) }
 
   var messages = List.filled(count, u64(0)), done = 0
   while done < count {
+    invariant messages.size == count and 0 <= done <= count
+    invariant every n in 0..done { messages[n] == @message_at(max_message, start + n) }
+
     block = @message_block((start + done) / block_size)
     skipped = (start + done) % block_size
     size = min(block_size - skipped, count - done)
@@ -68,13 +80,37 @@ pub simd fn Draws.messages(self, max_message: u64, start: Position, count: Size)
 // Adds noise to some samples. `start` is the number of the first, counted from point 0's.
 pub simd fn Draws.add_noise(self, start: Position, edit samples: [Sample]) {
   require start + samples.size <= 1 << 54
+  claim never panics
+  claim every n in 0..samples.size { samples[n] == (old samples)[n] +% @noise_at(start + n) }
 
   var done = 0
   while done < samples.size {
+    invariant 0 <= done <= samples.size and every n in 0..samples.size {
+      samples[n]
+        == if n < done { (old samples)[n] +% @noise_at(start + n) } else { (old samples)[n] }
+    }
+
     block = @noise_block((start + done) / block_size)
     skipped = (start + done) % block_size
     size = min(block_size - skipped, samples.size - done)
     for k in 0..size { samples[done + k] +%= block[skipped + k] }
     done += size
   }
+}
+
+// The claims are written in terms of these definitions, which are never compiled.
+
+pub spec fn Draws.message_at(self, max_message: u64, n: Int) -> u64 {
+  opaque
+
+  claim result <= max_message
+
+  if not (0 <= n <= 1 << 54) { return 0 }
+  @message_block(n / block_size)[n % block_size] & max_message
+}
+
+pub spec fn Draws.noise_at(self, n: Int) -> u16 {
+  opaque
+  if not (0 <= n <= 1 << 54) { return 0 }
+  @noise_block(n / block_size)[n % block_size]
 }
