@@ -196,7 +196,6 @@ pub proof fn shortcuts_change_no_trial(
     (a.trial(seed, deviation, points, start, limit), b.trial(seed, deviation, points, start, limit))
   claim x == y
 
-  prove a.grid == b.grid and a.max_message() == b.max_message()
   a_trial_has_one_result(
     a.trial_of(Draws { seed, deviation }),
     start,

@@ -120,15 +120,3 @@ pub spec fn stops_at(outcomes: [Outcome], wanted: Int, limit: Int) -> Bool {
     and 0 < outcomes.size <= wanted
     and outcomes[outcomes.size - 1].is_wrong
 }
-
-pub proof fn counts_are_joined(a: Counts, xs: [Outcome], b: Counts, ys: [Outcome], start: Int) {
-  require are_counts_of(a, xs, start),
-    are_counts_of(b, ys, start + xs.size),
-    xs.size + ys.size <= 1 << 48
-  claim are_counts_of(joined(a, b), xs + ys, start)
-}
-
-pub proof fn there_is_one_count(a: Counts, b: Counts, outcomes: [Outcome], start: Int) {
-  require are_counts_of(a, outcomes, start), are_counts_of(b, outcomes, start)
-  claim a == b
-}

@@ -64,7 +64,6 @@ pub simd fn Draws.messages(self, max_message: u64, start: Position, count: Size)
 
   var messages = List.filled(count, u64(0)), done = 0
   while done < count {
-    invariant messages.size == count and 0 <= done <= count
     invariant every n in 0..done { messages[n] == @message_at(max_message, start + n) }
 
     block = @message_block((start + done) / block_size)

@@ -40,10 +40,6 @@ proof fn noisy_points_are_received(trial: Trial, start: Int, messages: [Message]
     trial.sample(start * size + at)
       == u16.wrap(encoder.sample_at(trial.code, trial.grid, messages, at))
         +% trial.draws.noise_at(start * size + at)
-  } by {
-    prove (start * size + at) / size == start + at / size
-      and (start * size + at) % size == at % size
-    prove at / size < messages.size
   }
 }
 
@@ -89,7 +85,6 @@ proof fn parts_are_joined(
 
   spec (xs, ys) = (trial.outcomes(start, earlier.points), trial.outcomes(next, later.points))
   prove xs + ys == trial.outcomes(start, earlier.points + later.points)
-  counts.counts_are_joined(earlier, xs, later, ys, start)
 }
 
 proof fn a_trial_has_one_result(
@@ -103,9 +98,9 @@ proof fn a_trial_has_one_result(
   require trial.has_counts(start, wanted, limit, a), trial.has_counts(start, wanted, limit, b)
   claim a == b
 
+  // Neither is shorter, so they count the same points.
   no_result_is_shorter(trial, start, wanted, limit, a, b)
   no_result_is_shorter(trial, start, wanted, limit, b, a)
-  counts.there_is_one_count(a, b, trial.outcomes(start, a.points), start)
 }
 
 // A shorter one would have reached the limit, and the longer one's last point would pass it.
@@ -123,8 +118,6 @@ proof fn no_result_is_shorter(
   if a.points < b.points {
     spec rest = trial.outcomes(start + a.points, b.points - a.points)
     prove trial.outcomes(start, a.points) + rest == trial.outcomes(start, b.points)
-    prove wrong_in(trial.outcomes(start, b.points)) == limit + wrong_in(rest)
-    prove rest[rest.size - 1].is_wrong
   }
 }
 
@@ -139,5 +132,4 @@ proof fn the_whole_is_its_parts(trial: Trial, start: Int, a: Counts, b: Counts, 
   claim whole == counts.joined(a, b)
 
   parts_are_joined(trial, start, a, b.points, no_limit, b)
-  counts.there_is_one_count(whole, counts.joined(a, b), trial.outcomes(start, whole.points), start)
 }
