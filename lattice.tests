@@ -75,3 +75,13 @@ test "a codec has a shortcut for batches at just the right levels, and only if i
     }
   }
 }
+
+// No count shows this either. Other rounds would use one core, more memory, or overshoot a limit.
+test "a trial's rounds start small, grow until they're shared, and then stop growing" {
+  for codec in large_codecs() + [Codec.new(golay(), 4)] {
+    expect not codec.next_round(0, 1 << 48).is_worth_sharing()
+    expect codec.next_round(100_000, 1 << 47).points <= 100_000
+    late = codec.next_round(1 << 47, 1 << 47)
+    expect late.is_worth_sharing() and 1000 <= late.points / late.job_points() <= 4096
+  }
+}
