@@ -21,7 +21,31 @@ fn main() {
 ```
 That prints `123456789 13000000 17956864`: the message, the squared distance to its point, and how much more that is for the runner-up. In a tie the margin is 0, and the smallest message wins.
 
-demo/main.stet compares the error rates of four lattices under Gaussian noise. Build it with `stet build demo/main.stet -o tmp/demo`, and run `tmp/demo`.
+## Measuring an error rate
+A trial sends random messages through Gaussian noise, and counts the errors. To compare lattices fairly, give each the deviation for the same volume-to-noise ratio, and divide its wrong points by its number of samples.
+
+```
+codec = Codec.new(Code.e8(), 16)
+deviation = codec.deviation_at(3.0)  // The ratio is in decibels.
+counts = codec.trial(seed: 1, deviation, points: 10_000_000)
+Console.print("{counts.wrong_points} {counts.wrong_bits} {counts.ties}")
+
+// Stop at the 100th wrong point, and look at the first.
+short = codec.trial(seed: 1, deviation, points: 1 << 48, limit: 100)
+if short.first_wrong is some(start) {
+  replay = codec.replay(seed: 1, deviation, points: 1, start)
+  Console.print("Point {start} of {short.points} was {replay.messages[0]}")
+}
+```
+That prints `34938 190903 66`, and then `Point 426 of 27036 was 39676854`.
+
+**Rounded noise misleads when the step is tiny.** Noise is rounded to whole samples, which adds to it and makes ties. At 3 decibels, D4 has nine times as many errors at 65,536 levels as at 16. So use few enough levels that the deviation is many sample units.
+
+- The same request has the same counts on any machine. Points are numbered from 0, so use `start` to extend a trial or to split it between machines, and add up the counts.
+- The noise on the nth sample depends only on the seed, the deviation and n, so different codecs meet the same noise. Its tails reach 8.29 deviations.
+- A ratio's deviation is 65,536 / 2^(bits a point / dimension) / √(2πe × 10^(decibels / 10)).
+
+demo/main.stet compares four lattices at equal ratios. Build it with `stet build demo/main.stet -o tmp/demo`, and run `tmp/demo`.
 
 ## Calls
 | Call | What it does |
@@ -35,8 +59,12 @@ demo/main.stet compares the error rates of four lattices under Gaussian noise. B
 | `encode_bytes(bytes)`, `decode_bytes(samples, byte_count)` | Bytes, cut into messages with the highest bit first |
 | `dimension()`, `bits_per_point()`, `max_message()`, `step()`, `min_squared_spacing()` | The codec's measurements |
 | `squared_distance(a, b)` | The wrapped squared distance of two points of the same size |
+| `trial(seed, deviation, points, start, limit)` | The `Counts` of a trial: `points`, `wrong_points`, `wrong_bits`, `ties` (right or wrong) and `first_wrong`. The start and the limit on wrong points are optional |
+| `replay(seed, deviation, points, start)` | A trial's `messages` and received `samples`, for up to a million points from any start |
+| `count_errors(sent, received)` | The `Counts` of your own channel's messages and samples, numbered from 0 |
+| `deviation_at(decibels)` | The deviation at a volume-to-noise ratio from -100 to 100 |
 
-A bad code or number of levels, a message that's too large and a wrong number of samples are failures that you can catch.
+A bad code or number of levels, a message that's too large and a wrong number of samples are failures that you can catch. So is a `TrialError`, which names a bad value: a deviation outside 0 to 65,536, a bad ratio, a negative start or number of points, the two adding up to over 2⁴⁸, a limit below 1, or too long a replay.
 
 A message's highest bits are the number of a pattern, and each bit of that number selects a generator. Below them is a digit of log2(levels) - 1 bits for each coordinate, first to last. A sample is (2 × digit + the pattern's bit) × step, where the step is 65,536 / levels.
 
@@ -59,8 +87,10 @@ These are nanoseconds for each point, from bench/main.stet on one core of an AMD
 
 bench/sweep.stet times a whole sweep of error rates, of 190 million points. On four cores it spends about 0.45 s in the package, and needs only a few MiB beyond the lists that are passed in and returned.
 
+bench/trial_speed.stet times a trial beside a loop that draws noise with `random`. On one core of an Intel Xeon, a point of E8 took 18 ns against 28, or 25 against 31 with AVX2 alone. The gain is smaller for codes whose time goes on decoding. A long trial uses all cores, and 30 billion points took no more memory than 30 million. A replay runs on one core.
+
 ## What's proved
-These hold of the calls that you make, for every codec, with its shortcuts or without. The claims are at the top of each call in lattice.stet and of `Code.new`, and the rules that compare calls are in laws.stet. definitions.stet has the terms that they use.
+These hold of the calls that you make, for every codec, with its shortcuts or without. The claims are at the top of each call in lattice.stet and trials.stet and of `Code.new`, and the rules that compare calls are in laws.stet. definitions.stet has the terms that they use.
 
 **Making a codec**
 - `Code.new` accepts just 1 to 16 independent generators that fit 1 to 32 coordinates, and never panics. Pattern n of its code is the combination of the generators that n selects.
@@ -83,13 +113,23 @@ These hold of the calls that you make, for every codec, with its shortcuts or wi
 - `decode_bytes` returns the first bits of the messages that `decode` finds. It refuses samples only if they aren't just enough points for `byte_count`.
 - Bytes come back as they were sent, if the noise on each point is shorter than half the minimum spacing.
 
+**Trials**
+- `count_errors` returns the five results of decoding each point with `decode`, and comparing it with its message.
+- A trial's results are those of its replay, counted in that way. It sends every point that was asked for, or else stops just after the one that reaches its limit.
+- Without a limit, the counts of two parts add up to the whole's. Turning the shortcuts off changes no result.
+- A replay's samples are its messages' points, plus noise that depends only on the seed, the deviation and the sample's number. That the noise is Gaussian is only tested.
+- `trial`, `replay`, `count_errors` and `deviation_at` refuse just the values that are described above, and never panic.
+
 None of the six calls that encode and decode ever panics. Nor does `squared_distance`, up to its limit of 2³² samples. The proofs follow the vector code, with its wrapping sums, and the sharing of a batch between cores. They say nothing about time or memory, and they take the compiler and its standard library on trust.
 
 ## What's only tested
 - An optimized build gives those answers too, on several cores, with and without AVX-512. test/large.sh checks that on millions of points.
 - `Code.e8()`, `Code.e7()`, `Code.checkerboard(n)` and `Code.cubic(n)` have their textbook sizes and distances.
 - `Codec.new` never panics. Tests make random codes of up to 32 coordinates and 16 generators.
-- The reasons and numbers in a failure of `Code.new`, `Codec.new`, `decode_all` or `decode_bytes`.
+- The reasons and numbers in a failure of `Code.new`, `Codec.new`, `decode_all`, `decode_bytes` or the four calls for trials.
+- A trial's noise is a rounded Gaussian. Tests compare it with the exact distribution, to 2 × 10⁻⁸ of a deviation, out to the end of the tails. Statistical tests check that messages are equally likely, and that samples, messages and neighboring seeds are unrelated.
+- `deviation_at` follows its formula.
+- Long trials have the expected rates, and the same counts on one core and on several, with and without AVX-512 (test/trials.sh). A trial works in rounds of limited size, and does little work beyond its limit.
 - The codes that should have a shortcut do, long work is shared between cores, and the fast decoders only give up on ties. Otherwise the answers would be right, but slow.
 - The claims' terms mean what this page says. Tests compare small codecs with a model that searches every point, and bytes with one that moves a bit at a time.
 
