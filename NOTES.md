@@ -1,6 +1,6 @@
 # Notes
 ## Open questions about the spec
-- **What if a ratio's deviation is too large for a trial?** Ratios go down to -100 decibels, but below about -33 for E8 at 16 levels the deviation is over 65,536. `deviation_at` returns it as the formula gives it, and a trial then refuses it. The alternative is to refuse the ratio.
+- **What if a width has fewer values than the codec has levels,** such as 3 bits for 16 levels, or 8 for 512? Both calls refuse it as `too_narrow`, though it's from 1 to 16. The highest bits alone would give different messages one point (E8's messages 0 and 16,777,216 would both be all zeros at 3 bits), so a message could change with no noise, and a margin could be a fraction. That breaks rules 3, 4 and 5. The alternative is to give up those rules at such widths.
 
 ## Rules that must always hold
 1. No point is nearer to what I received than the one that I'm given, by wrapped squared distance.
@@ -13,16 +13,19 @@
 8. The same request always gives the same results, on any machine and number of cores, with shortcuts or without. Without a limit, the parts' counts add up to the whole's.
 9. The noise on a trial's nth sample depends only on the seed, the deviation and n.
 10. Nothing that I give to a trial, a replay, a count of my own channel's errors or a ratio makes it panic.
+11. A width of 16 gives exactly the answers that I get with no width.
+12. No width, messages or samples that I give make a call that takes a width panic.
 
 ## Other rules
-The owner has settled these seven, which were open questions.
+The owner has settled these eight, which were open questions.
 - A tie is won by the smallest message, and shows as a margin of 0.
-- The wrapping range is that of a 16-bit sample, 0 to 65,535. The caller chooses how many levels divide it, which is a power of two so that a point carries a whole number of bits.
+- The wrapping range is that of a 16-bit sample, 0 to 65,535, unless a batch is given a width. The caller chooses how many levels divide it, which is a power of two so that a point carries a whole number of bits.
 - A code has up to 32 coordinates and 16 generators, since the time to decode can double with each generator. A point carries up to 64 bits.
 - The runner-up is the nearest point of any other message, even one with the same odd and even pattern. The margin is its squared distance minus the winner's.
 - Patterns needn't be tried one at a time. Each is still ranked by the cost of rounding within it, but those that differ only by flipping a few disjoint groups of coordinates are priced together. Batches of a few codes besides E8 have a shortcut too.
 - Ties may be slow. The decoders are tuned for samples that use all 16 bits, where ties are rare.
 - A built-in code in too many dimensions, such as `Code.cubic(24)` or `Code.checkerboard(24)`, panics, since n is the programmer's own choice.
+- A very low ratio gives the formula's deviation, and a trial refuses that if it's over 65,536.
 
 These were decided here.
 - A code with no generators is refused. Its lattice would only be a larger Zn.
@@ -34,3 +37,4 @@ These were decided here.
 - The message of a trial's point depends only on the seed, the point's number and the bits in a point. So trials at different deviations send the same messages.
 - A request with a bad value is refused even if it's for no points. No points from 2⁴⁸ is a good request.
 - If a request has several bad values, the failure names the first of its deviation, start, number of points and limit. For my own channel, a wrong number of samples comes before a message that's too large.
+- A batch with a bad width is refused even if it's empty, and one with a sample that's too large for its width is refused whole. The failure names the width first, then part of a point, and then the first bad message or sample.
