@@ -6,6 +6,7 @@
 pub module
 
 part plain
+part narrow
 part trials
 part definitions
 part laws
