@@ -19,6 +19,12 @@ WidthError is Shown {
   }
 }
 
+pub data SampleTooLarge { sample: Sample, max_sample: Sample }
+
+SampleTooLarge is Shown {
+  fn text(self) -> Text { "sample {@sample} is more than the largest, {@max_sample}" }
+}
+
 // Returns the points of `encode_all`, with each sample cut to its highest `width` bits.
 pub fn Codec.encode_narrow(self, messages: [Message], width: Int) -> List<Sample>
     fails WidthError | MessageTooLarge {
@@ -26,6 +32,18 @@ pub fn Codec.encode_narrow(self, messages: [Message], width: Int) -> List<Sample
   var samples = @encode_all(messages)
   narrow(edit samples, spare)
   samples
+}
+
+// Finds the messages that `decode_all` would, with zeros below each sample's `width` bits. Squared
+// errors and margins are in the narrow samples' own units.
+pub fn Codec.decode_narrow(self, samples: [Sample], width: Int) -> List<Decoded>
+    fails WidthError | PartialPoint | SampleTooLarge {
+  spare = @spare_bits(width)
+  _ = @point_count(samples)
+  check_samples(samples, u16.max_value() >> spare)
+  var found = @decode_all(widened(samples, spare))
+  rescale(edit found, spare)
+  found
 }
 
 // How many of a 16-bit sample's lowest bits a width leaves out.
@@ -40,6 +58,24 @@ fn Codec.spare_bits(self, width: Int) -> SpareBits fails WidthError {
   sample_bits - width
 }
 
+simd fn check_samples(samples: [Sample], max_sample: Sample) fails SampleTooLarge {
+  for sample in samples {
+    if sample > max_sample { fail SampleTooLarge { sample, max_sample } }
+  }
+}
+
 simd fn narrow(edit samples: [Sample], spare: SpareBits) {
   for edit sample in samples { sample >>= spare }
+}
+
+simd fn widened(samples: [Sample], spare: SpareBits) -> List<Sample> {
+  samples.map(sample => sample << spare)
+}
+
+// This drops only zeros, since the levels and the widened samples all have zeros in the spare bits.
+fn rescale(edit found: [Decoded], spare: SpareBits) {
+  for edit answer in found {
+    answer.squared_error >>= 2 * spare
+    answer.margin >>= 2 * spare
+  }
 }

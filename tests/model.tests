@@ -21,24 +21,24 @@ pub fn Model.point(self, message: Int) -> List<u16> {
   })
 }
 
-// The points of all the messages, in order.
-pub fn Model.points(self) -> List<List<u16>> {
-  List.filled_by(@message_count(), message => @point(message))
+// The points of all the messages, in order, with the highest `width` bits of each sample.
+pub fn Model.points(self, width: Int = 16) -> List<List<u16>> {
+  List.filled_by(@message_count(), message => @point(message).map(sample => sample >> (16 - width)))
 }
 
-pub fn model_distance(a: [u16], b: [u16]) -> Int {
+pub fn model_distance(a: [u16], b: [u16], width: Int = 16) -> Int {
   var total = 0
   for i, x in a {
     direct = (Int(x) - Int(b[i])).abs()
-    total += min(direct, 65_536 - direct).pow(2)
+    total += min(direct, Int(2).pow(width) - direct).pow(2)
   }
 
   total
 }
 
 // Tries every point, and returns the message, its squared error and its margin.
-pub fn model_decode(points: [List<u16>], received: [u16]) -> (Int, Int, Int) {
-  distances = points.map(point => model_distance(point, received))
+pub fn model_decode(points: [List<u16>], received: [u16], width: Int = 16) -> (Int, Int, Int) {
+  distances = points.map(point => model_distance(point, received, width))
   least = distances.min() else panic("there are no points")
   message = distances.find(least) else panic("the least distance is in the list")
   others = distances[..message] + distances[message + 1..]

@@ -5,7 +5,7 @@ import lattice { Codec, PartialPoint, WrongPointCount, WrongSize, squared_distan
 import random
 import ./helpers { any_codec }
 
-type Call = decode | decode_all | decode_bytes | squared_distance | count_errors
+type Call = decode | decode_all | decode_narrow | decode_bytes | squared_distance | count_errors
 
 // Returns the text of the call's failure, or none if it answers.
 fn refusal(call: Call, codec: Codec, samples: [u16], byte_count: Size) -> Text? {
@@ -13,6 +13,7 @@ fn refusal(call: Call, codec: Codec, samples: [u16], byte_count: Size) -> Text? 
     match call {
       :decode => _ = codec.decode(samples)
       :decode_all => _ = codec.decode_all(samples)
+      :decode_narrow => _ = codec.decode_narrow(samples, 16)
       :decode_bytes => _ = codec.decode_bytes(samples, byte_count)
       :squared_distance => _ = squared_distance(codec.encode(0), samples)
       :count_errors => _ = codec.count_errors([0], samples)
@@ -36,7 +37,7 @@ test "every call refuses just the wrong numbers of samples, and says how many it
       expect refusal(call, codec, samples, byte_count) == match call {
         :decode | :squared_distance | :count_errors if size != dimension =>
           "{WrongSize { samples: size, expected: dimension }}"
-        :decode_all | :decode_bytes if size % dimension != 0 =>
+        :decode_all | :decode_narrow | :decode_bytes if size % dimension != 0 =>
           "{PartialPoint { samples: size, dimension }}"
         :decode_bytes if size != needed * dimension =>
           "{WrongPointCount { points: size / dimension, expected: needed }}"
