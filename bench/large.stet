@@ -1,7 +1,7 @@
 // Runs large inputs through the package, and prints a digest of each codec's answers. Unlike a
 // test, a built program uses the real vector instructions and several cores.
 
-import lattice { Code, Codec, Decoded, MessageTooLarge }
+import lattice { Code, Codec, Decoded, MessageTooLarge, SampleTooLarge }
 import random { Rng }
 
 fn mixed(digest: u64, n: u64) -> u64 { (digest ^ n).rotate_left(23) *% 0x9e37_79b9_7f4a_7c15 }
@@ -29,6 +29,35 @@ fn add_noise(edit rng: Rng, codec: Codec, edit samples: [u16]) {
   }
 }
 
+// Compares the calls that take a width with shifting and rescaling by hand.
+fn check_width(name: Str, codec: Codec, messages: [u64], received: [u16], width: Int) {
+  unit = u16(1) << (16 - width)
+  if codec.encode_narrow(messages, width) != codec.encode_all(messages).map(s => s / unit) {
+    panic("{name}: encode_narrow at {width} bits")
+  }
+
+  var samples = received.map(sample => sample / unit)
+  scaled_up = codec.decode_narrow(samples, width).map(found => Decoded {
+    message: found.message,
+    squared_error: found.squared_error * unit * unit,
+    margin: found.margin * unit * unit,
+  })
+
+  if scaled_up != codec.decode_all(samples.map(sample => sample * unit)) {
+    panic("{name}: decode_narrow at {width} bits")
+  }
+
+  if width == 16 { return }
+  first_bad = u16(1) << width
+  samples[samples.size / 3] = first_bad
+  samples[samples.size - 1] = u16.max_value()
+  _ = codec.decode_narrow(samples, width) catch SampleTooLarge(e) {
+    if e.sample == first_bad { return }
+  }
+
+  panic("{name}: the first sample that's too large for {width} bits wasn't refused")
+}
+
 fn check(name: Str, code: Code, levels: Int, count: Size) {
   codec = Codec.new(code, levels)
   var rng = random.new(1)
@@ -40,6 +69,11 @@ fn check(name: Str, code: Code, levels: Int, count: Size) {
   found = codec.decode_all(samples)
   if found != samples.chunks(code.dimension).map(point => codec.decode(point)) {
     panic("{name}: decode_all")
+  }
+
+  least_width = levels.trailing_zeros()
+  for width in [least_width, (least_width + 16) / 2, 16] {
+    check_width(name, codec, messages, samples, width)
   }
 
   bytes = rng.bytes(count * codec.bits_per_point() / 8 + 1)
