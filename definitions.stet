@@ -96,6 +96,52 @@ spec fn Codec.is_runner_up(self, received: [Sample], other: Int, found: Decoded)
     and @error(received, other) == found.squared_error + found.margin
 }
 
+// A sample of this many bits has a value for each of the codec's levels.
+spec fn Codec.is_width(self, width: Int) -> Bool {
+  1 <= width <= 16 and 1 << width >= 2 * @grid.digit_count()
+}
+
+// What 1 in a narrow sample is worth in a 16-bit one.
+spec fn unit_of(width: Int) -> Int {
+  claim result > 0
+
+  if 1 <= width <= 16 { 1 << (16 - width) } else { 1 }
+}
+
+spec fn fit_in(samples: [Sample], width: Int) -> Bool {
+  1 <= width <= 16 and every sample in samples { sample < 1 << width }
+}
+
+spec fn with_zeros_below(samples: [Sample], width: Int) -> [Sample] {
+  opaque
+
+  claim result.size == samples.size
+  claim every at in 0..samples.size { result[at] == u16.wrap(samples[at] * unit_of(width)) }
+
+  samples.map(sample => u16.wrap(sample * unit_of(width)))
+}
+
+// It's the same answer in a narrow sample's units, with nothing rounded.
+spec fn is_rescaled(full: Decoded, width: Int, narrow: Decoded) -> Bool {
+  narrow.message == full.message
+    and narrow.squared_error * square(unit_of(width)) == full.squared_error
+    and narrow.margin * square(unit_of(width)) == full.margin
+}
+
+spec fn Codec.has_narrow_answer(self, point: Point, width: Int, found: Decoded) -> Bool {
+  any full: Decoded {
+    point.has_answer(@code, full) and is_rescaled(full, width, found)
+  }
+}
+
+// The squared distance from some narrow samples to the highest bits of a message's point, in the
+// first few coordinates. Their range wraps at 2^width.
+spec fn Codec.narrow_error(self, samples: [Sample], message: Int, width: Int, end: Int) -> Int {
+  if end <= 0 or end > samples.size or not (1 <= width <= 16) { return 0 }
+  direct = (samples[end - 1] - @coordinate(message, end - 1) / unit_of(width)).abs()
+  @narrow_error(samples, message, width, end - 1) + square(min(direct, (1 << width) - direct))
+}
+
 // Some bytes, cut into messages with the highest bit first.
 spec fn Codec.messages_of(self, bytes: [u8]) -> [Message] {
   opaque

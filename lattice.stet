@@ -12,6 +12,7 @@ part definitions
 part laws
 part proofs/bytes
 part proofs/digits
+part proofs/narrow
 part proofs/nearest
 part proofs/prices
 part proofs/spacing
