@@ -142,6 +142,18 @@ spec fn Codec.narrow_error(self, samples: [Sample], message: Int, width: Int, en
   @narrow_error(samples, message, width, end - 1) + square(min(direct, (1 << width) - direct))
 }
 
+spec fn Codec.is_narrow_runner_up(
+  self,
+  received: [Sample],
+  other: Int,
+  width: Int,
+  found: Decoded,
+) -> Bool {
+  @is_message(other)
+    and other != found.message
+    and @narrow_error(received, other, width, @dimension()) == found.squared_error + found.margin
+}
+
 // Some bytes, cut into messages with the highest bit first.
 spec fn Codec.messages_of(self, bytes: [u8]) -> [Message] {
   opaque

@@ -74,6 +74,180 @@ pub proof fn short_noise_changes_nothing(codec: Codec, message: Message, receive
   )
 }
 
+pub proof fn narrow_samples_are_the_highest_bits(codec: Codec, messages: [Message], width: Int) {
+  claim if codec.encode_narrow(messages, width) returns narrow
+      and codec.encode_all(messages) returns full {
+    narrow.size == full.size and every at in 0..full.size { narrow[at] == full[at] >> (16 - width) }
+  }
+
+  if codec.encode_narrow(messages, width) returns narrow
+      and codec.encode_all(messages) returns full {
+    messages_have_one_batch(codec, messages, with_zeros_below(narrow, width), full)
+    prove every at in 0..full.size { narrow[at] == full[at] >> (16 - width) } by { cases width }
+  }
+}
+
+pub proof fn narrow_answers_are_rescaled(
+  codec: Codec,
+  samples: [Sample],
+  padded: [Sample],
+  width: Int,
+  n: Size,
+) {
+  require codec.is_width(width), fit_in(samples, width), padded == with_zeros_below(samples, width)
+  require samples.size % codec.dimension() == 0, n < samples.size / codec.dimension()
+
+  spec (narrow, full) = (codec.decode_narrow(samples, width)[n], codec.decode_all(padded)[n])
+  claim is_rescaled(full, width, narrow)
+
+  prove every other: Decoded {
+    if point_of(codec.code, codec.grid, padded, n).has_answer(codec.code, other) { other == full }
+  } by {
+    there_is_one_answer(point_of(codec.code, codec.grid, padded, n), codec.code, other, full)
+  }
+}
+
+pub proof fn a_width_of_16_encodes_the_same(codec: Codec, messages: [Message]) {
+  claim (codec.encode_narrow(messages, 16) succeeds) == (codec.encode_all(messages) succeeds)
+  claim if codec.encode_narrow(messages, 16) returns narrow
+      and codec.encode_all(messages) returns full {
+    narrow == full
+  }
+
+  if codec.encode_narrow(messages, 16) returns narrow and codec.encode_all(messages) returns full {
+    messages_have_one_batch(codec, messages, with_zeros_below(narrow, 16), full)
+  }
+}
+
+pub proof fn a_width_of_16_decodes_the_same(codec: Codec, samples: [Sample]) {
+  claim (codec.decode_narrow(samples, 16) succeeds) == (codec.decode_all(samples) succeeds)
+  claim if codec.decode_narrow(samples, 16) returns narrow
+      and codec.decode_all(samples) returns full {
+    narrow == full
+  }
+
+  if codec.decode_narrow(samples, 16) returns narrow and codec.decode_all(samples) returns full {
+    prove with_zeros_below(samples, 16) == samples
+    prove every n in 0..full.size { narrow[n] == full[n] } by {
+      narrow_answers_are_rescaled(codec, samples, samples, 16, n)
+    }
+  }
+}
+
+// This holds at any width that's accepted, and is why some aren't.
+pub proof fn different_messages_have_different_narrow_points(
+  codec: Codec,
+  a: Message,
+  b: Message,
+  width: Int,
+) {
+  require a != b
+  claim if codec.encode_narrow([a], width) returns x and codec.encode_narrow([b], width) returns y {
+    x != y
+  }
+
+  if codec.encode_narrow([a], width) returns x and codec.encode_narrow([b], width) returns y {
+    a_batch_of_one_is_a_point(codec, a, with_zeros_below(x, width))
+    a_batch_of_one_is_a_point(codec, b, with_zeros_below(y, width))
+    points_are_apart(codec, with_zeros_below(x, width), a, b)
+    distance_is_error(
+      codec,
+      with_zeros_below(x, width),
+      with_zeros_below(y, width),
+      b,
+      codec.dimension(),
+    )
+    distance_to_itself_is_zero(with_zeros_below(x, width), codec.dimension())
+  }
+}
+
+// Distances here are measured on the narrow samples themselves.
+pub proof fn no_narrow_point_is_nearer(
+  codec: Codec,
+  samples: [Sample],
+  width: Int,
+  n: Size,
+  other: Message,
+) {
+  spec size = codec.dimension()
+
+  require codec.is_width(width), fit_in(samples, width), other <= codec.max_message()
+  require samples.size % size == 0, n < samples.size / size
+
+  spec found = codec.decode_narrow(samples, width)[n]
+  spec received = samples[n * size..][..size]
+  spec distance = codec.narrow_error(received, other, width, size)
+  claim if other == found.message {
+    distance == found.squared_error
+  } else {
+    distance >= found.squared_error + found.margin and found.margin >= 0
+  }
+
+  claim if distance == found.squared_error { found.message <= other }
+
+  a_narrow_answer_is_a_decoding(codec, samples, width, n, found)
+  errors_scale(codec, received, other, width, size)
+}
+
+// So a narrow margin is exact, and not just a lower bound.
+pub proof fn some_narrow_point_is_the_runner_up(
+  codec: Codec,
+  samples: [Sample],
+  width: Int,
+  n: Size,
+) {
+  spec size = codec.dimension()
+
+  require n < samples.size / size
+
+  spec received = samples[n * size..][..size]
+  claim if codec.decode_narrow(samples, width) returns found {
+    any other: Message { codec.is_narrow_runner_up(received, other, width, found[n]) }
+  }
+
+  if codec.decode_narrow(samples, width) returns found {
+    a_narrow_answer_is_a_decoding(codec, samples, width, n, found[n])
+    prove every other: Message {
+      codec.error(with_zeros_below(received, width), other)
+        == codec.narrow_error(received, other, width, size) * square(unit_of(width))
+    } by {
+      errors_scale(codec, received, other, width, size)
+    }
+  }
+}
+
+// The minimum spacing is in 16-bit units, so the noise is scaled up to meet it.
+pub proof fn short_noise_changes_no_narrow_point(
+  codec: Codec,
+  message: Message,
+  samples: [Sample],
+  width: Int,
+  n: Size,
+) {
+  spec size = codec.dimension()
+
+  require message <= codec.max_message(), n < samples.size / size
+
+  spec received = samples[n * size..][..size]
+
+  require 4 * codec.narrow_error(received, message, width, size) * square(unit_of(width))
+    < codec.min_squared_spacing()
+
+  claim if codec.decode_narrow(samples, width) returns found { found[n].message == message }
+
+  if codec.decode_narrow(samples, width) returns found {
+    spec wide = with_zeros_below(received, width)
+    a_narrow_answer_is_a_decoding(codec, samples, width, n, found[n])
+    errors_scale(codec, received, message, width, size)
+    distance_is_error(codec, wide, codec.encode(message), message, size)
+    prove every full: Decoded {
+      if codec.is_decoding(wide, full) { full.message == message }
+    } by {
+      short_noise_leaves_the_point_nearest(codec, message, codec.encode(message), wide, full)
+    }
+  }
+}
+
 // So the laws about `decode` say what `decode_bytes` makes of any noise.
 pub proof fn bytes_have_the_messages_of_their_points(codec: Codec, samples: [Sample], n: Size) {
   spec size = codec.dimension()

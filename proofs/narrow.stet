@@ -128,3 +128,41 @@ proof fn rescaling_loses_nothing(
     shifting_undoes_scaling(codec.narrow_error(received, other, width, size) - error, width)
   }
 }
+
+proof fn a_narrow_answer_is_a_decoding(
+  codec: Codec,
+  samples: [Sample],
+  width: Int,
+  n: Size,
+  found: Decoded,
+) {
+  spec size = codec.dimension()
+  spec point = point_of(codec.code, codec.grid, with_zeros_below(samples, width), n)
+
+  require n < samples.size / size,
+    fit_in(samples, width),
+    codec.has_narrow_answer(point, width, found)
+
+  spec received = samples[n * size..][..size]
+  spec wide = with_zeros_below(received, width)
+  claim fit_in(received, width)
+  claim any full: Decoded {
+    codec.is_decoding(wide, full) and is_rescaled(full, width, found)
+  }
+
+  prove every full: Decoded {
+    if point.has_answer(codec.code, full) { codec.is_decoding(wide, full) }
+  } by {
+    a_narrow_point_is_decoded(codec, samples, width, n, full)
+  }
+}
+
+proof fn messages_have_one_batch(codec: Codec, messages: [Message], a: [Sample], b: [Sample]) {
+  require codec.are_points_of(a, messages), codec.are_points_of(b, messages)
+  claim a == b
+}
+
+proof fn a_batch_of_one_is_a_point(codec: Codec, message: Message, samples: [Sample]) {
+  require codec.are_points_of(samples, [message])
+  claim codec.is_point_of(samples, message)
+}
