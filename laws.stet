@@ -79,12 +79,6 @@ pub proof fn narrow_samples_are_the_highest_bits(codec: Codec, messages: [Messag
       and codec.encode_all(messages) returns full {
     narrow.size == full.size and every at in 0..full.size { narrow[at] == full[at] >> (16 - width) }
   }
-
-  if codec.encode_narrow(messages, width) returns narrow
-      and codec.encode_all(messages) returns full {
-    messages_have_one_batch(codec, messages, with_zeros_below(narrow, width), full)
-    prove every at in 0..full.size { narrow[at] == full[at] >> (16 - width) } by { cases width }
-  }
 }
 
 pub proof fn narrow_answers_are_rescaled(
@@ -113,10 +107,6 @@ pub proof fn a_width_of_16_encodes_the_same(codec: Codec, messages: [Message]) {
       and codec.encode_all(messages) returns full {
     narrow == full
   }
-
-  if codec.encode_narrow(messages, 16) returns narrow and codec.encode_all(messages) returns full {
-    messages_have_one_batch(codec, messages, with_zeros_below(narrow, 16), full)
-  }
 }
 
 pub proof fn a_width_of_16_decodes_the_same(codec: Codec, samples: [Sample]) {
@@ -124,13 +114,6 @@ pub proof fn a_width_of_16_decodes_the_same(codec: Codec, samples: [Sample]) {
   claim if codec.decode_narrow(samples, 16) returns narrow
       and codec.decode_all(samples) returns full {
     narrow == full
-  }
-
-  if codec.decode_narrow(samples, 16) returns narrow and codec.decode_all(samples) returns full {
-    prove with_zeros_below(samples, 16) == samples
-    prove every n in 0..full.size { narrow[n] == full[n] } by {
-      narrow_answers_are_rescaled(codec, samples, samples, 16, n)
-    }
   }
 }
 
@@ -147,6 +130,7 @@ pub proof fn different_messages_have_different_narrow_points(
   }
 
   if codec.encode_narrow([a], width) returns x and codec.encode_narrow([b], width) returns y {
+    // With zeros below them, they're the two full points, which are apart.
     a_batch_of_one_is_a_point(codec, a, with_zeros_below(x, width))
     a_batch_of_one_is_a_point(codec, b, with_zeros_below(y, width))
     points_are_apart(codec, with_zeros_below(x, width), a, b)
@@ -239,7 +223,6 @@ pub proof fn short_noise_changes_no_narrow_point(
     spec wide = with_zeros_below(received, width)
     a_narrow_answer_is_a_decoding(codec, samples, width, n, found[n])
     errors_scale(codec, received, message, width, size)
-    distance_is_error(codec, wide, codec.encode(message), message, size)
     prove every full: Decoded {
       if codec.is_decoding(wide, full) { full.message == message }
     } by {

@@ -17,9 +17,7 @@ proof fn levels_are_whole_units(grid: Grid, digit: Int, parity: Int, width: Int)
   require 0 <= digit < grid.digit_count(), 0 <= parity <= 1
 
   spec narrow = grid.position(digit, parity) / unit_of(width)
-  claim narrow * unit_of(width) == grid.position(digit, parity) and 0 <= narrow < 1 << width by {
-    cases width
-  }
+  claim narrow * unit_of(width) == grid.position(digit, parity) and 0 <= narrow < 1 << width
 }
 
 proof fn narrowing_loses_nothing(
@@ -54,7 +52,7 @@ proof fn distances_scale(a: Int, b: Int, width: Int) {
   claim 0 <= a * unit < 65_536
   claim square(distance_around(a * unit, b * unit)) == square(narrow) * square(unit)
 
-  prove distance_around(a * unit, b * unit) == narrow * unit by { cases width }
+  prove distance_around(a * unit, b * unit) == narrow * unit
 }
 
 proof fn errors_scale(codec: Codec, received: [Sample], message: Int, width: Int, end: Int) {
@@ -71,7 +69,7 @@ proof fn errors_scale(codec: Codec, received: [Sample], message: Int, width: Int
 
 proof fn shifting_undoes_scaling(n: Int, width: Int) {
   require 1 <= width <= 16
-  claim (n * square(unit_of(width))) >> (2 * (16 - width)) == n by { cases width }
+  claim (n * square(unit_of(width))) >> (2 * (16 - width)) == n
 }
 
 // The answer for point n of a batch is a decoding of that point's own samples.
@@ -91,8 +89,6 @@ proof fn a_narrow_point_is_decoded(
   spec received = samples[n * size..][..size]
   claim fit_in(received, width) and codec.is_decoding(with_zeros_below(received, width), full)
 
-  prove point_of(codec.code, codec.grid, with_zeros_below(samples, width), n)
-    == codec.point(with_zeros_below(received, width))
   the_answer_is_the_plain_one(codec, with_zeros_below(received, width), full)
 }
 
@@ -155,11 +151,6 @@ proof fn a_narrow_answer_is_a_decoding(
   } by {
     a_narrow_point_is_decoded(codec, samples, width, n, full)
   }
-}
-
-proof fn messages_have_one_batch(codec: Codec, messages: [Message], a: [Sample], b: [Sample]) {
-  require codec.are_points_of(a, messages), codec.are_points_of(b, messages)
-  claim a == b
 }
 
 proof fn a_batch_of_one_is_a_point(codec: Codec, message: Message, samples: [Sample]) {
