@@ -21,6 +21,25 @@ fn main() {
 ```
 That prints `123456789 13000000 17956864`: the message, the squared distance to its point, and how much more that is for the runner-up. In a tie the margin is 0, and the smallest message wins.
 
+## Narrower samples
+For converters of fewer than 16 bits, give a batch a width. Its samples run from 0 to 2^width - 1 and wrap there, and are still held in 16-bit numbers.
+
+```
+codec = Codec.new(Code.e8(), 16)
+var samples = codec.encode_narrow([123_456_789, 1], width: 8)
+
+// The first point is 64, 208, 240, 128, 208, 128, 64, 176.
+samples[0] += 12
+samples[5] -= 8
+
+found = codec.decode_narrow(samples, width: 8)
+Console.print("{found[0].message} {found[0].squared_error} {found[0].margin}")
+```
+That prints `123456789 208 256`. The squared error and the margin are in the narrow samples' own units, so this error is 12² + 8².
+
+- **A width needs a value for each level,** so 16 levels need 4 bits or more, and 8 bits carry up to 256 levels. A narrower one is refused, since different messages would share a point.
+- Single points, bytes, trials and the codec's measurements are always at 16 bits.
+
 ## Measuring an error rate
 A trial sends random messages through Gaussian noise, and counts the errors. To compare lattices fairly, give each the deviation for the same volume-to-noise ratio, and divide its wrong points by its number of samples.
 
@@ -56,6 +75,7 @@ demo/main.stet compares four lattices at equal ratios. Build it with `stet build
 | `Codec.new(code, levels)` | A codec whose samples each have 2, 4, 8 … 65,536 levels. A point can carry up to 64 bits. `shortcuts: false` makes it treat E8, and the other codes that have a shortcut, like any other |
 | `encode(message)`, `decode(samples)` | One point |
 | `encode_all(messages)`, `decode_all(samples)` | Many points, one after another. Use these for speed. A large batch is shared between cores |
+| `encode_narrow(messages, width)`, `decode_narrow(samples, width)` | The same, with samples of 1 to 16 bits. Each is the highest bits of a 16-bit one |
 | `encode_bytes(bytes)`, `decode_bytes(samples, byte_count)` | Bytes, cut into messages with the highest bit first |
 | `dimension()`, `bits_per_point()`, `max_message()`, `step()`, `min_squared_spacing()` | The codec's measurements |
 | `squared_distance(a, b)` | The wrapped squared distance of two points of the same size |
@@ -64,7 +84,7 @@ demo/main.stet compares four lattices at equal ratios. Build it with `stet build
 | `count_errors(sent, received)` | The `Counts` of your own channel's messages and samples, numbered from 0 |
 | `deviation_at(decibels)` | The deviation at a volume-to-noise ratio from -100 to 100 |
 
-A bad code or number of levels, a message that's too large and a wrong number of samples are failures that you can catch. So is a `TrialError`, which names a bad value: a deviation outside 0 to 65,536, a bad ratio, a negative start or number of points, the two adding up to over 2⁴⁸, a limit below 1, or too long a replay.
+A bad code or number of levels, a message that's too large and a wrong number of samples are failures that you can catch. So are a `WidthError`, for a width that's outside 1 to 16 or too narrow for the levels, and `SampleTooLarge`, which names the first sample that doesn't fit its width. So is a `TrialError`, which names a bad value: a deviation outside 0 to 65,536, a bad ratio, a negative start or number of points, the two adding up to over 2⁴⁸, a limit below 1, or too long a replay.
 
 A message's highest bits are the number of a pattern, and each bit of that number selects a generator. Below them is a digit of log2(levels) - 1 bits for each coordinate, first to last. A sample is (2 × digit + the pattern's bit) × step, where the step is 65,536 / levels.
 
@@ -83,6 +103,7 @@ These are nanoseconds for each point, from bench/main.stet on one core of an AMD
 - Batches have a shortcut for D4 at 4 to 512 levels, for E7 and E8 at 8 levels or more, and for the Reed-Muller (16, 5) code at 16. So do Z4, Z7, Z8 and Z16 at the same levels as those. Those decode a tie twice, so a batch of nothing but ties takes about ten times as long.
 - Ties slow the larger codes too, and they're common if samples are coarsely rounded. With samples rounded to an eighth of a step or more, the Golay code and D16 took 3 to 16 times as long. With every sample halfway between two levels, the Reed-Muller (32, 16) code took 65 times as long in a batch, and 160 times, or a millisecond a point, in `decode`.
 - A call that would take over about 250 microseconds, including one on bytes, runs on several cores. Set `STET_CORES=1` to prevent that.
+- The narrow calls shift, check and rescale on one core, and `decode_narrow` holds a 16-bit copy of the samples while it works. For E8 at 8 bits that added 0.1 ns a point to encoding and 0.8 to decoding, or 0.6 and 3 in a batch of millions.
 - A codec plans its decoding when it's made, which takes 0.5 microseconds for E8 and 20 for the Golay code, so keep it.
 
 bench/sweep.stet times a whole sweep of error rates, of 190 million points. On four cores it spends about 0.45 s in the package, and needs only a few MiB beyond the lists that are passed in and returned.
@@ -90,7 +111,7 @@ bench/sweep.stet times a whole sweep of error rates, of 190 million points. On f
 bench/trial_speed.stet times a trial beside a loop that draws noise with `random`. On one core of an Intel Xeon, a point of E8 took 18 ns against 28, or 25 against 31 with AVX2 alone. The gain is smaller for codes whose time goes on decoding. A long trial uses all cores, and 30 billion points took no more memory than 30 million. A replay runs on one core.
 
 ## What's proved
-These hold of the calls that you make, for every codec, with its shortcuts or without. The claims are at the top of each call in lattice.stet and trials.stet and of `Code.new`, and the rules that compare calls are in laws.stet. definitions.stet has the terms that they use.
+These hold of the calls that you make, for every codec, with its shortcuts or without. The claims are at the top of each call in lattice.stet, narrow.stet and trials.stet and of `Code.new`, and the rules that compare calls are in laws.stet. definitions.stet has the terms that they use.
 
 **Making a codec**
 - `Code.new` accepts just 1 to 16 independent generators that fit 1 to 32 coordinates, and never panics. Pattern n of its code is the combination of the generators that n selects.
@@ -108,6 +129,13 @@ These hold of the calls that you make, for every codec, with its shortcuts or wi
 - Both refuse samples only if there's a wrong number of them.
 - `squared_distance` is exact, and refuses two points only if their sizes differ.
 
+**Narrower samples**
+- `encode_narrow` returns the highest bits of the samples of `encode_all`, and different messages still have different points.
+- `decode_narrow` gives each point the answer that `decode_all` does with zeros below its bits. The squared error and the margin are rescaled with no rounding.
+- Measured on the narrow samples, that's a nearest point, the smallest message wins a tie, and the squared error and the margin are exact. Noise shorter than half the minimum spacing changes no message.
+- A width of 16 accepts the same batches as no width, and gives the same answers.
+- They refuse just a width that's outside 1 to 16 or too narrow for the levels, a message or a sample that's too large, and part of a point.
+
 **Bytes**
 - `encode_bytes` cuts the bytes into messages, highest bit first and filled out with zeros, and returns their points.
 - `decode_bytes` returns the first bits of the messages that `decode` finds. It refuses samples only if they aren't just enough points for `byte_count`.
@@ -120,13 +148,13 @@ These hold of the calls that you make, for every codec, with its shortcuts or wi
 - A replay's samples are its messages' points, plus noise that depends only on the seed, the deviation and the sample's number. That the noise is Gaussian is only tested.
 - `trial`, `replay`, `count_errors` and `deviation_at` refuse just the values that are described above, and never panic.
 
-None of the six calls that encode and decode ever panics. Nor does `squared_distance`, up to its limit of 2³² samples. The proofs follow the vector code, with its wrapping sums, and the sharing of a batch between cores. They say nothing about time or memory, and they take the compiler and its standard library on trust.
+None of the eight calls that encode and decode ever panics. Nor does `squared_distance`, up to its limit of 2³² samples. The proofs follow the vector code, with its wrapping sums, and the sharing of a batch between cores. They say nothing about time or memory, and they take the compiler and its standard library on trust.
 
 ## What's only tested
 - An optimized build gives those answers too, on several cores, with and without AVX-512. test/large.sh checks that on millions of points.
 - `Code.e8()`, `Code.e7()`, `Code.checkerboard(n)` and `Code.cubic(n)` have their textbook sizes and distances.
 - `Codec.new` never panics. Tests make random codes of up to 32 coordinates and 16 generators.
-- The reasons and numbers in a failure of `Code.new`, `Codec.new`, `decode_all`, `decode_bytes` or the four calls for trials.
+- The reasons and numbers in a failure of `Code.new`, `Codec.new`, `decode_all`, `decode_bytes`, the two narrow calls or the four calls for trials.
 - A trial's noise is a rounded Gaussian. Tests compare it with the exact distribution, to 2 × 10⁻⁸ of a deviation, out to the end of the tails. Statistical tests check that messages are equally likely, and that samples, messages and neighboring seeds are unrelated.
 - `deviation_at` follows its formula.
 - Long trials have the expected rates, and the same counts on one core and on several, with and without AVX-512 (test/trials.sh). A trial works in rounds of limited size, and does little work beyond its limit.
