@@ -115,11 +115,11 @@ These hold of the calls that you make, for every codec, with its shortcuts or wi
 
 **Making a codec**
 - `Code.new` accepts just 1 to 16 independent generators that fit 1 to 32 coordinates, and never panics. Pattern n of its code is the combination of the generators that n selects.
-- `Codec.new` accepts just the numbers of levels that are described above, and its codec has that code and that many levels.
+- `Codec.new` accepts just 2, 4, 8 … 65,536 levels, and only if a point would carry at most 64 bits. Its codec has that code and that many levels.
 
 **Encoding**
 - `encode` accepts just the messages up to `max_message()`, and returns the message's point, laid out as described above.
-- Different messages have different points. No two are closer than `min_squared_spacing()` says, and some two are just that close.
+- Different messages have different points. `min_squared_spacing()` is exactly the squared distance between the closest two.
 - `encode_all` returns those points in order. It refuses a batch only if a message is too large, and then names the first.
 
 **Decoding**
@@ -132,23 +132,26 @@ These hold of the calls that you make, for every codec, with its shortcuts or wi
 **Narrower samples**
 - `encode_narrow` returns the highest bits of the samples of `encode_all`, and different messages still have different points.
 - `decode_narrow` gives each point the answer that `decode_all` does with zeros below its bits. The squared error and the margin are rescaled with no rounding.
-- Measured on the narrow samples, that's a nearest point, the smallest message wins a tie, and the squared error and the margin are exact. Noise shorter than half the minimum spacing changes no message.
+- Measured on the narrow samples, that's a nearest point, the smallest message wins a tie, and the squared error and the margin are exact.
+- Noise shorter than half the minimum spacing changes no message. `min_squared_spacing()` is in 16-bit units, so divide it by 4^(16 - width) first. For E8 at 16 levels and 8 bits, that allows noise shorter than 16.
 - A width of 16 accepts the same batches as no width, and gives the same answers.
 - They refuse just a width that's outside 1 to 16 or too narrow for the levels, a message or a sample that's too large, and part of a point.
 
 **Bytes**
 - `encode_bytes` cuts the bytes into messages, highest bit first and filled out with zeros, and returns their points.
-- `decode_bytes` returns the first bits of the messages that `decode` finds. It refuses samples only if they aren't just enough points for `byte_count`.
+- `decode_bytes` returns the first bits of the messages that `decode` finds. It refuses samples only if there are more or fewer than `byte_count` needs.
 - Bytes come back as they were sent, if the noise on each point is shorter than half the minimum spacing.
 
 **Trials**
 - `count_errors` returns the five results of decoding each point with `decode`, and comparing it with its message.
 - A trial's results are those of its replay, counted in that way. It sends every point that was asked for, or else stops just after the one that reaches its limit.
 - Without a limit, the counts of two parts add up to the whole's. Turning the shortcuts off changes no result.
-- A replay's samples are its messages' points, plus noise that depends only on the seed, the deviation and the sample's number. That the noise is Gaussian is only tested.
+- A replay's samples are its messages' points, plus noise that depends only on the seed, the deviation and the sample's number. It's only tested that the messages are random, and that the noise is Gaussian with that deviation.
 - `trial`, `replay`, `count_errors` and `deviation_at` refuse just the values that are described above, and never panic.
 
-None of the eight calls that encode and decode ever panics. Nor does `squared_distance`, up to its limit of 2³² samples. The proofs follow the vector code, with its wrapping sums, and the sharing of a batch between cores. They say nothing about time or memory, and they take the compiler and its standard library on trust.
+None of the eight calls that encode and decode ever panics. Nor does `squared_distance`, up to its limit of 2³² samples. But `byte_count` is a `Size`, so your own code panics if it passes one that's negative or over 2⁵⁶. Check a count that comes from outside with `Size.of`.
+
+The proofs follow the vector code, with its wrapping sums, and the sharing of a batch between cores. They say nothing about time or memory, and they take the compiler and its standard library on trust.
 
 ## What's only tested
 - An optimized build gives those answers too, on several cores, with and without AVX-512. test/large.sh checks that on millions of points.
