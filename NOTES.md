@@ -8,7 +8,7 @@
 3. Two different messages never share a point.
 4. Noise shorter than half the minimum spacing never changes my message.
 5. The squared error and the margin that I'm told are exact.
-6. No samples, messages or bytes that I pass in make a call panic, except that `squared_distance` takes at most 2³² samples.
+6. No samples, messages, bytes or byte count that I pass in make a call panic, except that `squared_distance` takes at most 2³² samples.
 7. A trial's results are exactly what I get by decoding its replayed samples one point at a time, and comparing with its replayed messages.
 8. The same request always gives the same results, on any machine and number of cores, with shortcuts or without. Without a limit, the parts' counts add up to the whole's.
 9. The noise on a trial's nth sample depends only on the seed, the deviation and n.
@@ -32,6 +32,7 @@ These were decided here.
 - A codec's `method` is `:e8_shortcut` only if its generators are those of `Code.e8()`, in the same order. It says how single points are done. A batch's shortcut needs the same patterns in any order, or for Zn the generators of `Code.cubic`.
 - Digits are in plain binary and not a Gray code, so one wrong point can have many wrong bits.
 - `encode_bytes` fills the last message with zeros, and `decode_bytes` ignores whatever noise has made of them. It refuses samples that have more or fewer points than `byte_count` needs.
+- A `byte_count` that's negative or over 2⁵⁶ is refused even with no samples. The failure names part of a point first, then such a count, and then a wrong number of points.
 - A batch with one bad message, or with part of a point at its end, is refused whole. The failure names the first bad message.
 - A trial's limit counts only its own wrong points, so to extend a trial, subtract those that it has already found.
 - The message of a trial's point depends only on the seed, the point's number and the bits in a point. So trials at different deviations send the same messages.

@@ -84,7 +84,7 @@ demo/main.stet compares four lattices at equal ratios. Build it with `stet build
 | `count_errors(sent, received)` | The `Counts` of your own channel's messages and samples, numbered from 0 |
 | `deviation_at(decibels)` | The deviation at a volume-to-noise ratio from -100 to 100 |
 
-A bad code or number of levels, a message that's too large and a wrong number of samples are failures that you can catch. So are a `WidthError`, for a width that's outside 1 to 16 or too narrow for the levels, and `SampleTooLarge`, which names the first sample that doesn't fit its width. So is a `TrialError`, which names a bad value: a deviation outside 0 to 65,536, a bad ratio, a negative start or number of points, the two adding up to over 2⁴⁸, a limit below 1, or too long a replay.
+A bad code or number of levels, a message that's too large and a wrong number of samples are failures that you can catch. So is `BadByteCount`, which names a `byte_count` that's negative or over 2⁵⁶, so you can pass any Int. So are a `WidthError`, for a width that's outside 1 to 16 or too narrow for the levels, and `SampleTooLarge`, which names the first sample that doesn't fit its width. So is a `TrialError`, which names a bad value: a deviation outside 0 to 65,536, a bad ratio, a negative start or number of points, the two adding up to over 2⁴⁸, a limit below 1, or too long a replay.
 
 A message's highest bits are the number of a pattern, and each bit of that number selects a generator. Below them is a digit of log2(levels) - 1 bits for each coordinate, first to last. A sample is (2 × digit + the pattern's bit) × step, where the step is 65,536 / levels.
 
@@ -139,7 +139,7 @@ These hold of the calls that you make, for every codec, with its shortcuts or wi
 
 **Bytes**
 - `encode_bytes` cuts the bytes into messages, highest bit first and filled out with zeros, and returns their points.
-- `decode_bytes` returns the first bits of the messages that `decode` finds. It refuses samples only if there are more or fewer than `byte_count` needs.
+- `decode_bytes` returns the first bits of the messages that `decode` finds. It refuses just a `byte_count` that's negative or over 2⁵⁶, and more or fewer samples than the count needs. If the samples are whole points, the failure names such a count.
 - Bytes come back as they were sent, if the noise on each point is shorter than half the minimum spacing.
 
 **Trials**
@@ -149,7 +149,7 @@ These hold of the calls that you make, for every codec, with its shortcuts or wi
 - A replay's samples are its messages' points, plus noise that depends only on the seed, the deviation and the sample's number. It's only tested that the messages are random, and that the noise is Gaussian with that deviation.
 - `trial`, `replay`, `count_errors` and `deviation_at` refuse just the values that are described above, and never panic.
 
-None of the eight calls that encode and decode ever panics. Nor does `squared_distance`, up to its limit of 2³² samples. But `byte_count` is a `Size`, so your own code panics if it passes one that's negative or over 2⁵⁶. Check a count that comes from outside with `Size.of`.
+None of the eight calls that encode and decode ever panics, whatever messages, samples, bytes, width or byte count you give it. Nor does `squared_distance`, up to its limit of 2³² samples.
 
 The proofs follow the vector code, with its wrapping sums, and the sharing of a batch between cores. They say nothing about time or memory, and they take the compiler and its standard library on trust.
 
@@ -157,7 +157,7 @@ The proofs follow the vector code, with its wrapping sums, and the sharing of a 
 - An optimized build gives those answers too, on several cores, with and without AVX-512. test/large.sh checks that on millions of points.
 - `Code.e8()`, `Code.e7()`, `Code.checkerboard(n)` and `Code.cubic(n)` have their textbook sizes and distances.
 - `Codec.new` never panics. Tests make random codes of up to 32 coordinates and 16 generators.
-- The reasons and numbers in a failure of `Code.new`, `Codec.new`, `decode_all`, `decode_bytes`, the two narrow calls or the four calls for trials.
+- The reasons and numbers in a failure of `Code.new`, `Codec.new`, `decode_all`, `decode_bytes` (apart from `BadByteCount`), the two narrow calls or the four calls for trials.
 - A trial's noise is a rounded Gaussian. Tests compare it with the exact distribution, to 2 × 10⁻⁸ of a deviation, out to the end of the tails. Statistical tests check that messages are equally likely, and that samples, messages and neighboring seeds are unrelated.
 - `deviation_at` follows its formula.
 - Long trials have the expected rates, and the same counts on one core and on several, with and without AVX-512 (test/trials.sh). A trial works in rounds of limited size, and does little work beyond its limit.

@@ -108,6 +108,12 @@ PartialPoint is Shown {
   }
 }
 
+pub data BadByteCount { byte_count: Int }
+
+BadByteCount is Shown {
+  fn text(self) -> Text { "a byte count has to be from 0 to 2^56, not {@byte_count}" }
+}
+
 pub data WrongPointCount { points: Size, expected: Int }
 
 WrongPointCount is Shown {
@@ -376,20 +382,29 @@ fn Codec.append_points(self, bytes: [u8], first: Int, end: Int, edit out: List<S
 }
 
 // Undoes `encode_bytes`. It needs the number of bytes, since the filling can look like more.
-pub fn Codec.decode_bytes(self, samples: [Sample], byte_count: Size) -> List<u8>
-    fails PartialPoint | WrongPointCount {
+// That may have come through the same noise as the samples, so it can be any Int.
+pub fn Codec.decode_bytes(self, samples: [Sample], byte_count: Int) -> List<u8>
+    fails PartialPoint | BadByteCount | WrongPointCount {
+  spec has_whole_points = samples.size % @dimension() == 0
+  spec is_in_range = 0 <= byte_count <= 1 << 56
   claim never panics
   claim terminates
   claim succeeds
-    == (samples.size % @dimension() == 0
+    == (has_whole_points
+      and is_in_range
       and packing.is_message_count(byte_count, @bits_per_point(), samples.size / @dimension()))
+  claim if has_whole_points and not is_in_range {
+    fails BadByteCount(problem) and problem.byte_count == byte_count
+  }
+
   claim if succeeds {
     result.size == byte_count and packing.are_written(@messages_in(samples), result, byte_count)
   }
 
   width = @bits_per_point()
   points = @point_count(samples)
-  expected = packing.message_count(byte_count, width)
+  size = Size.of(byte_count) else fail BadByteCount { byte_count }
+  expected = packing.message_count(size, width)
   if points != expected { fail WrongPointCount { points, expected } }
 
   work = Work {
@@ -398,9 +413,9 @@ pub fn Codec.decode_bytes(self, samples: [Sample], byte_count: Size) -> List<u8>
   }
 
   block_bytes = lanes / 8 * width
-  prove byte_count <= points.ceil_div(lanes) * block_bytes
-  work.list(byte_count, block_bytes, u8(0), (first, end, edit out) => {
-    @append_bytes(samples, byte_count, first, end, edit out)
+  prove size <= points.ceil_div(lanes) * block_bytes
+  work.list(size, block_bytes, u8(0), (first, end, edit out) => {
+    @append_bytes(samples, size, first, end, edit out)
   })
 }
 
