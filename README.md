@@ -41,7 +41,7 @@ That prints `123456789 208 256`. The squared error and the margin are in the nar
 - Single points, bytes, trials and the codec's measurements are always at 16 bits.
 
 ## Measuring an error rate
-A trial sends random messages through Gaussian noise, and counts the errors. To compare lattices fairly, give each the deviation for the same volume-to-noise ratio, and divide its wrong points by its number of samples.
+A trial sends random messages through Gaussian noise, and counts the errors. To compare lattices fairly, keep to the two limits below, give each the deviation for the same volume-to-noise ratio, and divide its wrong points by its number of samples.
 
 ```
 codec = Codec.new(Code.e8(), 16)
@@ -58,8 +58,12 @@ if short.first_wrong is some(start) {
 ```
 That prints `34938 190903 66`, and then `Point 426 of 27036 was 39676854`.
 
-**Rounded noise misleads when the step is tiny.** Noise is rounded to whole samples, which adds to it and makes ties. At 3 decibels, D4 has nine times as many errors at 65,536 levels as at 16. So use few enough levels that the deviation is many sample units.
+**Compare lattices at 4 levels or more, and with a deviation of at least 20 sample units.** A trial outside those limits is allowed, and its counts are right for its codec, but they may not be the lattice's rate.
 
+- **Too few levels hide errors.** At 2 levels, a shift of two steps in one sample wraps back to the same point, so that kind of error vanishes. That flatters some lattices far more than others. At 3 decibels, E8 then has nine times as many wrong points for each sample as the Reed-Muller (16, 5) code. At 4 levels or more it has 1.3 times as many.
+- **Too many levels add errors.** At a given ratio, each doubling of the levels halves the deviation. Noise is rounded to whole samples, which adds to it and makes ties. At 3 decibels, D4's rate is within 1% of its rate at 16 levels while the deviation is 13 or more. It's 10% too high at 3.3 (4,096 levels), and 21 times too high at 0.41 (32,768 levels).
+
+These hold of any trial:
 - The same request has the same counts on any machine. Points are numbered from 0, so use `start` to extend a trial or to split it between machines, and add up the counts.
 - The noise on the nth sample depends only on the seed, the deviation and n, so different codecs meet the same noise. Its tails reach 8.29 deviations.
 - A ratio's deviation is 65,536 / 2^(bits a point / dimension) / √(2πe × 10^(decibels / 10)).
@@ -160,6 +164,7 @@ The proofs follow the vector code, with its wrapping sums, and the sharing of a 
 - The reasons and numbers in a failure of `Code.new`, `Codec.new`, `decode_all`, `decode_bytes` (apart from `BadByteCount`), the two narrow calls or the four calls for trials.
 - A trial's noise is a rounded Gaussian. Tests compare it with the exact distribution, to 2 × 10⁻⁸ of a deviation, out to the end of the tails. Statistical tests check that messages are equally likely, and that samples, messages and neighboring seeds are unrelated.
 - `deviation_at` follows its formula.
+- At 4 levels or more and a deviation of at least 20, the number of levels hardly changes a lattice's rate of wrong points. test/levels.sh checks that to 1%, for 17 codes at 0 and 3 decibels.
 - Long trials have the expected rates, and the same counts on one core and on several, with and without AVX-512 (test/trials.sh). A trial works in rounds of limited size, and does little work beyond its limit.
 - The codes that should have a shortcut do, long work is shared between cores, and the fast decoders only give up on ties. Otherwise the answers would be right, but slow.
 - The claims' terms mean what this page says. Tests compare small codecs with a model that searches every point, and bytes with one that moves a bit at a time.

@@ -43,7 +43,8 @@ TrialError is Shown {
 }
 
 // The noise's standard deviation, in sample units, at a volume-to-noise ratio. That allows for a
-// codec's rate, so equal ratios are a fair way to compare lattices.
+// codec's rate, so equal ratios are a fair way to compare lattices, as long as each has 4 levels or
+// more and a deviation of at least 20.
 pub fn Codec.deviation_at(self, decibels: F64) -> F64 fails TrialError {
   claim never panics
   claim succeeds == (-100.0 <= decibels <= 100.0)
