@@ -1,8 +1,8 @@
 // A caller that gives the package whatever came from outside, and claims never to panic. A call's
 // own claim starts once its arguments have their types, so these take only plain ones. A new call
-// that mustn't panic belongs here too.
+// that mustn't panic belongs here too. slow/caller.sh proves this file as a separate program.
 
-import lattice { Code, Codec, squared_distance }
+import lattice { Code, Codec, Decoded, squared_distance }
 
 pub fn make_code(dimension: Int, generators: [u32]) {
   claim never panics
@@ -56,6 +56,20 @@ pub fn decode_bytes(codec: Codec, samples: [u16], byte_count: Int) {
   claim never panics
 
   _ = codec.decode_bytes(samples, byte_count) catch _ {}
+}
+
+pub fn round_trip(codec: Codec, messages: [u64]) -> List<Decoded> {
+  claim never panics
+
+  samples = codec.encode_all(messages) catch _ { return [] }
+  codec.decode_all(samples) catch _ { [] }
+}
+
+pub fn narrow_round_trip(codec: Codec, messages: [u64], width: Int) -> List<Decoded> {
+  claim never panics
+
+  samples = codec.encode_narrow(messages, width) catch _ { return [] }
+  codec.decode_narrow(samples, width) catch _ { [] }
 }
 
 pub fn measure(codec: Codec, seed: u64, x: F64, points: Int, start: Int, limit: Int?) {
