@@ -73,6 +73,9 @@ fn Codec.round_within(self, received: [Sample], number: Int) -> (Message, Int) {
   claim result.0 == @assemble(number, digits, @dimension())
   claim @is_farthest(received, number, result.1, @dimension())
 
+  // This follows from that, but a proof in a caller's program needs it said plainly.
+  claim 0 <= result.1 <= @step()
+
   pattern = @code.patterns[number]
   var message = u64(number), farthest = 0
   for i, sample in received {

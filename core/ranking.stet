@@ -25,10 +25,13 @@ fn Ranking.offer(edit self, number: Int, cost: Int) {
 pub fn rank_each_pattern(code: Code, costs: Costs) -> Ranking {
   claim result.ranks(code, costs, code.patterns.size)
 
+  // This follows from the ranking, but a proof in a caller's program needs it said plainly.
+  claim 0 <= result.best_cost <= result.second_cost
+
   var ranking = Ranking.starting_with(pattern_cost(code, costs, 0))
   for number in 1..code.patterns.size {
     // The patterns so far have been ranked.
-    invariant ranking.ranks(code, costs, number)
+    invariant ranking.ranks(code, costs, number) and ranking.best_cost >= 0
 
     ranking.offer(number, pattern_cost(code, costs, number))
   }
@@ -37,7 +40,7 @@ pub fn rank_each_pattern(code: Code, costs: Costs) -> Ranking {
 }
 
 fn pattern_cost(code: Code, costs: Costs, number: Int) -> Int {
-  claim result == cost_of(code, costs, number)
+  claim result == cost_of(code, costs, number) and result >= 0
 
   pattern = code.patterns[number]
   var total = 0
