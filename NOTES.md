@@ -1,6 +1,6 @@
 # Notes
 ## Open questions about the spec
-- **What if a width has fewer values than the codec has levels,** such as 3 bits for 16 levels, or 8 for 512? Both calls refuse it as `too_narrow`, though it's from 1 to 16. The highest bits alone would give different messages one point (E8's messages 0 and 16,777,216 would both be all zeros at 3 bits), so a message could change with no noise, and a margin could be a fraction. That breaks rules 3, 4 and 5. The alternative is to give up those rules at such widths.
+None.
 
 ## Rules that must always hold
 1. No point is nearer to what I received than the one that I'm given, by wrapped squared distance.
@@ -17,7 +17,7 @@
 12. No width, messages or samples that I give make a call that takes a width panic.
 
 ## Other rules
-The owner has settled these eight, which were open questions.
+The owner has settled these nine, which were open questions.
 - A tie is won by the smallest message, and shows as a margin of 0.
 - The wrapping range is that of a 16-bit sample, 0 to 65,535, unless a batch is given a width. The caller chooses how many levels divide it, which is a power of two so that a point carries a whole number of bits.
 - A code has up to 32 coordinates and 16 generators, since the time to decode can double with each generator. A point carries up to 64 bits.
@@ -26,6 +26,7 @@ The owner has settled these eight, which were open questions.
 - Ties may be slow. The decoders are tuned for samples that use all 16 bits, where ties are rare.
 - A built-in code in too many dimensions, such as `Code.cubic(24)` or `Code.checkerboard(24)`, panics, since n is the programmer's own choice.
 - A very low ratio gives the formula's deviation, and a trial refuses that if it's over 65,536.
+- A width that has fewer values than the codec has levels, such as 3 bits for 16 levels, is refused as `too_narrow`. Different messages would share a point, which breaks rules 3, 4 and 5.
 
 These were decided here.
 - A code with no generators is refused. Its lattice would only be a larger Zn.
