@@ -155,7 +155,7 @@ These hold of the calls that you make, for every codec, with its shortcuts or wi
 
 None of the eight calls that encode and decode ever panics, whatever messages, samples, bytes, width or byte count you give it. Nor does `squared_distance`, up to its limit of 2³² samples.
 
-**Your own proofs can rely on that.** If your function is given a codec and makes any of those eight calls, `stet prove` can prove its `claim never panics`. That goes through the package's code again, which takes a few minutes the first time. test/caller/main.stet has a claim for each call, and slow/caller.sh proves them in a separate program. Make the codec outside that function, since `Codec.new` is only tested not to panic. The stricter `must not panic` at the top of a file rejects these calls, so use the claim, with `must only panic explicitly` for your own code.
+**Your own proofs can rely on that.** If your function is given a codec and makes any of those eight calls, `stet prove` can prove its `claim never panics`. That goes through the package's code again, which takes a few minutes the first time. caller/main.stet has a claim for each call, and slow/caller.sh proves them in a separate program. Make the codec outside that function, since `Codec.new` is only tested not to panic. The stricter `must not panic` at the top of a file rejects these calls, so use the claim, with `must only panic explicitly` for your own code.
 
 The proofs follow the vector code, with its wrapping sums, and the sharing of a batch between cores. They say nothing about time or memory, and they take the compiler and its standard library on trust.
 
