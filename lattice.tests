@@ -4,7 +4,7 @@
 import random
 import ./tests/helpers {
   any_codec, any_message, at_every_level, awkward_samples, extreme_samples, golay, large_codecs,
-  usual_codes,
+  levels_of, usual_codes,
 }
 
 fn expect_plain_answers(edit rng: random.Rng, codec: Codec, point_count: Int) {
@@ -69,7 +69,7 @@ test "a codec has a shortcut for batches at just the right levels, and only if i
     (Code.cubic(16), 16, 16),
   ] {
     for codec in at_every_level(code) {
-      levels = 65_536 / codec.step()
+      levels = levels_of(codec)
       expect (codec.decoder.shortcut is not none) == (least_levels <= levels <= most_levels)
       expect Codec.new(code, levels, shortcuts: false).decoder.shortcut is none
     }

@@ -2,7 +2,7 @@ import lattice { Code, Codec, MessageTooLarge, PartialPoint }
 import random
 import ./helpers {
   any_codec, any_message, at_every_level, awkward_samples, codec_of, extreme_samples, golay,
-  large_codecs, usual_codes,
+  large_codecs, levels_of, usual_codes,
 }
 import ./model { small_models }
 
@@ -57,7 +57,7 @@ test "turning the shortcuts off changes no answer" {
   var rng = random.new(9)
   for codec in at_every_level(usual_codes()[each(0..usual_codes().size)]) {
     samples = awkward_samples(edit rng, codec, 100)
-    without = Codec.new(codec.code, 65_536 / codec.step(), shortcuts: false)
+    without = Codec.new(codec.code, levels_of(codec), shortcuts: false)
     expect without.decode_all(samples) == codec.decode_all(samples)
   }
 }

@@ -1,6 +1,8 @@
 import lattice { Code, Codec, PartialPoint, WrongPointCount }
 import random
-import ./helpers { any_codec, at_every_level, awkward_samples, codec_of, large_codecs, usual_codes }
+import ./helpers {
+  any_codec, at_every_level, awkward_samples, codec_of, large_codecs, refusal, usual_codes,
+}
 import ./model { model_join, model_split, small_models }
 
 test "bytes come back as they were sent" (bytes: List<u8>) {
@@ -60,29 +62,29 @@ test "samples that can't be those of that many bytes are refused" {
 // With E8 at 16 levels, this point carries the bytes 97, 98 and 99.
 const abc_point: [u16] = [0, 40_960, 36_864, 20_480, 28_672, 4096, 49_152, 0]
 
-// Returns the text of the failure, or none if there isn't one.
-fn refusal(samples: [u16], byte_count: Int) -> Text? {
-  _ = Codec.new(Code.e8(), 16).decode_bytes(samples, byte_count) catch e { return "{e}" }
-  none
-}
-
 test "a byte count from 0 to 2^56 has to fit the number of points" {
   codec = Codec.new(Code.e8(), 16)
   expect codec.decode_bytes(abc_point, 3) == [97, 98, 99]
   expect codec.decode_bytes(abc_point, 1) == [97]
   expect codec.decode_bytes([], 0) == []
   for (byte_count, expected) in [(0, 0), (4, 2), (1 << 56, 20_587_884_010_836_554)] {
-    expect refusal(abc_point, byte_count) == "{WrongPointCount { points: 1, expected }}"
+    expect refusal(() => codec.decode_bytes(abc_point, byte_count))
+      == "{WrongPointCount { points: 1, expected }}"
   }
 }
 
 // Eight times 2^61 wraps to 0, so careless arithmetic would take those counts for 0 and 3.
 test "any other byte count is refused and named, even with no samples" {
+  codec = Codec.new(Code.e8(), 16)
   bad = each(-1, Int.min_value(), (1 << 56) + 1, 1 << 61, (1 << 61) + 3, Int.max_value())
-  expect refusal(abc_point[..each(8, 0)], bad) == "a byte count has to be from 0 to 2^56, not {bad}"
-  expect Codec.new(Code.e8(), 16).decode_bytes(abc_point, 3) == [97, 98, 99]
+  samples = abc_point[..each(8, 0)]
+  expect refusal(() => codec.decode_bytes(samples, bad))
+    == "a byte count has to be from 0 to 2^56, not {bad}"
+  expect codec.decode_bytes(abc_point, 3) == [97, 98, 99]
 }
 
 test "part of a point is reported before a bad byte count" {
-  expect refusal(abc_point[..3], -1) == "{PartialPoint { samples: 3, dimension: 8 }}"
+  codec = Codec.new(Code.e8(), 16)
+  expect refusal(() => codec.decode_bytes(abc_point[..3], -1))
+    == "{PartialPoint { samples: 3, dimension: 8 }}"
 }

@@ -13,7 +13,7 @@ pub fn awkward_samples(edit rng: Rng, codec: Codec, point_count: Int) -> List<u1
   for _ in 0..point_count {
     kind = rng.below(3)
     for _ in 0..codec.dimension() {
-      half_steps = rng.below(2 * 65_536 / codec.step())
+      half_steps = rng.below(2 * levels_of(codec))
       samples.push(u16.wrap(match kind {
         0 => rng.below(65_536)
         1 => half_steps * codec.step() / 2
@@ -24,6 +24,14 @@ pub fn awkward_samples(edit rng: Rng, codec: Codec, point_count: Int) -> List<u1
 
   samples
 }
+
+// Returns the text of a call's failure, or none if it answers.
+pub fn refusal<T, E: Shown>(call: fn() -> T fails E) -> Text? {
+  _ = call() catch e { return "{e}" }
+  none
+}
+
+pub fn levels_of(codec: Codec) -> Int { 65_536 / codec.step() }
 
 pub fn any_message(edit rng: Rng, codec: Codec) -> u64 { rng.next() & codec.max_message() }
 

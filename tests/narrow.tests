@@ -2,7 +2,7 @@
 
 import lattice { Code, Codec, Decoded, MessageTooLarge, PartialPoint, SampleTooLarge }
 import random
-import ./helpers { any_codec, any_message, awkward_samples, codec_of }
+import ./helpers { any_codec, any_message, awkward_samples, codec_of, levels_of, refusal }
 import ./model { model_decode, small_models }
 
 fn e8() -> Codec { Codec.new(Code.e8(), 16) }
@@ -11,7 +11,7 @@ fn d4() -> Codec { Codec.new(Code.checkerboard(4), 8) }
 
 // The widths that have a value for each of a codec's levels.
 fn widths_of(codec: Codec) -> List<Int> {
-  List.filled_by(16, n => n + 1).filter(width => 1 << width >= 65_536 / codec.step())
+  List.filled_by(16, n => n + 1).filter(width => 1 << width >= levels_of(codec))
 }
 
 test "a batch is encoded at 8, 10 and 12 bits" {
@@ -127,9 +127,8 @@ test "a sample that's too large is found anywhere in a batch, at every width" {
 }
 
 test "a refusal's text names the bad value" {
-  expect ("{e8().encode_narrow([], 17)}" catch e { "{e}" })
-    == "a width has to be from 1 to 16 bits, not 17"
-  expect ("{e8().encode_narrow([], 3)}" catch e { "{e}" })
+  expect refusal(() => e8().encode_narrow([], 17)) == "a width has to be from 1 to 16 bits, not 17"
+  expect refusal(() => e8().encode_narrow([], 3))
     == "this codec's levels need a width of 4 bits or more, not 3"
   expect "{SampleTooLarge { sample: 256, max_sample: 255 }}"
     == "sample 256 is more than the largest, 255"

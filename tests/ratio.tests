@@ -1,6 +1,7 @@
 // Turns volume-to-noise ratios into deviations.
 
 import lattice { Code, Codec }
+import ./helpers { refusal }
 
 fn deviation(take code: Code, decibels: F64) -> Text {
   Codec.new(code, 16).deviation_at(decibels).to_fixed(3)
@@ -21,6 +22,6 @@ test "a ratio may be from -100 to 100 decibels" {
 test "any other ratio is refused, and named" {
   bad = each(101.0, 100.000001, -100.000001, F64.infinity(), -F64.infinity(), F64.nan())
   expect Codec.new(Code.e8(), 16).deviation_at(bad) fails :bad_ratio(_)
-  expect (deviation(Code.e8(), bad) catch e { "{e}" })
+  expect refusal(() => deviation(Code.e8(), bad))
     == "a ratio has to be from -100 to 100 decibels, not {bad}"
 }

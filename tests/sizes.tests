@@ -3,26 +3,19 @@
 
 import lattice { Codec, PartialPoint, WrongPointCount, WrongSize, squared_distance }
 import random
-import ./helpers { any_codec }
+import ./helpers { any_codec, refusal }
 
 type Call = decode | decode_all | decode_narrow | decode_bytes | squared_distance | count_errors
 
-// Returns the text of the call's failure, or none if it answers.
-fn refusal(call: Call, codec: Codec, samples: [u16], byte_count: Size) -> Text? {
-  {
-    match call {
-      :decode => _ = codec.decode(samples)
-      :decode_all => _ = codec.decode_all(samples)
-      :decode_narrow => _ = codec.decode_narrow(samples, 16)
-      :decode_bytes => _ = codec.decode_bytes(samples, byte_count)
-      :squared_distance => _ = squared_distance(codec.encode(0), samples)
-      :count_errors => _ = codec.count_errors([0], samples)
-    }
-  } catch e {
-    return "{e}"
+fn Call.make(self, codec: Codec, samples: [u16], byte_count: Size) {
+  match self {
+    :decode => _ = codec.decode(samples)
+    :decode_all => _ = codec.decode_all(samples)
+    :decode_narrow => _ = codec.decode_narrow(samples, 16)
+    :decode_bytes => _ = codec.decode_bytes(samples, byte_count)
+    :squared_distance => _ = squared_distance(codec.encode(0), samples)
+    :count_errors => _ = codec.count_errors([0], samples)
   }
-
-  none
 }
 
 test "every call refuses just the wrong numbers of samples, and says how many it got" (seed: u32) {
@@ -34,7 +27,7 @@ test "every call refuses just the wrong numbers of samples, and says how many it
   for size in 0..=3 * dimension {
     samples = List.filled_by(size, _ => u16.wrap(rng.next()))
     for call in Call.all {
-      expect refusal(call, codec, samples, byte_count) == match call {
+      expect refusal(() => call.make(codec, samples, byte_count)) == match call {
         :decode | :squared_distance | :count_errors if size != dimension =>
           "{WrongSize { samples: size, expected: dimension }}"
         :decode_all | :decode_narrow | :decode_bytes if size % dimension != 0 =>

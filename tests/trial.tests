@@ -2,7 +2,7 @@
 
 import lattice { Code, Codec, Counts }
 import random
-import ./helpers { any_codec, at_every_level, counts_one_at_a_time, usual_codes }
+import ./helpers { any_codec, at_every_level, counts_one_at_a_time, levels_of, usual_codes }
 
 fn replayed(codec: Codec, seed: u64, deviation: F64, points: Int, start: Int) -> Counts {
   replay = codec.replay(seed, deviation, points, start)
@@ -26,7 +26,7 @@ test "a trial of several jobs has those counts too, with shortcuts or without" {
     deviation = codec.deviation_at(2.0)
     counts = codec.trial(7, deviation, 5000, start: 77)
     expect counts.wrong_points > 0 and counts == replayed(codec, 7, deviation, 5000, 77)
-    plain = Codec.new(code, 65_536 / codec.step(), shortcuts: false)
+    plain = Codec.new(code, levels_of(codec), shortcuts: false)
     expect plain.trial(7, deviation, 5000, start: 77) == counts
   }
 }
