@@ -40,6 +40,15 @@ test "bytes are carried highest bit first, for the usual codes at every number o
   }
 }
 
+test "bytes fill messages of 64 bits, and the last is filled out with zeros" {
+  codec = Codec.new(Code.cubic(4), 65_536)
+  bytes: List<u8> = [1, 2, 3, 4, 5, 6, 7, 8, 255]
+  samples = codec.encode_bytes(bytes)
+  expect samples == [4128, 6176, 5144, 3600, 61_441, 1, 1, 1]
+  expect codec.decode_bytes(samples, 9) == bytes
+  expect codec.decode_bytes(samples, 16) == bytes + List.filled(7, u8(0))
+}
+
 test "bytes come back through noise" {
   var rng = random.new(4)
   codec = Codec.new(Code.e8(), 16)

@@ -2,7 +2,7 @@
 
 import lattice { Code, Codec, Counts, MessageTooLarge, WrongSize }
 import random
-import ./helpers { any_codec, any_message, awkward_samples, counts_one_at_a_time }
+import ./helpers { any_codec, any_message, awkward_samples, counts_one_at_a_time, refusal }
 
 const four_points: List<u16> = [
   [3000, 0, 0, 0, 0, 63_536, 0, 0],
@@ -40,6 +40,13 @@ test "a message that's too large is refused" {
     message: 268_435_456,
     max_message: 268_435_455,
   }
+}
+
+test "a wrong number of samples is reported before a message that's too large" {
+  codec = Codec.new(Code.e8(), 16)
+  expect refusal(() => codec.count_errors([268_435_456], [0; 7])) == "expected 8 samples, but got 7"
+  expect refusal(() => codec.count_errors([268_435_456], [0; 8]))
+    == "message 268435456 is more than the largest, 268435455"
 }
 
 test "no points have counts of zero" {

@@ -1,5 +1,5 @@
 import lattice { Code, Codec, MessageTooLarge, WrongSize, squared_distance }
-import ./helpers { codec_of }
+import ./helpers { codec_of, refusal }
 import ./model { model_distance, small_models }
 
 test "a message is a pattern's number, and then a digit for each coordinate" {
@@ -53,6 +53,16 @@ test "bad levels, and a message that's too large, are refused" {
   expect Codec.new(Code.e8(), levels) fails :bad_levels(n) and n == levels
   expect Codec.new(Code.e8(), 512) fails :too_many_bits(68)
   expect Codec.new(Code.e8(), 2).encode(16) fails MessageTooLarge { message: 16, max_message: 15 }
+}
+
+test "a bad setup's text says what's wrong" {
+  expect refusal(() => Codec.new(Code.e8(), 12))
+    == "the number of levels has to be a power of two from 2 to 65536, not 12"
+  expect refusal(() => Codec.new(Code.e8(), 512))
+    == "a point would carry 68 bits, and a message holds 64"
+  expect refusal(() => Code.new(3, [3, 6, 5]))
+    == "generator 2 is zero, or a combination of earlier ones"
+  expect refusal(() => Code.new(3, [1, 8])) == "generator 1 has a bit beyond the last coordinate"
 }
 
 test "squared distances wrap" (a: [u16; 3], b: [u16; 3]) {

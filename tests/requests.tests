@@ -41,3 +41,11 @@ test "a limit has to be 1 or more" {
     == "a limit on wrong points has to be 1 or more, not {bad}"
   for good in [1, Int.max_value()] { expect codec.trial(1, 1.0, 5, limit: good).points == 5 }
 }
+
+test "of several bad values, the deviation is named first, then the start, points and limit" {
+  codec = Codec.new(Code.e8(), 16)
+  expect codec.trial(1, -1.0, -3, start: -2, limit: 0) fails :bad_deviation(x) and x == -1.0
+  expect codec.trial(1, 1.0, -3, start: -2, limit: 0) fails :bad_start(-2)
+  expect codec.trial(1, 1.0, -3, start: 0, limit: 0) fails :bad_points(-3)
+  expect codec.trial(1, 1.0, 3, start: 0, limit: 0) fails :bad_limit(0)
+}

@@ -78,6 +78,17 @@ test "a trial of 2^48 points stops just after the one that reaches its limit" (s
   expect codec.trial(seed, deviation, counts.points - 1).wrong_points == 99
 }
 
+test "a trial with a limit is extended by taking the wrong points so far off its limit" {
+  codec = Codec.new(Code.e8(), 16)
+  deviation = codec.deviation_at(3.0)
+  expect codec.trial(1, deviation, 10_000, limit: 100)
+    == Counts { points: 10_000, wrong_points: 34, wrong_bits: 179, ties: 0, first_wrong: 426 }
+  expect codec.trial(1, deviation, 1 << 40, start: 10_000, limit: 66)
+    == Counts { points: 17_036, wrong_points: 66, wrong_bits: 350, ties: 0, first_wrong: 10_655 }
+  expect codec.trial(1, deviation, 1 << 40, limit: 100)
+    == Counts { points: 27_036, wrong_points: 100, wrong_bits: 529, ties: 0, first_wrong: 426 }
+}
+
 test "100 wrong points of E7 take about 23,000" {
   codec = Codec.new(Code.e7(), 16)
   expect 11_500 <= codec.trial(1, codec.deviation_at(3.0), 1 << 48, limit: 100).points <= 34_500
