@@ -2,9 +2,10 @@
 // those two. No answer shows whether a codec has its shortcut, so that's tested here too.
 
 import random
+import ./tests/codes { golay, reed_muller }
 import ./tests/helpers {
-  any_codec, any_message, at_every_level, awkward_samples, extreme_samples, golay, large_codecs,
-  levels_of, usual_codes,
+  any_codec, any_message, at_every_level, awkward_samples, extreme_samples, large_codecs, levels_of,
+  usual_codes,
 }
 
 fn expect_plain_answers(edit rng: random.Rng, codec: Codec, point_count: Int) {
@@ -57,7 +58,6 @@ test "a point of E8 has the plain answer" (received: [u16; 8], message: u64, dig
 
 // These are the codes and levels that README.md lists.
 test "a codec has a shortcut for batches at just the right levels, and only if it's wanted" {
-  reed_muller = Code.new(16, [0xffff, 0xaaaa, 0xcccc, 0xf0f0, 0xff00])
   for (code, least_levels, most_levels) in [
     (Code.checkerboard(4), 4, 512),
     (Code.cubic(4), 4, 512),
@@ -65,7 +65,7 @@ test "a codec has a shortcut for batches at just the right levels, and only if i
     (Code.cubic(7), 8, 512),
     (Code.e8(), 8, 256),
     (Code.cubic(8), 8, 256),
-    (reed_muller, 16, 16),
+    (reed_muller(), 16, 16),
     (Code.cubic(16), 16, 16),
   ] {
     for codec in at_every_level(code) {

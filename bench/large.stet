@@ -3,6 +3,7 @@
 
 import lattice { Code, Codec, Decoded, MessageTooLarge, SampleTooLarge }
 import random { Rng }
+import ../tests/codes { golay, reed_muller }
 
 fn mixed(digest: u64, n: u64) -> u64 { (digest ^ n).rotate_left(23) *% 0x9e37_79b9_7f4a_7c15 }
 
@@ -100,12 +101,8 @@ fn main() {
   check("Z3", Code.cubic(3), 65_536, 500_000)
   check("Z16", Code.cubic(16), 16, 2001)
   check("D16", Code.checkerboard(16), 16, 20_001)
-
-  reed_muller = Code.new(16, [0xffff, 0xaaaa, 0xcccc, 0xf0f0, 0xff00])
-  for levels in [4, 16] { check("Reed-Muller", reed_muller, levels, 500_007) }
-
-  golay = Code.new(24, List.filled_by(12, i => (u32(0xc75) << i) | (1 << 23)))
-  for levels in [2, 4, 8] { check("Golay", golay, levels, 30_011) }
+  for levels in [4, 16] { check("Reed-Muller", reed_muller(), levels, 500_007) }
+  for levels in [2, 4, 8] { check("Golay", golay(), levels, 30_011) }
 
   var rng = random.new(2)
   largest = Code.new(32, List.filled_by(16, _ => u32.wrap(rng.next())))

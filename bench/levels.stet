@@ -2,12 +2,11 @@
 
 import lattice { Code, Codec }
 import random { Rng }
+import ../tests/codes { reed_muller }
 
 // These are README.md's two limits.
 const least_levels = 4
 const least_deviation = 20.0
-
-fn reed_muller() -> Code { Code.new(16, [0xffff, 0xaaaa, 0xcccc, 0xf0f0, 0xff00]) }
 
 // Each generator has a coordinate of its own, so they're independent. There's room for 16 levels.
 fn any_code(edit rng: Rng) -> Code {

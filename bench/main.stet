@@ -3,6 +3,7 @@
 import lattice { Code, Codec }
 import random
 import extra/timing
+import ../tests/codes { golay }
 
 const points_per_batch = 4096
 
@@ -28,11 +29,10 @@ fn print_times(name: Str, codec: Codec) {
 }
 
 fn main() {
-  golay = Code.new(24, List.filled_by(12, i => (u32(0xc75) << i) | (1 << 23)))
   Console.print("ns for each point   encode_all      decode  decode_all")
   print_times("D4", Codec.new(Code.checkerboard(4), 16))
   print_times("E7", Codec.new(Code.e7(), 16))
   print_times("E8, no shortcut", Codec.new(Code.e8(), 16, shortcuts: false))
   print_times("E8, shortcut", Codec.new(Code.e8(), 16))
-  print_times("Golay (24, 12)", Codec.new(golay, 4))
+  print_times("Golay (24, 12)", Codec.new(golay(), 4))
 }

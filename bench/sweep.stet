@@ -6,6 +6,7 @@
 import io
 import lattice { Code, Codec, Decoded, Sample }
 import random { Rng }
+import ../tests/codes { golay, reed_muller }
 
 const points_per_batch = 65_536
 
@@ -103,12 +104,6 @@ fn as_bytes(edit channel: Channel, byte_count: Size) -> Tally {
 
   tally
 }
-
-fn golay() -> Code {
-  Code.new(24, List.filled_by(12, i => (u32(0xc75) << i) | (1 << 23)))
-}
-
-fn reed_muller() -> Code { Code.new(16, [0xffff, 0xaaaa, 0xcccc, 0xf0f0, 0xff00]) }
 
 type Part = e8 | e7 | d4 | reed_muller | z8 | d16 | golay | single_e8 | single_golay | bytes
 

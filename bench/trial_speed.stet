@@ -3,6 +3,7 @@
 
 import lattice { Code, Codec }
 import random { Rng }
+import ../tests/codes { golay }
 
 // It's the loop that the demo had before there were trials, with as many samples in a batch.
 fn by_hand(edit rng: Rng, codec: Codec, deviation: F64, points: Size) -> Int {
@@ -39,7 +40,6 @@ fn print_times(name: Str, codec: Codec, decibels: F64, batches: Int = 40) {
 }
 
 fn main() {
-  golay = Code.new(24, List.filled_by(12, i => (u32(0xc75) << i) | (1 << 23)))
   var rng = random.new(2)
   largest = Code.new(32, List.filled_by(16, _ => u32.wrap(rng.next())))
   Console.print("                     by hand     trial    their rates of error")
@@ -49,6 +49,6 @@ fn main() {
   print_times("E7", Codec.new(Code.e7(), 16), 3.0)
   print_times("E8", Codec.new(Code.e8(), 16), 3.0)
   print_times("E8, no shortcut", Codec.new(Code.e8(), 16, shortcuts: false), 3.0)
-  print_times("Golay (24, 12)", Codec.new(golay, 4), 3.0)
+  print_times("Golay (24, 12)", Codec.new(golay(), 4), 3.0)
   print_times("A random (32, 16)", Codec.new(largest, 4), 3.0, batches: 2)
 }

@@ -1,4 +1,5 @@
 import random
+import ../tests/codes { golay }
 
 fn coset_count(code: Code) -> Int { Cosets.of(code).numbers.size }
 
@@ -6,7 +7,7 @@ test "the usual codes have far fewer cosets than patterns" {
   expect coset_count(Code.cubic(16)) == 1
   expect coset_count(Code.checkerboard(16)) == 128
   expect coset_count(Code.e8()) == 4
-  expect coset_count(Code.new(24, List.filled_by(12, i => (u32(0xc75) << i) | (1 << 23)))) == 512
+  expect coset_count(golay()) == 512
 }
 
 test "sections divide the coordinates, and flips reach each pattern once" (seed: u32) {

@@ -1,17 +1,7 @@
+import ../tests/model { model_split }
+
 fn joined(messages: [u64], width: Width, byte_count: Size) -> List<u8> {
   join(messages.map(message => Decoded { message, squared_error: 0, margin: 0 }), width, byte_count)
-}
-
-// Takes one bit at a time.
-fn plain_split(bytes: [u8], width: Width) -> List<u64> {
-  List.filled_by((8 * bytes.size).ceil_div(width), at => {
-    var message: u64 = 0
-    for bit in at * width..(at + 1) * width {
-      message = (message << 1) | u64(((bytes.get(bit / 8) else 0) >> (7 - bit % 8)) & 1)
-    }
-
-    message
-  })
 }
 
 test "the highest bit comes first, and the last message is filled with zeros" {
@@ -28,10 +18,10 @@ test "joining undoes splitting, at every width" (bytes: List<u8>) {
   }
 }
 
-test "splitting agrees with the plain version, wherever the bytes end" {
+test "splitting agrees with the model, wherever the bytes end" {
   bytes = List.filled_by(each(0..=80), i => u8.wrap(0xa7 * (i + 1)))
   for width in 1..=64 {
-    expect split(bytes, width) == plain_split(bytes, width)
-    expect joined(plain_split(bytes, width), width, bytes.size) == bytes
+    expect split(bytes, width) == model_split(bytes, width)
+    expect joined(model_split(bytes, width), width, bytes.size) == bytes
   }
 }

@@ -1,4 +1,5 @@
 import random
+import ../tests/codes { reed_muller }
 
 fn has_shortcut(code: Code, levels: Int) -> Bool {
   Shortcut.find(code, Grid.with_levels(levels) else panic("bad levels")) is not none
@@ -8,7 +9,7 @@ test "the regular codes have a shortcut, whatever the order of their generators"
   expect has_shortcut(Code.checkerboard(4), each(4, 512))
   expect has_shortcut(each(Code.e7(), Code.e8(), Code.cubic(8)), each(8, 256))
   expect has_shortcut(Code.new(8, [0x55, 0x0f, 0x99, 0xff]), 16)
-  expect has_shortcut(Code.new(16, [0xffff, 0xaaaa, 0xcccc, 0xf0f0, 0xff00]), 16)
+  expect has_shortcut(reed_muller(), 16)
 }
 
 test "there's none for other codes, or where the sums or the digits wouldn't fit" {
@@ -36,6 +37,6 @@ test "a shortcut reports just the points that have no margin" {
 
 // Their steps are longer, so it takes more points to meet a tie.
 test "so does a shortcut for 16 coordinates" {
-  code = each(Code.new(16, [0xffff, 0xaaaa, 0xcccc, 0xf0f0, 0xff00]), Code.cubic(16))
+  code = each(reed_muller(), Code.cubic(16))
   expect_just_the_ties(code, Grid { digit_bits: 3 }, 4096)
 }

@@ -1,9 +1,9 @@
 import random
+import ../tests/codes { golay }
 
 // A decoder that called everything a tie would meet its claims, but be slow.
 test "hardly any random point is left to the other decoders, but a tie is" {
-  golay = Code.new(24, List.filled_by(12, i => (u32(0xc75) << i) | (1 << 23)))
-  code = each(Code.checkerboard(6), Code.cubic(9), golay)
+  code = each(Code.checkerboard(6), Code.cubic(9), golay())
   (cosets, grid) = (Cosets.of(code), Grid { digit_bits: 2 })
   var rng = random.new(1), answered = 0
   for _ in 0..50 {

@@ -1,8 +1,9 @@
 import lattice { Code, Codec, MessageTooLarge, PartialPoint }
 import random
+import ./codes { golay }
 import ./helpers {
-  any_codec, any_message, at_every_level, awkward_samples, codec_of, extreme_samples, golay,
-  large_codecs, levels_of, usual_codes,
+  any_codec, any_message, at_every_level, awkward_samples, codec_of, extreme_samples, large_codecs,
+  levels_of, usual_codes,
 }
 import ./model { small_models }
 

@@ -1,5 +1,6 @@
 import lattice { Code, Codec, Counts }
 import random { Rng }
+import ./codes { reed_muller }
 import ./model { Model }
 
 pub fn codec_of(model: Model) -> Codec {
@@ -51,10 +52,6 @@ pub fn large_codecs() -> List<Codec> {
   ]
 }
 
-pub fn golay() -> Code {
-  Code.new(24, List.filled_by(12, i => (u32(0xc75) << i) | (1 << 23)))
-}
-
 // Codes that researchers use, and some that only resemble them.
 pub fn usual_codes() -> List<Code> {
   [
@@ -71,7 +68,7 @@ pub fn usual_codes() -> List<Code> {
     Code.new(7, [0x17, 0x2e, 0x5c]),
     Code.new(8, [0x55, 0x0f, 0x99, 0xff]),
     Code.new(8, [0x8b, 0x96, 0xac, 0xd8]),
-    Code.new(16, [0xffff, 0xaaaa, 0xcccc, 0xf0f0, 0xff00]),
+    reed_muller(),
     Code.new(16, [0x00ff, 0x5555, 0x9999, 0xff00, 0x0f0f]),
   ]
 }
