@@ -5,7 +5,7 @@ import lattice { Code, Codec }
 import random { Rng }
 import ../tests/codes { golay }
 
-// It's the loop that the demo had before there were trials, with as many samples in a batch.
+// Counts a batch's wrong points without `trial`, by drawing its messages and noise from `random`.
 fn by_hand(edit rng: Rng, codec: Codec, deviation: F64, points: Size) -> Int {
   sent = List.filled_by(points, _ => rng.next() & codec.max_message())
   received = codec.encode_all(sent).map(sample => {

@@ -4,6 +4,6 @@
 set -e
 mkdir -p tmp
 for flag in "" --no-avx512; do
-  stet build bench/large.stet $flag -o tmp/large
+  stet build tests/programs/large.stet $flag -o tmp/large
   tmp/large | diff test/large.expected -
 done

@@ -6,4 +6,3 @@ E7 to 100 wrong points: Counts { points: 21873, wrong_points: 100, wrong_bits: 4
 E7 to 150000 wrong points: Counts { points: 34214297, wrong_points: 150000, wrong_bits: 722162, ties: 355, first_wrong: some(266) }
 E8's last points: Counts { points: 1000000, wrong_points: 64160, wrong_bits: 378663, ties: 1481, first_wrong: some(281474975710698) }
 The last points of 32 samples: Counts { points: 1000000, wrong_points: 353320, wrong_bits: 527889, ties: 153, first_wrong: some(281474975710656) }
-D4 at 65,536 levels: Counts { points: 2000000, wrong_points: 96769, wrong_bits: 258054, ties: 108146, first_wrong: some(3) }

@@ -4,7 +4,7 @@
 set -e
 mkdir -p tmp
 for flag in "" --no-avx512; do
-  stet build bench/trials.stet $flag -o tmp/trials
+  stet build tests/programs/trials.stet $flag -o tmp/trials
   tmp/trials | diff test/trials.expected -
   STET_CORES=1 tmp/trials | diff test/trials.expected -
 done

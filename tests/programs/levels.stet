@@ -1,8 +1,8 @@
 // Checks what README.md says about the number of levels at which to compare lattices.
 
-import lattice { Code, Codec }
+import lattice { Code, Codec, Counts }
 import random { Rng }
-import ../tests/codes { reed_muller }
+import ../codes { reed_muller }
 
 // These are README.md's two limits.
 const least_levels = 4
@@ -48,7 +48,29 @@ fn check_counts(name: Str, code: Code, cases: [(Int, Int)]) {
   }
 }
 
+// The most levels have a step of 1, so rounding the noise makes about nine times as many errors.
+fn check_the_smallest_step() {
+  (coarse, fine) = (Codec.new(Code.checkerboard(4), 16), Codec.new(Code.checkerboard(4), 65_536))
+  usual = coarse.trial(1, coarse.deviation_at(3.0), 2_000_000).wrong_points
+  counts = fine.trial(1, fine.deviation_at(3.0), 2_000_000)
+  Console.print("D4 at 65536 levels: {counts}")
+  if not (8 * usual < counts.wrong_points < 10 * usual) { panic("the rate has changed") }
+
+  expected = Counts {
+    points: 2_000_000,
+    wrong_points: 96_769,
+    wrong_bits: 258_054,
+    ties: 108_146,
+    first_wrong: 3,
+  }
+
+  if counts != expected { panic("the counts have changed") }
+}
+
 fn main() {
+  check_the_smallest_step()
+  if Env.args().any(arg => "{arg}" == "--smallest-step-only") { return }
+
   check_counts("E8", Code.e8(), [(2, 32_600), (4, 34_934), (8, 34_934)])
   check_counts("Reed-Muller", reed_muller(), [(2, 7121), (4, 53_059), (8, 53_066)])
   d4_cases = [(16, 55_183), (512, 55_237), (4096, 60_512), (32_768, 1_154_597)]

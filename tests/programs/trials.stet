@@ -62,14 +62,6 @@ fn check_a_replay(name: Str, codec: Codec) {
   report(name, counts, counts == Counts { ..own, first_wrong: own.first_wrong.map(n => start + n) })
 }
 
-// README.md warns of this.
-fn check_a_tiny_step() {
-  (coarse, fine) = (Codec.new(Code.checkerboard(4), 16), Codec.new(Code.checkerboard(4), 65_536))
-  usual = coarse.trial(1, coarse.deviation_at(3.0), 2_000_000).wrong_points
-  counts = fine.trial(1, fine.deviation_at(3.0), 2_000_000)
-  report("D4 at 65,536 levels", counts, 8 * usual < counts.wrong_points < 10 * usual)
-}
-
 fn main() {
   check_a_rate()
   check_the_tail()
@@ -77,5 +69,4 @@ fn main() {
   check_a_replay("E8's last points", Codec.new(Code.e8(), 256))
   wide = Code.new(32, [0xffff_0000, 0x00ff_ff00, 0x8f0f_0f0f])
   check_a_replay("The last points of 32 samples", Codec.new(wide, 4))
-  check_a_tiny_step()
 }

@@ -3,7 +3,7 @@
 
 import lattice { Code, Codec, Decoded, MessageTooLarge, SampleTooLarge }
 import random { Rng }
-import ../tests/codes { golay, reed_muller }
+import ../codes { golay, reed_muller }
 
 fn mixed(digest: u64, n: u64) -> u64 { (digest ^ n).rotate_left(23) *% 0x9e37_79b9_7f4a_7c15 }
 
