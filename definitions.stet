@@ -1,4 +1,5 @@
-// The terms that the claims in lattice.stet are written in. They're never compiled.
+// The terms that the public calls' claims, and the laws in laws.stet, are written in. They're never
+// compiled.
 
 part of lattice
 

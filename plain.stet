@@ -1,5 +1,5 @@
-// The plain encoder and decoder, which are proved. They say what the faster code has to answer, and
-// they still do the jobs that are too small for it.
+// The plain encoder and decoder. The faster code is proved to give their answers, so they're kept
+// apart from it. They also do the jobs that are too small for it.
 
 part of lattice
 

@@ -122,6 +122,49 @@ pub fn Codec.trial(
   total
 }
 
+// Returns what a trial with this seed and deviation sends and receives, for some of its points. It
+// takes no longer for a late start.
+pub fn Codec.replay(self, seed: u64, deviation: F64, points: Int, start: Int = 0) -> Replay
+    fails TrialError {
+  claim never panics
+  claim terminates
+  claim succeeds == (is_request(deviation, points, start) and points <= 1_000_000)
+  claim if succeeds {
+    @trial_of(Draws { seed, deviation }).has_replay(start, points, result)
+  }
+
+  check_request(deviation, points, start)
+  if points > max_replay_points { fail :replay_too_long(points) }
+  @send(Draws { seed, deviation }, start, start + points)
+}
+
+// Decodes what came through a channel of your own, and counts its errors. Points are numbered from
+// 0, and there has to be just one for each message.
+pub fn Codec.count_errors(self, sent: [Message], received: [Sample]) -> Counts
+    fails WrongSize | MessageTooLarge {
+  claim never panics
+  claim terminates
+  claim succeeds
+    == (received.size == sent.size * @dimension() and sent.all(message => @is_message(message)))
+  claim if succeeds {
+    are_counts_of(result, outcomes_in(@code, @grid, sent, received), 0)
+  }
+
+  expected = sent.size * @dimension()
+  if received.size != expected { fail WrongSize { samples: received.size, expected } }
+  @check_messages(sent)
+  found = @decode_all(received) catch _ { panic("there's a whole point for each message") }
+  proof answers_give_the_outcomes(@code, @grid, sent, received, found)
+  counts.count(sent, found, 0)
+}
+
+fn check_request(deviation: F64, points: Int, start: Int) fails TrialError {
+  if not (0.0 <= deviation <= max_deviation) { fail :bad_deviation(deviation) }
+  if start < 0 { fail :bad_start(start) }
+  if points < 0 { fail :bad_points(points) }
+  if points > max_trial_points - start { fail :past_the_end(start, points) }
+}
+
 // A round is no longer than all the earlier ones, so a trial does little work beyond its limit.
 fn Codec.next_round(self, done: Size, left: Size) -> Work {
   claim never panics
@@ -153,29 +196,6 @@ fn Codec.count_points(self, draws: Draws, first: Int, end: Int, limit: Int) -> C
   counts.count(sent.messages[..counted], found[..counted], first)
 }
 
-// Returns what a trial with this seed and deviation sends and receives, for some of its points. It
-// takes no longer for a late start.
-pub fn Codec.replay(self, seed: u64, deviation: F64, points: Int, start: Int = 0) -> Replay
-    fails TrialError {
-  claim never panics
-  claim terminates
-  claim succeeds == (is_request(deviation, points, start) and points <= 1_000_000)
-  claim if succeeds {
-    @trial_of(Draws { seed, deviation }).has_replay(start, points, result)
-  }
-
-  check_request(deviation, points, start)
-  if points > max_replay_points { fail :replay_too_long(points) }
-  @send(Draws { seed, deviation }, start, start + points)
-}
-
-fn check_request(deviation: F64, points: Int, start: Int) fails TrialError {
-  if not (0.0 <= deviation <= max_deviation) { fail :bad_deviation(deviation) }
-  if start < 0 { fail :bad_start(start) }
-  if points < 0 { fail :bad_points(points) }
-  if points > max_trial_points - start { fail :past_the_end(start, points) }
-}
-
 // Draws the messages of some points, encodes them and adds noise, all on one core.
 fn Codec.send(self, draws: Draws, first: Int, end: Int) -> Replay {
   require 0 <= first <= end <= max_trial_points, end - first <= max_replay_points
@@ -189,24 +209,4 @@ fn Codec.send(self, draws: Draws, first: Int, end: Int) -> Replay {
   draws.add_noise(first * @dimension(), edit samples)
   proof noisy_points_are_received(@trial_of(draws), first, messages)
   Replay { messages, samples }
-}
-
-// Decodes what came through a channel of your own, and counts its errors. Points are numbered from
-// 0, and there has to be just one for each message.
-pub fn Codec.count_errors(self, sent: [Message], received: [Sample]) -> Counts
-    fails WrongSize | MessageTooLarge {
-  claim never panics
-  claim terminates
-  claim succeeds
-    == (received.size == sent.size * @dimension() and sent.all(message => @is_message(message)))
-  claim if succeeds {
-    are_counts_of(result, outcomes_in(@code, @grid, sent, received), 0)
-  }
-
-  expected = sent.size * @dimension()
-  if received.size != expected { fail WrongSize { samples: received.size, expected } }
-  @check_messages(sent)
-  found = @decode_all(received) catch _ { panic("there's a whole point for each message") }
-  proof answers_give_the_outcomes(@code, @grid, sent, received, found)
-  counts.count(sent, found, 0)
 }
