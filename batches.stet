@@ -79,14 +79,7 @@ fn Codec.encode_unchecked(self, messages: [Message]) -> (List<Sample>, u64) {
   claim every message in messages { message <= result.1 }
 
   work = Work { points: messages.size, ns_for_each_block: encoder.ns_for_each_block(@code) }
-  if not work.is_worth_sharing() {
-    var samples = List<Sample>()
-    samples.reserve_exact(messages.size * @dimension())
-    seen = encoder.encode(@code, @grid, messages, edit samples)
-    return (samples, seen)
-  }
-
-  (samples, seen) = work.shared_list(
+  (samples, seen) = work.list_and_max(
     messages.size * @dimension(),
     lanes * @dimension(),
     u16(0),
@@ -96,15 +89,18 @@ fn Codec.encode_unchecked(self, messages: [Message]) -> (List<Sample>, u64) {
     },
   )
 
-  prove every job in 0..seen.size {
-    are_at_most(messages, job * work.job_points(), (job + 1) * work.job_points(), seen[job])
+  spec points = work.job_points()
+  prove every job in 0..seen.by_job.size {
+    are_at_most(messages, job * points, (job + 1) * points, seen.by_job[job] else 0)
   }
 
   prove every at in 0..messages.size {
-    at / work.job_points() < seen.size and messages[at] <= seen[at / work.job_points()]
+    if work.is_worth_sharing() {
+      at / points < seen.by_job.size and messages[at] <= (seen.by_job[at / points] else 0)
+    }
   }
 
-  (samples, seen.max() else 0)
+  (samples, seen.most else 0)
 }
 
 fn Codec.check_messages(self, messages: [Message]) fails MessageTooLarge {

@@ -13,6 +13,10 @@ const max_job_points = 1 << 12
 // The items that some points turn into, and roughly how long they take.
 pub data Work { points: Size, ns_for_each_block: Int where it > 0 }
 
+// The most that any job returned, or none if there were no jobs. A proof about shared work has to
+// take its jobs one by one, so it can also see what each returned.
+pub data Returned<R> { most: R?, by_job: ProofOnly<List<R?>> }
+
 // A whole number of blocks, so that it's also a whole number of bytes.
 pub fn Work.job_points(self) -> Int {
   claim result % lanes == 0 and lanes <= result <= max_job_points
@@ -33,40 +37,35 @@ pub inline fn Work.list<T: Plain>(
   zero: T,
   append: pure fn(Int, Int, edit List<T>),
 ) -> List<T> {
-  if not @is_worth_sharing() {
-    var items = List<T>()
-    items.reserve_exact(size)
-    append(0, @points, edit items)
-    return items
-  }
-
-  (items, _) = @shared_list(size, block_items, zero, (first, end, edit out) => {
-    append(first, end, edit out)
-    0
-  })
-
-  items
+  @list_and_max(size, block_items, zero, append).0
 }
 
-// Makes such a list on several cores, and also returns a number from each job.
-pub inline fn Work.shared_list<T: Plain>(
+// Makes such a list, and also finds the most that `append` returned for any job.
+pub inline fn Work.list_and_max<T: Plain, R: Plain + Ordered>(
   self,
   size: Size,
   block_items: Size,
   zero: T,
-  append: pure fn(Int, Int, edit List<T>) -> u64,
-) -> (List<T>, List<u64>) {
+  append: pure fn(Int, Int, edit List<T>) -> R,
+) -> (List<T>, Returned<R>) {
+  if not @is_worth_sharing() {
+    var items = List<T>()
+    items.reserve_exact(size)
+    most = append(0, @points, edit items)
+    return (items, Returned { most, by_job: proof_only([]) })
+  }
+
   job_items = @job_points() / lanes * block_items
-  var items = List.filled(size, zero), numbers = List.filled(size.ceil_div(job_items), u64(0))
-  parallel.each_index(numbers.size, at => {
+  var items = List.filled(size, zero), returned = List<R?>.filled(size.ceil_div(job_items), none)
+  parallel.each_index(returned.size, at => {
     job = @job(at, size, block_items)
     var part = List<T>()
     part.reserve_exact(job.item_count)
-    numbers[at] = append(job.first, job.end, edit part)
+    returned[at] = append(job.first, job.end, edit part)
     items.chunk_up_to(at, job_items).copy_from(part)
   })
 
-  (items, numbers)
+  (items, Returned { most: max_of(returned), by_job: proof_only(returned) })
 }
 
 // Returns `run(first, end)` for each job's points, in order.
@@ -116,4 +115,14 @@ fn Work.job(self, at: Size, size: Size, block_items: Size) -> Job {
     end: min(at * points + points, @points),
     item_count: min(items, size - at * items),
   }
+}
+
+fn max_of<R: Plain + Ordered>(returned: [R?]) -> R? {
+  claim never panics
+  claim result is none or returned.has(result)
+  claim every each in returned {
+    if each is some(value) { result is some(most) and value <= most }
+  }
+
+  returned.filter_map(each => each).max()
 }

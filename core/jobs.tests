@@ -19,14 +19,27 @@ test "the list is the same, however the work is divided" {
   expect items == List.filled_by(size, item => item)
 }
 
-test "each job's number is returned, in order" {
+test "the most that a job returns is found, whichever job that is" {
+  work = Work { points: 600, ns_for_each_block: 20_000 }
+  expect work.is_worth_sharing()
+  for last in [64, 128, 192, 256, 320, 384, 448, 512, 576, 600] {
+    (_, returned) = work.list_and_max(1799, 3 * lanes, -1, (first, end, edit out) => {
+      append_numbered(1799, first, end, edit out)
+      if end <= last { end } else { 0 }
+    })
+
+    expect returned.most == last
+  }
+}
+
+test "work that isn't worth sharing is a single job" {
   work = Work { points: 200, ns_for_each_block: 20_000 }
-  (_, ends) = work.shared_list(599, 3 * lanes, -1, (first, end, edit out) => {
+  (_, returned) = work.list_and_max(599, 3 * lanes, -1, (first, end, edit out) => {
     append_numbered(599, first, end, edit out)
-    u64(end)
+    end - first
   })
 
-  expect ends == [64, 128, 192, 200]
+  expect returned.most == 200
 }
 
 // Work that was never shared would give the right answers, but slowly.
