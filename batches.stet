@@ -111,6 +111,18 @@ fn Codec.check_messages(self, messages: [Message]) fails MessageTooLarge {
   for message in messages { @check_message(message) }
 }
 
+// Decodes one job's points, on the core that's running it.
+fn Codec.decode_job(self, samples: [Sample]) -> List<Decoded> {
+  proved require samples.size % @dimension() == 0
+  claim never panics
+  claim has_answers(@code, @grid, samples, samples.size / @dimension(), [], result)
+
+  var found = List<Decoded>()
+  found.reserve_exact(samples.size / @dimension())
+  @decoder.decode_batch(@code, @grid, samples, edit found)
+  found
+}
+
 fn Codec.point_count(self, samples: [Sample]) -> Size fails PartialPoint {
   if samples.size % @dimension() != 0 {
     fail PartialPoint { samples: samples.size, dimension: @dimension() }

@@ -125,10 +125,7 @@ fn Codec.append_bytes(
 
   width = @bits_per_point()
   proof whole_blocks_are_whole_bytes(byte_count, width, samples.size / @dimension(), first, end)
-  var found = List<Decoded>()
-  found.reserve_exact(end - first)
-  @decoder.decode_batch(@code, @grid, samples[first * @dimension()..end * @dimension()], edit found)
-
+  found = @decode_job(samples[first * @dimension()..end * @dimension()])
   proof a_job_has_its_bits(self, samples, first, end, found)
   size = min(end * width / 8, byte_count) - first * width / 8
   out.extend(packing.join(found, width, size))

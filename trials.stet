@@ -184,9 +184,7 @@ fn Codec.count_points(self, draws: Draws, first: Int, end: Int, limit: Int) -> C
   claim @trial_of(draws).has_counts(first, end - first, limit, result)
 
   sent = @send(draws, first, end)
-  var found = List<Decoded>()
-  found.reserve_exact(end - first)
-  @decoder.decode_batch(@code, @grid, sent.samples, edit found)
+  found = @decode_job(sent.samples)
   proof answers_give_the_outcomes(@code, @grid, sent.messages, sent.samples, found)
   proof a_replay_has_the_outcomes(@trial_of(draws), first, end - first, sent)
   counted = counts.points_to_limit(sent.messages, found, limit)
