@@ -5,6 +5,10 @@ part of lattice
 // A batch of fewer points than this is quicker one at a time, since a block has 32 lanes.
 const few_points = 5
 
+// `:e8_shortcut` decodes one point so quickly that only E8's batch shortcut clearly beats it. That
+// takes whole blocks, so it has nothing to offer a batch of fewer points than this.
+const few_e8_points = lanes
+
 pub data PartialPoint { samples: Size, dimension: Dimension }
 
 PartialPoint is Shown {
@@ -50,7 +54,7 @@ pub fn Codec.decode_all(self, samples: [Sample]) -> List<Decoded> fails PartialP
   }
 
   points = @point_count(samples)
-  if points < (if @method == :e8_shortcut { lanes } else { few_points }) {
+  if points < (if @method == :e8_shortcut { few_e8_points } else { few_points }) {
     var found = List<Decoded>()
     found.reserve_exact(points)
     for n in 0..points {

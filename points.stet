@@ -2,6 +2,14 @@
 
 part of lattice
 
+// The plain decoder makes an addition for each coordinate of each pattern, but has almost nothing
+// to set up. Up to this many additions, as for D4 and E7, it's quicker than core/single.stet.
+const max_plain_additions = 64
+
+// core/single.stet gives up on a tie. Up to this many additions, as for D7, the plain decoder
+// settles one sooner than core/batch.stet, which sets up and decodes a whole block.
+const max_plain_additions_in_a_tie = 512
+
 pub data MessageTooLarge { message: Message, max_message: Message }
 
 MessageTooLarge is Shown {
@@ -62,17 +70,16 @@ inline fn Codec.check_message(self, message: Message) fails MessageTooLarge {
   }
 }
 
-// The plain decoder is the quickest for the smallest codes. A tie needs either it or the batch
-// code, which takes longer to start.
+// Uses the quickest decoder for the code's size, among those that take any code.
 simd fn Codec.decode_without_shortcut(self, received: [Sample]) -> Decoded fails WrongSize {
   proved require received.size == @dimension()
   claim never panics
   claim succeeds and @point(received).has_answer(@code, result)
 
   additions = @code.patterns.size * @dimension()
-  if additions <= 64 { return @plain_decode(received) }
+  if additions <= max_plain_additions { return @plain_decode(received) }
   if single.decode(@code, @decoder.cosets, @grid, received) is some(found) { return found }
-  if additions <= 512 { return @plain_decode(received) }
+  if additions <= max_plain_additions_in_a_tie { return @plain_decode(received) }
 
   var settled = List<Decoded>()
   batch.decode(@code, @decoder.cosets, @grid, received, edit settled)
