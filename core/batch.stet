@@ -12,7 +12,7 @@ import ./cosets {
   the_cheapest_coset_has_the_winner, the_smallest_wins,
 }
 import ./decoded { Decoded }
-import ./grid { Grid, Sample }
+import ./grid { Grid, Sample, distance_to_odd }
 import ./point {
   Block, Point, another_run_is_shifted_in, digits_fit, has_answers, is_set,
   low_bits_give_the_distance, messages_fit, prices_are_limited, squares_are_limited,
@@ -168,7 +168,7 @@ inline fn fill_table<T: Cost>(
   for i, row in rows {
     var even = [T.of(0); lanes], odd = [T.of(0); lanes]
     for k in 0..lanes {
-      to_odd = i16.wrap((row[k] & (step +% step -% 1)) -% step).abs()
+      to_odd = distance_to_odd(row[k], step)
       even[k] = T.of((step -% to_odd).saturating_sub(step / 2))
       odd[k] = T.of(to_odd.saturating_sub(step / 2))
     }
@@ -639,7 +639,7 @@ inline fn finish(
 
   step = u16(grid.step())
   digit_bits = grid.digit_bits
-  step_bits = 15 - digit_bits
+  step_bits = grid.step_bits()
   var messages = [u64(0); lanes], errors = [0; lanes], farthest: Row = [0; lanes]
   for k in 0..lanes { messages[k] = winners.numbers[k] }
 
@@ -755,7 +755,7 @@ inline fn round_run(
 
   step = u16(grid.step())
   digit_bits = grid.digit_bits
-  step_bits = 15 - digit_bits
+  step_bits = grid.step_bits()
   var digits: Row = [0; lanes], squares = [u32(0); lanes]
   for i in first..end {
     invariant every k in 0..lanes {
@@ -769,6 +769,8 @@ inline fn round_run(
       raised = rows[i][k] +% if is_even { step - 1 } else { 0xffff }
       digit = if raised == 0xffff { 0 } else { raised >> 1 >> step_bits }
       digits[k] = (digits[k] <<% digit_bits) | digit
+
+      // This masks as `distance_to_odd` does. Raising has put the nearest level at `step - 1`.
       distances[k] = i16.wrap((raised & (step +% step -% 1)) -% (step - 1)).abs()
       farthest[k] = max(farthest[k], distances[k])
     }

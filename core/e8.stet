@@ -174,7 +174,8 @@ pub simd fn decode(grid: Grid, received: [Sample]) -> Decoded {
   var samples: Twice = [0; 16], leanings: Twice = [0; 16]
   for k in 0..16 { samples[k] = received[k % 8] }
 
-  // A leaning is how much farther than half a step the nearest odd level is.
+  // A leaning is how much farther than half a step the nearest odd level is. This finds that level
+  // as `distance_to_odd` does, with its mask already in the lanes.
   for k in 0..16 {
     to_odd = i16.wrap((samples[k] & constants.below_two_steps[k]) -% constants.step[k]).abs()
     leanings[k] = to_odd -% constants.half_step[k]
@@ -202,7 +203,7 @@ pub simd fn decode(grid: Grid, received: [Sample]) -> Decoded {
 
   digits = even_digits ^ ((even_digits ^ odd_digits) & constants.odd_digits[number])
   half_bits = 4 * grid.digit_bits
-  step_bits = 15 - grid.digit_bits
+  step_bits = grid.step_bits()
 
   // A sample's distance is half a step minus its signed leaning, and this sums their squares.
   found = Decoded {

@@ -62,6 +62,15 @@ pub fn wrapped_distance(a: Sample, b: Sample) -> Int {
   min(a -% b, b -% a)
 }
 
+// How far a sample is from its nearest odd level, in a form that suits 16-bit lanes.
+//
+// Levels repeat every two steps, which is a power of two. So masking off the higher bits leaves the
+// sample's place between two even levels, and the nearest odd one is in the middle, at one step.
+// With 2 levels, two steps wrap to 0, and the mask rightly keeps every bit.
+pub inline fn distance_to_odd(sample: Sample, step: u16) -> u16 {
+  i16.wrap((sample & (step +% step -% 1)) -% step).abs()
+}
+
 // The claims are written in terms of these definitions, which are never compiled.
 
 pub spec fn square(n: Int) -> Int {

@@ -17,7 +17,7 @@ part proofs/halves, proofs/hadamard, proofs/cubic, proofs/lanes, proofs/waiting
 
 import ./code { Code, Pattern, e8_patterns, numbers_add_as_patterns_do }
 import ./decoded { Decoded }
-import ./grid { Grid, Sample }
+import ./grid { Grid, Sample, distance_to_odd }
 import ./point {
   Block, Point, all_coordinates, bits_go_one_by_one, digits_fit, farthest_is_the_most,
   high_bits_give_the_digit, is_set, low_bits_give_the_distance, messages_fit, point_of,

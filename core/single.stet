@@ -39,6 +39,8 @@ pub simd fn decode(code: Code, cosets: Cosets, grid: Grid, received: [Sample]) -
     invariant are_leanings(point, leanings, i)
 
     proof low_bits_give_the_distance(point, i)
+
+    // This masks as `distance_to_odd` does.
     leanings[i] = i32((2 * ((Int(sample) & (2 * step - 1)) - step).abs() - step) >> cost_bits)
     prove leanings[i] == point.cost(i, true) - point.cost(i, false)
   }

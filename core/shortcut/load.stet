@@ -85,9 +85,7 @@ inline fn distances_to_odd<half>(grid: Grid, samples: [Row; half]) -> [Row; half
   step = u16(grid.step())
   var distances = [[u16(0); lanes]; half]
   for i in 0..half {
-    for k in 0..lanes {
-      distances[i][k] = size_of((samples[i][k] & (step +% step -% 1)) -% step)
-    }
+    for k in 0..lanes { distances[i][k] = distance_to_odd(samples[i][k], step) }
   }
 
   distances
