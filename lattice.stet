@@ -48,7 +48,7 @@ import ./core/point {
   Point, an_answer_has_the_message, distance_is_rounded, has_answers, is_set, point_of,
   points_are_chunks, prices_rank_errors, slices_keep_their_points, there_is_one_answer,
 }
-import ./core/ranking { Costs, Ranking, cost_before, cost_of, rank_each_pattern }
+import ./core/ranking { Squares, Ranking, pattern_error_before, error_of, rank_each_pattern }
 import ./core/rows { lanes }
 import ./core/single
 

@@ -53,16 +53,16 @@ fn Codec.plain_decode(self, received: [Sample]) -> Decoded fails WrongSize {
     fail WrongSize { samples: received.size, expected: @dimension() }
   }
 
-  costs = @rounding_costs(received)
-  ranking = rank_each_pattern(@code, costs)
+  squares = @rounding_squares(received)
+  ranking = rank_each_pattern(@code, squares)
   (message, farthest) = @round_within(received, ranking.best)
 
   // The runner-up either has another pattern, or rounds the farthest coordinate the other way.
-  var margin = ranking.second_cost - ranking.best_cost
-  if @grid.digit_bits > 0 { margin = min(margin, @grid.cost_of_misrounding(farthest)) }
-  found = Decoded { message, squared_error: ranking.best_cost, margin }
-  proof the_best_rounding_wins(self, received, costs, ranking, farthest, found)
-  proof the_best_rounding_is_the_answer(self, received, costs, ranking, farthest, found)
+  var margin = ranking.second_error - ranking.best_error
+  if @grid.digit_bits > 0 { margin = min(margin, @grid.misrounding_margin(farthest)) }
+  found = Decoded { message, squared_error: ranking.best_error, margin }
+  proof the_best_rounding_wins(self, received, squares, ranking, farthest, found)
+  proof the_best_rounding_is_the_answer(self, received, squares, ranking, farthest, found)
   found
 }
 
@@ -91,17 +91,17 @@ fn Codec.round_within(self, received: [Sample], number: Int) -> (Message, Int) {
   (message, farthest)
 }
 
-fn Codec.rounding_costs(self, received: [Sample]) -> Costs {
+fn Codec.rounding_squares(self, received: [Sample]) -> Squares {
   require received.size == @dimension()
-  claim @are_costs(received, result, @dimension())
+  claim @are_squares(received, result, @dimension())
 
-  var costs: Costs = [[0; 2]; max_dimension]
+  var squares: Squares = [[0; 2]; max_dimension]
   for i, sample in received {
     proof roundings_share_a_step(@grid, sample)
     even = @grid.round(sample, 0).distance
     odd = @step() - even
-    costs[i] = [even * even, odd * odd]
+    squares[i] = [even * even, odd * odd]
   }
 
-  costs
+  squares
 }

@@ -20,7 +20,7 @@ import ./point {
 }
 import ./rows { Row, lanes, load_tile }
 
-// What costs are kept in. A u16 is twice as fast, and a u32 is enough for any codec.
+// What costs and their sums are kept in. A u16 is twice as fast, and a u32 is enough for any codec.
 trait Cost: Plain + Ordered {
   of(n: u16) -> Self
   most() -> Self
@@ -148,7 +148,7 @@ inline fn load_rows(
   }
 }
 
-// The costs of the choices go at the end of the table.
+// The prices of the choices go at the end of the table.
 inline fn fill_table<T: Cost>(
   cosets: Cosets,
   grid: Grid,
@@ -323,15 +323,15 @@ inline fn rank_cosets<T: Cost>(
       is_ranked(cosets, block.point(k), coset, best[k].value(), second[k].value(), numbers[k], most)
     }
 
-    costs = total(
+    prices = total(
       choices,
       terms[coset * section_count..][..section_count],
       proof_only(Coset { block, cosets, index: coset }),
     )
     for k in 0..lanes {
-      numbers[k] = if costs[k] < best[k] { number } else { numbers[k] }
-      second[k] = min(second[k], max(costs[k], best[k]))
-      best[k] = min(best[k], costs[k])
+      numbers[k] = if prices[k] < best[k] { number } else { numbers[k] }
+      second[k] = min(second[k], max(prices[k], best[k]))
+      best[k] = min(best[k], prices[k])
     }
 
     prove every k in 0..lanes {
@@ -393,7 +393,7 @@ inline fn choose_flips<T: Cost>(
     }
 
     if section.number == 0 { continue }
-    (kept, flipped) = section_costs(section, table, unflipped, block)
+    (kept, flipped) = section_prices(section, table, unflipped, block)
     for k in 0..lanes {
       numbers[k] ^= if flipped[k] < kept[k] { section.number } else { 0 }
     }
@@ -402,7 +402,7 @@ inline fn choose_flips<T: Cost>(
   }
 }
 
-// Settles ties, by finding the smallest number among all the patterns that have the least cost.
+// Settles ties, by finding the smallest number among all the patterns that have the least price.
 inline fn smallest_numbers<T: Cost>(
   code: Code,
   cosets: Cosets,
@@ -423,16 +423,16 @@ inline fn smallest_numbers<T: Cost>(
       smallest[k] == cosets.smallest_before(block.point(k), best[k].value(), coset)
     }
 
-    costs = total(
+    prices = total(
       choices,
       cosets.terms.chunk(coset, cosets.sections.size),
       proof_only(Coset { block, cosets, index: coset }),
     )
-    if not has_equal(costs, best) { continue }
+    if not has_equal(prices, best) { continue }
 
     least = smallest_in_coset(code, cosets, table, number, edit free_flips, block)
     for k in 0..lanes {
-      smallest[k] = if costs[k] == best[k] { min(smallest[k], least[k]) } else { smallest[k] }
+      smallest[k] = if prices[k] == best[k] { min(smallest[k], least[k]) } else { smallest[k] }
     }
   }
 
@@ -479,7 +479,7 @@ inline fn smallest_in_coset<T: Cost>(
 
     var flips: Row = [0; lanes]
     if section.number != 0 {
-      (kept, flipped) = section_costs(section, table, unflipped, block)
+      (kept, flipped) = section_prices(section, table, unflipped, block)
       for k in 0..lanes {
         numbers[k] ^= if flipped[k] < kept[k] { section.number } else { 0 }
         flips[k] = if flipped[k] == kept[k] { section.number } else { 0 }
@@ -515,8 +515,8 @@ inline fn reduced(numbers: Row, flips: [Row]) -> Row {
   least
 }
 
-// Returns what a section costs in each point's own pattern, and what it would cost if flipped.
-inline fn section_costs<T: Cost>(
+// Returns a section's price in each point's own pattern, and its price if it were flipped.
+inline fn section_prices<T: Cost>(
   section: Section,
   table: [[T; lanes]],
   patterns: Patterns,
@@ -818,25 +818,25 @@ inline fn total<T: Cost>(
   }
 
   spec first = cosets.pattern(coset.index)
-  var costs = [T.of(0); lanes]
+  var prices = [T.of(0); lanes]
   for at, term in terms {
     invariant every k in 0..lanes {
-      costs[k].value() == least_before(block.point(k), cosets.sections, first, at)
+      prices[k].value() == least_before(block.point(k), cosets.sections, first, at)
     }
 
     proof a_term_has_its_sections_prices(cosets, block.code, block.point(0), coset.index, at)
     prove term == cosets.terms[coset.index * terms.size + at]
       and is_choice(block, cosets.choices[term], choices[term])
-    costs = add(costs, choices[term])
+    prices = add(prices, choices[term])
     prove every k in 0..lanes {
-      costs[k].value() == least_before(block.point(k), cosets.sections, first, at + 1)
+      prices[k].value() == least_before(block.point(k), cosets.sections, first, at + 1)
     } by {
       a_term_has_its_sections_prices(cosets, block.code, block.point(k), coset.index, at)
       prices_fit(cosets, block.point(k), first, T.most().value(), at)
     }
   }
 
-  costs
+  prices
 }
 
 inline fn add<T: Cost>(a: [T; lanes], b: [T; lanes]) -> [T; lanes] {

@@ -26,7 +26,7 @@ import ./point {
 // The number of a pattern in Code.patterns.
 pub type Number = u16
 
-// Each section has a table of its costs, and this keeps those small.
+// Each section has a table of its prices, and this keeps those small.
 const max_section_size = 8
 
 // If the section can be flipped, `number` is that of its coordinates as a pattern, and otherwise 0.
@@ -37,7 +37,7 @@ pub fn Section.flip(self) -> Pattern {
   if @number == 0 { 0 } else { @coordinates }
 }
 
-// A place in a decoder's table of costs. The table starts with 0, and then has each coordinate's
+// A place in a decoder's table of prices. The table starts with 0, and then has each coordinate's
 // even and odd costs, and then the sums.
 pub type Entry = u16
 
@@ -50,10 +50,10 @@ pub fn even_entry(coordinate: Int) -> Int {
 // A few coordinates, and those of them that are odd.
 pub data Piece { coordinates: Pattern, odd: Pattern }
 
-// The cost of a piece, as the sum of two earlier entries.
+// The price of a piece, as the sum of two earlier entries.
 pub data Sum { left: Entry, right: Entry, piece: ProofOnly<Piece> }
 
-// The cost of a whole section, which is the lesser of these.
+// The price of a whole section, which is the lesser of these.
 pub data Choice { kept: Sum, flipped: Sum }
 
 pub data Cosets {
@@ -170,7 +170,7 @@ fn first_coordinates(coordinates: Pattern, count: Size) -> Pattern {
   coordinates ^ rest
 }
 
-// Plans a table, with one entry for each cost however many cosets share it.
+// Plans a table, with one entry for each price however many cosets share it.
 type Plan {
   dimension: Dimension,
   sums: List<Sum> = [],

@@ -53,7 +53,7 @@ pub fn Grid.round(self, sample: Sample, parity: Parity) -> Rounded {
 
 // If a sample is this far from its nearest level of some parity, the next such level is two steps
 // from that one, on the sample's other side. Returns how much more its squared distance is.
-pub fn Grid.cost_of_misrounding(self, distance: Int) -> Int { 4 * @step() * (@step() - distance) }
+pub fn Grid.misrounding_margin(self, distance: Int) -> Int { 4 * @step() * (@step() - distance) }
 
 // The distance between two samples, the shorter way around.
 pub fn wrapped_distance(a: Sample, b: Sample) -> Int {

@@ -106,7 +106,7 @@ inline fn round_within(
   }
 
   var margin = lead * grid.step()
-  if grid.digit_bits > 0 { margin = min(margin, grid.cost_of_misrounding(farthest)) }
+  if grid.digit_bits > 0 { margin = min(margin, grid.misrounding_margin(farthest)) }
   prove margin == point.margin(cost_lead, farthest) by { cases grid.digit_bits }
   found = Decoded { message, squared_error, margin }
   found

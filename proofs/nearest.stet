@@ -1,4 +1,4 @@
-// Lemmas which show that rounding within the cheapest pattern finds the nearest point.
+// Lemmas which show that rounding within the nearest pattern finds the nearest point.
 
 part of lattice
 
@@ -17,10 +17,10 @@ spec fn Codec.rounded_digits(self, received: [Sample], number: Int) -> [Int] {
   range_list(0, @dimension()).map(i => @rounded_digit(received, number, i))
 }
 
-spec fn Codec.are_costs(self, received: [Sample], costs: Costs, end: Int) -> Bool {
+spec fn Codec.are_squares(self, received: [Sample], squares: Squares, end: Int) -> Bool {
   end <= min(received.size, max_dimension) and every i in 0..end {
-    costs[i][0] == square(@grid.round(received[i], 0).distance)
-      and costs[i][1] == square(@grid.round(received[i], 1).distance)
+    squares[i][0] == square(@grid.round(received[i], 0).distance)
+      and squares[i][1] == square(@grid.round(received[i], 1).distance)
   }
 }
 
@@ -35,8 +35,8 @@ spec fn Codec.is_farthest(self, received: [Sample], number: Int, farthest: Int, 
 
 spec fn Codec.misrounding(self, distance: Int) -> Int { 4 * @step() * (@step() - distance) }
 
-proof fn one_coordinate(codec: Codec, received: [Sample], costs: Costs, message: Int, i: Int) {
-  require codec.are_costs(received, costs, codec.dimension()),
+proof fn one_coordinate(codec: Codec, received: [Sample], squares: Squares, message: Int, i: Int) {
+  require codec.are_squares(received, squares, codec.dimension()),
     message >= 0,
     0 <= i < codec.dimension()
 
@@ -45,7 +45,7 @@ proof fn one_coordinate(codec: Codec, received: [Sample], costs: Costs, message:
   spec digit = codec.digit(message, i)
   spec rounded = codec.rounded_digit(received, number, i)
   spec distance = codec.rounded_distance(received, number, i)
-  spec extra = codec.error_at(received, message, i) - costs[i][parity]
+  spec extra = codec.error_at(received, message, i) - squares[i][parity]
   claim extra >= 0
   claim if digit == rounded { extra == 0 } else { extra >= codec.misrounding(distance) }
   claim if digit < rounded { extra > 0 }
@@ -59,14 +59,15 @@ proof fn one_coordinate(codec: Codec, received: [Sample], costs: Costs, message:
   if digit != rounded { squares_keep_order(2 * codec.step() - distance, actual) }
 }
 
-// How much more a message's error is than its pattern's cost, in the first few coordinates.
-spec fn Codec.excess(self, received: [Sample], costs: Costs, message: Int, end: Int) -> Int {
-  @error_before(received, message, end) - cost_before(@code, costs, @pattern_number(message), end)
+// How much more a message's error is than its pattern's, in the first few coordinates.
+spec fn Codec.excess(self, received: [Sample], squares: Squares, message: Int, end: Int) -> Int {
+  @error_before(received, message, end)
+    - pattern_error_before(@code, squares, @pattern_number(message), end)
 }
 
-spec fn Codec.excess_at(self, received: [Sample], costs: Costs, message: Int, i: Int) -> Int {
+spec fn Codec.excess_at(self, received: [Sample], squares: Squares, message: Int, i: Int) -> Int {
   if not 0 <= i < max_dimension { return 0 }
-  @error_at(received, message, i) - costs[i][@code.parity(@pattern_number(message), i)]
+  @error_at(received, message, i) - squares[i][@code.parity(@pattern_number(message), i)]
 }
 
 // No coordinate's excess is negative, so the total is at least that of any one, and it's exactly
@@ -74,27 +75,27 @@ spec fn Codec.excess_at(self, received: [Sample], costs: Costs, message: Int, i:
 proof fn excess_adds_up(
   codec: Codec,
   received: [Sample],
-  costs: Costs,
+  squares: Squares,
   message: Int,
   at: Int,
   end: Int,
 ) {
-  require codec.are_costs(received, costs, codec.dimension()),
+  require codec.are_squares(received, squares, codec.dimension()),
     message >= 0,
     0 <= end <= codec.dimension()
 
-  spec share = if 0 <= at < end { codec.excess_at(received, costs, message, at) } else { 0 }
-  claim codec.excess(received, costs, message, end) >= share >= 0
+  spec share = if 0 <= at < end { codec.excess_at(received, squares, message, at) } else { 0 }
+  claim codec.excess(received, squares, message, end) >= share >= 0
   claim if (every i in 0..end {
     i == at
       or codec.digit(message, i) == codec.rounded_digit(received, codec.pattern_number(message), i)
   }) {
-    codec.excess(received, costs, message, end) == share
+    codec.excess(received, squares, message, end) == share
   }
 
   if end > 0 {
-    excess_adds_up(codec, received, costs, message, at, end - 1)
-    one_coordinate(codec, received, costs, message, end - 1)
+    excess_adds_up(codec, received, squares, message, at, end - 1)
+    one_coordinate(codec, received, squares, message, end - 1)
   }
 }
 
@@ -103,13 +104,13 @@ spec fn Codec.rounding(self, received: [Sample], number: Int) -> Int {
   @assemble(number, @rounded_digits(received, number), @dimension())
 }
 
-proof fn a_rounding_has_its_patterns_cost(
+proof fn a_rounding_has_its_patterns_error(
   codec: Codec,
   received: [Sample],
-  costs: Costs,
+  squares: Squares,
   number: Int,
 ) {
-  require codec.are_costs(received, costs, codec.dimension()),
+  require codec.are_squares(received, squares, codec.dimension()),
     0 <= number < codec.code.patterns.size
 
   spec message = codec.rounding(received, number)
@@ -118,75 +119,76 @@ proof fn a_rounding_has_its_patterns_cost(
     codec.digit(message, i) == codec.rounded_digit(received, number, i)
   }
 
-  claim codec.error(received, message) == cost_of(codec.code, costs, number)
+  claim codec.error(received, message) == error_of(codec.code, squares, number)
 
   assembling_keeps_the_parts(codec, number, codec.rounded_digits(received, number))
-  excess_adds_up(codec, received, costs, message, -1, codec.dimension())
+  excess_adds_up(codec, received, squares, message, -1, codec.dimension())
 }
 
 // What `decode` knows of its answer, from the way that it was worked out.
 spec fn Codec.is_best_rounding(
   self,
   received: [Sample],
-  costs: Costs,
+  squares: Squares,
   ranking: Ranking,
   farthest: Int,
   found: Decoded,
 ) -> Bool {
-  lead = ranking.second_cost - ranking.best_cost
-  @are_costs(received, costs, @dimension())
-    and ranking.ranks(@code, costs, @code.patterns.size)
+  over_second = ranking.second_error - ranking.best_error
+  @are_squares(received, squares, @dimension())
+    and ranking.ranks(@code, squares, @code.patterns.size)
     and @is_farthest(received, ranking.best, farthest, @dimension())
     and found.message == @rounding(received, ranking.best)
-    and found.squared_error == ranking.best_cost
-    and found.margin == if @grid.digit_bits > 0 { min(lead, @misrounding(farthest)) } else { lead }
+    and found.squared_error == ranking.best_error
+    and found.margin
+      == if @grid.digit_bits > 0 { min(over_second, @misrounding(farthest)) } else { over_second }
 }
 
 proof fn the_best_rounding_wins(
   codec: Codec,
   received: [Sample],
-  costs: Costs,
+  squares: Squares,
   ranking: Ranking,
   farthest: Int,
   found: Decoded,
 ) {
-  require codec.is_best_rounding(received, costs, ranking, farthest, found)
+  require codec.is_best_rounding(received, squares, ranking, farthest, found)
   claim codec.is_decoding(received, found)
 
-  a_rounding_has_its_patterns_cost(codec, received, costs, ranking.best)
+  a_rounding_has_its_patterns_error(codec, received, squares, ranking.best)
   prove every other: Message {
     if codec.is_message(other) and other != found.message { codec.loses(received, other, found) }
   } by {
     if codec.pattern_number(other) == ranking.best {
-      other_digits_lose(codec, received, costs, ranking, farthest, found, other)
+      other_digits_lose(codec, received, squares, ranking, farthest, found, other)
     } else {
-      other_patterns_lose(codec, received, costs, ranking, farthest, found, other)
+      other_patterns_lose(codec, received, squares, ranking, farthest, found, other)
     }
   }
 
-  if found.margin == ranking.second_cost - ranking.best_cost {
-    the_second_pattern_is_runner_up(codec, received, costs, ranking, farthest, found)
+  if found.margin == ranking.second_error - ranking.best_error {
+    the_second_pattern_is_runner_up(codec, received, squares, ranking, farthest, found)
   } else {
-    a_misrounding_is_runner_up(codec, received, costs, ranking, farthest, found)
+    a_misrounding_is_runner_up(codec, received, squares, ranking, farthest, found)
   }
 }
 
 proof fn other_patterns_lose(
   codec: Codec,
   received: [Sample],
-  costs: Costs,
+  squares: Squares,
   ranking: Ranking,
   farthest: Int,
   found: Decoded,
   other: Int,
 ) {
-  require codec.is_best_rounding(received, costs, ranking, farthest, found)
+  require codec.is_best_rounding(received, squares, ranking, farthest, found)
   require codec.is_message(other), codec.pattern_number(other) != ranking.best
   claim codec.loses(received, other, found)
 
-  a_rounding_has_its_patterns_cost(codec, received, costs, ranking.best)
+  a_rounding_has_its_patterns_error(codec, received, squares, ranking.best)
   messages_have_patterns(codec, other)
-  excess_adds_up(codec, received, costs, other, -1, codec.dimension())
+  excess_adds_up(codec, received, squares, other, -1, codec.dimension())
   if other <= found.message {
     dropping_keeps_order(codec, other, found.message, codec.dimension())
   }
@@ -195,17 +197,17 @@ proof fn other_patterns_lose(
 proof fn other_digits_lose(
   codec: Codec,
   received: [Sample],
-  costs: Costs,
+  squares: Squares,
   ranking: Ranking,
   farthest: Int,
   found: Decoded,
   other: Int,
 ) {
-  require codec.is_best_rounding(received, costs, ranking, farthest, found)
+  require codec.is_best_rounding(received, squares, ranking, farthest, found)
   require other >= 0, other != found.message, codec.pattern_number(other) == ranking.best
   claim codec.loses(received, other, found)
 
-  a_rounding_has_its_patterns_cost(codec, received, costs, ranking.best)
+  a_rounding_has_its_patterns_error(codec, received, squares, ranking.best)
   a_pattern_and_digits_make_one_message(codec, other, found.message)
   prove every i in 0..codec.dimension() {
     if codec.digit(other, i) != codec.digit(found.message, i) {
@@ -214,8 +216,8 @@ proof fn other_digits_lose(
           or codec.digit(found.message, i) < codec.digit(other, i))
     }
   } by {
-    one_coordinate(codec, received, costs, other, i)
-    excess_adds_up(codec, received, costs, other, i, codec.dimension())
+    one_coordinate(codec, received, squares, other, i)
+    excess_adds_up(codec, received, squares, other, i, codec.dimension())
     prove codec.misrounding(codec.rounded_distance(received, ranking.best, i))
       >= codec.misrounding(farthest)
   }
@@ -228,22 +230,22 @@ proof fn other_digits_lose(
 proof fn the_second_pattern_is_runner_up(
   codec: Codec,
   received: [Sample],
-  costs: Costs,
+  squares: Squares,
   ranking: Ranking,
   farthest: Int,
   found: Decoded,
 ) {
-  require codec.is_best_rounding(received, costs, ranking, farthest, found)
-  require found.margin == ranking.second_cost - ranking.best_cost
+  require codec.is_best_rounding(received, squares, ranking, farthest, found)
+  require found.margin == ranking.second_error - ranking.best_error
   claim any other: Message { codec.is_runner_up(received, other, found) }
 
-  a_rounding_has_its_patterns_cost(codec, received, costs, ranking.best)
+  a_rounding_has_its_patterns_error(codec, received, squares, ranking.best)
   prove every n in 0..codec.code.patterns.size {
-    if n != ranking.best and cost_of(codec.code, costs, n) == ranking.second_cost {
+    if n != ranking.best and error_of(codec.code, squares, n) == ranking.second_error {
       any other: Message { codec.is_runner_up(received, other, found) }
     }
   } by {
-    a_rounding_has_its_patterns_cost(codec, received, costs, n)
+    a_rounding_has_its_patterns_error(codec, received, squares, n)
     here_is_a_runner_up(codec, received, codec.rounding(received, n), found)
   }
 }
@@ -251,16 +253,16 @@ proof fn the_second_pattern_is_runner_up(
 proof fn a_misrounding_is_runner_up(
   codec: Codec,
   received: [Sample],
-  costs: Costs,
+  squares: Squares,
   ranking: Ranking,
   farthest: Int,
   found: Decoded,
 ) {
-  require codec.is_best_rounding(received, costs, ranking, farthest, found)
+  require codec.is_best_rounding(received, squares, ranking, farthest, found)
   require codec.grid.digit_bits > 0, found.margin == codec.misrounding(farthest)
   claim any other: Message { codec.is_runner_up(received, other, found) }
 
-  a_rounding_has_its_patterns_cost(codec, received, costs, ranking.best)
+  a_rounding_has_its_patterns_error(codec, received, squares, ranking.best)
   prove every i in 0..codec.dimension() {
     if codec.rounded_distance(received, ranking.best, i) == farthest {
       any other: Message { codec.is_runner_up(received, other, found) }
@@ -271,8 +273,8 @@ proof fn a_misrounding_is_runner_up(
       .with_item_at(i, codec.grid.next_nearest(received[i], parity))
     spec moved = codec.assemble(ranking.best, digits, codec.dimension())
     assembling_keeps_the_parts(codec, ranking.best, digits)
-    one_coordinate(codec, received, costs, moved, i)
-    excess_adds_up(codec, received, costs, moved, i, codec.dimension())
+    one_coordinate(codec, received, squares, moved, i)
+    excess_adds_up(codec, received, squares, moved, i, codec.dimension())
     here_is_a_runner_up(codec, received, moved, found)
   }
 }

@@ -7,23 +7,23 @@ spec fn Codec.point(self, received: [Sample]) -> Point { Point { grid: @grid, sa
 proof fn the_best_rounding_is_the_answer(
   codec: Codec,
   received: [Sample],
-  costs: Costs,
+  squares: Squares,
   ranking: Ranking,
   farthest: Int,
   found: Decoded,
 ) {
   require received.size == codec.dimension()
-  require codec.is_best_rounding(received, costs, ranking, farthest, found)
+  require codec.is_best_rounding(received, squares, ranking, farthest, found)
   claim codec.point(received).has_answer(codec.code, found)
 
   spec point = codec.point(received)
   spec best = point.price(codec.code, ranking.best)
   prove every n in 0..codec.code.patterns.size {
-    cost_of(codec.code, costs, n) - ranking.best_cost
+    error_of(codec.code, squares, n) - ranking.best_error
       == point.in_distance(point.price(codec.code, n) - best) * codec.step()
   } by {
-    roundings_agree(codec, received, costs, n, received.size)
-    roundings_agree(codec, received, costs, ranking.best, received.size)
+    roundings_agree(codec, received, squares, n, received.size)
+    roundings_agree(codec, received, squares, ranking.best, received.size)
     prices_rank_errors(
       point,
       codec.code.pattern(n),
@@ -32,10 +32,10 @@ proof fn the_best_rounding_is_the_answer(
     )
   }
 
-  roundings_agree(codec, received, costs, ranking.best, received.size)
+  roundings_agree(codec, received, squares, ranking.best, received.size)
   prove farthest == point.farthest(codec.code.pattern(ranking.best), received.size)
   prove every second in 0..codec.code.patterns.size {
-    if second != ranking.best and cost_of(codec.code, costs, second) == ranking.second_cost {
+    if second != ranking.best and error_of(codec.code, squares, second) == ranking.second_error {
       point.has_answer(codec.code, found)
     }
   } by {
@@ -51,19 +51,25 @@ proof fn the_best_rounding_is_the_answer(
   }
 }
 
-proof fn roundings_agree(codec: Codec, received: [Sample], costs: Costs, number: Int, end: Int) {
-  require received.size == codec.dimension(), codec.are_costs(received, costs, received.size)
+proof fn roundings_agree(
+  codec: Codec,
+  received: [Sample],
+  squares: Squares,
+  number: Int,
+  end: Int,
+) {
+  require received.size == codec.dimension(), codec.are_squares(received, squares, received.size)
   require 0 <= number < codec.code.patterns.size, 0 <= end <= received.size
 
   spec point = codec.point(received)
   spec pattern = codec.code.pattern(number)
-  claim cost_before(codec.code, costs, number, end) == point.squared_error(pattern, end)
+  claim pattern_error_before(codec.code, squares, number, end) == point.squared_error(pattern, end)
   claim codec.is_farthest(received, number, point.farthest(pattern, end), end)
   claim codec.assemble(number, codec.rounded_digits(received, number), end)
     == point.digits(pattern, number, 0, end)
 
   if end > 0 {
-    roundings_agree(codec, received, costs, number, end - 1)
+    roundings_agree(codec, received, squares, number, end - 1)
     distance_is_rounded(point, end - 1, is_set(pattern, end - 1))
   }
 }

@@ -34,12 +34,12 @@ proof fn points_are_apart(codec: Codec, point: [Sample], a: Int, b: Int) {
   messages_have_patterns(codec, a)
   if codec.pattern_number(a) == codec.pattern_number(b) {
     a_pattern_and_digits_make_one_message(codec, a, b)
-    another_digit_costs_two_steps(codec, point, a, b, codec.dimension())
+    another_digit_is_two_steps_away(codec, point, a, b, codec.dimension())
     prove codec.grid.digit_bits > 0
   } else {
     spec difference =
       codec.code.patterns[codec.pattern_number(a)] ^ codec.code.patterns[codec.pattern_number(b)]
-    another_parity_costs_a_step(codec, point, a, b, difference, codec.dimension())
+    another_parity_is_a_step_away(codec, point, a, b, difference, codec.dimension())
     prove weight(difference, codec.dimension()) >= codec.code.min_distance
   }
 }
@@ -60,7 +60,7 @@ proof fn coordinates_are_apart(codec: Codec, point: [Sample], a: Int, b: Int, i:
   if apart >= 2 * codec.step() { squares_keep_order(2 * codec.step(), apart) }
 }
 
-proof fn another_digit_costs_two_steps(codec: Codec, point: [Sample], a: Int, b: Int, end: Int) {
+proof fn another_digit_is_two_steps_away(codec: Codec, point: [Sample], a: Int, b: Int, end: Int) {
   require a >= 0, b >= 0, codec.is_point_of(point, a), 0 <= end <= codec.dimension()
   require codec.pattern_number(a) == codec.pattern_number(b)
   require any i in 0..end { codec.digit(a, i) != codec.digit(b, i) }
@@ -69,11 +69,11 @@ proof fn another_digit_costs_two_steps(codec: Codec, point: [Sample], a: Int, b:
   if codec.digit(a, end - 1) != codec.digit(b, end - 1) {
     coordinates_are_apart(codec, point, a, b, end - 1)
   } else {
-    another_digit_costs_two_steps(codec, point, a, b, end - 1)
+    another_digit_is_two_steps_away(codec, point, a, b, end - 1)
   }
 }
 
-proof fn another_parity_costs_a_step(
+proof fn another_parity_is_a_step_away(
   codec: Codec,
   point: [Sample],
   a: Int,
@@ -89,7 +89,7 @@ proof fn another_parity_costs_a_step(
   claim codec.error_before(point, b, end) >= weight(difference, end) * square(codec.step())
 
   if end > 0 {
-    another_parity_costs_a_step(codec, point, a, b, difference, end - 1)
+    another_parity_is_a_step_away(codec, point, a, b, difference, end - 1)
     coordinates_are_apart(codec, point, a, b, end - 1)
   }
 }
