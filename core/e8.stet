@@ -174,15 +174,15 @@ pub simd fn decode(grid: Grid, received: [Sample]) -> Decoded {
   var samples: Twice = [0; 16], leanings: Twice = [0; 16]
   for k in 0..16 { samples[k] = received[k % 8] }
 
-  // A leaning is how much farther than half a step the nearest odd level is. This finds that level
-  // as `distance_to_odd` does, with its mask already in the lanes.
+  // E8's step is never 1, so a leaning is the distance to an odd level, less half a step. This
+  // finds that distance as `distance_to_odd` does, with its mask already in the lanes.
   for k in 0..16 {
     to_odd = i16.wrap((samples[k] & constants.below_two_steps[k]) -% constants.step[k]).abs()
     leanings[k] = to_odd -% constants.half_step[k]
   }
 
   proof constants_are_right(grid)
-  prove every k in 0..16 { signed(leanings[k]) == point.to_odd(k % 8) - grid.step() / 2 } by {
+  prove every k in 0..16 { signed(leanings[k]) == point.leaning(k % 8) } by {
     low_bits_give_the_distance(point, k % 8)
   }
 
@@ -229,9 +229,8 @@ pub simd fn decode(grid: Grid, received: [Sample]) -> Decoded {
   found
 }
 
-// A pattern's score is the sum of the leanings, negated where it's odd. Its key is 16 times that,
-// plus 15 minus its number, so the winner has the highest key even in a tie. Lane n gets the higher
-// key of pattern n and its complement.
+// A pattern's key is 16 times its score, plus 15 minus its number, so the winner has the highest
+// key even in a tie. Lane n gets the higher key of pattern n and its complement.
 inline fn keys_of(leanings: Twice) -> Eight {
   proved require are_leanings(leanings)
   claim are_keys(leanings, result)

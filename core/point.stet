@@ -47,6 +47,13 @@ pub spec fn Point.cost(self, i: Int, is_odd: Bool) -> Int {
   max(@distance(i, is_odd) - @grid.step() / 2, 0)
 }
 
+// How much more a sample's odd level costs than its even one.
+pub spec fn Point.leaning(self, i: Int) -> Int {
+  claim if @grid.digit_bits < 15 { result == @to_odd(i) - @grid.step() / 2 }
+
+  @cost(i, true) - @cost(i, false)
+}
+
 // The sum of a pattern's costs in some coordinates, as far as `end`.
 pub spec fn Point.price_before(self, coordinates: Pattern, pattern: Pattern, end: Int) -> Int {
   claim result >= 0

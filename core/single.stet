@@ -1,8 +1,7 @@
 // Decodes one point for any code, with a coset in each lane (see cosets.stet).
 //
-// A sample's leaning is how much more its odd level costs than its even one. A pattern's score is
-// the sum of the leanings, negated where it's odd, and the highest score is the cheapest. Flipping
-// a section negates its part of that. The wrapping operators on scores are proved not to wrap.
+// It ranks patterns by their scores (see README.md in this folder). Flipping a section negates its
+// part of a score. The wrapping operators on scores are proved not to wrap.
 
 part proofs/single
 
@@ -40,9 +39,10 @@ pub simd fn decode(code: Code, cosets: Cosets, grid: Grid, received: [Sample]) -
 
     proof low_bits_give_the_distance(point, i)
 
-    // This masks as `distance_to_odd` does.
+    // This masks as `distance_to_odd` does, and takes the difference of the two levels' distances.
+    // Half of that is the leaning, except with a step of 1 (see Point.in_distance).
     leanings[i] = i32((2 * ((Int(sample) & (2 * step - 1)) - step).abs() - step) >> cost_bits)
-    prove leanings[i] == point.cost(i, true) - point.cost(i, false)
+    prove leanings[i] == point.leaning(i)
   }
 
   given: ProofOnly<Given> = proof_only(Given { code, point })

@@ -10,14 +10,14 @@ spec fn is_cubic(code: Code) -> Bool {
 // The nearer parity of each of the first few samples.
 spec fn nearest(point: Point, end: Int) -> Pattern {
   if not 0 < end <= 16 { return 0 }
-  nearest(point, end - 1) | if leaning(point, end - 1) < 0 { u32(1) << (end - 1) } else { 0 }
+  nearest(point, end - 1) | if point.leaning(end - 1) < 0 { u32(1) << (end - 1) } else { 0 }
 }
 
 spec fn least_leaning(point: Point, end: Int) -> Int {
   if end <= 0 {
     point.grid.step() / 2
   } else {
-    min(least_leaning(point, end - 1), leaning(point, end - 1).abs())
+    min(least_leaning(point, end - 1), point.leaning(end - 1).abs())
   }
 }
 
@@ -48,8 +48,8 @@ proof fn another_parity_is_nearest(point: Point, i: Int, low: Half, high: Half, 
     min(lead, size_of(signed)),
   )
 
-  prove i16.wrap(signed) == leaning(point, i - n % 2)
-  prove bit == if leaning(point, i - n % 2) < 0 { u16(1) << (i % half) } else { 0 }
+  prove i16.wrap(signed) == point.leaning(i - n % 2)
+  prove bit == if point.leaning(i - n % 2) < 0 { u16(1) << (i % half) } else { 0 }
   a_bit_is_set_in_its_half(n, nearest(point, i - n % 2), low, high, i)
 }
 
@@ -99,7 +99,7 @@ proof fn halves_are_joined(n: Int, pattern: Pattern, low: Half, high: Half) {
 
 proof fn the_nearest_has_its_parities(point: Point, end: Int, i: Int) {
   require 0 <= end <= 16, 0 <= i < 16
-  claim is_set(nearest(point, end), i) == (i < end and leaning(point, i) < 0)
+  claim is_set(nearest(point, end), i) == (i < end and point.leaning(i) < 0)
 
   if end > 0 {
     the_nearest_has_its_parities(point, end - 1, i)
@@ -115,7 +115,7 @@ proof fn other_parities_cost_their_leanings(point: Point, pattern: Pattern, at: 
 
   spec price = point.price_before(all_coordinates, pattern, end)
   spec share = if 0 <= at < end and is_set(pattern ^ best, at) {
-    leaning(point, at).abs()
+    point.leaning(at).abs()
   } else {
     0
   }
@@ -133,8 +133,8 @@ proof fn other_parities_cost_their_leanings(point: Point, pattern: Pattern, at: 
 
 proof fn the_least_leaning_is_one_of_them(point: Point, end: Int) {
   require end > 0, point.grid.step() % 2 == 0
-  claim every i in 0..end { least_leaning(point, end) <= leaning(point, i).abs() }
-  claim any i in 0..end { least_leaning(point, end) == leaning(point, i).abs() }
+  claim every i in 0..end { least_leaning(point, end) <= point.leaning(i).abs() }
+  claim any i in 0..end { least_leaning(point, end) == point.leaning(i).abs() }
 
   if end > 1 { the_least_leaning_is_one_of_them(point, end - 1) }
 }
@@ -175,7 +175,7 @@ proof fn the_nearest_parities_win(point: Point, code: Code, low: Half, high: Hal
   }
 
   prove every at in 0..n {
-    if lead == leaning(point, at).abs() {
+    if lead == point.leaning(at).abs() {
       any other in 0..code.patterns.size { other != best and point.price(code, other) == lead }
     }
   } by {

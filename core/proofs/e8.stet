@@ -52,9 +52,9 @@ spec fn are_leanings(leanings: Twice) -> Bool {
 }
 
 spec fn are_leanings_of(point: Point, leanings: Twice) -> Bool {
-  point.samples.size == 8 and point.grid.digit_bits < 8 and every k in 0..8 {
-    signed(leanings[k]) == point.to_odd(k) - point.grid.step() / 2
-  }
+  point.samples.size == 8
+    and point.grid.digit_bits < 8
+    and every k in 0..8 { signed(leanings[k]) == point.leaning(k) }
 }
 
 spec fn signed_leaning(leanings: Twice, number: Int, i: Int) -> Int {
@@ -223,7 +223,7 @@ proof fn scores_rank_prices(point: Point, leanings: Twice, a: Int, b: Int, end: 
 
   if end > 0 {
     scores_rank_prices(point, leanings, a, b, end - 1)
-    prove point.cost(end - 1, true) - point.cost(end - 1, false) == signed(leanings[end - 1])
+    prove point.leaning(end - 1) == signed(leanings[end - 1])
   }
 }
 

@@ -183,18 +183,15 @@ proof fn every_pattern_is_a_candidate(shortcut: Shortcut, code: Code, number: In
   }
 }
 
-// How much more a sample's odd level costs than its even one.
-spec fn leaning(point: Point, i: Int) -> Int { point.to_odd(i) - point.grid.step() / 2 }
-
 // The sum of the first few leanings, negated where a pattern is odd.
 spec fn score(point: Point, pattern: Pattern, end: Int) -> Int {
   if end <= 0 { return 0 }
   score(point, pattern, end - 1)
-    + if is_set(pattern, end - 1) { -leaning(point, end - 1) } else { leaning(point, end - 1) }
+    + if is_set(pattern, end - 1) { -point.leaning(end - 1) } else { point.leaning(end - 1) }
 }
 
 spec fn all_costs(point: Point, end: Int) -> Int {
-  if end <= 0 { 0 } else { all_costs(point, end - 1) + leaning(point, end - 1).abs() }
+  if end <= 0 { 0 } else { all_costs(point, end - 1) + point.leaning(end - 1).abs() }
 }
 
 // How much nearer a half of the point is to this row of the matrix than to its complement.

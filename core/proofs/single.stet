@@ -10,8 +10,7 @@ spec fn Given.has(self, leanings: Leanings) -> Bool {
 }
 
 spec fn are_leanings(point: Point, leanings: Leanings, end: Int) -> Bool {
-  end <= max_dimension
-    and every i in 0..end { leanings[i] == point.cost(i, true) - point.cost(i, false) }
+  end <= max_dimension and every i in 0..end { leanings[i] == point.leaning(i) }
 }
 
 // The sum of the leanings of those of some coordinates that are odd in a pattern.
