@@ -48,7 +48,7 @@ u32 is Cost {
 // A pattern for each point, as its first 16 coordinates and the rest.
 type Patterns = [Row; 2]
 
-// The cheapest pattern for each point, and how much more the next cheapest costs.
+// The cheapest pattern for each point, and its lead.
 data Winners { numbers: Row, patterns: Patterns, leads: [u32; lanes] }
 
 // Appends the answers for some whole points.
@@ -696,18 +696,19 @@ inline fn finish(
     first = end
   }
 
-  // Costs count each unit of distance beyond half a step once, where a difference of distances
-  // counts it twice. The exception is a step of 1, which has no half.
-  var leads = [u32(0); lanes]
+  // A margin is a whole number of steps, and that number fits a u32.
+  var margins_in_steps = [u32(0); lanes]
   for k in 0..lanes {
-    leads[k] = winners.leads[k] <<% Int(step > 1)
-    if digit_bits > 0 { leads[k] = min(leads[k], 4 * u32(step -% farthest[k])) }
+    margins_in_steps[k] = winners.leads[k] <<% grid.cost_bits()
+    if digit_bits > 0 {
+      margins_in_steps[k] = min(margins_in_steps[k], 4 * u32(step -% farthest[k]))
+    }
   }
 
   for k in 0..count {
     invariant block.has_answers(k, old out, out)
 
-    margin = Int(leads[k]) << step_bits
+    margin = Int(margins_in_steps[k]) << step_bits
     found = Decoded { message: messages[k], squared_error: errors[k], margin }
 
     // This is where a lane's work meets what a decoder has to answer.

@@ -89,7 +89,7 @@ data Constants {
   digit_count: Twice,
   pair_weights: Twice,
   quad_weights: Twice,
-  // What's added to a scaled leaning, to give the lead over the next level of the same parity.
+  // What's added to a scaled leaning, to give the shortfall of the next level of the same parity.
   misrounding: Eight,
   // The bits that each pattern takes from the odd digits, as `digits_of_both_parities` packs them.
   odd_digits: [u64; 16],
@@ -199,7 +199,7 @@ pub simd fn decode(grid: Grid, received: [Sample]) -> Decoded {
   best = bests[0]
   number = Int(~best & 15)
   proof a_key_has_its_number(leanings, keys, best)
-  lead = least_lead(constants, leanings, keys, bests)
+  shortfall = least_shortfall(constants, leanings, keys, bests)
 
   digits = even_digits ^ ((even_digits ^ odd_digits) & constants.odd_digits[number])
   half_bits = 4 * grid.digit_bits
@@ -210,7 +210,7 @@ pub simd fn decode(grid: Grid, received: [Sample]) -> Decoded {
     message: (((u64(number) <<% half_bits) | (digits & 0xffff_ffff)) <<% half_bits)
       | (digits >> 32),
     squared_error: Int(squares) + (((2 << step_bits) - Int(best >> 4)) << step_bits),
-    margin: ((Int(lead) + 16) >> 5) << (step_bits + 1),
+    margin: ((Int(shortfall) + 16) >> 5) << (step_bits + 1),
   }
 
   proof masks_choose_the_digits(point, number, even_digits, odd_digits)
@@ -219,11 +219,11 @@ pub simd fn decode(grid: Grid, received: [Sample]) -> Decoded {
     cases grid.digit_bits
   }
 
-  prove found.margin == (lead + 16) / 32 * 2 * grid.step() by { cases grid.digit_bits }
+  prove found.margin == (shortfall + 16) / 32 * 2 * grid.step() by { cases grid.digit_bits }
   prove every code: Code {
     if code.is_e8() { point.has_answer(code, found) }
   } by {
-    the_highest_key_wins(point, code, leanings, keys, number, lead, found)
+    the_highest_key_wins(point, code, leanings, keys, number, shortfall, found)
   }
 
   found
@@ -261,9 +261,9 @@ inline fn keys_of(leanings: Twice) -> Eight {
   keys
 }
 
-// Returns how far the runner-up's key is below the winner's, to within 16. It either has another
-// pattern, or rounds one coordinate the other way.
-inline fn least_lead(constants: Constants, leanings: Twice, keys: Eight, bests: Eight) -> u32 {
+// Returns the runner-up's shortfall, which is how far its key is below the winner's, to within 16.
+// It either has another pattern, or rounds one coordinate the other way.
+inline fn least_shortfall(constants: Constants, leanings: Twice, keys: Eight, bests: Eight) -> u32 {
   spec number = Int(~bests[0] & 15)
   proved require are_leanings(leanings), are_keys(leanings, keys), has_highest_key(leanings, number)
   proved require every k in 0..8 { bests[k] == key(leanings, number) }
@@ -272,12 +272,12 @@ inline fn least_lead(constants: Constants, leanings: Twice, keys: Eight, bests: 
       and 64 * signed(leanings[k]).abs() <= constants.misrounding[0] <= 1 << 30
   }
 
-  claim is_least_lead(constants.misrounding[0], leanings, keys, number, result)
+  claim is_least_shortfall(constants.misrounding[0], leanings, keys, number, result)
 
-  var leads = [u32(0); 8], least = u32.max_value()
+  var shortfalls = [u32(0); 8], least = u32.max_value()
   for k in 0..8 {
     invariant every done in 0..k {
-      leads[done] == lead_in_lane(constants.misrounding[0], leanings, keys, number, done)
+      shortfalls[done] == shortfall_in_lane(constants.misrounding[0], leanings, keys, number, done)
     }
 
     if_odd = constants.misrounding[k] -% 64 * signed(leanings[k])
@@ -290,10 +290,10 @@ inline fn least_lead(constants: Constants, leanings: Twice, keys: Eight, bests: 
 
     // This is 1 less than the difference, which makes the winner's own the largest.
     over_pattern = u32.wrap(bests[k] +% ~keys[k])
-    leads[k] = min(u32.wrap(if is_odd_here { if_odd } else { if_even }), over_pattern)
+    shortfalls[k] = min(u32.wrap(if is_odd_here { if_odd } else { if_even }), over_pattern)
   }
 
-  for k in 0..8 { least = min(least, leads[k]) }
+  for k in 0..8 { least = min(least, shortfalls[k]) }
   least
 }
 

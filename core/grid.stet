@@ -30,6 +30,10 @@ pub fn Grid.step_bits(self) -> Int { 15 - @digit_bits }
 // The distance from one level to the next.
 pub fn Grid.step(self) -> Int { 1 << @step_bits() }
 
+// Shifting a difference of costs up by this gives a difference of distances. A cost counts each
+// unit beyond half a step once, where that counts it twice, but a step of 1 has no half.
+pub inline fn Grid.cost_bits(self) -> Int { Int(@step() > 1) }
+
 pub fn Grid.level(self, digit: Int, parity: Parity) -> Sample {
   require 0 <= digit < @digit_count()
   claim result == @position(digit, parity)

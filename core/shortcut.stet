@@ -35,7 +35,7 @@ pub data Shortcut {
   flips: [Half; 2],
 }
 
-// The best pattern for each point, and half of how much more the next best one's distances are.
+// The cheapest pattern for each point, as the parities of its two halves, and its lead.
 data Winners { halves: [Row; 2], numbers: Row, leads: Row }
 
 type Wide = [u32; lanes]

@@ -32,7 +32,6 @@ pub simd fn decode(code: Code, cosets: Cosets, grid: Grid, received: [Sample]) -
   claim if result is some(found) { point.has_answer(code, found) }
 
   step = grid.step()
-  cost_bits = Int(step > 1)
   var leanings: Leanings = [0; max_dimension]
   for i, sample in received {
     invariant are_leanings(point, leanings, i)
@@ -40,8 +39,8 @@ pub simd fn decode(code: Code, cosets: Cosets, grid: Grid, received: [Sample]) -
     proof low_bits_give_the_distance(point, i)
 
     // This masks as `distance_to_odd` does, and takes the difference of the two levels' distances.
-    // Half of that is the leaning, except with a step of 1 (see Point.in_distance).
-    leanings[i] = i32((2 * ((Int(sample) & (2 * step - 1)) - step).abs() - step) >> cost_bits)
+    leanings[i] =
+      i32((2 * ((Int(sample) & (2 * step - 1)) - step).abs() - step) >> grid.cost_bits())
     prove leanings[i] == point.leaning(i)
   }
 
@@ -68,25 +67,21 @@ pub simd fn decode(code: Code, cosets: Cosets, grid: Grid, received: [Sample]) -
 
   proof the_cheapest_coset_has_the_winner(cosets, code, point, coset, coset_lead)
   if lead == 0 { return none }
-  round_within(code, grid, received, number, lead << cost_bits, proof_only(lead))
+  round_within(code, grid, received, number, lead)
 }
 
-// `lead` is how much farther, in all, the next best pattern's levels are.
 inline fn round_within(
   code: Code,
   grid: Grid,
   received: [Sample],
   number: u16,
   lead: Int,
-  cost_lead: ProofOnly<Int>,
 ) -> Decoded {
   spec point = Point { grid, samples: received }
   proved require received.size == code.dimension,
     messages_fit(code, grid),
     number < code.patterns.size
-  proved require point.wins_by(code, number, cost_lead),
-    0 <= lead <= 1 << 20,
-    lead == point.in_distance(cost_lead)
+  proved require point.wins_by(code, number, lead), 0 <= lead <= 1 << 19
   claim never panics
   claim point.has_answer(code, result)
 
@@ -105,14 +100,14 @@ inline fn round_within(
     farthest = max(farthest, rounded.distance)
   }
 
-  var margin = lead * grid.step()
+  var margin = (lead << grid.cost_bits()) * grid.step()
   if grid.digit_bits > 0 { margin = min(margin, grid.misrounding_margin(farthest)) }
-  prove margin == point.margin(cost_lead, farthest) by { cases grid.digit_bits }
+  prove margin == point.margin(lead, farthest) by { cases grid.digit_bits }
   found = Decoded { message, squared_error, margin }
   found
 }
 
-// Returns the best coset, and half of how much less the next best one scores.
+// Returns the best coset and its lead, which is half of how much less the next best one scores.
 inline fn best_coset<lanes>(
   cosets: Cosets,
   leanings: Leanings,

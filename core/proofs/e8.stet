@@ -153,24 +153,34 @@ proof fn only_the_winner_has_its_key(leanings: Twice, number: Int, k: Int) {
   claim (higher_key(leanings, k) == key(leanings, number)) == (k == number % 8)
 }
 
-spec fn lead_in_lane(misrounding: Int, leanings: Twice, keys: Eight, number: Int, k: Int) -> Int {
+spec fn shortfall_in_lane(
+  misrounding: Int,
+  leanings: Twice,
+  keys: Eight,
+  number: Int,
+  k: Int,
+) -> Int {
   require 0 <= number < 16, 0 <= k < 8
 
   misrounded = misrounding + 64 * signed_leaning(leanings, number, k)
   if k == number % 8 { misrounded } else { min(misrounded, key(leanings, number) - keys[k] - 1) }
 }
 
-spec fn is_least_lead(
+spec fn is_least_shortfall(
   misrounding: Int,
   leanings: Twice,
   keys: Eight,
   number: Int,
-  lead: Int,
+  shortfall: Int,
 ) -> Bool {
   require 0 <= number < 16
 
-  (every k in 0..8 { lead <= lead_in_lane(misrounding, leanings, keys, number, k) })
-    and any k in 0..8 { lead == lead_in_lane(misrounding, leanings, keys, number, k) }
+  (every k in 0..8 {
+    shortfall <= shortfall_in_lane(misrounding, leanings, keys, number, k)
+  })
+    and any k in 0..8 {
+      shortfall == shortfall_in_lane(misrounding, leanings, keys, number, k)
+    }
 }
 
 spec fn squares_before(leanings: Twice, end: Int) -> Int {
@@ -238,7 +248,7 @@ proof fn the_highest_key_wins(
 ) {
   require code.is_e8(), are_leanings_of(point, leanings), are_keys(leanings, keys)
   require has_highest_key(leanings, number)
-  require is_least_lead(misrounding_of(point.grid), leanings, keys, number, least)
+  require is_least_shortfall(misrounding_of(point.grid), leanings, keys, number, least)
   require found.message == point.digits(e8_patterns[number], number, 0, 8)
   require found.squared_error == point.squared_error(e8_patterns[number], 8)
   require found.margin == (least + 16) / 32 * 2 * point.grid.step()

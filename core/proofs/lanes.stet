@@ -335,8 +335,8 @@ spec fn message_from(
   }
 }
 
-// Half of the margin, in steps. If it's 0 there's a tie.
-spec fn least_lead(point: Point, low: Half, high: Half, lead: Int) -> Int {
+// If this is 0, there's a tie.
+spec fn margin_in_double_steps(point: Point, low: Half, high: Half, lead: Int) -> Int {
   half = half_size_of(point.samples.size)
   farthest =
     max(half_point(point, 0).farthest(low, half), half_point(point, 1).farthest(high, half))
@@ -464,7 +464,7 @@ proof fn the_parts_make_the_message(
   require first.size == half,
     second.size == half,
     is_winner(point, block.code, number, low, high, lead),
-    least_lead(point, low, high, lead) > 0
+    margin_in_double_steps(point, low, high, lead) > 0
   require are_raised(half_point(point, 0), low, first, k),
     are_raised(half_point(point, 1), high, second, k)
 
@@ -499,12 +499,12 @@ proof fn the_halves_give_the_answer(
   require point.samples.size == n,
     suits(n, point.grid),
     is_winner(point, code, number, low, high, lead),
-    least_lead(point, low, high, lead) > 0
+    margin_in_double_steps(point, low, high, lead) > 0
   require found.message == point.digits(code.pattern(number), number, 0, n)
   require found.squared_error == u32.wrap(
     half_point(point, 0).squared_error(low, half) + half_point(point, 1).squared_error(high, half)
   )
-  require found.margin == least_lead(point, low, high, lead) * 2 * point.grid.step()
+  require found.margin == margin_in_double_steps(point, low, high, lead) * 2 * point.grid.step()
 
   claim point.has_answer(code, found)
 

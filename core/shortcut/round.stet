@@ -127,15 +127,18 @@ inline fn finish<n, half>(
   claim answers.are_for(block, is_long)
 
   step = u16(grid.step())
-  var leads: Row = [0; lanes], errors: Wide = [0; lanes], margins: Wide = [0; lanes]
+
+  // A margin here is a whole number of double steps, and that number fits a u16.
+  var margins_in_double_steps: Row = [0; lanes]
+  var errors: Wide = [0; lanes], margins: Wide = [0; lanes]
   for k in 0..lanes {
     room = step -% max(first.farthest[k], second.farthest[k])
-    leads[k] = min(winners.leads[k], room +% room)
+    margins_in_double_steps[k] = min(winners.leads[k], room +% room)
   }
 
-  answers.ties = zero_lanes(leads)
-  wide_leads = joined([0; lanes], leads)
-  for k in 0..lanes { margins[k] = wide_leads[k] <<% (16 - grid.digit_bits) }
+  answers.ties = zero_lanes(margins_in_double_steps)
+  widened = joined([0; lanes], margins_in_double_steps)
+  for k in 0..lanes { margins[k] = widened[k] <<% (16 - grid.digit_bits) }
   answers.margins = margins
   for k in 0..lanes { errors[k] = first.errors[k] +% second.errors[k] }
   answers.errors = errors
@@ -149,13 +152,14 @@ inline fn finish<n, half>(
   )
 
   prove every at in 0..lanes {
-    leads[lane_at(at)] == 0
+    margins_in_double_steps[lane_at(at)] == 0
       or lane(block, lane_at(at)).has_answer(block.code, answers.at(n, grid, is_long, at))
   } by {
     spec k = lane_at(at)
     spec (low, high) = (winners.halves[0][k], winners.halves[1][k])
-    prove leads[k] == least_lead(lane(block, k), low, high, winners.leads[k])
-    prove margins[at] == leads[k] * 2 * grid.step()
+    prove margins_in_double_steps[k]
+      == margin_in_double_steps(lane(block, k), low, high, winners.leads[k])
+    prove margins[at] == margins_in_double_steps[k] * 2 * grid.step()
     the_parts_make_the_message(
       block,
       k,
