@@ -7,7 +7,7 @@ import ./grid { Grid, Sample }
 import ./point { is_set, messages_fit }
 import ./rows { Row, Tile, lanes, point_in_lane, transposed }
 
-type Block = [u64; lanes]
+type MessageBlock = [u64; lanes]
 
 // A rough estimate, which only decides how a batch is shared between cores. Longer points take
 // the slower way, and their batches outgrow a core's cache.
@@ -74,7 +74,7 @@ inline fn append_block<n>(
   code: Code,
   grid: Grid,
   tables: PatternTables,
-  block: Block,
+  block: MessageBlock,
   edit out: List<Sample>,
 ) {
   proved require messages_fit(code, grid), code.dimension == n, are_tables(code, 0, tables)
@@ -112,7 +112,9 @@ simd fn encode_any(code: Code, grid: Grid, messages: [u64], edit out: List<Sampl
 
   dimension = code.dimension
   tables = [pattern_tables(code, 0), pattern_tables(code, 16)]
-  var seen = [u64(0); 8], padded: Block = [0; lanes], points = [u16(0); lanes * max_dimension]
+  var seen = [u64(0); 8]
+  var padded: MessageBlock = [0; lanes]
+  var points = [u16(0); lanes * max_dimension]
   for at in 0..messages.size.ceil_div(lanes) {
     spec done = min(at * lanes, messages.size)
 
@@ -140,7 +142,7 @@ inline fn store_block(
   code: Code,
   grid: Grid,
   tables: [PatternTables; 2],
-  block: Block,
+  block: MessageBlock,
   edit points: Points,
 ) {
   proved require messages_fit(code, grid),
@@ -175,14 +177,14 @@ inline fn store_block(
   }
 }
 
-inline fn load_block(messages: [u64], edit seen: [u64; 8]) -> Block {
+inline fn load_block(messages: [u64], edit seen: [u64; 8]) -> MessageBlock {
   proved require messages.size == lanes
   claim never panics
   claim result == messages
     and are_seen(result, seen)
     and every k in 0..8 { is_within((old seen)[k], seen[k]) }
 
-  var block: Block = [0; lanes]
+  var block: MessageBlock = [0; lanes]
   for k in 0..lanes { block[k] = messages[k] }
   for k in 0..8 {
     seen[k] |= block[k] | block[8 + k] | block[16 + k] | block[24 + k]
@@ -204,7 +206,7 @@ inline fn all_bits(seen: [u64; 8]) -> u64 {
 inline fn tile_of(
   code: ProofOnly<Code>,
   grid: Grid,
-  block: Block,
+  block: MessageBlock,
   patterns: Row,
   dimension: Int,
   first: Int,
@@ -267,11 +269,11 @@ inline fn tile_of(
 
 // Returns 16 bits of each message, from this one up and wrapping around, in the lanes that
 // `transposed` needs. Narrowing them in two steps lets each step be one shuffle.
-inline fn word_of(block: Block, lowest_bit: Int) -> Row {
+inline fn word_of(block: MessageBlock, lowest_bit: Int) -> Row {
   proved require -1000 <= lowest_bit <= 1000
   claim every k in 0..lanes { result[k] == word_at(block[point_in_lane(k)], lowest_bit) }
 
-  var rotated: Block = [0; lanes], words = [u16(0); 4 * lanes], word: Row = [0; lanes]
+  var rotated: MessageBlock = [0; lanes], words = [u16(0); 4 * lanes], word: Row = [0; lanes]
   for k in 0..lanes { rotated[k] = block[k].rotate_right(lowest_bit & 63) }
   for j in 0..4 {
     for k in 0..lanes {

@@ -9,13 +9,13 @@ import math { pi }
 pub const block_size = 64
 
 // A cubic's coefficients, from the constant up.
-type Piece = [F64; 4]
+type Polynomial = [F64; 4]
 
 // A chance's piece is picked by the low 6 bits of its exponent and the high 5 of its fraction. So
 // each halving of the chance has 32 pieces, and the tails are as accurate as the middle.
 const piece_count = 1 << 11
 const piece_shift = 47
-const pieces: [Piece; piece_count] = fit_pieces()
+const pieces: [Polynomial; piece_count] = fit_pieces()
 
 // The size, in deviations, that noise exceeds with this chance. It's Newton's method, on the
 // chance's logarithm.
@@ -34,7 +34,7 @@ fn density(size: F64) -> F64 { (2.0 / pi).sqrt() * (-size * size / 2.0).exp() }
 
 // Each piece has the right size and slope at both its ends. The last 32 would be for chances of 1
 // or more, and are never used.
-fn fit_pieces() -> [Piece; piece_count] {
+fn fit_pieces() -> [Polynomial; piece_count] {
   var fitted = [[0.0; 4]; piece_count]
   for at in 0..piece_count - 32 {
     scale = 1.0.ldexp(at / 32 - 63)

@@ -36,7 +36,7 @@ pub data Shortcut {
 }
 
 // The cheapest pattern for each point, as the parities of its two halves, and its lead.
-data Winners { halves: [Row; 2], numbers: Row, leads: Row }
+data WinningHalves { halves: [Row; 2], numbers: Row, leads: Row }
 
 type Wide = [u32; lanes]
 

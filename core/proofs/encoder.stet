@@ -129,7 +129,13 @@ spec fn pattern_of(code: Code, grid: Grid, message: u64) -> Pattern {
   code.pattern(u16.wrap(message >> (code.dimension * grid.digit_bits)) & number_mask(code))
 }
 
-spec fn are_patterns(code: Code, grid: Grid, block: Block, first: Int, patterns: Row) -> Bool {
+spec fn are_patterns(
+  code: Code,
+  grid: Grid,
+  block: MessageBlock,
+  first: Int,
+  patterns: Row,
+) -> Bool {
   require messages_fit(code, grid), first == 0 or first == 16
 
   every k in 0..lanes {
@@ -137,7 +143,13 @@ spec fn are_patterns(code: Code, grid: Grid, block: Block, first: Int, patterns:
   }
 }
 
-proof fn words_have_the_numbers(code: Code, grid: Grid, block: Block, first: Int, patterns: Row) {
+proof fn words_have_the_numbers(
+  code: Code,
+  grid: Grid,
+  block: MessageBlock,
+  first: Int,
+  patterns: Row,
+) {
   spec lowest_bit = code.dimension * grid.digit_bits
 
   require messages_fit(code, grid), first == 0 or first == 16
@@ -225,7 +237,7 @@ proof fn a_field_ends_in_a_digit(word: u16, rest: u64, bits: Int, shift: Int) {
 proof fn transposing_puts_points_together(
   code: Code,
   grid: Grid,
-  block: Block,
+  block: MessageBlock,
   first: Int,
   columns: Tile,
   tile: Tile,
@@ -289,7 +301,7 @@ proof fn sixteen_have_the_bit(pattern: Pattern, i: Int) {
 }
 
 // The tile has the coordinates from `first` on, as they lie in memory.
-spec fn is_tile(code: Code, grid: Grid, block: Block, first: Int, tile: Tile) -> Bool {
+spec fn is_tile(code: Code, grid: Grid, block: MessageBlock, first: Int, tile: Tile) -> Bool {
   opaque
   every point in 0..lanes {
     every i in 0..min(8, code.dimension - first) {
@@ -301,7 +313,7 @@ spec fn is_tile(code: Code, grid: Grid, block: Block, first: Int, tile: Tile) ->
 proof fn a_tile_has_a_sample(
   code: Code,
   grid: Grid,
-  block: Block,
+  block: MessageBlock,
   first: Int,
   tile: Tile,
   point: Int,
@@ -318,7 +330,7 @@ proof fn a_tile_has_a_sample(
 spec fn are_stored(
   code: Code,
   grid: Grid,
-  block: Block,
+  block: MessageBlock,
   first: Int,
   count: Int,
   points: [Sample],
@@ -332,7 +344,7 @@ spec fn are_stored(
 proof fn eight_more_are_stored(
   code: Code,
   grid: Grid,
-  block: Block,
+  block: MessageBlock,
   first: Int,
   tile: Tile,
   point: Int,
@@ -362,7 +374,7 @@ proof fn eight_more_are_stored(
 proof fn points_are_appended(
   code: Code,
   grid: Grid,
-  block: Block,
+  block: MessageBlock,
   count: Int,
   points: [Sample],
   before: [Sample],

@@ -99,7 +99,7 @@ spec fn is_winner(point: Point, code: Code, number: Int, low: Half, high: Half, 
   point.leads_by(code, number, lead) and are_halves(code.dimension, code.pattern(number), low, high)
 }
 
-spec fn Winners.are_of(self, block: Block) -> Bool {
+spec fn WinningHalves.are_of(self, block: Block) -> Bool {
   every k in 0..lanes {
     is_winner(lane(block, k), block.code, @numbers[k], @halves[0][k], @halves[1][k], @leads[k])
   }
@@ -201,7 +201,7 @@ spec fn is_ranked(
     and is_gap(point, 1, winner, high_gap)
 }
 
-spec fn Ranking.ranks(self, shortcut: Shortcut, point: Point, k: Int, end: Int) -> Bool {
+spec fn RowRanking.ranks(self, shortcut: Shortcut, point: Point, k: Int, end: Int) -> Bool {
   require 0 <= k < lanes
 
   is_ranked(shortcut, point, end, @best[k], @second[k], @rows[k], @gaps[0][k], @gaps[1][k])

@@ -7,7 +7,7 @@ inline fn nearest_parities<n, half>(
   grid: Grid,
   distances: [[Row; half]; 2],
   block: ProofOnly<Block>,
-) -> Winners {
+) -> WinningHalves {
   proved require block.grid == grid, block.code.dimension == n, suits(n, grid), is_cubic(block.code)
   proved require are_distances(halves_of(block, 0), distances[0]),
     are_distances(halves_of(block, 1), distances[1])
@@ -50,5 +50,5 @@ inline fn nearest_parities<n, half>(
     the_nearest_parities_win(lane(block, k), block.code, halves[0][k], halves[1][k], leads[k])
   }
 
-  Winners { halves, numbers, leads }
+  WinningHalves { halves, numbers, leads }
 }

@@ -7,14 +7,14 @@
 part of shortcut
 
 // The best and second best scores of the rows, and the best row with its gaps.
-data Ranking { best: Row, second: Row, rows: Row, gaps: [Row; 2] }
+data RowRanking { best: Row, second: Row, rows: Row, gaps: [Row; 2] }
 
 inline fn best_hadamard_row<n, half>(
   shortcut: Shortcut,
   grid: Grid,
   distances: [[Row; half]; 2],
   block: ProofOnly<Block>,
-) -> Winners {
+) -> WinningHalves {
   proved require block.grid == grid,
     block.code.dimension == n,
     suits(n, grid),
@@ -52,14 +52,14 @@ inline fn best_hadamard_row<n, half>(
     the_best_row_wins(shortcut, block.code, point)
   }
 
-  Winners { halves, numbers, leads }
+  WinningHalves { halves, numbers, leads }
 }
 
 inline fn rank_rows<n, half>(
   shortcut: Shortcut,
   gaps: [[Row; half]; 2],
   block: ProofOnly<Block>,
-) -> Ranking {
+) -> RowRanking {
   proved require block.code.dimension == n, are_gaps(block, 0, gaps[0]), are_gaps(block, 1, gaps[1])
   claim every k in 0..lanes { result.ranks(shortcut, lane(block, k), k, half) }
 
@@ -94,7 +94,7 @@ inline fn rank_rows<n, half>(
     }
   }
 
-  Ranking { best, second, rows, gaps: [low_gaps, high_gaps] }
+  RowRanking { best, second, rows, gaps: [low_gaps, high_gaps] }
 }
 
 inline fn row_scores<n>(first_gaps: Row, second_gaps: Row) -> Row {

@@ -109,7 +109,7 @@ inline fn squares_of_pairs(a: Row, b: Row) -> Wide {
 inline fn finish<n, half>(
   grid: Grid,
   is_long: Bool,
-  winners: Winners,
+  winners: WinningHalves,
   first: Rounding<half>,
   second: Rounding<half>,
   edit answers: Answers,
