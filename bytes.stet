@@ -22,8 +22,8 @@ pub fn Codec.encode_bytes(self, bytes: [u8]) -> List<Sample> {
   claim terminates
   claim @are_points_of(result, @messages_of(bytes))
 
-  width = @bits_per_point()
-  points = packing.message_count(bytes.size, width)
+  message_bits = @bits_per_point()
+  points = packing.message_count(bytes.size, message_bits)
   work = Work {
     points,
     ns_for_each_block: encoder.ns_for_each_block(@code) + packing.ns_for_each_block,
@@ -61,10 +61,10 @@ pub fn Codec.decode_bytes(self, samples: [Sample], byte_count: Int) -> List<u8>
     result.size == byte_count and packing.are_written(@messages_in(samples), result, byte_count)
   }
 
-  width = @bits_per_point()
+  message_bits = @bits_per_point()
   points = @point_count(samples)
   size = Size.of(byte_count) else fail BadByteCount { byte_count }
-  expected = packing.message_count(size, width)
+  expected = packing.message_count(size, message_bits)
   if points != expected { fail WrongPointCount { points, expected } }
 
   work = Work {
@@ -72,7 +72,7 @@ pub fn Codec.decode_bytes(self, samples: [Sample], byte_count: Int) -> List<u8>
     ns_for_each_block: @decoder.ns_for_each_block(@code) + packing.ns_for_each_block,
   }
 
-  block_bytes = lanes / 8 * width
+  block_bytes = lanes / 8 * message_bits
   prove size <= points.ceil_div(lanes) * block_bytes
   work.list(size, block_bytes, u8(0), (first, end, edit out) => {
     @append_bytes(samples, size, first, end, edit out)
@@ -94,9 +94,12 @@ fn Codec.append_points(self, bytes: [u8], first: Int, end: Int, edit out: List<S
     out[at - start] == encoder.sample_at(@code, @grid, all, at)
   }
 
-  width = @bits_per_point()
-  proof whole_blocks_are_whole_bytes(bytes.size, width, @messages_of(bytes).size, first, end)
-  messages = packing.split(bytes[first * width / 8..min(end * width / 8, bytes.size)], width)
+  message_bits = @bits_per_point()
+  proof whole_blocks_are_whole_bytes(bytes.size, message_bits, @messages_of(bytes).size, first, end)
+  messages = packing.split(
+    bytes[first * message_bits / 8..min(end * message_bits / 8, bytes.size)],
+    message_bits,
+  )
   proof a_job_has_its_messages(self, bytes, first, end, messages)
   proof encoder.slices_keep_their_samples(@code, @grid, @messages_of(bytes), first, end)
   _ = encoder.encode(@code, @grid, messages, edit out)
@@ -123,15 +126,27 @@ fn Codec.append_bytes(
     out[at - start] == @messages_in(samples).value(8 * at, 8)
   }
 
-  width = @bits_per_point()
-  proof whole_blocks_are_whole_bytes(byte_count, width, samples.size / @dimension(), first, end)
+  message_bits = @bits_per_point()
+  proof whole_blocks_are_whole_bytes(
+    byte_count,
+    message_bits,
+    samples.size / @dimension(),
+    first,
+    end,
+  )
   found = @decode_job(samples[first * @dimension()..end * @dimension()])
   proof a_job_has_its_bits(self, samples, first, end, found)
-  size = min(end * width / 8, byte_count) - first * width / 8
-  out.extend(packing.join(found, width, size))
+  size = min(end * message_bits / 8, byte_count) - first * message_bits / 8
+  out.extend(packing.join(found, message_bits, size))
   prove every at in 0..size {
-    out[at] == @messages_in(samples).value(first * width + 8 * at, 8)
+    out[at] == @messages_in(samples).value(first * message_bits + 8 * at, 8)
   } by {
-    slices_keep_their_bits(packing.bits_of(found, width), @messages_in(samples), first, 8 * at, 8)
+    slices_keep_their_bits(
+      packing.bits_of(found, message_bits),
+      @messages_in(samples),
+      first,
+      8 * at,
+      8,
+    )
   }
 }

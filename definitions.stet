@@ -158,10 +158,10 @@ spec fn Codec.is_narrow_runner_up(
 // Some bytes, cut into messages with the highest bit first.
 spec fn Codec.messages_of(self, bytes: [u8]) -> [Message] {
   opaque
-  spec width = @bits_per_point()
-  claim packing.is_message_count(bytes.size, width, result.size)
+  spec message_bits = @bits_per_point()
+  claim packing.is_message_count(bytes.size, message_bits, result.size)
   claim every n in 0..result.size {
-    result[n] == of_bytes(bytes).value(n * width, width) and @is_message(result[n])
+    result[n] == of_bytes(bytes).value(n * message_bits, message_bits) and @is_message(result[n])
   }
 
   range_list(0, (8 * bytes.size).ceil_div(@bits_per_point())).map(n => @message_of(bytes, n))
@@ -179,14 +179,14 @@ spec fn Codec.message_of(self, bytes: [u8], n: Int) -> Message {
 spec fn Codec.messages_in(self, samples: [Sample]) -> Bits {
   opaque
 
-  claim result.width == @bits_per_point() and result.items.size == samples.size / @dimension()
+  claim result.item_bits == @bits_per_point() and result.items.size == samples.size / @dimension()
   claim every n in 0..result.items.size {
     result.items[n] == point_of(@code, @grid, samples, n).message(@code)
   }
 
   items = range_list(0, samples.size / @dimension())
     .map(n => point_of(@code, @grid, samples, n).message(@code))
-  Bits { items, width: @bits_per_point() }
+  Bits { items, item_bits: @bits_per_point() }
 }
 
 // The noise on point n is shorter than half the minimum spacing.

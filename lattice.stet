@@ -72,7 +72,7 @@ pub type Codec {
   pub readonly method: Method,
   grid: Grid,
   decoder: Decoder,
-} where message_bits(code, grid) <= max_message_bits, method == :each_pattern or code.is_e8()
+} where message_bits_of(code, grid) <= max_message_bits, method == :each_pattern or code.is_e8()
   claim @decoder.is_for(@code, @grid)
 
 pub type SetupError = bad_levels(Int) | too_many_bits(Int)
@@ -96,7 +96,7 @@ pub fn Codec.new(take code: Code, levels: Int, shortcuts: Bool = true) -> Codec 
   claim if succeeds { result.code == code and result.step() * levels == 65_536 }
 
   grid = Grid.with_levels(levels) else fail :bad_levels(levels)
-  bits = message_bits(code, grid)
+  bits = message_bits_of(code, grid)
   if bits > max_message_bits { fail :too_many_bits(bits) }
   method: Method = if shortcuts and code.is_e8() { :e8_shortcut } else { :each_pattern }
   decoder = Decoder.new(code, grid, shortcuts)
@@ -106,7 +106,7 @@ pub fn Codec.new(take code: Code, levels: Int, shortcuts: Bool = true) -> Codec 
 // The number of samples in a point.
 pub fn Codec.dimension(self) -> Dimension { @code.dimension }
 
-pub fn Codec.bits_per_point(self) -> Int { message_bits(@code, @grid) }
+pub fn Codec.bits_per_point(self) -> Int { message_bits_of(@code, @grid) }
 
 // Every number from 0 to this one is a message.
 pub fn Codec.max_message(self) -> Message {
@@ -132,6 +132,6 @@ pub fn Codec.min_squared_spacing(self) -> Int {
   squared_steps * @step() * @step()
 }
 
-fn message_bits(code: Code, grid: Grid) -> Int {
+fn message_bits_of(code: Code, grid: Grid) -> Int {
   code.generator_count + code.dimension * grid.digit_bits
 }

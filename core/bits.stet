@@ -1,7 +1,7 @@
-// Reads some numbers of one width as a string of bits, highest first. The claims about bytes are
+// Reads some numbers of one length as a string of bits, highest first. The claims about bytes are
 // written in these terms. Nothing here is compiled.
 
-pub spec data Bits { items: List<Int>, width: Int }
+pub spec data Bits { items: List<Int>, item_bits: Int }
 
 // Beyond the last item, every bit is 0.
 pub spec fn Bits.at(self, place: Int) -> Int {
@@ -9,8 +9,8 @@ pub spec fn Bits.at(self, place: Int) -> Int {
 
   claim 0 <= result <= 1
 
-  if @width <= 0 or place < 0 { return 0 }
-  (max(@items.get(place / @width) else 0, 0) >> (@width - 1 - place % @width)) % 2
+  if @item_bits <= 0 or place < 0 { return 0 }
+  (max(@items.get(place / @item_bits) else 0, 0) >> (@item_bits - 1 - place % @item_bits)) % 2
 }
 
 // The number that a few of the bits make.
@@ -23,14 +23,14 @@ pub spec fn Bits.value(self, first: Int, count: Int) -> Int {
 pub spec fn of_bytes(bytes: [u8]) -> Bits {
   opaque
 
-  claim result.width == 8 and result.items.size == bytes.size and result.fit()
+  claim result.item_bits == 8 and result.items.size == bytes.size and result.fit()
   claim every at in 0..bytes.size { result.items[at] == bytes[at] }
 
-  Bits { items: bytes.map(byte => Int(byte)), width: 8 }
+  Bits { items: bytes.map(byte => Int(byte)), item_bits: 8 }
 }
 
 pub spec fn Bits.fit(self) -> Bool {
-  @width > 0 and every item in @items { 0 <= item < 1 << @width }
+  @item_bits > 0 and every item in @items { 0 <= item < 1 << @item_bits }
 }
 
 pub proof fn values_fit(bits: Bits, first: Int, count: Int) {
@@ -62,27 +62,27 @@ pub proof fn values_split(bits: Bits, first: Int, high_count: Int, low_count: In
   values_join(bits, first, high_count, low_count)
 }
 
-pub proof fn rows_and_columns_are_found(row: Int, column: Int, width: Int) {
-  require row >= 0, 0 <= column < width
-  claim (row * width + column) / width == row and (row * width + column) % width == column
+pub proof fn rows_and_columns_are_found(row: Int, column: Int, columns: Int) {
+  require row >= 0, 0 <= column < columns
+  claim (row * columns + column) / columns == row and (row * columns + column) % columns == column
 }
 
 pub proof fn an_item_is_its_bits(bits: Bits, n: Int) {
   require bits.fit(), n >= 0
-  claim bits.value(n * bits.width, bits.width) == (bits.items.get(n) else 0)
+  claim bits.value(n * bits.item_bits, bits.item_bits) == (bits.items.get(n) else 0)
 
-  an_item_starts_with_its_highest_bits(bits, n, bits.width)
+  an_item_starts_with_its_highest_bits(bits, n, bits.item_bits)
 }
 
 proof fn an_item_starts_with_its_highest_bits(bits: Bits, n: Int, count: Int) {
-  require bits.fit(), n >= 0, 0 <= count <= bits.width
+  require bits.fit(), n >= 0, 0 <= count <= bits.item_bits
 
   spec item = bits.items.get(n) else 0
-  claim bits.value(n * bits.width, count) == item >> (bits.width - count)
+  claim bits.value(n * bits.item_bits, count) == item >> (bits.item_bits - count)
 
   if count > 0 {
     an_item_starts_with_its_highest_bits(bits, n, count - 1)
-    prove item >> (bits.width - count + 1) == (item >> (bits.width - count)) / 2
+    prove item >> (bits.item_bits - count + 1) == (item >> (bits.item_bits - count)) / 2
   }
 }
 
@@ -120,30 +120,30 @@ pub proof fn slices_keep_their_bits(
   first: Int,
   count: Int,
 ) {
-  spec width = whole.width
+  spec item_bits = whole.item_bits
 
-  require width > 0,
-    slice.width == width,
+  require item_bits > 0,
+    slice.item_bits == item_bits,
     skipped >= 0,
     first >= 0,
-    first + count <= slice.items.size * width
+    first + count <= slice.items.size * item_bits
   require every at in 0..slice.items.size { whole.items.get(skipped + at) == slice.items[at] }
 
-  claim slice.value(first, count) == whole.value(skipped * width + first, count)
+  claim slice.value(first, count) == whole.value(skipped * item_bits + first, count)
 }
 
-// Cutting some bits into items of another width changes none of them.
+// Cutting some bits into items of another length changes none of them.
 pub proof fn cutting_keeps_the_bits(cut: Bits, whole: Bits, first: Int, count: Int) {
-  spec width = cut.width
+  spec item_bits = cut.item_bits
 
-  require cut.fit(), first >= 0, first + count <= cut.items.size * width
-  require every at in 0..cut.items.size { cut.items[at] == whole.value(at * width, width) }
+  require cut.fit(), first >= 0, first + count <= cut.items.size * item_bits
+  require every at in 0..cut.items.size { cut.items[at] == whole.value(at * item_bits, item_bits) }
 
   claim cut.value(first, count) == whole.value(first, count)
 
   prove every place in first..first + count { cut.at(place) == whole.at(place) } by {
-    spec at = place / width
+    spec at = place / item_bits
     an_item_is_its_bits(cut, at)
-    a_value_is_just_its_bits(cut, at * width, whole, at * width, width)
+    a_value_is_just_its_bits(cut, at * item_bits, whole, at * item_bits, item_bits)
   }
 }

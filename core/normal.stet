@@ -38,9 +38,9 @@ fn fit_pieces() -> [Polynomial; piece_count] {
   var fitted = [[0.0; 4]; piece_count]
   for at in 0..piece_count - 32 {
     scale = 1.0.ldexp(at / 32 - 63)
-    width = scale / 32.0
-    chance = scale + F64(at % 32) * width
-    (first, last) = (size_at(chance), size_at(chance + width))
+    span = scale / 32.0
+    chance = scale + F64(at % 32) * span
+    (first, last) = (size_at(chance), size_at(chance + span))
     (first_slope, last_slope) = (-scale / density(first), -scale / density(last))
     mean_slope = 32.0 * (last - first)
     fitted[at] = [

@@ -1,7 +1,11 @@
 import ../tests/model { model_split }
 
-fn joined(messages: [u64], width: Width, byte_count: Size) -> List<u8> {
-  join(messages.map(message => Decoded { message, squared_error: 0, margin: 0 }), width, byte_count)
+fn joined(messages: [u64], message_bits: MessageBits, byte_count: Size) -> List<u8> {
+  join(
+    messages.map(message => Decoded { message, squared_error: 0, margin: 0 }),
+    message_bits,
+    byte_count,
+  )
 }
 
 test "the highest bit comes first, and the last message is filled with zeros" {
@@ -10,18 +14,18 @@ test "the highest bit comes first, and the last message is filled with zeros" {
 
 test "bits in the filling are ignored" { expect joined([0xabc_def], 24, 1) == [0xab] }
 
-test "joining undoes splitting, at every width" (bytes: List<u8>) {
-  for width in 1..=64 {
-    messages = split(bytes, width)
-    expect messages.all(message => message.bit_width() <= width)
-    expect joined(messages, width, bytes.size) == bytes
+test "joining undoes splitting, for messages of every length" (bytes: List<u8>) {
+  for message_bits in 1..=64 {
+    messages = split(bytes, message_bits)
+    expect messages.all(message => message.bit_width() <= message_bits)
+    expect joined(messages, message_bits, bytes.size) == bytes
   }
 }
 
 test "splitting agrees with the model, wherever the bytes end" {
   bytes = List.filled_by(each(0..=80), i => u8.wrap(0xa7 * (i + 1)))
-  for width in 1..=64 {
-    expect split(bytes, width) == model_split(bytes, width)
-    expect joined(model_split(bytes, width), width, bytes.size) == bytes
+  for message_bits in 1..=64 {
+    expect split(bytes, message_bits) == model_split(bytes, message_bits)
+    expect joined(model_split(bytes, message_bits), message_bits, bytes.size) == bytes
   }
 }

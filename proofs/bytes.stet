@@ -4,20 +4,20 @@ part of lattice
 
 proof fn whole_blocks_are_whole_bytes(
   byte_count: Size,
-  width: packing.Width,
+  message_bits: packing.MessageBits,
   points: Int,
   first: Int,
   end: Int,
 ) {
-  require packing.is_message_count(byte_count, width, points), is_job(points, first, end)
+  require packing.is_message_count(byte_count, message_bits, points), is_job(points, first, end)
 
-  spec start = first * width / 8
-  spec stop = min(end * width / 8, byte_count)
-  claim first * width == 8 * start
+  spec start = first * message_bits / 8
+  spec stop = min(end * message_bits / 8, byte_count)
+  claim first * message_bits == 8 * start
     and 0 <= start <= stop
-    and 0 <= end * width <= 8 * byte_count + 64
-  claim if end == points { stop == byte_count } else { end * width == 8 * stop }
-  claim packing.message_count(stop - start, width) == end - first
+    and 0 <= end * message_bits <= 8 * byte_count + 64
+  claim if end == points { stop == byte_count } else { end * message_bits == 8 * stop }
+  claim packing.message_count(stop - start, message_bits) == end - first
 }
 
 proof fn a_job_has_its_messages(
@@ -27,23 +27,24 @@ proof fn a_job_has_its_messages(
   end: Int,
   messages: [Message],
 ) {
-  spec width = codec.bits_per_point()
-  spec start = first * width / 8
-  spec some_bytes = bytes[start..min(end * width / 8, bytes.size)]
+  spec message_bits = codec.bits_per_point()
+  spec start = first * message_bits / 8
+  spec some_bytes = bytes[start..min(end * message_bits / 8, bytes.size)]
 
   require bytes.size <= 1 << 56,
     is_job(codec.messages_of(bytes).size, first, end),
-    0 <= start <= min(end * width / 8, bytes.size),
+    0 <= start <= min(end * message_bits / 8, bytes.size),
     messages.size == end - first
   require every at in 0..messages.size {
-    messages[at] == of_bytes(some_bytes).value(at * width, width)
+    messages[at] == of_bytes(some_bytes).value(at * message_bits, message_bits)
   }
 
   claim messages == codec.messages_of(bytes)[first..end]
 
   prove every at in 0..messages.size { messages[at] == codec.messages_of(bytes)[first + at] } by {
-    prove 0 <= at * width and at * width + width <= end * width - first * width
-    copied_bytes_keep_their_bits(some_bytes, bytes, start, at * width, width)
+    prove 0 <= at * message_bits
+      and at * message_bits + message_bits <= end * message_bits - first * message_bits
+    copied_bytes_keep_their_bits(some_bytes, bytes, start, at * message_bits, message_bits)
   }
 }
 

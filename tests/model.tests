@@ -47,20 +47,20 @@ pub fn model_decode(points: [List<u16>], received: [u16], width: Int = 16) -> (I
 }
 
 // Cuts bytes into messages a bit at a time, highest first, and fills the last with zeros.
-pub fn model_split(bytes: [u8], width: Int) -> List<u64> {
-  var messages = List.filled((8 * bytes.size).ceil_div(width), u64(0))
+pub fn model_split(bytes: [u8], message_bits: Int) -> List<u64> {
+  var messages = List.filled((8 * bytes.size).ceil_div(message_bits), u64(0))
   for at in 0..8 * bytes.size {
     bit = (bytes[at / 8] >> (7 - at % 8)) & 1
-    messages[at / width] |= u64(bit) << (width - 1 - at % width)
+    messages[at / message_bits] |= u64(bit) << (message_bits - 1 - at % message_bits)
   }
 
   messages
 }
 
-pub fn model_join(messages: [u64], width: Int, byte_count: Size) -> List<u8> {
+pub fn model_join(messages: [u64], message_bits: Int, byte_count: Size) -> List<u8> {
   var bytes = List.filled(byte_count, u8(0))
   for at in 0..8 * byte_count {
-    bit = (messages[at / width] >> (width - 1 - at % width)) & 1
+    bit = (messages[at / message_bits] >> (message_bits - 1 - at % message_bits)) & 1
     bytes[at / 8] |= u8(bit) << (7 - at % 8)
   }
 

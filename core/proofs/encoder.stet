@@ -166,10 +166,10 @@ proof fn words_have_the_numbers(
   }
 }
 
-proof fn rotating_keeps_a_field(message: u64, lowest_bit: Int, width: Int) {
-  require lowest_bit >= 0, 1 <= width <= 16, lowest_bit + width <= 64
+proof fn rotating_keeps_a_field(message: u64, lowest_bit: Int, field_bits: Int) {
+  require lowest_bit >= 0, 1 <= field_bits <= 16, lowest_bit + field_bits <= 64
 
-  spec mask = u16((1 << width) - 1)
+  spec mask = u16((1 << field_bits) - 1)
   claim word_at(message, lowest_bit) & mask == u16.wrap(message >> lowest_bit) & mask by bits
 }
 
@@ -200,31 +200,31 @@ proof fn a_word_has_a_digit(message: u64, end: Int, bits: Int, shift: Int) {
   )
 }
 
-proof fn the_top_of_a_word_is_a_field(message: u64, end: Int, width: Int) {
-  require 0 <= width <= min(end, 16), end < 64
-  claim u64(word_at(message, end - 16)) >> (16 - width)
-    == (message >> (end - width)) & ((u64(1) << width) - 1)
+proof fn the_top_of_a_word_is_a_field(message: u64, end: Int, field_bits: Int) {
+  require 0 <= field_bits <= min(end, 16), end < 64
+  claim u64(word_at(message, end - 16)) >> (16 - field_bits)
+    == (message >> (end - field_bits)) & ((u64(1) << field_bits) - 1)
 
   if end >= 16 {
-    a_field_is_within_the_message(message, end - 16, width)
+    a_field_is_within_the_message(message, end - 16, field_bits)
   } else {
-    a_field_is_at_its_bottom(message, end, width)
+    a_field_is_at_its_bottom(message, end, field_bits)
   }
 }
 
-proof fn a_field_is_within_the_message(message: u64, turn: Int, width: Int) {
-  require 0 <= turn < 48, 0 <= width <= 16
-  claim u64(u16.wrap(message.rotate_right(turn))) >> (16 - width)
-    == (message >> (turn + 16 - width)) & ((u64(1) << width) - 1)
+proof fn a_field_is_within_the_message(message: u64, turn: Int, field_bits: Int) {
+  require 0 <= turn < 48, 0 <= field_bits <= 16
+  claim u64(u16.wrap(message.rotate_right(turn))) >> (16 - field_bits)
+    == (message >> (turn + 16 - field_bits)) & ((u64(1) << field_bits) - 1)
 
   spec rest = message >> turn
   prove u16.wrap(message.rotate_right(turn)) == u16.wrap(rest) by bits
 }
 
-proof fn a_field_is_at_its_bottom(message: u64, end: Int, width: Int) {
-  require 0 <= width <= end < 16
-  claim u64(u16.wrap(message.rotate_right(end + 48))) >> (16 - width)
-    == (message >> (end - width)) & ((u64(1) << width) - 1) by bits
+proof fn a_field_is_at_its_bottom(message: u64, end: Int, field_bits: Int) {
+  require 0 <= field_bits <= end < 16
+  claim u64(u16.wrap(message.rotate_right(end + 48))) >> (16 - field_bits)
+    == (message >> (end - field_bits)) & ((u64(1) << field_bits) - 1) by bits
 }
 
 proof fn a_field_ends_in_a_digit(word: u16, rest: u64, bits: Int, shift: Int) {

@@ -12,29 +12,34 @@ proof fn bytes_are_big_endian(bytes: [u8], at: Int, count: Int) {
   }
 }
 
-proof fn a_shifted_word_starts_with_the_bits(bytes: [u8], at: Int, skip: Int, width: Width) {
+proof fn a_shifted_word_starts_with_the_bits(
+  bytes: [u8],
+  at: Int,
+  skip: Int,
+  message_bits: MessageBits,
+) {
   require at >= 0, at + 9 <= bytes.size, 0 <= skip < 8
 
   spec shifted = bytes.load_be64(at) <<% skip
-  spec word = if width > 57 { shifted | (u64(bytes[at + 8]) >> (8 - skip)) } else { shifted }
-  claim word >> (64 - width) == of_bytes(bytes).value(8 * at + skip, width)
+  spec word = if message_bits > 57 { shifted | (u64(bytes[at + 8]) >> (8 - skip)) } else { shifted }
+  claim word >> (64 - message_bits) == of_bytes(bytes).value(8 * at + skip, message_bits)
 
   spec bits = of_bytes(bytes)
   spec first = 8 * at + skip
   bytes_are_big_endian(bytes, at, 8)
   values_join(bits, 8 * at, skip, 64 - skip)
   prove shifted == bits.value(first, 64 - skip) << skip
-  if width > 57 {
+  if message_bits > 57 {
     an_item_is_its_bits(bits, at + 8)
     values_split(bits, 8 * at + 64, skip, 8 - skip)
     values_join(bits, first, 64 - skip, skip)
     spec low = u64(bytes[at + 8]) >> (8 - skip)
     prove low == bits.value(first + (64 - skip), skip)
     low_bits_fill_the_gap(bytes.load_be64(at), low, skip)
-    values_split(bits, first, width, 64 - width)
+    values_split(bits, first, message_bits, 64 - message_bits)
   } else {
-    values_split(bits, first, width, 64 - skip - width)
-    shifts_cancel(bits.value(first, 64 - skip), skip, 64 - skip - width)
+    values_split(bits, first, message_bits, 64 - skip - message_bits)
+    shifts_cancel(bits.value(first, 64 - skip), skip, 64 - skip - message_bits)
   }
 }
 
@@ -65,31 +70,36 @@ proof fn a_value_joins_the_pending_bits(
   bits: Bits,
   first: Int,
   count: Int,
-  width: Int,
+  value_bits: Int,
   pending: u64,
   value: u64,
 ) {
   require count < 8,
-    1 <= width <= 56,
+    1 <= value_bits <= 56,
     starts_with(pending, bits, first, count),
-    value == bits.value(first + count, width)
-  claim starts_with(pending | (value <<% (64 - (count + width))), bits, first, count + width)
+    value == bits.value(first + count, value_bits)
+  claim starts_with(
+    pending | (value <<% (64 - (count + value_bits))),
+    bits,
+    first,
+    count + value_bits,
+  )
 
-  values_join(bits, first, count, width)
-  fields_sit_side_by_side(bits.value(first, count), count, value, width, pending)
+  values_join(bits, first, count, value_bits)
+  fields_sit_side_by_side(bits.value(first, count), count, value, value_bits, pending)
 }
 
-proof fn fields_sit_side_by_side(high: Int, count: Int, low: u64, width: Int, word: u64) {
+proof fn fields_sit_side_by_side(high: Int, count: Int, low: u64, value_bits: Int, word: u64) {
   require 0 <= count < 8,
-    1 <= width <= 56,
+    1 <= value_bits <= 56,
     0 <= high < 1 << count,
-    low < 1 << width,
+    low < 1 << value_bits,
     word == high << (64 - count)
-  claim word | (low <<% (64 - (count + width)))
-    == (high * (1 << width) + low) << (64 - (count + width))
+  claim word | (low <<% (64 - (count + value_bits)))
+    == (high * (1 << value_bits) + low) << (64 - (count + value_bits))
 
-  spec shifted = low <<% (64 - (count + width))
-  prove shifted == low << (64 - (count + width)) and shifted < 1 << (64 - count)
+  spec shifted = low <<% (64 - (count + value_bits))
+  prove shifted == low << (64 - (count + value_bits)) and shifted < 1 << (64 - count)
   prove word | shifted == word + shifted by { cases count }
 }
 
