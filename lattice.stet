@@ -64,7 +64,8 @@ pub type Message = u64
 
 const max_message_bits = 64
 
-// How `decode` finds the best pattern. It changes how long that takes, and never the answer.
+// How `decode` finds a single point's best pattern. It changes how long that takes, and never the
+// answer. A batch shortcut doesn't show here.
 pub type Method = each_pattern | e8_shortcut
 
 pub type Codec {
@@ -87,7 +88,10 @@ SetupError is Shown {
 }
 
 // Makes a codec whose coordinates each have this many levels. More levels carry more bits, and
-// leave less room for noise. It uses a shortcut for E8 and a few other codes, unless that's off.
+// leave less room for noise.
+//
+// A shortcut is a faster decoder for particular codes. E8 has one for single points, and it and a
+// few others have one for batches. `shortcuts: false` turns off both kinds.
 pub fn Codec.new(take code: Code, levels: Int, shortcuts: Bool = true) -> Codec fails SetupError {
   claim succeeds == any digit_bits in 0..16 {
     levels == 2 << digit_bits and code.generator_count + code.dimension * digit_bits <= 64

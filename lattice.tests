@@ -1,5 +1,5 @@
 // Compares `encode` and `decode` with the plain versions. The tests in tests/ compare the rest with
-// those two. No answer shows whether a codec has its shortcut, so that's tested here too.
+// those two. No answer shows whether a codec has a batch shortcut, so that's tested here too.
 
 import random
 import ./tests/codes { golay, reed_muller }
@@ -57,7 +57,7 @@ test "a point of E8 has the plain answer" (received: [u16; 8], message: u64, dig
 }
 
 // These are the codes and levels that README.md lists.
-test "a codec has a shortcut for batches at just the right levels, and only if it's wanted" {
+test "a codec has a batch shortcut at just the right levels, and only if it's wanted" {
   for (code, least_levels, most_levels) in [
     (Code.checkerboard(4), 4, 512),
     (Code.cubic(4), 4, 512),
@@ -70,8 +70,8 @@ test "a codec has a shortcut for batches at just the right levels, and only if i
   ] {
     for codec in at_every_level(code) {
       levels = levels_of(codec)
-      expect (codec.decoder.shortcut is not none) == (least_levels <= levels <= most_levels)
-      expect Codec.new(code, levels, shortcuts: false).decoder.shortcut is none
+      expect (codec.decoder.batch_shortcut is not none) == (least_levels <= levels <= most_levels)
+      expect Codec.new(code, levels, shortcuts: false).decoder.batch_shortcut is none
     }
   }
 }

@@ -56,7 +56,7 @@ pub fn Codec.decode(self, received: [Sample]) -> Decoded fails WrongSize {
   }
 
   found = match @method {
-    :each_pattern => @decode_without_shortcut(received)
+    :each_pattern => @decode_any_code(received)
     :e8_shortcut => e8.decode(@grid, received)
   }
 
@@ -71,7 +71,7 @@ inline fn Codec.check_message(self, message: Message) fails MessageTooLarge {
 }
 
 // Uses the quickest decoder for the code's size, among those that take any code.
-simd fn Codec.decode_without_shortcut(self, received: [Sample]) -> Decoded fails WrongSize {
+simd fn Codec.decode_any_code(self, received: [Sample]) -> Decoded fails WrongSize {
   proved require received.size == @dimension()
   claim never panics
   claim succeeds and @point(received).has_answer(@code, result)

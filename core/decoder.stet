@@ -1,21 +1,21 @@
 // Chooses the fastest way to decode a batch. Every way gives the same answers.
 
 import ./batch
+import ./batch_shortcut { BatchShortcut, has_answers_but }
 import ./code { Code }
 import ./cosets { Cosets }
 import ./decoded { Decoded }
 import ./grid { Grid, Sample }
 import ./point { answers_are_joined, has_answers, messages_fit, point_of }
 import ./rows { lanes }
-import ./shortcut { Shortcut, has_answers_but }
 
 // What's worked out once for a codec.
-pub data Decoder { cosets: Cosets, shortcut: Shortcut? }
+pub data Decoder { cosets: Cosets, batch_shortcut: BatchShortcut? }
 
 pub spec fn Decoder.is_for(self, code: Code, grid: Grid) -> Bool {
   @cosets.divide(code)
     and @cosets.are_planned(code)
-    and if @shortcut is some(shortcut) { shortcut.is_for(code, grid) } else { true }
+    and if @batch_shortcut is some(shortcut) { shortcut.is_for(code, grid) } else { true }
 }
 
 pub fn Decoder.new(code: Code, grid: Grid, shortcuts: Bool) -> Decoder {
@@ -23,13 +23,13 @@ pub fn Decoder.new(code: Code, grid: Grid, shortcuts: Bool) -> Decoder {
 
   Decoder {
     cosets: Cosets.of(code),
-    shortcut: if shortcuts { Shortcut.find(code, grid) } else { none },
+    batch_shortcut: if shortcuts { BatchShortcut.find(code, grid) } else { none },
   }
 }
 
 // A rough estimate, which only decides how a batch is shared between cores.
 pub fn Decoder.ns_for_each_block(self, code: Code) -> Int {
-  if @shortcut is not none { return max(3 * code.dimension, 20) }
+  if @batch_shortcut is not none { return max(3 * code.dimension, 20) }
   14 * code.dimension + @cosets.sums.size + @cosets.choices.size + @cosets.terms.size / 3
 }
 
@@ -45,7 +45,7 @@ pub fn Decoder.decode_batch(
   claim never panics
   claim has_answers(code, grid, samples, samples.size / code.dimension, old out, out)
 
-  shortcut = @shortcut else return batch.decode(code, @cosets, grid, samples, edit out)
+  shortcut = @batch_shortcut else return batch.decode(code, @cosets, grid, samples, edit out)
   dimension = code.dimension
   points = samples.size / dimension
   whole = points.round_down(lanes)
@@ -64,7 +64,7 @@ pub fn Decoder.decode_batch(
   proof answers_are_joined(code, grid, samples, whole, points, old out, before, out)
 }
 
-// Decodes again those points that a shortcut left in a tie. The answers begin at `start`.
+// Decodes again those points that the batch shortcut left in a tie. The answers begin at `start`.
 fn Decoder.settle(
   self,
   code: Code,

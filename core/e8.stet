@@ -1,4 +1,5 @@
-// Encodes or decodes one point of E8. A decoder has a pattern and its complement in each lane.
+// The method `:e8_shortcut`, which encodes or decodes one point of E8. Its decoder has a pattern
+// and its complement in each lane.
 //
 // Calls overlap in the processor unless many instructions are waiting for an earlier result. So as
 // much as possible is worked out for both parities, before the winning pattern is known.

@@ -2,7 +2,7 @@ import lattice { Code, Codec, Decoded }
 import random
 import ./helpers { awkward_samples }
 
-test "only E8 gets the shortcut, and only if it's wanted" {
+test "only E8 gets a shortcut for single points, and only if it's wanted" {
   expect Codec.new(Code.e8(), 4).method == :e8_shortcut
   expect Codec.new(Code.new(8, [0xaa, 0xcc, 0xf0, 0xff]), 4).method == :e8_shortcut
   expect Codec.new(Code.e8(), 4, shortcuts: false).method == :each_pattern

@@ -1,6 +1,6 @@
 // Shows that the nearer parity of each sample makes the cheapest pattern of Zn.
 
-part of shortcut
+part of batch_shortcut
 
 spec fn is_cubic(code: Code) -> Bool {
   code.generator_count == code.dimension

@@ -1,14 +1,14 @@
 // Shows that the best row of the Hadamard matrix, with its best flips, is the cheapest pattern.
 
-part of shortcut
+part of batch_shortcut
 
-pub spec fn Shortcut.is_for(self, code: Code, grid: Grid) -> Bool {
+pub spec fn BatchShortcut.is_for(self, code: Code, grid: Grid) -> Bool {
   suits(code.dimension, grid)
     and @number_bits == code.generator_count
     and if @is_cubic { is_cubic(code) } else { @has_rows_of(code) }
 }
 
-spec fn Shortcut.has_rows_of(self, code: Code) -> Bool {
+spec fn BatchShortcut.has_rows_of(self, code: Code) -> Bool {
   n = code.dimension
   ones = ones_of(n)
   is_shortcut_size(n)
@@ -37,14 +37,14 @@ spec fn Candidate.is_for(self, n: Int) -> Bool {
   is_shortcut_size(n) and 0 <= @row < half_size_of(n) and not (n == 7 and @flips_low)
 }
 
-spec fn Shortcut.half(self, candidate: Candidate, side: Int) -> Half {
+spec fn BatchShortcut.half(self, candidate: Candidate, side: Int) -> Half {
   require 0 <= side <= 1
 
   is_flipped = if side == 0 { candidate.flips_low } else { candidate.flips_high }
   (@hadamard_rows.get(candidate.row) else 0) ^ if is_flipped { @flips[side] } else { 0 }
 }
 
-spec fn Shortcut.number(self, candidate: Candidate) -> u16 {
+spec fn BatchShortcut.number(self, candidate: Candidate) -> u16 {
   opaque
   (@half(candidate, 0) ^ @half(candidate, 1) ^ (@hadamard_rows.get(candidate.row) else 0)) >> 8
 }
@@ -62,7 +62,7 @@ spec fn Candidate.pattern(self, n: Int) -> Pattern {
     >> (n % 2)
 }
 
-proof fn a_candidate_is_a_pattern(shortcut: Shortcut, code: Code, candidate: Candidate) {
+proof fn a_candidate_is_a_pattern(shortcut: BatchShortcut, code: Code, candidate: Candidate) {
   spec n = code.dimension
 
   require shortcut.has_rows_of(code), candidate.is_for(n)
@@ -133,7 +133,7 @@ proof fn a_pattern_tells_its_candidate(n: Int, candidate: Candidate) {
 }
 
 proof fn candidates_have_their_own_numbers(
-  shortcut: Shortcut,
+  shortcut: BatchShortcut,
   code: Code,
   a: Candidate,
   b: Candidate,
@@ -156,7 +156,7 @@ spec fn nth_candidate(n: Int, at: Int) -> Candidate {
 }
 
 // There are as many candidates as patterns, so there's no room for any other pattern.
-proof fn every_pattern_is_a_candidate(shortcut: Shortcut, code: Code, number: Int) {
+proof fn every_pattern_is_a_candidate(shortcut: BatchShortcut, code: Code, number: Int) {
   spec n = code.dimension
   spec count = code.patterns.size
 
@@ -237,7 +237,7 @@ spec fn costs_of_halves(point: Point) -> Int {
 }
 
 proof fn a_candidates_score_gives_its_price(
-  shortcut: Shortcut,
+  shortcut: BatchShortcut,
   code: Code,
   point: Point,
   candidate: Candidate,
@@ -309,7 +309,7 @@ spec fn hadamard_lead(point: Point, half: Int) -> Int {
   min(over_rows, over_flips)
 }
 
-proof fn the_best_row_wins(shortcut: Shortcut, code: Code, point: Point) {
+proof fn the_best_row_wins(shortcut: BatchShortcut, code: Code, point: Point) {
   spec n = code.dimension
 
   require shortcut.has_rows_of(code), point.samples.size == n, point.grid.digit_bits <= 8

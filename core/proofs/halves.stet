@@ -1,6 +1,6 @@
 // Shows that a point's prices and its rounding can be worked out a half at a time.
 
-part of shortcut
+part of batch_shortcut
 
 spec fn is_shortcut_size(n: Int) -> Bool { n == 4 or n == 7 or n == 8 or n == 16 }
 

@@ -1,8 +1,8 @@
-// Says what the rows in shortcut.stet hold, a lane at a time, and shows that their sums fit.
+// Says what the batch shortcut's rows hold, a lane at a time, and shows that their sums fit.
 
-part of shortcut
+part of batch_shortcut
 
-spec fn Shortcut.decodes(self, block: Block, n: Int, half: Int) -> Bool {
+spec fn BatchShortcut.decodes(self, block: Block, n: Int, half: Int) -> Bool {
   @is_for(block.code, block.grid)
     and messages_fit(block.code, block.grid)
     and block.code.dimension == n
@@ -184,7 +184,7 @@ spec fn score_of_gaps(n: Int, low: u16, high: u16) -> u16 {
 }
 
 spec fn is_ranked(
-  shortcut: Shortcut,
+  shortcut: BatchShortcut,
   point: Point,
   end: Int,
   best: Int,
@@ -201,7 +201,7 @@ spec fn is_ranked(
     and is_gap(point, 1, winner, high_gap)
 }
 
-spec fn RowRanking.ranks(self, shortcut: Shortcut, point: Point, k: Int, end: Int) -> Bool {
+spec fn RowRanking.ranks(self, shortcut: BatchShortcut, point: Point, k: Int, end: Int) -> Bool {
   require 0 <= k < lanes
 
   is_ranked(shortcut, point, end, @best[k], @second[k], @rows[k], @gaps[0][k], @gaps[1][k])

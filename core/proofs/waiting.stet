@@ -1,6 +1,6 @@
 // Shows that each block's answers reach their places after they've waited, and that no tie is lost.
 
-part of shortcut
+part of batch_shortcut
 
 // A list has grown by the answers for a batch's points, though those that are listed may be wrong.
 pub spec fn has_answers_but(

@@ -1,17 +1,17 @@
 // Decodes a batch with all of its work in registers, for the codes of 4, 7, 8 and 16 coordinates
 // that have a regular structure. Points that end in a tie are left to batch.stet.
 //
-// A shortcut is only used if the sums fit its lanes, so a wrapping operator here is either on a
+// This is only used if the sums fit its lanes, so a wrapping operator here is either on a
 // sample, or on a signed number that's kept in a u16.
 
 // Each part has one job. `decode_block`, below, takes a block through them.
-part shortcut/recognize
-part shortcut/load
-part shortcut/cubic
-part shortcut/hadamard
-part shortcut/round
-part shortcut/messages
-part shortcut/waiting
+part batch_shortcut/recognize
+part batch_shortcut/load
+part batch_shortcut/cubic
+part batch_shortcut/hadamard
+part batch_shortcut/round
+part batch_shortcut/messages
+part batch_shortcut/waiting
 
 part proofs/halves, proofs/hadamard, proofs/cubic, proofs/lanes, proofs/waiting
 
@@ -28,7 +28,7 @@ import ./rows { Row, Tile, lanes, point_in_lane, transposed, zip }
 // The parities of half a pattern in the low byte, and the pattern's number in the high one.
 type Half = u16
 
-pub data Shortcut {
+pub data BatchShortcut {
   is_cubic: Bool,
   number_bits: Int where 1 <= it <= 16,
   hadamard_rows: [Half; 8],
@@ -42,7 +42,7 @@ type Wide = [u32; lanes]
 
 // Appends the answers for some whole blocks. Returns the positions of the points that had ties,
 // whose answers may be wrong.
-pub fn Shortcut.decode(
+pub fn BatchShortcut.decode(
   self,
   code: Code,
   grid: Grid,
@@ -67,7 +67,7 @@ pub fn Shortcut.decode(
 
 // Leaves a block's answers to wait, and appends those that have waited long enough.
 inline fn decode_block<n, half>(
-  shortcut: Shortcut,
+  shortcut: BatchShortcut,
   grid: Grid,
   is_long: Bool,
   points: [Sample],

@@ -4,13 +4,13 @@
 // and either half can be flipped. So a small transform of each half prices them all. E7 is E8 with
 // a first coordinate that's always 0.
 
-part of shortcut
+part of batch_shortcut
 
 // The best and second best scores of the rows, and the best row with its gaps.
 data RowRanking { best: Row, second: Row, rows: Row, gaps: [Row; 2] }
 
 inline fn best_hadamard_row<n, half>(
-  shortcut: Shortcut,
+  shortcut: BatchShortcut,
   grid: Grid,
   distances: [[Row; half]; 2],
   block: ProofOnly<Block>,
@@ -56,7 +56,7 @@ inline fn best_hadamard_row<n, half>(
 }
 
 inline fn rank_rows<n, half>(
-  shortcut: Shortcut,
+  shortcut: BatchShortcut,
   gaps: [[Row; half]; 2],
   block: ProofOnly<Block>,
 ) -> RowRanking {

@@ -1,6 +1,6 @@
 // Runs through a batch's blocks, and queues their answers until there's time to store them.
 
-part of shortcut
+part of batch_shortcut
 
 // A block's answers, in the order of `answer_at`. A message of up to 32 bits is all in its last
 // part. A longer one has its number in the first, and the digits of each half in the others.
@@ -16,7 +16,7 @@ data Answers {
 // each block's answers wait for two blocks, and are then stored between the steps of that one,
 // where the two kinds of work can overlap.
 simd fn decode_blocks<n, half>(
-  shortcut: Shortcut,
+  shortcut: BatchShortcut,
   grid: Grid,
   blocks: [Sample],
   edit out: List<Decoded>,

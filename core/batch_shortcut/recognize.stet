@@ -1,16 +1,16 @@
-// Recognizes the codes that have a shortcut, and finds their rows and flips.
+// Recognizes the codes that have a batch shortcut, and finds their rows and flips.
 
-part of shortcut
+part of batch_shortcut
 
-// Returns none if there's no shortcut for this code with these levels.
-pub fn Shortcut.find(code: Code, grid: Grid) -> Shortcut? {
+// Returns none if there's no batch shortcut for this code with these levels.
+pub fn BatchShortcut.find(code: Code, grid: Grid) -> BatchShortcut? {
   claim if result is some(shortcut) { shortcut.is_for(code, grid) }
 
   if code.dimension is not (4 | 7 | 8 | 16) { return none }
   half_size = code.dimension.ceil_div(2)
   if 2 * half_size * grid.step() > 1 << 16 or grid.digit_bits > 8 { return none }
 
-  var shortcut = Shortcut {
+  var shortcut = BatchShortcut {
     is_cubic: code.is_cubic(),
     number_bits: code.generator_count,
     hadamard_rows: [0; 8],

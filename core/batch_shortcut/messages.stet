@@ -1,6 +1,6 @@
 // Packs each point's pattern number and digits into its message.
 
-part of shortcut
+part of batch_shortcut
 
 inline fn join_messages<n, half>(
   grid: Grid,

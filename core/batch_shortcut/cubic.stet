@@ -1,6 +1,6 @@
 // Finds the winning patterns of Zn, which only has to take the nearer parity of each sample.
 
-part of shortcut
+part of batch_shortcut
 
 // The next best pattern of Zn has the other parity for the sample that's nearest to halfway.
 inline fn nearest_parities<n, half>(

@@ -2,7 +2,7 @@ import random
 import ../tests/codes { reed_muller }
 
 fn has_shortcut(code: Code, levels: Int) -> Bool {
-  Shortcut.find(code, Grid.with_levels(levels) else panic("bad levels")) is not none
+  BatchShortcut.find(code, Grid.with_levels(levels) else panic("bad levels")) is not none
 }
 
 test "the regular codes have a shortcut, whatever the order of their generators" {
@@ -21,7 +21,7 @@ test "there's none for other codes, or where the sums or the digits wouldn't fit
 
 // A shortcut that called everything a tie would give the right answers, but slowly.
 fn expect_just_the_ties(code: Code, grid: Grid, points: Size) {
-  shortcut = Shortcut.find(code, grid) else panic("there's a shortcut")
+  shortcut = BatchShortcut.find(code, grid) else panic("there's a shortcut")
   var rng = random.new(1), found = List<Decoded>()
   samples = List.filled_by(points * code.dimension, _ => u16.wrap(rng.next()))
   tied = shortcut.decode(code, grid, samples, edit found)

@@ -1,6 +1,6 @@
 // Loads a block into rows, a half of each point at a time, and measures its samples.
 
-part of shortcut
+part of batch_shortcut
 
 // Returns a row for each coordinate. If there's an odd number, a row of zeros goes first.
 inline fn load_halves<n, half>(points: [Sample], block: ProofOnly<Block>) -> [[Row; half]; 2] {

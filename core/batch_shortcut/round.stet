@@ -1,6 +1,6 @@
 // Rounds each point within its winning pattern, and works out its squared error and its margin.
 
-part of shortcut
+part of batch_shortcut
 
 // The digits are in the highest bits of `raised`. The errors are in the order of `answer_at`.
 data Rounding<half> { raised: [Row; half], errors: Wide, farthest: Row }
