@@ -1,8 +1,8 @@
 // Decodes a batch with all of its work in registers, for the codes of 4, 7, 8 and 16 coordinates
 // that have a regular structure. Points that end in a tie are left to batch.stet.
 //
-// This is only used if the sums fit its lanes, so a wrapping operator here is either on a
-// sample, or on a signed number that's kept in a u16.
+// This is only used if the sums fit its lanes, so a wrapping operator here is either on a sample,
+// or on a signed number that's kept in a u16.
 
 // Each part has one job. `decode_block`, below, takes a block through them.
 part batch_shortcut/recognize
