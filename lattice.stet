@@ -2,6 +2,8 @@
 //
 // A point is a list of 16-bit samples, whose range wraps. Each coordinate is on one of a few evenly
 // spaced levels, and a binary code says which coordinates may be on odd levels together.
+//
+// core/README.md explains the terms that the decoders share, and where everything is.
 
 pub module
 

@@ -1,9 +1,5 @@
 // Sorts a code's patterns into cosets, so that a decoder can price many of them at once.
-//
-// A sample's distances to its nearest even and odd levels add up to one step, so the difference of
-// their squares is the step times their difference. Patterns can therefore be ranked without
-// squaring. Here the *cost* of a parity is how far its nearest level is beyond half a step, which
-// is 0 for the nearer parity, and the cheapest pattern has the nearest rounding.
+// README.md in this folder explains costs and prices.
 //
 // The coordinates are divided into sections. If a section is itself a pattern, then flipping all
 // its parities leads from one pattern to another. A coset is all the patterns that such flips

@@ -1,5 +1,7 @@
 // Says what a decoder has to answer for one received point, in terms of the prices of its patterns.
 // The plain decoder and each fast one are proved to give that answer. Nothing here is compiled.
+//
+// README.md in this folder explains the terms in words.
 
 part proofs/point
 
@@ -42,7 +44,7 @@ pub spec fn Point.digit(self, i: Int, is_odd: Bool) -> Int {
   @grid.round(@sample(i), Int(is_odd)).digit
 }
 
-// How far the nearest level of a parity is beyond half a step (see cosets.stet).
+// How far the nearest level of a parity is beyond half a step.
 pub spec fn Point.cost(self, i: Int, is_odd: Bool) -> Int {
   max(@distance(i, is_odd) - @grid.step() / 2, 0)
 }
