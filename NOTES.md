@@ -7,14 +7,13 @@ None.
 2. The squared error and the margin that I'm told are exact.
 3. Two different messages never share a point.
 4. Noise shorter than half the minimum spacing never changes my message.
-5. The same request always gives me the same results, even in a tie. That's so by every method, with shortcuts or without, and on any machine and number of cores.
+5. Every method gives me the same answer, even in a tie. The same request for a trial always gives the same results, on any machine and number of cores, with shortcuts or without.
 6. A width of 16 gives exactly the answers that I get with no width.
 7. No samples, messages, bytes, byte count or width that I pass in make a call panic, and nor does anything that I give to a trial, a replay or a ratio. The one limit is that `squared_distance` takes at most 2³² samples.
 8. A trial's results are exactly what I get by decoding its replayed samples one point at a time, and comparing with its replayed messages. Without a limit, the parts' counts add up to the whole's.
 9. The noise on a trial's nth sample depends only on the seed, the deviation and n.
 
 ## Other rules
-- The runner-up is the nearest point of any other message, even one with the same pattern.
 - A codec's `method` says how single points are done. It's `:e8_shortcut` only if the generators are those of `Code.e8()`, in the same order. A batch's shortcut needs the same patterns in any order, or for Zn the generators of `Code.cubic`.
 - Digits are in plain binary and not a Gray code, so one wrong point can have many wrong bits.
 - `decode_bytes` ignores whatever noise has made of the zeros that fill the last message.

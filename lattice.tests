@@ -56,7 +56,7 @@ test "a point of E8 has the plain answer" (received: [u16; 8], message: u64, dig
     == codec.plain_encode(message & codec.max_message())
 }
 
-// These are the codes and levels that README.md lists.
+// These are the codes and levels that bench/README.md lists.
 test "a codec has a batch shortcut at just the right levels, and only if it's wanted" {
   for (code, least_levels, most_levels) in [
     (Code.checkerboard(4), 4, 512),
