@@ -27,12 +27,7 @@ pub fn Codec.encode_all(self, messages: [Message]) -> List<Sample> fails Message
 
   if messages.size < few_points {
     var samples = List.filled(messages.size * @dimension(), u16(0))
-    for at, message in messages {
-      invariant samples.size == messages.size * @dimension()
-        and every done in 0..at { @is_message(messages[done]) }
-
-      @write_point(message, edit samples.chunk(at, @dimension()))
-    }
+    for at, message in messages { @write_point(message, edit samples.chunk(at, @dimension())) }
 
     return samples
   }

@@ -54,8 +54,6 @@ pub proof fn a_batch_has_the_answers_of_its_points(codec: Codec, samples: [Sampl
 pub proof fn every_method_gives_the_same_answer(a: Codec, b: Codec, received: [Sample]) {
   require a.code == b.code, a.step() == b.step(), received.size == a.dimension()
   claim a.decode(received) == b.decode(received)
-
-  there_is_one_answer(a.point(received), a.code, a.decode(received), b.decode(received))
 }
 
 // The noise is the distance from the point to what was received. Lengths here are squared, so half

@@ -706,8 +706,6 @@ inline fn finish(
   }
 
   for k in 0..count {
-    invariant block.has_answers(k, old out, out)
-
     margin = Int(margins_in_steps[k]) << step_bits
     found = Decoded { message: messages[k], squared_error: errors[k], margin }
 

@@ -107,10 +107,6 @@ pub proof fn copied_bytes_keep_their_bits(
   }
 
   claim of_bytes(copied).value(first, count) == of_bytes(bytes).value(8 * skipped + first, count)
-
-  prove every place in first..first + count {
-    of_bytes(copied).at(place) == of_bytes(bytes).at(place + 8 * skipped)
-  }
 }
 
 pub proof fn slices_keep_their_bits(

@@ -167,11 +167,9 @@ inline fn store_block(
         // Points are stored in order, so none is run into once it's done.
         invariant are_stored(code, grid, block, 8 * t + 8, 4 * r + quarter, points)
 
-        spec before = points
         start = (4 * r + quarter) * dimension + 8 * t
         edit samples = points[start..][..8]
         for i in 0..8 { samples[i] = tile[r][8 * quarter + i] }
-        proof eight_more_are_stored(code, grid, block, 8 * t, tile, 4 * r + quarter, before, points)
       }
     }
   }

@@ -90,7 +90,6 @@ pub inline fn join(found: [Decoded], message_bits: MessageBits, byte_count: Size
       invariant bytes.size == byte_count + 16 and writer.has_written(bits, at * message_bits, bytes)
 
       proof an_item_is_its_bits(bits, at)
-      prove at * message_bits <= (found.size - 1) * message_bits
       writer.write(edit bytes, answer.message, message_bits, source)
     }
   } else {
@@ -99,7 +98,6 @@ pub inline fn join(found: [Decoded], message_bits: MessageBits, byte_count: Size
 
       proof an_item_is_its_bits(bits, at)
       proof values_split(bits, at * message_bits, message_bits - 32, 32)
-      prove at * message_bits <= (found.size - 1) * message_bits
       writer.write(edit bytes, answer.message >> 32, message_bits - 32, source)
       writer.write(edit bytes, answer.message & 0xffff_ffff, 32, source)
     }

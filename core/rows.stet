@@ -64,17 +64,7 @@ pub inline fn load_tile(block: [Sample], dimension: Dimension, first: Int) -> Ti
 
   var tile: Tile = [[0; lanes]; 8]
   for r in 0..8 {
-    invariant every done in 0..r {
-      every k in 0..lanes {
-        tile[done][k] == block[(k / 8 * 8 + done) * dimension + first + k % 8]
-      }
-    }
-
     for quarter in 0..4 {
-      invariant every k in 0..8 * quarter {
-        tile[r][k] == block[(k / 8 * 8 + r) * dimension + first + k % 8]
-      }
-
       samples = block[(8 * quarter + r) * dimension + first..][..8]
       for i in 0..8 { tile[r][8 * quarter + i] = samples[i] }
     }

@@ -102,7 +102,7 @@ inline fn round_within(
 
   var margin = (lead << grid.cost_bits()) * grid.step()
   if grid.digit_bits > 0 { margin = min(margin, grid.misrounding_margin(farthest)) }
-  prove margin == point.margin(lead, farthest) by { cases grid.digit_bits }
+  prove margin == point.margin(lead, farthest)
   found = Decoded { message, squared_error, margin }
   found
 }

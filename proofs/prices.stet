@@ -79,7 +79,6 @@ proof fn the_answer_is_the_plain_one(codec: Codec, received: [Sample], found: De
   claim if codec.plain_decode(received) returns plain { found == plain }
   claim codec.is_decoding(received, found)
 
-  the_plain_decoder_answers(codec, received)
   prove every plain: Decoded {
     if codec.is_plain_answer(received, plain) { found == plain }
   } by {

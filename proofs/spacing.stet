@@ -186,8 +186,6 @@ proof fn the_neighbor_is_that_close(codec: Codec, origin: [Sample]) {
   require codec.is_point_of(origin, 0)
   claim codec.error(origin, codec.neighbor_of_zero()) == codec.min_squared_spacing()
 
-  prove every i in 0..codec.dimension() { origin[i] == 0 }
-
   steps_to_the_neighbor(codec, origin, codec.dimension())
 }
 

@@ -98,9 +98,8 @@ proof fn a_trial_has_one_result(
   require trial.has_counts(start, wanted, limit, a), trial.has_counts(start, wanted, limit, b)
   claim a == b
 
-  // Neither is shorter, so they count the same points.
+  // Neither can be shorter than the other, so they count the same points.
   no_result_is_shorter(trial, start, wanted, limit, a, b)
-  no_result_is_shorter(trial, start, wanted, limit, b, a)
 }
 
 // A shorter one would have reached the limit, and the longer one's last point would pass it.

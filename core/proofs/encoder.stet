@@ -292,7 +292,6 @@ proof fn the_highest_bits_make_a_sample(code: Code, grid: Grid, message: u64, fi
   a_word_has_a_digit(message, end, bits, shifts * bits)
   prove even == digit << (16 - bits)
   sixteen_have_the_bit(pattern_of(code, grid, message), first + i)
-  prove even + grid.step() < 65_536 and even == (2 * digit) << grid.step_bits()
 }
 
 proof fn sixteen_have_the_bit(pattern: Pattern, i: Int) {
@@ -339,36 +338,6 @@ spec fn are_stored(
     at % code.dimension < (if at / code.dimension < count { first - 8 } else { first })
       or points[at] == sample_at(code, grid, block, at)
   }
-}
-
-proof fn eight_more_are_stored(
-  code: Code,
-  grid: Grid,
-  block: MessageBlock,
-  first: Int,
-  tile: Tile,
-  point: Int,
-  before: [Sample],
-  after: [Sample],
-) {
-  spec size = code.dimension
-  spec start = point * size + first
-
-  require is_tile(code, grid, block, first, tile),
-    0 <= point < lanes,
-    0 <= first < size,
-    are_stored(code, grid, block, first + 8, point, before)
-  require after.size == before.size,
-    every at in 0..after.size {
-      after[at]
-        == if start <= at < start + 8 {
-          tile[point / 4][8 * (point % 4) + (at - start)]
-        } else {
-          before[at]
-        }
-    }
-
-  claim are_stored(code, grid, block, first + 8, point + 1, after)
 }
 
 proof fn points_are_appended(

@@ -42,10 +42,9 @@ proof fn the_lowest_leaning_comes_off(
   the_lowest_coordinate_comes_off(given.point, given.code, rest, pattern)
   the_lowest_coordinate_comes_off(given.point, given.code, rest, 0)
 
-  // A proof in a caller's program needs these said plainly.
+  // A proof in a caller's program needs this said plainly.
   spec i = rest.trailing_zeros()
   prove (pattern & (rest & (0 -% rest)) != 0) == is_set(pattern, i) and not is_set(0, i) by bits
-  prove leanings[i] == given.point.cost(i, true) - given.point.cost(i, false)
 }
 
 proof fn odd_sums_give_the_score(point: Point, coordinates: Pattern, pattern: Pattern) {
